@@ -1,0 +1,15 @@
+import ./line { Line, LineId, Role, Roles }
+import ./price { Price }
+
+// A line that's named for its id, such as "L3", and has the same role in every level.
+pub fn make_line(
+  id: LineId,
+  role: Role = :extra,
+  price: Price = :fixed(100),
+  requires: List<LineId> = [],
+  replaces: List<LineId> = [],
+  excludes: List<LineId> = [],
+) -> Line {
+  roles = Roles { basic: role, standard: role, full: role }
+  Line { id, name: "L{id}", price, roles, requires, replaces, excludes }
+}

@@ -1,0 +1,76 @@
+// A line is one piece of work as the client may see it. What it costs the studio is kept elsewhere.
+import json { Json }
+import ./price { Price }
+
+pub table Level | title: Str {
+  basic         | "Basic"
+  standard      | "Standard"
+  full          | "Full"
+}
+
+pub Level is Json
+
+pub table Role | title: Str {
+  included     | "Included"
+  extra        | "Extra"
+  absent       | "Not offered"
+}
+
+pub Role is Json
+
+pub data Roles { basic: Role = :extra, standard: Role = :extra, full: Role = :extra }
+pub Roles is Json
+
+pub fn Roles.at(self, level: Level) -> Role {
+  match level {
+    :basic => @basic
+    :standard => @standard
+    :full => @full
+  }
+}
+
+pub fn Roles.set(edit self, level: Level, role: Role) {
+  match level {
+    :basic => @basic = role
+    :standard => @standard = role
+    :full => @full = role
+  }
+}
+
+pub type LineId = Int
+
+pub data Line {
+  key id: LineId,
+  name: Text,
+  detail: Text = "",
+  price: Price,
+  roles: Roles = Roles {},
+  requires: List<LineId> = [],
+  replaces: List<LineId> = [],
+  excludes: List<LineId> = [],
+}
+
+pub Line is Json
+
+pub fn Line.is_included(self, level: Level) -> Bool { @roles.at(level) == :included }
+
+pub fn Line.is_extra(self, level: Level) -> Bool { @roles.at(level) == :extra }
+
+// A line stands in for whatever it replaces, so an upgrade meets a need for the plain version.
+pub fn Line.covers(self, id: LineId) -> Bool { @id == id or @replaces.has(id) }
+
+// A rule keeps two lines apart whichever of them it was entered on.
+pub fn Line.conflicts_with(self, other: Line) -> Bool {
+  @excludes.has(other.id)
+    or @replaces.has(other.id)
+    or other.excludes.has(@id)
+    or other.replaces.has(@id)
+}
+
+pub fn is_covered(id: LineId, lines: [Line]) -> Bool { lines.any(line => line.covers(id)) }
+
+// Whether these lines can be sold together: none conflict, and each has all that it requires.
+pub fn fit_together(lines: [Line]) -> Bool {
+  lines.all(line => lines.all(other => not line.conflicts_with(other)))
+    and lines.all(line => line.requires.all(id => is_covered(id, lines)))
+}

@@ -1,0 +1,82 @@
+// The lines that a studio offers, in the order that the client reads them.
+import json { Json }
+import ./line { Level, Line, LineId, fit_together, is_covered }
+
+pub type Offer { pub readonly lines: List<Line> }
+  claim have_own_ids(@lines)
+  // Each level can be sold as it stands, so there's always a quote to fall back on.
+  claim fit_together(included_in(@lines, :basic))
+  claim fit_together(included_in(@lines, :standard))
+  claim fit_together(included_in(@lines, :full))
+
+pub Offer is Json
+
+// Why some lines don't make an offer. The texts are lines' names.
+pub type Flaw =
+  | shared_id
+  | conflict(level: Level, first: Text, second: Text)
+  | unmet(level: Level, line: Text, required: Text)
+
+pub fn Flaw.message(self) -> Text {
+  match self {
+    :shared_id => "Two lines have the same number."
+    :conflict(level, first, second) =>
+      "{level.title} would include both {first} and {second}, which can't go together."
+    :unmet(level, line, required) =>
+      "{level.title} would include {line} without {required}, which it requires."
+  }
+}
+
+pub fn Offer.empty() -> Offer { Offer { lines: [] } }
+
+pub fn Offer.new(lines: [Line]) -> Offer {
+  claim succeeds
+    == (have_own_ids(lines) and every level: Level { fit_together(included_in(lines, level)) })
+  claim if succeeds { result.lines == lines }
+
+  if not have_own_ids(lines) { fail Flaw.shared_id }
+  check_level(lines, :basic)
+  check_level(lines, :standard)
+  check_level(lines, :full)
+  Offer { lines }
+}
+
+pub fn Offer.line(self, id: LineId) -> Line? { @lines.first_where(line => line.id == id) }
+
+pub fn Offer.included(self, level: Level) -> List<Line> { included_in(@lines, level) }
+
+pub fn Offer.extras(self, level: Level) -> List<Line> {
+  @lines.filter(line => line.is_extra(level))
+}
+
+pub fn Offer.names(self, ids: [LineId]) -> List<Text> {
+  @lines.filter(line => ids.has(line.id)).map(line => line.name)
+}
+
+fn have_own_ids(lines: [Line]) -> Bool {
+  lines.all(line => lines.count(other => other.id == line.id) == 1)
+}
+
+fn included_in(lines: [Line], level: Level) -> List<Line> {
+  lines.filter(line => line.is_included(level))
+}
+
+fn check_level(lines: [Line], level: Level) {
+  if not fit_together(included_in(lines, level)) { fail find_flaw(lines, level) }
+}
+
+fn find_flaw(lines: [Line], level: Level) -> Flaw {
+  included = included_in(lines, level)
+  for line in included {
+    if included.first_where(other => line.conflicts_with(other)) is some(rival) {
+      return :conflict(level, line.name, rival.name)
+    }
+
+    if line.requires.first_where(id => not is_covered(id, included)) is some(missing) {
+      required = lines.first_where(other => other.id == missing)?.name else "a deleted line"
+      return :unmet(level, line.name, required)
+    }
+  }
+
+  panic("lines that don't fit together have a conflict or an unmet need")
+}

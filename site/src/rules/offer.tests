@@ -1,0 +1,23 @@
+import ./helpers { make_line }
+import ./line { Roles }
+
+test "a level can't include two lines that conflict" {
+  rival = Line { ..make_line(2, excludes: [1]), roles: Roles { full: :included } }
+  expect Offer([make_line(1, role: :included), rival]) fails Flaw.conflict(:full, "L1", "L2")
+}
+
+test "a level can't leave what it requires as an extra" {
+  lines = [make_line(1, role: :included, requires: [2]), make_line(2)]
+  expect Offer(lines) fails Flaw.unmet(:basic, "L1", "L2")
+}
+
+test "an included upgrade meets a need for what it replaces" {
+  offer = Offer([
+    make_line(1, role: :included, requires: [2]),
+    make_line(2, role: :absent),
+    make_line(3, role: :included, replaces: [2]),
+  ])
+  expect offer.included(:basic).map(line => line.id) == [1, 3]
+}
+
+expect Offer([make_line(1), make_line(1)]) fails Flaw.shared_id
