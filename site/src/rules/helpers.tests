@@ -13,3 +13,5 @@ pub fn make_line(
   roles = Roles { basic: role, standard: role, full: role }
   Line { id, name: "L{id}", price, roles, requires, replaces, excludes }
 }
+
+pub fn ids(lines: [Line]) -> List<LineId> { lines.map(line => line.id) }

@@ -1,0 +1,93 @@
+// A quote is an offer together with what the client has chosen from it. The brief's rules are
+// claims on this type, so the page can't hold, show, save or print a quote that breaks them.
+import json { Json }
+import ./line { Level, Line, LineId, fit_together }
+import ./offer { Offer }
+
+// `picked` may name lines that the level includes. They cost nothing extra, and are remembered so
+// that they're ticked again if the client goes back to a smaller level.
+pub data Choice { level: Level, picked: List<LineId> = [] }
+pub Choice is Json
+
+pub type Quote { pub readonly offer: Offer, pub readonly choice: Choice }
+  claim fit_together(scope_of(@offer, @choice))
+
+pub Quote is Json
+
+// The level as it stands, with no extras.
+pub fn Quote.plain(offer: Offer, level: Level) -> Quote {
+  claim result.offer == offer and result.level() == level
+  claim result.scope() == offer.included(level)
+
+  Quote { offer, choice: Choice { level } }
+}
+
+// Returns none if the choice would break a rule.
+pub fn Quote.checked(offer: Offer, choice: Choice) -> Quote? {
+  claim (result is not none) == fit_together(scope_of(offer, choice))
+  claim if result is some(quote) { quote.offer == offer and quote.choice == choice }
+
+  if fit_together(scope_of(offer, choice)) { Quote { offer, choice } } else { none }
+}
+
+pub fn Quote.level(self) -> Level { @choice.level }
+
+// All the work that the client gets.
+pub fn Quote.scope(self) -> List<Line> { scope_of(@offer, @choice) }
+
+pub fn Quote.holds(self, line: Line) -> Bool { is_in_scope(line, @offer, @choice) }
+
+pub fn Quote.extras(self) -> List<Line> { @offer.extras(@level()).filter(line => @holds(line)) }
+
+// The line on the quote that takes this one's place, if there is one.
+pub fn Quote.replacement_for(self, id: LineId) -> Line? {
+  @offer.lines.first_where(line => line.replaces.has(id) and @holds(line))
+}
+
+// The extras that the client goes without. One whose upgrade they're getting isn't among them.
+pub fn Quote.declined(self) -> List<Line> {
+  claim every line in @offer.lines {
+    result.has(line) == (line.is_extra(@level()) and not @scope().any(held => held.covers(line.id)))
+  }
+
+  scope = @scope()
+  @offer.extras(@level()).filter(line => not scope.any(held => held.covers(line.id)))
+}
+
+fn scope_of(offer: Offer, choice: Choice) -> List<Line> {
+  offer.lines.filter(line => is_in_scope(line, offer, choice))
+}
+
+fn is_in_scope(line: Line, offer: Offer, choice: Choice) -> Bool {
+  if not line.is_included(choice.level) { return choice.adds(line) }
+  not offer.lines.any(other => other.replaces.has(line.id) and choice.adds(other))
+}
+
+fn Choice.adds(self, line: Line) -> Bool { line.is_extra(@level) and @picked.has(line.id) }
+
+// These are the harms, worded without the helpers that the code checks a choice with.
+pub proof fn every_quote_can_be_delivered(quote: Quote) {
+  // No line is sold beside one that it excludes or replaces.
+  claim every line in quote.scope() {
+    every other in quote.scope() {
+      not line.excludes.has(other.id) and not line.replaces.has(other.id)
+    }
+  }
+
+  // No line is sold without what it requires, or an upgrade of that.
+  claim every line in quote.scope() {
+    every id in line.requires {
+      any other in quote.scope() { other.id == id or other.replaces.has(id) }
+    }
+  }
+
+  // The client gets all that the level promises, or an upgrade of it.
+  claim every line in quote.offer.lines {
+    if line.roles.at(quote.level()) == :included {
+      any other in quote.scope() { other.id == line.id or other.replaces.has(line.id) }
+    }
+  }
+
+  // Nothing is sold at a level that doesn't offer it.
+  claim every line in quote.scope() { line.roles.at(quote.level()) != :absent }
+}
