@@ -1,5 +1,7 @@
-import ./line { Line, LineId, Role, Roles }
+import ./line { Level, Line, LineId, Role, Roles }
+import ./offer { Offer }
 import ./price { Price }
+import ./quote { Choice, Quote }
 
 // A line that's named for its id, such as "L3", and has the same role in every level.
 pub fn make_line(
@@ -15,3 +17,7 @@ pub fn make_line(
 }
 
 pub fn ids(lines: [Line]) -> List<LineId> { lines.map(line => line.id) }
+
+pub fn quote_of(lines: [Line], picked: List<LineId> = [], level: Level = :basic) -> Quote {
+  Quote.checked(Offer(lines), Choice { level, picked }) else panic("the test's choice should fit")
+}

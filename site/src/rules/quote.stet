@@ -9,6 +9,10 @@ import ./offer { Offer }
 pub data Choice { level: Level, picked: List<LineId> = [] }
 pub Choice is Json
 
+pub fn Choice.without(self, id: LineId) -> Choice {
+  Choice { ..self, picked: @picked.filter(other => other != id) }
+}
+
 pub type Quote { pub readonly offer: Offer, pub readonly choice: Choice }
   claim fit_together(scope_of(@offer, @choice))
 

@@ -1,0 +1,133 @@
+import random
+import ./helpers { ids, make_line, quote_of }
+import ./line { Role, Roles }
+
+fn after(quote: Quote, wish: Wish) -> Quote { grant(quote, wish) else panic("it can be granted") }
+
+fn scope_after(quote: Quote, wish: Wish) -> List<LineId> { ids(after(quote, wish).scope()) }
+
+test "a chain of requirements comes and goes together" {
+  lines = [make_line(1, requires: [2]), make_line(2, requires: [3]), make_line(3), make_line(4)]
+  expect scope_after(quote_of(lines), :add(1)) == [1, 2, 3]
+  expect scope_after(quote_of(lines, picked: [1, 2, 3, 4]), :drop(3)) == [4]
+  expect scope_after(quote_of(lines, picked: [1, 2, 3, 4]), :drop(1)) == [2, 3, 4]
+}
+
+test "lines that require each other come and go as a pair" {
+  lines = [make_line(1, requires: [2]), make_line(2, requires: [1])]
+  expect scope_after(quote_of(lines), :add(2)) == [1, 2]
+  expect scope_after(quote_of(lines, picked: [1, 2]), :drop(2)) == []
+}
+
+test "an extra drops what it excludes, and whatever needed that" {
+  lines = [make_line(1, excludes: [2]), make_line(2), make_line(3, requires: [2]), make_line(4)]
+  expect scope_after(quote_of(lines, picked: [2, 3, 4]), :add(1)) == [1, 4]
+  expect scope_after(quote_of(lines, picked: [1]), :add(3)) == [2, 3]
+}
+
+test "dropping an upgrade brings back the included line" {
+  lines = [make_line(1, role: :included), make_line(2, replaces: [1]), make_line(3, requires: [1])]
+  expect scope_after(quote_of(lines, picked: [3]), :add(2)) == [2, 3]
+  expect scope_after(quote_of(lines, picked: [2, 3]), :drop(2)) == [1, 3]
+}
+
+test "dropping a line never buys its upgrade to save another" {
+  lines = [make_line(1), make_line(2, replaces: [1]), make_line(3, requires: [1])]
+  expect scope_after(quote_of(lines, picked: [1, 3]), :drop(1)) == []
+}
+
+test "an extra that excludes an included line needs an upgrade of that line" {
+  lines = [make_line(1, role: :included), make_line(2, excludes: [1])]
+  expect grant(quote_of(lines), :add(2)) is none
+  expect scope_after(quote_of(lines + [make_line(3, replaces: [1])]), :add(2)) == [2, 3]
+}
+
+test "a pick that a larger level includes is ticked again on the way back" {
+  quote = quote_of([Line { ..make_line(1), roles: Roles { full: :included } }], picked: [1])
+  full = after(quote, :move_to(:full))
+  expect full.extras().is_empty() and ids(full.scope()) == [1]
+  expect ids(after(full, :move_to(:basic)).extras()) == [1]
+}
+
+test "a smaller level adds what a pick needs, but the studio's edit never does" {
+  base = Line { ..make_line(1), roles: Roles { full: :included } }
+  quote = quote_of([base, make_line(2, requires: [1])], picked: [2], level: :full)
+  expect ids(after(quote, :move_to(:basic)).extras()) == [1, 2]
+  expect under_offer(quote, Offer([make_line(1), make_line(2, requires: [1])])).scope().is_empty()
+}
+
+test "a dead end is found quickly among many upgrades" {
+  var lines = List.filled_by(30, id => make_line(id, role: :included))
+  lines += List.filled_by(30, id => make_line(100 + id, replaces: [id]))
+  lines += List.filled_by(3, id => make_line(200 + id, requires: [301], replaces: [300]))
+  lines += [make_line(300, role: :absent), make_line(301, role: :absent)]
+  expect grant(quote_of(lines + [make_line(400, requires: [300])]), :add(400)) is none
+}
+
+const tangle_size = 7
+
+fn tangled_line(id: LineId, edit rng: random.Rng) -> Line {
+  var line = make_line(id)
+  roles: List<Role> = [:included, :absent, :extra, :extra, :extra, :extra]
+  for level in Level.all { line.roles.set(level, roles[rng.below(roles.size)]) }
+  for other in 0..tangle_size {
+    if other == id { continue }
+    match rng.below(14) {
+      0 => line.requires.push(other)
+      1 | 2 => line.replaces.push(other)
+      3 => line.excludes.push(other)
+      else => {}
+    }
+  }
+
+  line
+}
+
+fn tangled_offer(edit rng: random.Rng) -> Offer {
+  loop {
+    lines = List.filled_by(tangle_size, id => tangled_line(id, edit rng))
+    return Offer(lines) catch _ { continue }
+  }
+}
+
+// The slow model tries every set of extras, and returns those that can be sold.
+fn every_valid_pick(offer: Offer, level: Level) -> List<List<LineId>> {
+  var picks: List<List<LineId>> = [[]]
+  for extra in offer.extras(level) { picks += picks.map(picked => picked + [extra.id]) }
+  picks.filter(picked => Quote.checked(offer, Choice { level, picked }) is not none)
+}
+
+fn is_within(few: [LineId], many: [LineId]) -> Bool { few.all(id => many.has(id)) }
+
+test "a wish is granted whenever it can be, and changes no more than it must" (seed: u32) {
+  var rng = random.new(seed)
+  var quote = Quote.plain(tangled_offer(edit rng), :basic)
+  for _ in 0..12 {
+    id = rng.below(tangle_size)
+    wishes: List<Wish> = [:add(id), :add(id), :add(id), :drop(id), :move_to(Level.all[id % 3])]
+    wish = wishes[rng.below(wishes.size)]
+    next = grant(quote, wish) else {
+      expect wish == :add(id)
+      expect not every_valid_pick(quote.offer, quote.level()).any(picked => picked.has(id))
+      continue
+    }
+
+    (had, has) = (ids(quote.extras()), ids(next.extras()))
+    match wish {
+      :add(_) => expect has.has(id)
+      :drop(_) => expect not has.has(id) and is_within(has, had)
+      :move_to(level) => expect next.level() == level
+    }
+
+    asked = has.filter(other => quote.choice.picked.has(other) or wish == :add(other))
+    for picked in every_valid_pick(next.offer, next.level()) {
+      if picked == has or (wish == :drop(id) and picked.has(id)) { continue }
+
+      // Nothing that was dropped could have stayed, and nothing that was added could be left out.
+      expect not (is_within(has, picked) and is_within(picked, has + had))
+      expect not (is_within(asked, picked) and is_within(picked, has))
+    }
+
+    quote = next
+  }
+}

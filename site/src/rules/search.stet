@@ -1,0 +1,70 @@
+// Finds the lines that have to go with some wanted ones. Nothing here is proved: it only proposes
+// a scope, and `Quote.checked` decides whether that can be sold.
+import ./line { Level, Line, LineId, is_covered }
+
+// `pool` has the lines that may be used, and those in `familiar` are tried before the others.
+pub data Search { level: Level, pool: List<Line>, familiar: List<LineId> }
+
+// Something that the scope lacks, and the lines that could supply it.
+type Gap { id: LineId, candidates: List<Line> }
+
+// Returns a scope that has all of `wanted` and nothing needless, or none if there's no such scope.
+pub fn Search.scope_with(self, wanted: [Line]) -> List<Line>? {
+  if not wanted.all(line => goes_with(line, wanted)) { return none }
+
+  var scope = try @fill(wanted)
+
+  // A line that was added late may do the job of one that was added early.
+  while @find_needless(scope, wanted.size) is some(at) { _ = scope.remove(at) }
+  scope
+}
+
+fn Search.fill(self, scope: [Line]) -> List<Line>? {
+  gap = @most_urgent_gap(scope) else return scope
+  for line in gap.candidates.sorted_by(line => @reluctance(line, gap.id)) {
+    if @fill(scope + [line]) is some(filled) { return filled }
+  }
+
+  none
+}
+
+// The gaps that the level's own lines can fill are left for last. They never lead to a dead end, so
+// the search doesn't try every mix of their upgrades before it finds one elsewhere.
+fn Search.most_urgent_gap(self, scope: [Line]) -> Gap? {
+  usable = @pool.filter(line => goes_with(line, scope))
+  id = try @unmet_needs(scope).min_by(
+    need => (
+      usable.any(line => line.covers(need) and line.is_included(@level)),
+      usable.count(line => line.covers(need)),
+    )
+  )
+  Gap { id, candidates: usable.filter(line => line.covers(id)) }
+}
+
+// It's best to use what the client has, then the very line that's needed, and then a cheap upgrade.
+fn Search.reluctance(self, line: Line, needed: LineId) -> (Bool, Bool, Bool, Int) {
+  price = line.price.fixed_part().units
+  (not line.is_included(@level), not @familiar.has(line.id), line.id != needed, price)
+}
+
+fn Search.unmet_needs(self, scope: [Line]) -> List<LineId> {
+  var needs = scope.flat_map(line => line.requires)
+  for line in @pool {
+    if line.is_included(@level) { needs.push(line.id) }
+  }
+
+  needs.filter(id => not is_covered(id, scope))
+}
+
+fn Search.find_needless(self, scope: [Line], from: Int) -> Int? {
+  for at in from..scope.size {
+    if scope[at].is_included(@level) { continue }
+    if @unmet_needs(scope[..at] + scope[at + 1..]).is_empty() { return at }
+  }
+
+  none
+}
+
+fn goes_with(line: Line, scope: [Line]) -> Bool {
+  not scope.any(other => line.conflicts_with(other))
+}
