@@ -58,7 +58,8 @@ fn widest_scope(search: Search, wanted: [Line]) -> List<Line> {
 
   var kept = List<Line>()
   for line in wanted {
-    if search.scope_with(kept + [line]) is not none { kept.push(line) }
+    kept.push(line)
+    if search.scope_with(kept) is none { _ = kept.pop() }
   }
 
   search.scope_with(kept) else panic("a level with no extras always fits together")

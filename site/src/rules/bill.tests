@@ -1,0 +1,27 @@
+import ./helpers { ids, make_line, quote_of }
+
+fn priced_lines() -> List<Line> {
+  [
+    make_line(1, role: :included, price: :fixed(1000)),
+    make_line(2, price: :fixed(2500), replaces: [1]),
+    make_line(3, role: :included, price: :percent(10)),
+    make_line(4, price: :percent(20)),
+  ]
+}
+
+test "an upgrade is paid for in place of what it replaces" {
+  bill = Bill.of(quote_of(priced_lines(), picked: [2]))
+  expect ids(bill.included) == [3] and ids(bill.extras) == [2]
+  expect bill.total == 2750
+}
+
+test "percentages aren't taken of each other" {
+  expect Bill.of(quote_of(priced_lines(), picked: [4])).total == 1300
+}
+
+test "a pick that's included, repeated or unknown adds nothing" {
+  expect Bill.of(quote_of(priced_lines(), picked: [1, 3, 4, 4, 99])).total == 1300
+}
+
+expect level_price(Offer(priced_lines()), :full) == 1100
+expect level_price(Offer.empty(), :full) == 0
