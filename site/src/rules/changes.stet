@@ -1,0 +1,109 @@
+// How one quote differs from another, line by line. That's the preview of a tick, and it's also the
+// running summary, which compares the quote with its plain level.
+import ./bill { Bill }
+import ./line { Line, is_covered }
+import ./price { Money }
+import ./quote { Quote }
+
+// The texts are the names of the lines that are the cause.
+pub type Effect =
+  | added
+  | required_by(Text)
+  | comes_with_level
+  | becomes_included
+  | becomes_extra
+  | dropped
+  | replaced_by(Text)
+  | conflicts_with(Text)
+  | lacks(Text)
+  | not_in_level
+  | repriced
+
+pub table Section | title: Str {
+  adds            | "Adds"
+  drops           | "Drops"
+  reprices        | "Reprices"
+  keeps           | "Keeps"
+}
+
+pub fn Effect.section(self) -> Section {
+  match self {
+    :added | :required_by(_) | :comes_with_level => :adds
+    :dropped | :replaced_by(_) | :conflicts_with(_) | :lacks(_) | :not_in_level => :drops
+    :repriced => :reprices
+    :becomes_included | :becomes_extra => :keeps
+  }
+}
+
+// `before` and `after` are what the line comes to on each quote, or zero where it's not on one.
+pub data Change { line: Line, effect: Effect, before: Money, after: Money }
+
+pub fn Change.difference(self) -> Money { @after - @before }
+
+pub fn changes_between(before: Quote, after: Quote) -> List<Change> {
+  require before.offer == after.offer
+
+  // The changes that are listed account for every cent of the difference.
+  claim result.sum(change => change.after - change.before)
+    == Bill.of(after).total - Bill.of(before).total
+
+  (old_work, new_work) = (Bill.of(before).work, Bill.of(after).work)
+  var changes = List<Change>()
+  lines = before.offer.lines
+  for at, line in lines {
+    invariant changes.sum(change => change.after - change.before)
+      == lines[..at].sum(it => amount_on(after, it, new_work))
+        - lines[..at].sum(it => amount_on(before, it, old_work))
+
+    (was, now) = (amount_on(before, line, old_work), amount_on(after, line, new_work))
+    effect = effect_on(line, before, after)
+    if effect != :repriced or was != now {
+      changes.push(Change { line, effect, before: was, after: now })
+    }
+  }
+
+  proof amounts_add_up(before)
+  proof amounts_add_up(after)
+  changes
+}
+
+proof fn amounts_add_up(quote: Quote) {
+  spec bill = Bill.of(quote)
+  claim bill.total == quote.offer.lines.sum(line => amount_on(quote, line, bill.work))
+
+  filter_sum(quote.offer.lines, line => quote.holds(line), line => line.price.on(bill.work).units)
+}
+
+fn amount_on(quote: Quote, line: Line, work: Money) -> Money {
+  if quote.holds(line) { line.price.on(work) } else { 0 }
+}
+
+fn effect_on(line: Line, before: Quote, after: Quote) -> Effect {
+  (was_held, is_held) = (before.holds(line), after.holds(line))
+  if is_held and not was_held { return why_added(line, after) }
+  if was_held and not is_held { return why_dropped(line, before, after) }
+
+  is_included = line.is_included(after.level())
+  if not is_held or is_included == line.is_included(before.level()) { return :repriced }
+  if is_included { :becomes_included } else { :becomes_extra }
+}
+
+fn why_added(line: Line, after: Quote) -> Effect {
+  if line.is_included(after.level()) { return :comes_with_level }
+  needy =
+    after.scope().first_where(other => other.requires.any(id => line.covers(id))) else return :added
+  :required_by(needy.name)
+}
+
+fn why_dropped(line: Line, before: Quote, after: Quote) -> Effect {
+  if after.replacement_for(line.id) is some(upgrade) { return :replaced_by(upgrade.name) }
+  if line.is_included(before.level()) or not line.is_extra(after.level()) { return :not_in_level }
+
+  scope = after.scope()
+  if scope.first_where(other => line.conflicts_with(other)) is some(rival) {
+    return :conflicts_with(rival.name)
+  }
+
+  missing = after.offer.names(line.requires.filter(id => not is_covered(id, scope)))
+  if missing.first() is some(name) { :lacks(name) } else { :dropped }
+}

@@ -1,0 +1,68 @@
+// What the client is told about a wish before it's granted.
+import ./bill { Bill }
+import ./changes { Change, changes_between }
+import ./choosing { Wish, grant }
+import ./line { Level, Line, is_covered }
+import ./price { Money }
+import ./quote { Quote }
+
+pub data Preview {
+  wish: Wish,
+  before: Quote,
+  after: Quote,
+  changes: List<Change>,
+  old_total: Money,
+  new_total: Money,
+}
+
+// Returns none if the wish can't be granted, and then `obstacle_to` says why.
+pub fn Preview.of(quote: Quote, wish: Wish) -> Preview? {
+  after = try grant(quote, wish)
+  changes = changes_between(quote, after)
+  (old_total, new_total) = (Bill.of(quote).total, Bill.of(after).total)
+  Preview { wish, before: quote, after, changes, old_total, new_total }
+}
+
+pub fn Preview.difference(self) -> Money { @new_total - @old_total }
+
+// The lines that would come or go without the client having asked for that.
+pub fn Preview.side_effects(self) -> List<Change> {
+  @changes.filter(change => change.effect.section() is :adds | :drops and not @is_asked_for(change))
+}
+
+fn Preview.is_asked_for(self, change: Change) -> Bool {
+  match @wish {
+    :add(id) | :drop(id) => change.line.id == id
+    :move_to(level) => change.line.is_included(
+      if change.effect.section() == :adds { level } else { @before.level() }
+    )
+  }
+}
+
+// Why an extra can't be had at a level. The texts are lines' names.
+pub type Obstacle = covered_by(Text) | conflicts_with(Text) | needs(Text) | tangled
+
+pub fn obstacle_to(extra: Line, quote: Quote) -> Obstacle {
+  included = quote.offer.included(quote.level())
+  if included.first_where(line => line.covers(extra.id)) is some(upgrade) {
+    return :covered_by(upgrade.name)
+  }
+
+  if included.first_where(line => line.conflicts_with(extra) and not extra.covers(line.id))
+      is some(rival) {
+    return :conflicts_with(rival.name)
+  }
+
+  offered = included + quote.offer.extras(quote.level())
+  missing = quote.offer.names(extra.requires.filter(id => not is_covered(id, offered)))
+  if missing.first() is some(name) { :needs(name) } else { :tangled }
+}
+
+pub fn Obstacle.message(self, level: Level) -> Text {
+  match self {
+    :covered_by(name) => "Already covered by {name}, which {level.title} includes."
+    :conflicts_with(name) => "Can't go with {name}, which {level.title} includes."
+    :needs(name) => "Requires {name}, which isn't offered with {level.title}."
+    :tangled => "What it requires can't all be had together with {level.title}."
+  }
+}

@@ -1,0 +1,67 @@
+import ./changes { Effect }
+import ./helpers { make_line, quote_of }
+import ./line { LineId, Roles }
+
+fn preview(quote: Quote, wish: Wish) -> Preview {
+  Preview.of(quote, wish) else panic("it can be granted")
+}
+
+fn effects(quote: Quote, wish: Wish) -> List<(LineId, Effect)> {
+  preview(quote, wish).changes.map(change => (change.line.id, change.effect))
+}
+
+test "each change comes with its reason" {
+  lines = [
+    make_line(1, role: :included),
+    make_line(2, price: :fixed(500), replaces: [1]),
+    make_line(3, requires: [2], excludes: [4]),
+    make_line(4),
+    make_line(5, requires: [4]),
+    make_line(6, role: :included, price: :percent(10)),
+  ]
+  quote = quote_of(lines, picked: [4, 5])
+  expect effects(quote, :add(3)) == [
+    (1, :replaced_by("L2")),
+    (2, :required_by("L3")),
+    (3, :added),
+    (4, :conflicts_with("L3")),
+    (5, :lacks("L4")),
+    (6, :repriced),
+  ]
+
+  shown = preview(quote, :add(3))
+  expect shown.old_total == 330 and shown.new_total == 660
+  expect shown.side_effects().map(change => change.line.id) == [1, 2, 4, 5]
+}
+
+test "a level's own lines aren't side effects of moving to it, but a lost extra is" {
+  lines = [
+    Line { ..make_line(1), roles: Roles { full: :included } },
+    Line { ..make_line(2), roles: Roles { full: :included } },
+    Line { ..make_line(3), roles: Roles { full: :absent } },
+    Line { ..make_line(4), roles: Roles { basic: :included } },
+  ]
+  quote = quote_of(lines, picked: [2, 3])
+  expect effects(quote, :move_to(:full))
+    == [(1, :comes_with_level), (2, :becomes_included), (3, :not_in_level), (4, :not_in_level)]
+  expect preview(quote, :move_to(:full)).side_effects().map(change => change.line.id) == [3]
+}
+
+test "a line that costs nothing is still listed when it comes or goes" {
+  expect effects(quote_of([make_line(1, price: :fixed(0))]), :add(1)) == [(1, :added)]
+}
+
+test "an extra that can't be had says why" {
+  lines = [
+    make_line(0, role: :included, replaces: [1]),
+    make_line(1),
+    make_line(2, excludes: [0]),
+    make_line(3, requires: [5]),
+    make_line(4, requires: [2]),
+    make_line(5, role: :absent),
+  ]
+  quote = quote_of(lines)
+  expect lines[1..5].all(line => Preview.of(quote, :add(line.id)) is none)
+  expect lines[1..5].map(line => obstacle_to(line, quote))
+    == [:covered_by("L0"), :conflicts_with("L0"), :needs("L5"), :tangled]
+}
