@@ -1,0 +1,14 @@
+.chooser {
+  display: grid;
+  grid-template-columns: minmax(0, 1fr) 22rem;
+  align-items: start;
+  gap: 1.5rem 2rem;
+}
+
+hgroup { grid-column: 1 / -1 }
+.choices { display: grid; grid-template-columns: minmax(0, 1fr); gap: 1.75rem }
+h2 { margin-bottom: 0.75rem }
+
+@media (width < 62rem) {
+  .chooser { grid-template-columns: minmax(0, 1fr) }
+}

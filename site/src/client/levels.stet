@@ -1,0 +1,23 @@
+import icons { Icon }
+import ../rules/bill { level_price }
+import ../rules/line { Level }
+import ../rules/quote { Quote }
+import ../words { money }
+
+pub view Levels(quote: Quote, on.pick: Level) {
+  <div class="levels" role="group" aria-label="Level">
+    for level in Level.all {
+      <article class="level" class.chosen={level == quote.level()}>
+        <button class="plain" aria-pressed={level == quote.level()} on.click={on.pick(level)}>
+          {level.title}
+        </button>
+        <p class="level-price">{money(level_price(quote.offer, level))}</p>
+        included = quote.offer.included(level)
+        if included.is_empty() { <p class="muted">"Nothing is included yet."</p> }
+        <ul>
+          for line in included { <li><Icon name={icons.check}/>{line.name}</li> }
+        </ul>
+      </article>
+    }
+  </div>
+}

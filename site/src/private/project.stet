@@ -1,0 +1,10 @@
+// Everything that's saved. It's the only place where the studio's costs are kept.
+import json { Json }
+import ../rules/heading { Heading }
+import ../rules/line { LineId }
+import ../rules/price { Price }
+import ../rules/quote { Quote }
+
+// A line that has no entry in `costs` hasn't been costed yet.
+pub data Project { heading: Heading, quote: Quote, costs: Map<LineId, Price> }
+pub Project is Json

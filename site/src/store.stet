@@ -1,0 +1,14 @@
+// The open project, which is saved in the browser and is the same in every tab.
+import storage
+import ./private/project { Project }
+import ./private/sample { sample_project }
+import ./rules/choosing { Wish, grant }
+
+live saved = storage.slot<Project>("project", sample_project())
+
+pub live quote = @saved.value.quote
+pub live heading = @saved.value.heading
+
+pub fn choose(wish: Wish) {
+  @saved.change(project => if grant(project.quote, wish) is some(next) { project.quote = next })
+}
