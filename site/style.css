@@ -32,6 +32,11 @@ h2 { font-size: 1.45rem }
 }
 
 .amount { font-variant-numeric: tabular-nums; white-space: nowrap }
+.requires { color: var(--requires) }
+.replaces { color: var(--replaces) }
+.excludes { color: var(--excludes) }
+
+.panel { padding: 1.25rem; border: 1px solid var(--border); border-radius: 14px; background: var(--card) }
 
 @media screen and (width < 40rem) {
   main { padding: 1.25rem 1rem 3rem }

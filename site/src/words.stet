@@ -1,6 +1,6 @@
-// How the page writes sums of money.
+// How the page writes prices.
 import locale
-import ./rules/price { Money }
+import ./rules/price { Money, Price }
 import ./store
 
 // Whole amounts are written without their cents.
@@ -10,4 +10,15 @@ pub fn money(amount: Money) -> Text {
     store.heading.currency.code,
     decimals: if amount.units % 100 == 0 { 0 } else { 2 },
   )
+}
+
+pub fn signed(amount: Money) -> Text {
+  if amount < 0 { "−{money(amount.abs())}" } else { "+{money(amount)}" }
+}
+
+pub fn price_text(price: Price) -> Text {
+  match price {
+    :fixed(amount) => money(amount)
+    :percent(rate) => "{locale.number(rate)}%"
+  }
 }

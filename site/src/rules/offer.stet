@@ -53,6 +53,13 @@ pub fn Offer.names(self, ids: [LineId]) -> List<Text> {
   @lines.filter(line => ids.has(line.id)).map(line => line.name)
 }
 
+// The lines offered at this level that exclude this one, or that it excludes.
+pub fn Offer.rivals(self, line: Line, level: Level) -> List<Line> {
+  @lines
+    .filter(other => other.roles.at(level) != :absent)
+    .filter(other => line.excludes.has(other.id) or other.excludes.has(line.id))
+}
+
 fn have_own_ids(lines: [Line]) -> Bool {
   lines.all(line => lines.count(other => other.id == line.id) == 1)
 }

@@ -1,0 +1,70 @@
+import icons { Icon }
+import locale
+import ../rules/choosing { Wish }
+import ../rules/line { Line }
+import ../rules/preview { Preview, obstacle_to }
+import ../rules/quote { Quote }
+import ../words { price_text, signed }
+
+pub view Extras(quote: Quote, on.wish: Wish) {
+  live extras = quote.offer.extras(quote.level())
+
+  if @extras.is_empty() {
+    <p class="muted">"{quote.level().title} has no optional extras."</p>
+  }
+  <div class="extras">
+    for extra in @extras {
+      <Extra extra={extra} quote={quote} on.wish={on.wish(value)}/>
+    }
+  </div>
+}
+
+view Extra(extra: Line, quote: Quote, on.wish: Wish) {
+  live is_ticked = quote.holds(extra)
+  live wish = if @is_ticked { Wish.drop(extra.id) } else { Wish.add(extra.id) }
+  live preview = Preview.of(quote, @wish)
+
+  <label class="extra" class.ticked={@is_ticked} class.blocked={@preview is none}>
+    <input
+      type="checkbox"
+      aria-label={extra.name}
+      aria-describedby="price-{extra.id} about-{extra.id}"
+      checked={@is_ticked}
+      disabled={@preview is none}
+      on.change={on.wish(@wish)}
+    />
+    <strong>{extra.name}</strong>
+    <span class="amount" id="price-{extra.id}">{price_text(extra.price)}</span>
+    <span class="about" id="about-{extra.id}">
+      <span class="muted">{extra.detail}</span>
+      <Rules extra={extra} quote={quote}/>
+      <span class="outcome">
+        match @preview {
+          none => "{obstacle_to(extra, quote).message(quote.level())}"
+          some(_) if @is_ticked => "On your quote"
+          some(preview) => "{signed(preview.difference())} to your total"
+        }
+      </span>
+    </span>
+  </label>
+}
+
+view Rules(extra: Line, quote: Quote) {
+  live required = quote.offer.names(extra.requires)
+  live replaced = quote.offer.names(extra.replaces)
+  live rivals = quote.offer.rivals(extra, quote.level()).map(line => line.name)
+
+  if not @required.is_empty() {
+    <span class="rule requires"><Icon name={icons.link}/>"Requires {locale.list(@required)}"</span>
+  }
+  if not @replaced.is_empty() {
+    <span class="rule replaces">
+      <Icon name={icons.arrow_right_left}/>"Replaces {locale.list(@replaced)}"
+    </span>
+  }
+  if not @rivals.is_empty() {
+    <span class="rule excludes">
+      <Icon name={icons.ban}/>"Not with {locale.list(@rivals, list_type: :disjunction)}"
+    </span>
+  }
+}
