@@ -11,3 +11,8 @@ pub fn changes_in(tab: BrowserTab, element: Str) -> List<Text> {
   reasons = tab.texts(css("{element} .change small"))
   List.filled_by(names.size, at => "{names[at]} | {amounts[at]} | {reasons[at]}")
 }
+
+pub fn click_and_accept(tab: BrowserTab, target: Str) {
+  tab.click(target)
+  tab.click("Make these changes")
+}

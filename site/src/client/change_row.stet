@@ -20,6 +20,7 @@ fn reason(change: Change, level: Level) -> Text {
     :added | :dropped => ""
     :required_by(name) => "Required by {name}"
     :comes_with_level => "Comes with {level.title}"
+    :restored => "Back in place of its upgrade"
     :becomes_included => "Included in {level.title}, so no longer an extra"
     :becomes_extra => "An extra with {level.title}"
     :replaced_by(name) => "Replaced by {name}"

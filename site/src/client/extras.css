@@ -45,4 +45,4 @@ strong { grid-area: 1 / 2 }
 .rule { display: flex; gap: 0.35rem }
 .rule :global(svg) { flex: none; width: 0.85rem; height: 1lh }
 
-.outcome { margin-top: auto; padding-top: 0.3rem; font-weight: 600 }
+.outcome { margin-top: auto; padding-top: 0.3rem }

@@ -42,15 +42,28 @@ view Extra(extra: Line, quote: Quote, on.wish: Wish) {
         match @preview {
           none => "{obstacle_to(extra, quote).message(quote.level())}"
           some(_) if @is_ticked => "On your quote"
-          some(preview) => "{signed(preview.difference())} to your total"
+          some(preview) => "{outlook(preview)}"
         }
       </span>
     </span>
   </label>
 }
 
+fn outlook(preview: Preview) -> Text {
+  var clauses: List<Text> = ["{signed(preview.difference())} to your total"]
+  (added, dropped) = (preview.also(:adds), preview.also(:drops))
+  if not added.is_empty() { clauses.push("adding {locale.list(added)}") }
+  if not dropped.is_empty() { clauses.push("dropping {locale.list(dropped)}") }
+  clauses.join(", ")
+}
+
+// Where an upgrade on the quote meets a need, the client knows it by the upgrade's name.
+fn required_names(extra: Line, quote: Quote) -> List<Text> {
+  quote.offer.names(extra.requires.map(id => quote.replacement_for(id)?.id else id))
+}
+
 view Rules(extra: Line, quote: Quote) {
-  live required = quote.offer.names(extra.requires)
+  live required = required_names(extra, quote)
   live replaced = quote.offer.names(extra.replaces)
   live rivals = quote.offer.rivals(extra, quote.level()).map(line => line.name)
 

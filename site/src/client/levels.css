@@ -6,6 +6,8 @@
 
 .level {
   position: relative;
+  display: flex;
+  flex-direction: column;
   padding: 1rem 1.25rem 1.25rem;
   border: 1px solid var(--border);
   border-radius: 14px;
@@ -49,6 +51,9 @@ li { display: flex; align-items: center; gap: 0.45rem }
 li :global(svg) { flex: none; width: 0.9rem; color: var(--primary-text) }
 .chosen li :global(svg) { color: var(--gold) }
 .chosen .muted { color: inherit }
+del { opacity: 0.75 }
+
+.with-extras { margin: auto 0 0; padding-top: 0.7rem; font-size: 0.875rem; font-weight: 600 }
 
 @media (width < 40rem) {
   .levels { grid-template-columns: minmax(0, 1fr) }

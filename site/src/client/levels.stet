@@ -1,6 +1,7 @@
 import icons { Icon }
 import ../rules/bill { level_price }
 import ../rules/line { Level }
+import ../rules/preview { Preview }
 import ../rules/quote { Quote }
 import ../words { money }
 
@@ -15,8 +16,22 @@ pub view Levels(quote: Quote, on.pick: Level) {
         included = quote.offer.included(level)
         if included.is_empty() { <p class="muted">"Nothing is included yet."</p> }
         <ul>
-          for line in included { <li><Icon name={icons.check}/>{line.name}</li> }
+          for line in included {
+            <li>
+              <Icon name={icons.check}/>
+              if level == quote.level() and not quote.holds(line) {
+                <del>{line.name}</del>
+              } else {
+                {line.name}
+              }
+            </li>
+          }
         </ul>
+        if Preview.of(quote, :move_to(level)) is some(move) and not move.after.extras().is_empty() {
+          <p class="with-extras">
+            "{money(move.new_total)} with {move.after.extras().size.with_noun("extra", "extras")}"
+          </p>
+        }
       </article>
     }
   </div>

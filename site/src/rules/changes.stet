@@ -10,6 +10,7 @@ pub type Effect =
   | added
   | required_by(Text)
   | comes_with_level
+  | restored
   | becomes_included
   | becomes_extra
   | dropped
@@ -28,7 +29,7 @@ pub table Section | title: Str {
 
 pub fn Effect.section(self) -> Section {
   match self {
-    :added | :required_by(_) | :comes_with_level => :adds
+    :added | :required_by(_) | :comes_with_level | :restored => :adds
     :dropped | :replaced_by(_) | :conflicts_with(_) | :lacks(_) | :not_in_level => :drops
     :repriced => :reprices
     :becomes_included | :becomes_extra => :keeps
@@ -80,7 +81,7 @@ fn amount_on(quote: Quote, line: Line, work: Money) -> Money {
 
 fn effect_on(line: Line, before: Quote, after: Quote) -> Effect {
   (was_held, is_held) = (before.holds(line), after.holds(line))
-  if is_held and not was_held { return why_added(line, after) }
+  if is_held and not was_held { return why_added(line, before, after) }
   if was_held and not is_held { return why_dropped(line, before, after) }
 
   is_included = line.is_included(after.level())
@@ -88,8 +89,11 @@ fn effect_on(line: Line, before: Quote, after: Quote) -> Effect {
   if is_included { :becomes_included } else { :becomes_extra }
 }
 
-fn why_added(line: Line, after: Quote) -> Effect {
-  if line.is_included(after.level()) { return :comes_with_level }
+fn why_added(line: Line, before: Quote, after: Quote) -> Effect {
+  if line.is_included(after.level()) {
+    return if line.is_included(before.level()) { :restored } else { :comes_with_level }
+  }
+
   needy =
     after.scope().first_where(other => other.requires.any(id => line.covers(id))) else return :added
   :required_by(needy.name)
@@ -100,7 +104,7 @@ fn why_dropped(line: Line, before: Quote, after: Quote) -> Effect {
   if line.is_included(before.level()) or not line.is_extra(after.level()) { return :not_in_level }
 
   scope = after.scope()
-  if scope.first_where(other => line.conflicts_with(other)) is some(rival) {
+  if scope.first_where(other => line.is_blocked_by(other, after.level())) is some(rival) {
     return :conflicts_with(rival.name)
   }
 

@@ -67,6 +67,11 @@ pub fn Line.conflicts_with(self, other: Line) -> Bool {
     or other.replaces.has(@id)
 }
 
+// An included line isn't in the way of its own upgrade, since it steps aside for that.
+pub fn Line.is_blocked_by(self, other: Line, level: Level) -> Bool {
+  @conflicts_with(other) and not (other.is_included(level) and @covers(other.id))
+}
+
 pub fn is_covered(id: LineId, lines: [Line]) -> Bool { lines.any(line => line.covers(id)) }
 
 // Whether these lines can be sold together: none conflict, and each has all that it requires.

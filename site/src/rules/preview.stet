@@ -1,6 +1,6 @@
 // What the client is told about a wish before it's granted.
 import ./bill { Bill }
-import ./changes { Change, changes_between }
+import ./changes { Change, Section, changes_between }
 import ./choosing { Wish, grant }
 import ./line { Level, Line, is_covered }
 import ./price { Money }
@@ -30,6 +30,13 @@ pub fn Preview.side_effects(self) -> List<Change> {
   @changes.filter(change => change.effect.section() is :adds | :drops and not @is_asked_for(change))
 }
 
+// The names of the lines that it also adds, or also drops.
+pub fn Preview.also(self, section: Section) -> List<Text> {
+  @side_effects()
+    .filter(change => change.effect.section() == section)
+    .map(change => change.line.name)
+}
+
 fn Preview.is_asked_for(self, change: Change) -> Bool {
   match @wish {
     :add(id) | :drop(id) => change.line.id == id
@@ -48,8 +55,7 @@ pub fn obstacle_to(extra: Line, quote: Quote) -> Obstacle {
     return :covered_by(upgrade.name)
   }
 
-  if included.first_where(line => line.conflicts_with(extra) and not extra.covers(line.id))
-      is some(rival) {
+  if included.first_where(line => extra.is_blocked_by(line, quote.level())) is some(rival) {
     return :conflicts_with(rival.name)
   }
 
