@@ -45,3 +45,43 @@ h2 { font-size: 1.45rem }
 @media (prefers-reduced-motion: reduce) {
   * { animation: none !important; transition: none !important }
 }
+
+/* The bar along the top of both views. */
+.bar {
+  position: sticky;
+  top: 0;
+  z-index: 5;
+  display: grid;
+  grid-template-columns: minmax(0, 1fr) auto minmax(max-content, 1fr);
+  align-items: center;
+  gap: 0 1rem;
+  min-height: 3.5rem;
+  padding-inline: max(2rem, 50% - 37rem);
+  border-bottom: 1px solid var(--border);
+  background: var(--card);
+}
+
+.studio-name { overflow: hidden; font: 1.25rem var(--font-heading); text-overflow: ellipsis; white-space: nowrap }
+.bar .tools { display: flex; align-items: center; justify-content: end; gap: 0.35rem }
+.bar [role="tablist"] { align-self: stretch; border: 0; box-shadow: none }
+[role="tabpanel"] { margin: 0; padding: 0 }
+html { scroll-padding-block: 6.5rem 4.5rem }
+
+@media (width < 48rem) {
+  .bar { grid-template-columns: minmax(0, 1fr) auto; padding: 0.5rem 1rem 0 }
+  .bar [role="tablist"] { grid-area: 2 / 1 / auto / -1 }
+  .studio-name { font-size: 1.05rem }
+}
+
+@page { margin: 16mm 18mm }
+
+@media screen {
+  .on-paper { display: none }
+}
+
+/* The look would print an open dialog in place of the page, and a dialog may show a cost. */
+@media print {
+  body { background: none }
+  .on-screen { display: none !important }
+  .on-paper { display: block !important }
+}

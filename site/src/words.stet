@@ -12,6 +12,8 @@ pub fn money(amount: Money) -> Text {
   )
 }
 
+pub fn exact_money(amount: Money) -> Text { locale.money(amount, store.heading.currency.code) }
+
 pub fn signed(amount: Money) -> Text {
   if amount < 0 { "−{money(amount.abs())}" } else { "+{money(amount)}" }
 }

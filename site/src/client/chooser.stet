@@ -30,13 +30,7 @@ pub view Chooser() {
 
   <main class="chooser">
     <hgroup>
-      <p class="eyebrow">
-        if store.heading.client.is_blank() {
-          "Proposal"
-        } else {
-          "Proposal for {store.heading.client}"
-        }
-      </p>
+      <p class="eyebrow">{store.heading.addressed("Proposal")}</p>
       <h1>{store.heading.title()}</h1>
     </hgroup>
     <div class="choices">

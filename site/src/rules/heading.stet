@@ -27,3 +27,8 @@ pub Heading is Json
 pub fn Heading.title(self) -> Text {
   if @project.is_blank() { "Untitled project" } else { @project }
 }
+
+// Gives "Quote for Ostra", or just "Quote" if the client hasn't been named.
+pub fn Heading.addressed(self, document: Str) -> Text {
+  if @client.is_blank() { document } else { "{document} for {@client}" }
+}
