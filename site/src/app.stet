@@ -1,44 +1,46 @@
-import icons { Icon }
 import site
-import widgets/tabs
-import ./client/chooser { Chooser }
+import widgets/dialog
+import ./client/client { ClientView }
 import ./client/printout { Printout }
 import ./store
+import ./studio/studio { StudioView }
 
 const config = site.Config { base: "./" }
 
-table Screen | title: Str {
-  options    | "Options"
-  finished   | "Finished quote"
+// This isn't saved or kept in the address, so neither a reload nor Back can bring the costs up.
+var is_in_studio = false
+
+claim before enter_studio() { dialog.confirm returned true }
+
+fn enter_studio() {
+  @is_in_studio = true
+  Window.scroll("html", 0, 0)
 }
 
-var screen = Screen.options
+fn leave_studio() {
+  @is_in_studio = false
+  Window.scroll("html", 0, 0)
+}
+
+action ask_to_enter_studio() {
+  skip if running
+
+  detail =
+    "The studio view has your private costs and margins. Check that the client isn't looking."
+  if await dialog.confirm("Open the studio view?", detail: detail, accept: "Show costs") {
+    enter_studio()
+  }
+}
 
 view Page() {
+  <title>{store.heading.addressed("Quote")}</title>
   <div class="on-screen">
-    <header class="bar">
-      <strong class="studio-name">{store.heading.studio}</strong>
-      <tabs.Tabs
-        id="screens"
-        aria-label="Screens"
-        items={Screen.all}
-        selected={@screen}
-        on.select={@screen = value}
-      >
-        view label(tab) { {tab.title} }
-      </tabs.Tabs>
-      <div class="tools">
-        <button class="primary" on.click={Window.print()}>
-          <Icon name={icons.printer}/>"Print"
-        </button>
-      </div>
-    </header>
-    <tabs.Panel id="screens">
-      match @screen {
-        :options => <Chooser/>
-        :finished => <main><Printout heading={store.heading} quote={store.quote}/></main>
-      }
-    </tabs.Panel>
+    if @is_in_studio {
+      <StudioView on.leave={leave_studio()}/>
+    } else {
+      <ClientView on.leave={ask_to_enter_studio()}/>
+    }
+    <dialog.ConfirmDialog/>
   </div>
 
   // Whatever is on the screen, this is all that a printer gets.

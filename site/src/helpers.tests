@@ -1,4 +1,4 @@
-import test_tabs { BrowserTab, css }
+import test_tabs { BrowserTab, css, open_tab }
 
 pub fn total(tab: BrowserTab) -> Text { tab.texts(css(".summary .total .amount")).join(" ") }
 
@@ -15,4 +15,18 @@ pub fn changes_in(tab: BrowserTab, element: Str) -> List<Text> {
 pub fn click_and_accept(tab: BrowserTab, target: Str) {
   tab.click(target)
   tab.click("Make these changes")
+}
+
+pub fn open_studio() -> BrowserTab {
+  tab = open_tab("/")
+  tab.click("Studio view")
+  tab.click("Show costs")
+  tab
+}
+
+// The cells that follow a line's name in the studio's table.
+pub fn table_row(tab: BrowserTab, name: Str) -> Text? {
+  cells = tab.texts(css(".lines tbody td, .lines tbody th"))
+  at = try cells.find_where(cell => cell == name)
+  cells[at + 1..at + 7].join(" | ")
 }

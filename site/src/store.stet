@@ -12,3 +12,6 @@ pub live heading = @saved.value.heading
 pub fn choose(wish: Wish) {
   @saved.change(project => if grant(project.quote, wish) is some(next) { project.quote = next })
 }
+
+// This has the costs in it, so package.stet lets only the studio's files call it.
+pub fn private_project() -> Project { @saved.value }

@@ -5,6 +5,8 @@ import ../rules/line { LineId }
 import ../rules/price { Price }
 import ../rules/quote { Quote }
 
-// A line that has no entry in `costs` hasn't been costed yet.
-pub data Project { heading: Heading, quote: Quote, costs: Map<LineId, Price> }
+// A line that has no entry hasn't been costed yet.
+pub type Costs = Map<LineId, Price>
+
+pub data Project { heading: Heading, quote: Quote, costs: Costs }
 pub Project is Json

@@ -1,0 +1,49 @@
+import json
+import test_tabs { BrowserTab, open_tab }
+import ./helpers { open_studio }
+import ./private/sample { sample_project }
+import ./rules/price { Price }
+
+with test_tabs
+
+// All that a client sees in a meeting: the options, a preview and the finished quote.
+fn meeting(tab: BrowserTab) -> List<Text> {
+  var screens: List<Text> = [tab.screen()]
+  for step in ["Rush delivery", "Online shop", "Make these changes", "Full", "Finished quote"] {
+    tab.click(step)
+    screens.push(tab.screen())
+  }
+
+  screens
+}
+
+test "the client sees just the same, whatever the costs are" {
+  var project = sample_project()
+  for line in project.quote.offer.lines { project.costs[line.id] = Price.fixed(777) }
+  other = open_tab("/", browser: "other")
+  other.store(:local, "project", json.encode(project))
+  expect meeting(other) == meeting(open_tab("/"))
+
+  other.click("Studio view")
+  other.click("Show costs")
+  expect other.is_visible("$777")
+}
+
+test "costs show only after a yes, and are gone after a reload" {
+  tab = open_studio()
+  expect tab.is_visible("$650")
+  tab.reload()
+  expect not tab.is_visible("$650")
+  tab.click("Studio view")
+  expect not tab.is_visible("$650")
+  tab.click("Cancel")
+  expect not tab.is_visible("$650")
+}
+
+test "printing from the studio view gives the client's printout" {
+  client = open_tab("/", browser: "other")
+  client.set_printing(true)
+  tab = open_studio()
+  tab.set_printing(true)
+  expect tab.is_visible("$10,560.00") and tab.screen() == client.screen()
+}

@@ -1,0 +1,37 @@
+// What the studio would earn.
+import ../rules/bill { Bill }
+import ../rules/price { Money, Price }
+import ../rules/quote { Quote }
+import ./project { Costs }
+
+// `uncosted` counts the lines that have no cost yet, which make the profit look better than it is.
+pub data Margin { price: Money, cost: Money, uncosted: Int }
+
+pub fn Margin.of(quote: Quote, costs: Costs) -> Margin {
+  bill = Bill.of(quote)
+  scope = quote.scope()
+  known = scope.filter_map(line => costs.get(line.id))
+  cost = known.sum(it => it.on(bill.work))
+  Margin { price: bill.total, cost, uncosted: scope.size - known.size }
+}
+
+pub fn Margin.profit(self) -> Money { @price - @cost }
+
+pub fn Margin.share(self) -> F64? { share_kept(@price.units, @cost.units) }
+
+// One line's margin, if its price and its cost are of a kind that can be compared.
+pub fn line_margin(price: Price, cost: Price) -> F64? {
+  match (price, cost) {
+    (:fixed(charged), :fixed(spent)) => share_kept(charged.units, spent.units)
+    (:percent(charged), :percent(spent)) => share_kept(charged.units, spent.units)
+    else => none
+  }
+}
+
+fn share_kept(charged: Int, spent: Int) -> F64? {
+  if charged == 0 { none } else { F64(charged - spent) / F64(charged) }
+}
+
+expect line_margin(:fixed(200), :fixed(150)) == 0.25
+expect line_margin(:percent(10), :percent(15)) == -0.5
+expect line_margin(:fixed(0), :fixed(10)) is none
