@@ -1,0 +1,114 @@
+// A line and its cost while they're being typed, when they may be incomplete or wrong.
+import unicode
+import ../rules/choosing { under_offer }
+import ../rules/editing { unused_id, with_line, without_line }
+import ../rules/line { Line, LineId, Roles }
+import ../rules/offer { Offer }
+import ../rules/price { Amount, Money, Percent, Price, Rate }
+import ./project { Project }
+
+pub table Pricing | title: Str {
+  fixed           | "A fixed sum"
+  percent         | "A percentage"
+}
+
+// A new line has no id until it's saved.
+pub data LineForm {
+  id: LineId? = none,
+  name: Text = "",
+  detail: Text = "",
+  pricing: Pricing = :fixed,
+  price: Amount? = none,
+  cost: Amount? = none,
+  roles: Roles = Roles {},
+  requires: List<LineId> = [],
+  replaces: List<LineId> = [],
+  excludes: List<LineId> = [],
+}
+
+pub data Refusal { message: Text }
+
+pub fn LineForm.of(line: Line, cost: Price?) -> LineForm {
+  LineForm {
+    id: line.id,
+    name: line.name,
+    detail: line.detail,
+    pricing: if line.price is :percent(_) { :percent } else { :fixed },
+    price: figure_of(line.price),
+    cost: cost.map(it => figure_of(it)),
+    roles: line.roles,
+    requires: line.requires,
+    replaces: line.replaces,
+    excludes: line.excludes,
+  }
+}
+
+// Returns the project with this line saved in it, or fails with a Refusal.
+pub fn LineForm.saved_in(self, project: Project) -> Project {
+  line = @line(project.quote.offer)
+  var costs = copy project.costs
+  match @cost {
+    some(figure) => costs[line.id] = @price_of(figure)
+    none => _ = costs.swap_remove(line.id)
+  }
+
+  offer = with_line(project.quote.offer, line) catch flaw {
+    fail Refusal { message: flaw.message() }
+  }
+
+  Project { ..project, quote: under_offer(project.quote, offer), costs }
+}
+
+// Returns the project without this line, or fails with a Refusal.
+pub fn deleted_from(project: Project, id: LineId) -> Project {
+  offer = without_line(project.quote.offer, id) catch flaw {
+    fail Refusal { message: flaw.message() }
+  }
+
+  var costs = copy project.costs
+  _ = costs.swap_remove(id)
+  Project { ..project, quote: under_offer(project.quote, offer), costs }
+}
+
+fn LineForm.line(self, offer: Offer) -> Line {
+  name = unicode.trim(@name)
+  if name.is_empty() { fail Refusal { message: "Give the line a name." } }
+  if offer.lines.any(
+    other => other.id != @id and unicode.name_key(other.name) == unicode.name_key(name)
+  ) {
+    fail Refusal { message: "Another line is already called {name}." }
+  }
+
+  named = @requires + @replaces + @excludes
+  if offer.names(named.filter(id => named.count(other => other == id) > 1)).first() is some(twice) {
+    fail Refusal {
+      message: "{twice} can be required, replaced or excluded, but only one of those.",
+    }
+  }
+
+  figure = @price else fail Refusal { message: "Give the line a price, even if it's 0." }
+  Line {
+    id: @id else unused_id(offer),
+    name,
+    detail: unicode.trim(@detail),
+    price: @price_of(figure),
+    roles: @roles,
+    requires: @requires,
+    replaces: @replaces,
+    excludes: @excludes,
+  }
+}
+
+fn LineForm.price_of(self, figure: Amount) -> Price {
+  if @pricing == :fixed { return :fixed(figure) }
+  rate = Percent.of(Rate.units(figure.units))
+    else fail Refusal { message: "A percentage can't be over 100." }
+  :percent(rate)
+}
+
+fn figure_of(price: Price) -> Amount {
+  match price {
+    :fixed(amount) => amount
+    :percent(rate) => Money.units(rate.units)
+  }
+}

@@ -1,0 +1,28 @@
+import ./sample { sample_project }
+
+fn refusal_of(form: LineForm) -> Text? {
+  _ = form.saved_in(sample_project()) catch refusal { return refusal.message }
+  none
+}
+
+test "saving a line untouched changes nothing" {
+  project = sample_project()
+  for line in project.quote.offer.lines {
+    expect LineForm.of(line, project.costs.get(line.id)).saved_in(project) == project
+  }
+}
+
+test "a form that's incomplete or contradicts itself is refused" {
+  form = LineForm { name: "Signage", price: 101 }
+  expect refusal_of(form) is none
+  expect refusal_of(LineForm { ..form, name: "  " }) == "Give the line a name."
+  expect refusal_of(LineForm { ..form, name: " logo" }) == "Another line is already called logo."
+  expect refusal_of(LineForm { ..form, price: none }) == "Give the line a price, even if it's 0."
+  expect refusal_of(LineForm { ..form, pricing: :percent }) == "A percentage can't be over 100."
+  expect refusal_of(LineForm { ..form, requires: [1], excludes: [1] })
+    == "Logo can be required, replaced or excluded, but only one of those."
+}
+
+test "a deleted line's cost is deleted too" {
+  expect sample_project().costs.has(13) and not deleted_from(sample_project(), 13).costs.has(13)
+}

@@ -1,0 +1,68 @@
+// The studio's changes to an offer. Each fails with a Flaw if it would leave a level unsellable.
+import ./line { Level, Line, LineId }
+import ./offer { Offer }
+
+pub fn unused_id(offer: Offer) -> LineId { (offer.lines.map(line => line.id).max() else 0) + 1 }
+
+// Adds the line, or puts it in the place of the one that has its id.
+pub fn with_line(offer: Offer, line: Line) -> Offer {
+  var lines = copy offer.lines
+  at = lines.find_where(other => other.id == line.id) else lines.size
+  if at == lines.size { lines.push(line) } else { lines[at] = line }
+
+  forget_missing_lines(edit lines)
+  inherit_replacements(edit lines)
+  upgrade = copy lines[at]
+  make_room_for(upgrade, edit lines)
+  Offer(lines)
+}
+
+// The rules that name the line go with it.
+pub fn without_line(offer: Offer, id: LineId) -> Offer {
+  var lines = offer.lines.filter(line => line.id != id)
+  forget_missing_lines(edit lines)
+  Offer(lines)
+}
+
+fn forget_missing_lines(edit lines: List<Line>) {
+  ids = lines.map(line => line.id)
+  for edit line in lines {
+    line.requires.retain(id => ids.has(id))
+    line.replaces.retain(id => ids.has(id))
+    line.excludes.retain(id => ids.has(id))
+  }
+}
+
+// An upgrade of an upgrade replaces the original too, or else a client could be sold both.
+fn inherit_replacements(edit lines: List<Line>) {
+  for at in 0..lines.size {
+    replaced = all_replaced_by(lines[at], lines)
+    edit line = lines[at]
+    line.requires.retain(id => not replaced.has(id))
+    line.excludes.retain(id => not replaced.has(id))
+    line.replaces = replaced
+  }
+}
+
+fn all_replaced_by(line: Line, lines: [Line]) -> List<LineId> {
+  var found = List<LineId>(), waiting = line.replaces.reversed()
+  while waiting.pop() is some(id) {
+    if id == line.id or found.has(id) { continue }
+    found.push(id)
+    for other in lines {
+      if other.id == id { waiting.extend(other.replaces) }
+    }
+  }
+
+  found
+}
+
+// A level that includes an upgrade stops including the plain version.
+fn make_room_for(upgrade: Line, edit lines: List<Line>) {
+  for edit line in lines {
+    if not upgrade.replaces.has(line.id) { continue }
+    for level in Level.all {
+      if upgrade.is_included(level) and line.is_included(level) { line.roles.set(level, :absent) }
+    }
+  }
+}

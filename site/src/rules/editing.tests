@@ -1,0 +1,48 @@
+import ./helpers { ids, make_line, quote_of }
+import ./line { Roles }
+import ./offer { Flaw }
+
+test "a changed line keeps its place, and a new one goes last" {
+  offer = Offer([make_line(5), make_line(2)])
+  changed = make_line(5, price: :fixed(7))
+  expect with_line(offer, changed).lines == [changed, make_line(2)]
+  expect ids(with_line(offer, make_line(unused_id(offer))).lines) == [5, 2, 6]
+}
+
+test "an upgrade of an upgrade replaces the original, whichever rule came first" {
+  (plain, better) = (make_line(1, role: :included), make_line(2, replaces: [1]))
+  best = make_line(3, replaces: [2])
+  offer = if each(true, false) {
+    with_line(Offer([plain, better]), best)
+  } else {
+    with_line(Offer([plain, make_line(2), best]), better)
+  }
+
+  expect ids(quote_of(offer.lines, picked: [3]).scope()) == [3]
+}
+
+test "lines that replace each other don't replace themselves" {
+  offer = with_line(Offer([make_line(1, replaces: [2]), make_line(2)]), make_line(2, replaces: [1]))
+  expect offer.lines == [make_line(1, replaces: [2]), make_line(2, replaces: [1])]
+}
+
+test "including an upgrade takes the plain version out of just that level" {
+  upgrade = Line { ..make_line(2, replaces: [1]), roles: Roles { full: :included } }
+  offer = with_line(Offer([make_line(1, role: :included)]), upgrade)
+  expect offer.lines[0].roles == Roles { basic: :included, standard: :included, full: :absent }
+}
+
+test "a deleted line takes its rules with it" {
+  others = [make_line(2, requires: [1]), make_line(3, replaces: [1]), make_line(4, excludes: [1])]
+  offer = without_line(Offer([make_line(1)] + others), 1)
+  expect offer.lines == [make_line(2), make_line(3), make_line(4)]
+}
+
+test "an upgrade that a level relies on can't be deleted" {
+  offer = Offer([
+    make_line(1, role: :absent),
+    make_line(2, role: :included, replaces: [1]),
+    make_line(3, role: :included, requires: [1]),
+  ])
+  expect without_line(offer, 2) fails Flaw.unmet(:basic, "L3", "L1")
+}
