@@ -40,10 +40,11 @@ test "costs show only after a yes, and are gone after a reload" {
   expect not tab.is_visible("$650")
 }
 
-test "printing from the studio view gives the client's printout" {
+test "printing from the studio view gives the client's printout, even with a line open" {
   client = open_tab("/", browser: "other")
   client.set_printing(true)
   tab = open_studio()
+  if each(false, true) { tab.click("Edit Logo") }
   tab.set_printing(true)
   expect tab.is_visible("$10,560.00") and tab.screen() == client.screen()
 }

@@ -1,4 +1,4 @@
-import test_tabs { BrowserTab, css, open_tab }
+import test_tabs { BrowserTab, css, open_tab, role }
 
 pub fn total(tab: BrowserTab) -> Text { tab.texts(css(".summary .total .amount")).join(" ") }
 
@@ -29,4 +29,9 @@ pub fn table_row(tab: BrowserTab, name: Str) -> Text? {
   cells = tab.texts(css(".lines tbody td, .lines tbody th"))
   at = try cells.find_where(cell => cell == name)
   cells[at + 1..at + 7].join(" | ")
+}
+
+pub fn pick_line(tab: BrowserTab, rule: Str, name: Str) {
+  tab.type(role(:field, rule), name)
+  tab.click(role(:option, name))
 }

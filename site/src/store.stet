@@ -15,3 +15,8 @@ pub fn choose(wish: Wish) {
 
 // This has the costs in it, so package.stet lets only the studio's files call it.
 pub fn private_project() -> Project { @saved.value }
+
+// The same limit applies here, since `revised` is given the costs.
+pub fn revise<E>(revised: pure fn(Project) -> Project fails E) fails E {
+  @saved.change(project => project = revised(project))
+}

@@ -1,4 +1,5 @@
 import fields
+import icons { Icon }
 import locale
 import extra/data_table { column }
 import ../private/margin { line_margin }
@@ -33,7 +34,7 @@ fn row_of(line: Line, costs: Costs) -> Row {
   }
 }
 
-pub view LinesTable(lines: [Line], costs: Costs) {
+pub view LinesTable(lines: [Line], costs: Costs, on.open: LineId) {
   // Prices and costs mix sums with percentages, so they have no order to sort by.
   live columns = [
     column("name", "Line", cell_class: "wrap"),
@@ -43,6 +44,7 @@ pub view LinesTable(lines: [Line], costs: Costs) {
     column("price", "Price", sortable: false, numeric: true),
     column("cost", "Cost", sortable: false, numeric: true),
     column("margin", "Margin"),
+    data_table.actions_column("Edit"),
   ]
   live rows = lines.map(line => row_of(line, costs))
   live table = data_table.table(@rows, row => "{row.id}", @columns, is_paged: false)
@@ -55,6 +57,14 @@ pub view LinesTable(lines: [Line], costs: Costs) {
   >
     view cell(row, field) {
       match field {
+        "name" => <button
+          class="plain row-link"
+          aria-label="Edit {row.name}"
+          on.click={on.open(row.id)}
+        >
+          {row.name}
+        </button>
+        "actions" => <Icon name={icons.pencil}/>
         "basic" => <RoleBadge role={row.basic}/>
         "standard" => <RoleBadge role={row.standard}/>
         "full" => <RoleBadge role={row.full}/>

@@ -9,6 +9,8 @@ main { display: grid; grid-template-columns: minmax(0, 1fr); gap: 1.25rem }
 main header { display: flex; flex-wrap: wrap; align-items: center; gap: 0.5rem }
 main header > :first-child { margin-inline-end: auto }
 .panel header { margin-bottom: 0.75rem }
+.panel { --background: var(--card) }
+h2 { margin: 0 }
 
 @media (width < 48rem) {
   .bar { padding-block: 0 }

@@ -1,11 +1,22 @@
 // The seller's view, which is the only one that shows costs.
 import icons { Icon }
+import widgets/toasts
+import ../private/line_form { LineForm }
+import ../rules/line { LineId }
 import ../store
+import ./line_editor { LineEditor }
 import ./lines_table { LinesTable }
 import ./margins { Margins }
 
 pub view StudioView(on.leave) {
+  var editing: LineForm? = none
+
   live project = store.private_project()
+
+  fn open_line(id: LineId) {
+    line = store.quote.offer.line(id) else return
+    @editing = LineForm.of(line, @project.costs.get(id))
+  }
 
   <header class="bar dark">
     <strong class="studio-name">"Studio view"</strong>
@@ -25,8 +36,19 @@ pub view StudioView(on.leave) {
     <section class="panel">
       <header>
         <h2>"Lines"</h2>
+        <button class="primary" on.click={@editing = LineForm {}}>
+          <Icon name={icons.plus}/>"Add a line"
+        </button>
       </header>
-      <LinesTable lines={store.quote.offer.lines} costs={@project.costs}/>
+      <LinesTable
+        lines={store.quote.offer.lines}
+        costs={@project.costs}
+        on.open={open_line(value)}
+      />
     </section>
   </main>
+  if @editing is some(initial) {
+    <LineEditor initial={initial} on.close={@editing = none}/>
+  }
+  <toasts.ToastList/>
 }

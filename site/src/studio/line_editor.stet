@@ -1,0 +1,140 @@
+import locale
+import widgets/dialog
+import widgets/toasts
+import ../private/line_form { LineForm, Pricing, deleted_from }
+import ../rules/line { Level, Line, LineId, Role, Roles }
+import ../store
+import ./line_picker { LinePicker }
+
+pub view LineEditor(initial: LineForm, on.close) {
+  var entry = initial
+  var problem = ""
+
+  live others = store.quote.offer.lines.filter(line => line.id != initial.id)
+
+  // A problem is about what was in the form when it was sent.
+  task clear_problem {
+    restart on @entry
+
+    @problem = ""
+  }
+
+  fn save() {
+    (typed, had) = (copy @entry, store.quote.extras())
+    store.revise(project => typed.saved_in(project)) catch refusal {
+      @problem = refusal.message
+      return
+    }
+
+    report_lost_extras(had)
+    on.close()
+  }
+
+  fn delete(id: LineId) {
+    had = store.quote.extras()
+    store.revise(project => deleted_from(project, id)) catch refusal {
+      @problem = refusal.message
+      return
+    }
+
+    report_lost_extras(had)
+    on.close()
+  }
+
+  action ask_to_close() {
+    skip if running
+
+    if @entry == initial
+        or await dialog.confirm(
+          "Discard your changes?",
+          accept: "Discard",
+          decline: "Keep editing",
+        ) {
+      await on.close()
+    }
+  }
+
+  <dialog.Sheet
+    side={:right}
+    class="editor"
+    aria-labelledby="editor-title"
+    on.close={ask_to_close()}
+  >
+    <form on.submit={save()}>
+      <h2 id="editor-title">
+        if initial.id is none { "New line" } else { "Edit line" }
+      </h2>
+      <label>"Name" <input autofocus value={edit @entry.name}/></label>
+      <label>"Description for the client" <input value={edit @entry.detail}/></label>
+      <PriceFields entry={edit @entry}/>
+      <RoleFields roles={edit @entry.roles}/>
+      <LinePicker
+        label="Requires"
+        hint="These are added with it."
+        lines={@others}
+        ids={edit @entry.requires}
+      />
+      <LinePicker
+        label="Replaces"
+        hint="It stands in for these, and for whatever they replace."
+        lines={@others}
+        ids={edit @entry.replaces}
+      />
+      <LinePicker
+        label="Excludes"
+        hint="These are never sold with it."
+        lines={@others}
+        ids={edit @entry.excludes}
+      />
+      <div class="actions">
+        if not @problem.is_empty() { <p class="alert danger" role="alert">{@problem}</p> }
+        if initial.id is some(id) {
+          <button type="button" class="ghost delete" on.click={delete(id)}>"Delete line"</button>
+        }
+        <button type="button" on.click={on.close()}>"Cancel"</button>
+        <button class="primary">"Save line"</button>
+      </div>
+    </form>
+  </dialog.Sheet>
+}
+
+view PriceFields(edit entry: LineForm) {
+  live unit: Text = if @entry.pricing == :percent { "%" } else { store.heading.currency.code }
+
+  <div class="thirds">
+    <label>
+      "Priced as"
+      <select value={edit @entry.pricing}>
+        for pricing in Pricing.all { <option value={pricing.name}>{pricing.title}</option> }
+      </select>
+    </label>
+    <label>"Price ({@unit})" <input inputmode="decimal" value={edit @entry.price}/></label>
+    <label>"Private cost ({@unit})" <input inputmode="decimal" value={edit @entry.cost}/></label>
+    if @entry.pricing == :percent {
+      <small class="muted">
+        "Both are percentages of the price of all the fixed-price work on the quote."
+      </small>
+    }
+  </div>
+}
+
+view RoleFields(edit roles: Roles) {
+  <div class="thirds">
+    for level in Level.all {
+      <label>
+        "In {level.title}"
+        <select value={@roles.at(level)} on.change={@roles.set(level, value)}>
+          for role in Role.all { <option value={role.name}>{role.title}</option> }
+        </select>
+      </label>
+    }
+  </div>
+}
+
+fn report_lost_extras(had: [Line]) {
+  scope = store.quote.scope()
+  lost = had.filter(line => not scope.any(held => held.id == line.id)).map(line => line.name)
+  if not lost.is_empty() {
+    toasts.show("That took {locale.list(lost)} off the client's quote.", kind: :warning)
+  }
+}

@@ -1,0 +1,65 @@
+import test_tabs { css, open_tab }
+import ../helpers { click_and_accept, open_studio, pick_line, table_row, ticked, total }
+
+with test_tabs
+
+test "a new line reaches the client with its price and its rule" {
+  tab = open_studio()
+  tab.click("Add a line")
+  tab.type("Name", "Signage")
+  tab.type("Price (USD)", "900.50")
+  tab.type("Private cost (USD)", "600")
+  tab.type("In Basic", "Not offered")
+  pick_line(tab, "Requires", "Packaging")
+  tab.click("Save line")
+  expect table_row(tab, "Signage") == "Not offered | Extra | Extra | $900.50 | $600 | 33%"
+
+  tab.click("Client view")
+  click_and_accept(tab, "Signage")
+  expect ticked(tab) == ["Packaging", "Signage"] and total(tab) == "$13,970.55"
+}
+
+test "an edit that would break a level is refused, and stays in the form" {
+  tab = open_studio()
+  tab.click("Edit Online shop")
+  tab.type("In Basic", "Included")
+  tab.click("Save line")
+  expect tab.texts(css(".editor .alert"))
+    == ["Basic would include Online shop without Multi-page site, which it requires."]
+
+  tab.press("escape")
+  tab.click("Keep editing")
+  expect tab.value("In Basic") == "included"
+  tab.press("escape")
+  tab.click("Discard")
+  expect table_row(tab, "Online shop") == "Extra | Extra | Extra | $3,800 | $2,300 | 39%"
+}
+
+test "a cost that can't be read isn't saved, and a blank one is flagged" {
+  tab = open_studio()
+  tab.click("Edit Logo")
+  tab.type("Private cost (USD)", "-5")
+  tab.click("Save line")
+  expect tab.is_visible("Edit line")
+  tab.type("Private cost (USD)", "")
+  tab.click("Save line")
+  expect tab.texts(css(".margin small")) == ["1 line has no cost yet."]
+}
+
+test "a client's ticks during an edit are kept, unless the edit rules them out" {
+  (studio, client) = (open_studio(), open_tab("/"))
+  studio.click("Edit Packaging")
+  pick_line(studio, "Excludes", "Launch film")
+  for extra in ["Stock images", "Launch film", "Packaging"] { client.click(extra) }
+  studio.click("Save line")
+  expect studio.is_visible("That took Launch film off the client's quote.")
+  expect ticked(client) == ["Stock images", "Packaging"]
+}
+
+test "deleting a line reprices the levels" {
+  tab = open_studio()
+  tab.click("Edit Project management")
+  expect tab.value("Price (%)") == "10.00"
+  tab.click("Delete line")
+  expect tab.texts(css(".margin .price")) == ["$5,400", "$9,600", "$16,200", "$9,600"]
+}

@@ -1,0 +1,24 @@
+import text_search
+import widgets/combobox { MultiSelect, Option }
+import ../rules/line { Line, LineId }
+
+// Picks some of `lines` by name, for one kind of rule.
+pub view LinePicker(label: Str, hint: Str, lines: [Line], edit ids: List<LineId>) {
+  var search = ""
+
+  live chosen = @ids.filter_map(id => lines.first_where(line => line.id == id))
+  live matches = lines.filter(line => text_search.contains(line.name, @search))
+
+  <div class="picker">
+    <span><strong>"{label} "</strong><small class="muted">{hint}</small></span>
+    <MultiSelect
+      aria-label={label}
+      chosen={@chosen.map(option_for)}
+      options={@matches.map(option_for)}
+      on.search={@search = value}
+      on.change={@ids = value.filter_map(option => option.value.to_int())}
+    />
+  </div>
+}
+
+fn option_for(line: Line) -> Option { Option { value: "{line.id}", label: line.name } }
