@@ -12,6 +12,12 @@ main header > :first-child { margin-inline-end: auto }
 .panel { --background: var(--card) }
 h2 { margin: 0 }
 
+.workbench { display: grid; grid-template-columns: minmax(0, 1fr); align-items: start; gap: 0.75rem }
+
+@media (width >= 68rem) {
+  .workbench { grid-template-columns: minmax(0, 1fr) 21rem }
+}
+
 @media (width < 48rem) {
   .bar { padding-block: 0 }
   .caution { display: none }

@@ -7,6 +7,7 @@ import ../store
 import ./line_editor { LineEditor }
 import ./lines_table { LinesTable }
 import ./margins { Margins }
+import ./rule_map { DeadEnds, RuleMap }
 
 pub view StudioView(on.leave) {
   var editing: LineForm? = none
@@ -33,19 +34,26 @@ pub view StudioView(on.leave) {
       <h1>{store.heading.title()}</h1>
     </hgroup>
     <Margins quote={store.quote} costs={@project.costs}/>
-    <section class="panel">
-      <header>
-        <h2>"Lines"</h2>
-        <button class="primary" on.click={@editing = LineForm {}}>
-          <Icon name={icons.plus}/>"Add a line"
-        </button>
-      </header>
-      <LinesTable
-        lines={store.quote.offer.lines}
-        costs={@project.costs}
-        on.open={open_line(value)}
-      />
-    </section>
+    <div class="workbench">
+      <section class="panel">
+        <header>
+          <h2>"Lines"</h2>
+          <button class="primary" on.click={@editing = LineForm {}}>
+            <Icon name={icons.plus}/>"Add a line"
+          </button>
+        </header>
+        <LinesTable
+          lines={store.quote.offer.lines}
+          costs={@project.costs}
+          on.open={open_line(value)}
+        />
+      </section>
+      <section class="panel">
+        <header><h2>"Rules"</h2></header>
+        <RuleMap offer={store.quote.offer} on.open={open_line(value)}/>
+        <DeadEnds offer={store.quote.offer}/>
+      </section>
+    </div>
   </main>
   if @editing is some(initial) {
     <LineEditor initial={initial} on.close={@editing = none}/>

@@ -19,3 +19,37 @@ test "the table has each line's roles, price, cost and margin" {
   expect table_row(tab, "Launch film") == "Not offered | Extra | Extra | $2,900 | $1,980 | 32%"
   expect table_row(tab, "Rush delivery") == "Extra | Extra | Extra | 15% | 9% | 40%"
 }
+
+test "the map has an arc for each rule, between the right rows" {
+  tab = open_studio()
+  rules = [
+    "Identity system replaces Logo",
+    "Multi-page site replaces One-page site",
+    "Online shop requires Multi-page site",
+    "Online shop requires Photography",
+    "Subscriptions requires Online shop",
+    "Stock images excludes Photography",
+    "Brand guidelines requires Identity system",
+    "Packaging requires Logo",
+    "Rush delivery excludes Online shop",
+    "Rush delivery excludes Launch film",
+  ]
+  expect tab.count(css(".map g")) == rules.size
+  for rule in rules { expect tab.count(css("g[aria-label='{rule}']")) == 1 }
+
+  names = tab.texts(css(".map button"))
+  expect names.size == 12 and names[0] == "Logo" and names[9] == "Packaging"
+  arc = "g[aria-label='Packaging requires Logo']"
+  expect tab.attribute(css("{arc} .arc"), "d") == "M9 323 H20 A88 153 0 0 0 20 17 H10"
+  expect tab.attribute(css("{arc} .arrow"), "d") == "M9 17 l9 -4.5 v9 z"
+}
+
+test "the studio is told of an extra that nobody can pick, until that's mended" {
+  tab = open_studio()
+  expect tab.texts(css(".dead-end"))
+    == ["Stock images can't be picked in Full. Can't go with Photography, which Full includes."]
+  tab.click(css(".map button", text: "Stock images"))
+  tab.type("In Full", "Not offered")
+  tab.click("Save line")
+  expect tab.count(css(".dead-end")) == 0
+}
