@@ -1,24 +1,40 @@
 import site
 import widgets/dialog
+import widgets/shortcuts
+import widgets/tooltips
 import ./client/client { ClientView }
 import ./client/printout { Printout }
-import ./store
+import ./store { Side }
 import ./studio/studio { StudioView }
 
 const config = site.Config { base: "./" }
 
 // This isn't saved or kept in the address, so neither a reload nor Back can bring the costs up.
-var is_in_studio = false
+var side = Side.client
+
+type Shortcut = undo | redo
+
+const commands = [
+  shortcuts.Command { id: Shortcut.undo, label: "Undo", keys: "mod+z" },
+  shortcuts.Command { id: Shortcut.redo, label: "Redo", keys: "mod+shift+z" },
+]
+
+fn run(shortcut: Shortcut) {
+  match shortcut {
+    :undo => store.undo_step(@side)
+    :redo => store.redo_step(@side)
+  }
+}
 
 claim before enter_studio() { dialog.confirm returned true }
 
 fn enter_studio() {
-  @is_in_studio = true
+  @side = :studio
   Window.scroll("html", 0, 0)
 }
 
 fn leave_studio() {
-  @is_in_studio = false
+  @side = :client
   Window.scroll("html", 0, 0)
 }
 
@@ -33,14 +49,20 @@ action ask_to_enter_studio() {
 }
 
 view Page() {
+  var keys = shortcuts.Listener()
+
   <title>{store.heading.addressed("Quote")}</title>
-  <div class="on-screen">
-    if @is_in_studio {
+  <div
+    class="on-screen"
+    on.keydown={if @keys.press(event, commands) is some(shortcut) { run(shortcut) }}
+  >
+    if @side == :studio {
       <StudioView on.leave={leave_studio()}/>
     } else {
       <ClientView on.leave={ask_to_enter_studio()}/>
     }
     <dialog.ConfirmDialog/>
+    <tooltips.Tooltips/>
   </div>
 
   // Whatever is on the screen, this is all that a printer gets.

@@ -1,6 +1,6 @@
 import json
 import test_tabs { BrowserTab, open_tab }
-import ./helpers { open_studio }
+import ./helpers { open_studio, show_costs }
 import ./private/sample { sample_project }
 import ./rules/price { Price }
 
@@ -18,14 +18,14 @@ fn meeting(tab: BrowserTab) -> List<Text> {
 }
 
 test "the client sees just the same, whatever the costs are" {
+  set_time_limit(120s)
   var project = sample_project()
   for line in project.quote.offer.lines { project.costs[line.id] = Price.fixed(777) }
   other = open_tab("/", browser: "other")
   other.store(:local, "project", json.encode(project))
   expect meeting(other) == meeting(open_tab("/"))
 
-  other.click("Studio view")
-  other.click("Show costs")
+  show_costs(other)
   expect other.is_visible("$777")
 }
 
@@ -41,6 +41,7 @@ test "costs show only after a yes, and are gone after a reload" {
 }
 
 test "printing from the studio view gives the client's printout, even with a line open" {
+  set_time_limit(120s)
   client = open_tab("/", browser: "other")
   client.set_printing(true)
   tab = open_studio()

@@ -19,9 +19,13 @@ pub fn click_and_accept(tab: BrowserTab, target: Str) {
 
 pub fn open_studio() -> BrowserTab {
   tab = open_tab("/")
+  show_costs(tab)
+  tab
+}
+
+pub fn show_costs(tab: BrowserTab) {
   tab.click("Studio view")
   tab.click("Show costs")
-  tab
 }
 
 // The cells that follow a line's name in the studio's table.

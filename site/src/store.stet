@@ -1,22 +1,54 @@
 // The open project, which is saved in the browser and is the same in every tab.
 import storage
+import extra/undo { History }
 import ./private/project { Project }
 import ./private/sample { sample_project }
 import ./rules/choosing { Wish, grant }
 
-live saved = storage.slot<Project>("project", sample_project())
+pub type Side = client | studio
+
+// Undo would erase another tab's change, so there's nothing to undo after one.
+live saved = storage.slot<Project>("project", sample_project(), on.outside_change: @history.clear())
+
+// The history has only one side's steps at a time, so a client can't undo the studio's edits.
+var history = History<Project>.new(max_steps: 100)
+var last_to_act = Side.client
 
 pub live quote = @saved.value.quote
 pub live heading = @saved.value.heading
 
 pub fn choose(wish: Wish) {
-  @saved.change(project => if grant(project.quote, wish) is some(next) { project.quote = next })
+  change(:client, project => Project {
+    ..project,
+    quote: grant(project.quote, wish) else project.quote,
+  })
 }
 
 // This has the costs in it, so package.stet lets only the studio's files call it.
 pub fn private_project() -> Project { @saved.value }
 
 // The same limit applies here, since `revised` is given the costs.
-pub fn revise<E>(revised: pure fn(Project) -> Project fails E) fails E {
-  @saved.change(project => project = revised(project))
+pub fn revise<E>(revised: pure fn(Project) -> Project fails E) fails E { change(:studio, revised) }
+
+pub fn can_undo(side: Side) -> Bool { side == @last_to_act and @history.can_undo() }
+
+pub fn can_redo(side: Side) -> Bool { side == @last_to_act and @history.can_redo() }
+
+pub fn undo_step(side: Side) {
+  var project = copy @saved.value
+  if can_undo(side) and @history.undo(edit project) { @saved.set(project) }
+}
+
+pub fn redo_step(side: Side) {
+  var project = copy @saved.value
+  if can_redo(side) and @history.redo(edit project) { @saved.set(project) }
+}
+
+fn change<E>(side: Side, changed: pure fn(Project) -> Project fails E) fails E {
+  before = @saved.change(project => replace(edit project, changed(project)))
+  if before == @saved.value { return }
+
+  if side != @last_to_act { @history.clear() }
+  @last_to_act = side
+  @history.record(before)
 }

@@ -2,6 +2,7 @@
 import icons { Icon }
 import widgets/tabs
 import ../store
+import ../undo_buttons { UndoButtons }
 import ./chooser { Chooser }
 import ./printout { Printout }
 
@@ -25,6 +26,7 @@ pub view ClientView(on.leave) {
       view label(tab) { {tab.title} }
     </tabs.Tabs>
     <div class="tools">
+      <UndoButtons side={:client}/>
       <button class="ghost" aria-label="Studio view" on.click={on.leave()}>
         <Icon name={icons.lock}/><span class="wide-only">"Studio view"</span>
       </button>

@@ -4,6 +4,7 @@ import widgets/toasts
 import ../private/line_form { LineForm }
 import ../rules/line { LineId }
 import ../store
+import ../undo_buttons { UndoButtons }
 import ./line_editor { LineEditor }
 import ./lines_table { LinesTable }
 import ./margins { Margins }
@@ -23,6 +24,7 @@ pub view StudioView(on.leave) {
     <strong class="studio-name">"Studio view"</strong>
     <span class="caution wide-only"><Icon name={icons.eye}/>"Private costs are showing"</span>
     <div class="tools">
+      <UndoButtons side={:studio}/>
       <button class="leave" autofocus on.click={on.leave()}>
         <Icon name={icons.presentation}/>"Client view"
       </button>

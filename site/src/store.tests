@@ -1,0 +1,38 @@
+import test_tabs { open_tab }
+import ./helpers { click_and_accept, open_studio, show_costs, ticked, total }
+
+with test_tabs
+
+test "a tick and all that it brought are undone as one step" {
+  tab = open_tab("/")
+  tab.click("Standard")
+  expect tab.is_disabled("Undo")
+  tab.click("Stock images")
+  click_and_accept(tab, "Online shop")
+  tab.click("Undo")
+  expect ticked(tab) == ["Stock images"]
+  tab.click("Redo")
+  expect total(tab) == "$19,580"
+  tab.press("ctrl+z")
+  expect total(tab) == "$11,055"
+}
+
+test "the studio's edit can be undone only from the studio's view" {
+  tab = open_studio()
+  tab.click("Edit Project management")
+  tab.click("Delete line")
+  tab.click("Client view")
+  tab.press("ctrl+z")
+  expect tab.is_disabled("Undo") and total(tab) == "$9,600"
+  show_costs(tab)
+  tab.click("Undo")
+  tab.click("Client view")
+  expect total(tab) == "$10,560"
+}
+
+test "undo doesn't erase another tab's change" {
+  (first, second) = (open_tab("/"), open_tab("/"))
+  first.click("Packaging")
+  second.click("Launch film")
+  expect first.is_disabled("Undo") and not second.is_disabled("Undo")
+}
