@@ -4,6 +4,7 @@ import widgets/toasts
 import ../private/line_form { LineForm, Pricing, deleted_from }
 import ../rules/line { Level, Line, LineId, Role, Roles }
 import ../store
+import ./discarding { may_close }
 import ./line_picker { LinePicker }
 
 pub view LineEditor(initial: LineForm, on.close) {
@@ -44,14 +45,7 @@ pub view LineEditor(initial: LineForm, on.close) {
   action ask_to_close() {
     skip if running
 
-    if @entry == initial
-        or await dialog.confirm(
-          "Discard your changes?",
-          accept: "Discard",
-          decline: "Keep editing",
-        ) {
-      await on.close()
-    }
+    if await may_close(@entry != initial) { await on.close() }
   }
 
   <dialog.Sheet

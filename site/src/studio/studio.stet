@@ -5,19 +5,23 @@ import ../private/line_form { LineForm }
 import ../rules/line { LineId }
 import ../store
 import ../undo_buttons { UndoButtons }
+import ./details_editor { DetailsEditor }
 import ./line_editor { LineEditor }
 import ./lines_table { LinesTable }
 import ./margins { Margins }
+import ./order_editor { OrderEditor }
 import ./rule_map { DeadEnds, RuleMap }
 
+type Editor = line(LineForm) | details | order
+
 pub view StudioView(on.leave) {
-  var editing: LineForm? = none
+  var editing: Editor? = none
 
   live project = store.private_project()
 
   fn open_line(id: LineId) {
     line = store.quote.offer.line(id) else return
-    @editing = LineForm.of(line, @project.costs.get(id))
+    @editing = :line(LineForm.of(line, @project.costs.get(id)))
   }
 
   <header class="bar dark">
@@ -31,16 +35,26 @@ pub view StudioView(on.leave) {
     </div>
   </header>
   <main>
-    <hgroup>
-      <p class="eyebrow">{store.heading.addressed("Costing")}</p>
-      <h1>{store.heading.title()}</h1>
-    </hgroup>
+    <header>
+      <hgroup>
+        <p class="eyebrow">{store.heading.addressed("Costing")}</p>
+        <h1>{store.heading.title()}</h1>
+      </hgroup>
+      <button on.click={@editing = :details}><Icon name={icons.pencil}/>"Edit details"</button>
+    </header>
     <Margins quote={store.quote} costs={@project.costs}/>
     <div class="workbench">
       <section class="panel">
         <header>
           <h2>"Lines"</h2>
-          <button class="primary" on.click={@editing = LineForm {}}>
+          <button
+            class="ghost"
+            disabled={store.quote.offer.lines.size < 2}
+            on.click={@editing = :order}
+          >
+            <Icon name={icons.arrow_up_down}/>"Reorder"
+          </button>
+          <button class="primary" on.click={@editing = :line(LineForm {})}>
             <Icon name={icons.plus}/>"Add a line"
           </button>
         </header>
@@ -57,8 +71,12 @@ pub view StudioView(on.leave) {
       </section>
     </div>
   </main>
-  if @editing is some(initial) {
-    <LineEditor initial={initial} on.close={@editing = none}/>
+  if @editing is some(editor) {
+    match editor {
+      :line(initial) => <LineEditor initial={initial} on.close={@editing = none}/>
+      :details => <DetailsEditor on.close={@editing = none}/>
+      :order => <OrderEditor on.close={@editing = none}/>
+    }
   }
   <toasts.ToastList/>
 }

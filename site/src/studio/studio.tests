@@ -53,3 +53,29 @@ test "the studio is told of an extra that nobody can pick, until that's mended" 
   tab.click("Save line")
   expect tab.count(css(".dead-end")) == 0
 }
+
+test "new details reach the printout" {
+  tab = open_studio()
+  tab.click("Edit details")
+  tab.type("Client", "Fern & Co")
+  tab.type("Currency", "EUR")
+  tab.type("Terms on the printout", "Payable in May.")
+  tab.press("escape")
+  tab.click("Keep editing")
+  tab.click("Save details")
+  tab.click("Client view")
+  tab.click("Finished quote")
+  expect tab.is_visible("Quote for Fern & Co") and tab.is_visible("Payable in May.")
+  expect tab.texts(css("main .grand-total .amount")) == ["€10,560.00"]
+}
+
+test "lines can be put in another order" {
+  tab = open_studio()
+  tab.click("Reorder")
+  tab.focus(css(".order li:first-child button"))
+  for key in ["space", "down", "down", "space"] { tab.press(key) }
+  tab.click("Done")
+  tab.click("Client view")
+  expect tab.texts(css(".level:first-child li"))
+    == ["Logo", "Discovery workshop", "One-page site", "Project management"]
+}
