@@ -56,6 +56,11 @@ view Page() {
     class="on-screen"
     on.keydown={if @keys.press(event, commands) is some(shortcut) { run(shortcut) }}
   >
+    if store.is_unreadable {
+      <p class="alert warning" role="alert">
+        "The saved quote couldn't be read, so this is the sample."
+      </p>
+    }
     if @side == :studio {
       <StudioView on.leave={leave_studio()}/>
     } else {

@@ -16,6 +16,7 @@ var last_to_act = Side.client
 
 pub live quote = @saved.value.quote
 pub live heading = @saved.value.heading
+pub live is_unreadable = @saved.is_unreadable
 
 pub fn choose(wish: Wish) {
   change(:client, project => Project {

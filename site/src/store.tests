@@ -36,3 +36,10 @@ test "undo doesn't erase another tab's change" {
   second.click("Launch film")
   expect first.is_disabled("Undo") and not second.is_disabled("Undo")
 }
+
+test "damaged storage is reported, and not passed off as the studio's quote" {
+  tab = open_tab("/")
+  tab.store(:local, "project", "damaged")
+  tab.reload()
+  expect tab.is_visible("The saved quote couldn't be read, so this is the sample.")
+}

@@ -2,6 +2,7 @@
 import json { Json }
 import ../rules/heading { Heading }
 import ../rules/line { LineId }
+import ../rules/offer { Offer }
 import ../rules/price { Price }
 import ../rules/quote { Quote }
 
@@ -10,3 +11,14 @@ pub type Costs = Map<LineId, Price>
 
 pub data Project { heading: Heading, quote: Quote, costs: Costs }
 pub Project is Json
+
+// The same lines and costs, without the last client's name or choices.
+pub fn Project.for_next_client(self) -> Project {
+  heading = Heading { ..@heading, client: "", project: "" }
+  Project { ..self, heading, quote: Quote.plain(@quote.offer, :standard) }
+}
+
+// Only the studio's name, terms and currency are kept.
+pub fn Project.emptied(self) -> Project {
+  Project { ..@for_next_client(), quote: Quote.plain(Offer.empty(), :standard), costs: Map() }
+}

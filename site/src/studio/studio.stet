@@ -6,6 +6,7 @@ import ../rules/line { LineId }
 import ../store
 import ../undo_buttons { UndoButtons }
 import ./details_editor { DetailsEditor }
+import ./file_menu { FileMenu }
 import ./line_editor { LineEditor }
 import ./lines_table { LinesTable }
 import ./margins { Margins }
@@ -40,6 +41,7 @@ pub view StudioView(on.leave) {
         <p class="eyebrow">{store.heading.addressed("Costing")}</p>
         <h1>{store.heading.title()}</h1>
       </hgroup>
+      <FileMenu/>
       <button on.click={@editing = :details}><Icon name={icons.pencil}/>"Edit details"</button>
     </header>
     <Margins quote={store.quote} costs={@project.costs}/>

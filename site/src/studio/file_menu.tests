@@ -1,0 +1,59 @@
+import test_tabs { BrowserTab, css, open_tab }
+import ../helpers { open_studio, show_costs, total }
+
+with test_tabs
+
+fn replace_with(tab: BrowserTab, item: Str) {
+  for step in ["File", item, "Replace"] { tab.click(step) }
+}
+
+fn open_copy(tab: BrowserTab, body: [u8]) {
+  tab.add_file("copy.json", "application/json", body)
+  tab.click("File")
+  tab.click("Open a saved copy")
+  tab.drop_files(css(".drop-zone"), ["copy.json"])
+}
+
+test "a saved copy brings back the lines, the costs and the client's choice" {
+  tab = open_tab("/")
+  tab.click("Packaging")
+  show_costs(tab)
+  tab.click("File")
+  tab.click("Save a copy, with costs")
+  file = tab.downloads()[0]
+  expect file.name == "Private costing for Ostra Coffee Roasters.json"
+
+  replace_with(tab, "New blank quote")
+  expect tab.texts(css(".margin .cost")) == ["$0", "$0", "$0", "$0"]
+  open_copy(tab, file.body)
+  expect tab.texts(css(".margin .cost")) == ["$3,324", "$5,736", "$10,222", "$7,108"]
+}
+
+test "a file that's damaged or breaks a rule is refused" {
+  shop_alone = json.encode(sample_project()).replace(`"picked":[]`, `"picked":[5]`)
+  text: Text = if each(true, false) { shop_alone } else { "not a quote" }
+  tab = open_studio()
+  open_copy(tab, text.bytes)
+  expect tab.is_visible("That file isn't a quote that this page can open.")
+  tab.click("Cancel")
+  expect tab.is_disabled("Undo")
+}
+
+test "the next client starts without the last one's name or extras" {
+  tab = open_tab("/")
+  tab.click("Packaging")
+  show_costs(tab)
+  replace_with(tab, "New client, same lines")
+  tab.click("Client view")
+  expect tab.is_visible("Proposal") and tab.is_visible("Marlow Studio") and total(tab) == "$10,560"
+}
+
+test "a blank quote says what's missing on each screen" {
+  tab = open_studio()
+  replace_with(tab, "New blank quote")
+  expect tab.is_visible("There are no lines yet. Add the first piece of work that you offer.")
+  tab.click("Client view")
+  expect tab.is_visible("Standard has no optional extras.") and total(tab) == "$0"
+  tab.click("Finished quote")
+  expect tab.texts(css("main .grand-total .amount")) == ["$0.00"]
+}
