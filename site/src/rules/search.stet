@@ -12,26 +12,31 @@ type Gap { id: LineId, candidates: List<Line> }
 pub fn Search.scope_with(self, wanted: [Line]) -> List<Line>? {
   if not wanted.all(line => goes_with(line, wanted)) { return none }
 
-  var scope = try @fill(wanted)
+  var scope = try @fill(wanted, companions(@pool, wanted))
 
   // A line that was added late may do the job of one that was added early.
   while @find_needless(scope, wanted.size) is some(at) { _ = scope.remove(at) }
   scope
 }
 
-fn Search.fill(self, scope: [Line]) -> List<Line>? {
-  gap = @most_urgent_gap(scope) else return scope
+// `usable` has the lines of the pool that aren't in the scope yet, and go with all of it.
+fn Search.fill(self, scope: [Line], usable: [Line]) -> List<Line>? {
+  // Most often the level's own lines are all that's missing, and adding them at once is far
+  // quicker.
+  rounded_out = scope + usable.filter(line => line.is_included(@level))
+  if @unmet_needs(rounded_out).is_empty() { return rounded_out }
+
+  gap = @most_urgent_gap(scope, usable) else return scope
   for line in gap.candidates.sorted_by(line => @reluctance(line, gap.id)) {
-    if @fill(scope + [line]) is some(filled) { return filled }
+    if @fill(scope + [line], companions(usable, [line])) is some(filled) { return filled }
   }
 
   none
 }
 
-// The gaps that the level's own lines can fill are left for last. They never lead to a dead end, so
-// the search doesn't try every mix of their upgrades before it finds one elsewhere.
-fn Search.most_urgent_gap(self, scope: [Line]) -> Gap? {
-  usable = @pool.filter(line => goes_with(line, scope))
+// The gaps that the level's own lines can fill are left for last. They rarely lead to a dead end,
+// so the search doesn't try every mix of their upgrades before it finds one elsewhere.
+fn Search.most_urgent_gap(self, scope: [Line], usable: [Line]) -> Gap? {
   id = try @unmet_needs(scope).min_by(
     need => (
       usable.any(line => line.covers(need) and line.is_included(@level)),
@@ -63,6 +68,10 @@ fn Search.find_needless(self, scope: [Line], from: Int) -> Int? {
   }
 
   none
+}
+
+fn companions(lines: [Line], scope: [Line]) -> List<Line> {
+  lines.filter(line => scope.all(other => other.id != line.id) and goes_with(line, scope))
 }
 
 fn goes_with(line: Line, scope: [Line]) -> Bool {
