@@ -81,7 +81,7 @@ html { scroll-padding-block: 6.5rem 4.5rem }
 
 /* The look would print an open dialog in place of the page, and a dialog may show a cost. */
 @media print {
-  body { background: none }
+  html, body { background: white }
   .on-screen { display: none !important }
   .on-paper { display: block !important }
 }

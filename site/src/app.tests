@@ -1,5 +1,5 @@
 import json
-import test_tabs { BrowserTab, open_tab }
+import test_tabs { BrowserTab, css, open_tab }
 import ./helpers { open_studio, show_costs }
 import ./private/sample { sample_project }
 import ./rules/price { Price }
@@ -48,4 +48,22 @@ test "printing from the studio view gives the client's printout, even with a lin
   if each(false, true) { tab.click("Edit Logo") }
   tab.set_printing(true)
   expect tab.is_visible("$10,560.00") and tab.screen() == client.screen()
+}
+
+test "nothing is cut off on a phone, a tablet or a laptop" {
+  set_time_limit(120s)
+  tab = open_tab("/")
+  tab.resize(each(360, 900, 1280), 800)
+  expect not tab.overflows_horizontally(css("html"))
+  tab.click("Finished quote")
+  expect not tab.overflows_horizontally(css("html"))
+  show_costs(tab)
+  expect not tab.overflows_horizontally(css("html"))
+  expect not tab.overflows_horizontally(css(".lines"))
+}
+
+test "the page survives being used at random" {
+  set_time_limit(180s)
+  tab = if each(true, false) { open_studio() } else { open_tab("/") }
+  expect tab.run_random_steps(60) succeeds
 }

@@ -32,9 +32,10 @@ test "each extra shows its price, its rules and what it would do to the total" {
     "Not with Rush delivery",
     "Not with Online shop or Launch film",
   ]
-  expect tab.texts(css(".outcome")) == [
+  expect tab.texts(css(".outcome > *")) == [
     "+$4,180 to your total",
-    "+$5,830 to your total, adding Online shop",
+    "+$5,830 to your total",
+    "Also adds Online shop",
     "Can't go with Photography, which Full includes.",
     "+$3,190 to your total",
     "+$2,430 to your total",
@@ -72,9 +73,11 @@ test "an extra that the next level includes isn't charged again" {
 test "a tick that changes other lines is previewed, and waits for a yes" {
   tab = open_tab("/")
   tab.click("Stock images")
-  expect tab.is_visible(
-    "+$8,525 to your total, adding Multi-page site and Photography, dropping One-page site and Stock images"
-  )
+  expect tab.texts(css(".extra:nth-child(2) .outcome > *")) == [
+    "+$8,525 to your total",
+    "Also adds Multi-page site and Photography",
+    "Drops One-page site and Stock images",
+  ]
   tab.click("Online shop")
   expect tab.is_visible("Add Online shop?")
   expect changes_in(tab, ".group-adds") == [

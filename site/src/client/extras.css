@@ -45,4 +45,5 @@ strong { grid-area: 1 / 2 }
 .rule { display: flex; gap: 0.35rem }
 .rule :global(svg) { flex: none; width: 0.85rem; height: 1lh }
 
-.outcome { margin-top: auto; padding-top: 0.3rem }
+.about > :nth-last-child(2) { margin-bottom: 0.35rem }
+.outcome { display: grid; padding-top: 0.5rem; border-top: 1px solid var(--border) }

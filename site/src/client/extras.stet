@@ -40,21 +40,21 @@ view Extra(extra: Line, quote: Quote, on.wish: Wish) {
       <Rules extra={extra} quote={quote}/>
       <span class="outcome">
         match @preview {
-          none => "{obstacle_to(extra, quote).message(quote.level())}"
-          some(_) if @is_ticked => "On your quote"
-          some(preview) => "{outlook(preview)}"
+          none => <b>{obstacle_to(extra, quote).message(quote.level())}</b>
+          some(_) if @is_ticked => <b class="requires">"On your quote"</b>
+          some(preview) => <Outlook preview={preview}/>
         }
       </span>
     </span>
   </label>
 }
 
-fn outlook(preview: Preview) -> Text {
-  var clauses: List<Text> = ["{signed(preview.difference())} to your total"]
+view Outlook(preview: Preview) {
   (added, dropped) = (preview.also(:adds), preview.also(:drops))
-  if not added.is_empty() { clauses.push("adding {locale.list(added)}") }
-  if not dropped.is_empty() { clauses.push("dropping {locale.list(dropped)}") }
-  clauses.join(", ")
+
+  <b>"{signed(preview.difference())} to your total"</b>
+  if not added.is_empty() { <span class="muted">"Also adds {locale.list(added)}"</span> }
+  if not dropped.is_empty() { <span class="muted">"Drops {locale.list(dropped)}"</span> }
 }
 
 // Where an upgrade on the quote meets a need, the client knows it by the upgrade's name.

@@ -8,8 +8,8 @@ import ../rules/price { Amount, Money, Percent, Price, Rate }
 import ./project { Project }
 
 pub table Pricing | title: Str {
-  fixed           | "A fixed sum"
-  percent         | "A percentage"
+  fixed           | "Fixed"
+  percent         | "Percent"
 }
 
 // A new line has no id until it's saved.

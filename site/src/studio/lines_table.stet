@@ -38,13 +38,12 @@ pub view LinesTable(lines: [Line], costs: Costs, on.open: LineId) {
   // Prices and costs mix sums with percentages, so they have no order to sort by.
   live columns = [
     column("name", "Line", cell_class: "wrap"),
-    column("basic", "Basic"),
-    column("standard", "Standard"),
-    column("full", "Full"),
-    column("price", "Price", sortable: false, numeric: true),
-    column("cost", "Cost", sortable: false, numeric: true),
-    column("margin", "Margin"),
-    data_table.actions_column("Edit"),
+    column("basic", "Basic", width: 104),
+    column("standard", "Standard", width: 104),
+    column("full", "Full", width: 104),
+    column("price", "Price", sortable: false, width: 100, numeric: true),
+    column("cost", "Cost", sortable: false, width: 100, numeric: true),
+    column("margin", "Margin", width: 88),
   ]
   live rows = lines.map(line => row_of(line, costs))
   live table = data_table.table(@rows, row => "{row.id}", @columns, is_paged: false)
@@ -62,9 +61,9 @@ pub view LinesTable(lines: [Line], costs: Costs, on.open: LineId) {
           aria-label="Edit {row.name}"
           on.click={on.open(row.id)}
         >
-          {row.name}
+          <Icon name={icons.pencil}/>{row.name}
         </button>
-        "actions" => <Icon name={icons.pencil}/>
+
         "basic" => <RoleBadge role={row.basic}/>
         "standard" => <RoleBadge role={row.standard}/>
         "full" => <RoleBadge role={row.full}/>

@@ -4,7 +4,7 @@ import ../rules/links { Kind, Link, dead_ends, linked_lines, links_among }
 import ../rules/offer { Offer }
 
 const row_height = 34
-const arcs_width = 150
+const arcs_width = 130
 
 pub view RuleMap(offer: Offer, on.open: LineId) {
   var pointed_at: Int? = none
@@ -54,6 +54,9 @@ view Arc(link: Link, lines: [Line], is_faded: Bool) {
   // A longer arc bulges further, so it clears those inside it, but none leaves the picture.
   bulge = (arcs_width - 22) * rows / (rows + 4)
 
+  // The arrowhead is halfway along, since several arcs may share an end.
+  tip = if end > start { 5 } else { -5 }
+
   <g
     class={link.kind.verb}
     class.faded={is_faded}
@@ -64,7 +67,9 @@ view Arc(link: Link, lines: [Line], is_faded: Bool) {
       class="arc"
       d="M9 {start} H20 A{bulge} {rows * row_height / 2} 0 0 {if end > start { 1 } else { 0 }} 20 {end} H10"
     />
-    if link.kind != :excludes { <path class="arrow" d="M9 {end} l9 -4.5 v9 z"/> }
+    if link.kind != :excludes {
+      <path class="arrow" d="M{20 + bulge} {(start + end) / 2 + tip} l-4.5 {-2 * tip} h9 z"/>
+    }
   </g>
 }
 

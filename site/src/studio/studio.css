@@ -9,13 +9,12 @@ main { display: grid; grid-template-columns: minmax(0, 1fr); gap: 1.25rem }
 main header { display: flex; flex-wrap: wrap; align-items: center; gap: 0.5rem }
 main header > :first-child { margin-inline-end: auto }
 .panel header { margin-bottom: 0.75rem }
-.panel { --background: var(--card) }
 h2 { margin: 0 }
 
 .workbench { display: grid; grid-template-columns: minmax(0, 1fr); align-items: start; gap: 0.75rem }
 
-@media (width >= 68rem) {
-  .workbench { grid-template-columns: minmax(0, 1fr) 21rem }
+@media (width >= 78rem) {
+  .workbench { grid-template-columns: minmax(0, 1fr) 20rem }
 }
 
 @media (width < 48rem) {

@@ -40,8 +40,8 @@ test "the map has an arc for each rule, between the right rows" {
   names = tab.texts(css(".map button"))
   expect names.size == 12 and names[0] == "Logo" and names[9] == "Packaging"
   arc = "g[aria-label='Packaging requires Logo']"
-  expect tab.attribute(css("{arc} .arc"), "d") == "M9 323 H20 A88 153 0 0 0 20 17 H10"
-  expect tab.attribute(css("{arc} .arrow"), "d") == "M9 17 l9 -4.5 v9 z"
+  expect tab.attribute(css("{arc} .arc"), "d") == "M9 323 H20 A74 153 0 0 0 20 17 H10"
+  expect tab.attribute(css("{arc} .arrow"), "d") == "M94 165 l-4.5 10 h9 z"
 }
 
 test "the studio is told of an extra that nobody can pick, until that's mended" {
