@@ -33,7 +33,7 @@ fn forget_missing_lines(edit lines: List<Line>) {
   }
 }
 
-// An upgrade of an upgrade replaces the original too, or else a client could be sold both.
+// An offer's upgrades have to replace all that their plain versions do, so this fills that in.
 fn inherit_replacements(edit lines: List<Line>) {
   for at in 0..lines.size {
     replaced = all_replaced_by(lines[at], lines)

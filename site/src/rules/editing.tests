@@ -1,3 +1,4 @@
+import random
 import ./helpers { ids, make_line, quote_of }
 import ./line { Roles }
 import ./offer { Flaw }
@@ -45,4 +46,18 @@ test "an upgrade that a level relies on can't be deleted" {
     make_line(3, role: :included, requires: [1]),
   ])
   expect without_line(offer, 2) fails Flaw.unmet(:basic, "L3", "L1")
+}
+
+test "no way of saving and deleting upgrades is refused for a broken chain" (seed: u32) {
+  var rng = random.new(seed), offer = Offer.empty()
+  for _ in 0..20 {
+    id = rng.below(6)
+    if rng.below(5) == 0 {
+      offer = without_line(offer, id)
+      expect offer.line(id) is none
+    } else {
+      offer = with_line(offer, make_line(id, replaces: [rng.below(6), rng.below(12)]))
+      expect offer.line(id) is not none
+    }
+  }
 }

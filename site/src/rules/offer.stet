@@ -4,6 +4,7 @@ import ./line { Level, Line, LineId, fit_together, is_covered }
 
 pub type Offer { pub readonly lines: List<Line> }
   claim have_own_ids(@lines)
+  claim upgrades_inherit(@lines)
   // Each level can be sold as it stands, so there's always a quote to fall back on.
   claim fit_together(included_in(@lines, :basic))
   claim fit_together(included_in(@lines, :standard))
@@ -14,12 +15,15 @@ pub Offer is Json
 // Why some lines don't make an offer. The texts are lines' names.
 pub type Flaw =
   | shared_id
+  | broken_chain(upgrade: Text, plain: Text)
   | conflict(level: Level, first: Text, second: Text)
   | unmet(level: Level, line: Text, required: Text)
 
 pub fn Flaw.message(self) -> Text {
   match self {
     :shared_id => "Two lines have the same number."
+    :broken_chain(upgrade, plain) =>
+      "{upgrade} replaces {plain}, but not all that {plain} replaces."
     :conflict(level, first, second) =>
       "{level.title} would include both {first} and {second}, which can't go together."
     :unmet(level, line, required) =>
@@ -31,10 +35,13 @@ pub fn Offer.empty() -> Offer { Offer { lines: [] } }
 
 pub fn Offer.new(lines: [Line]) -> Offer {
   claim succeeds
-    == (have_own_ids(lines) and every level: Level { fit_together(included_in(lines, level)) })
+    == (have_own_ids(lines)
+      and upgrades_inherit(lines)
+      and every level: Level { fit_together(included_in(lines, level)) })
   claim if succeeds { result.lines == lines }
 
   if not have_own_ids(lines) { fail Flaw.shared_id }
+  if not upgrades_inherit(lines) { fail find_broken_chain(lines) }
   check_level(lines, :basic)
   check_level(lines, :standard)
   check_level(lines, :full)
@@ -62,6 +69,25 @@ pub fn Offer.rivals(self, line: Line, level: Level) -> List<Line> {
 
 fn have_own_ids(lines: [Line]) -> Bool {
   lines.all(line => lines.count(other => other.id == line.id) == 1)
+}
+
+// An upgrade of an upgrade replaces the original too, or else a client could be sold both.
+fn upgrades_inherit(lines: [Line]) -> Bool {
+  lines.all(upgrade => lines.all(plain => not breaks_chain(upgrade, plain)))
+}
+
+fn breaks_chain(upgrade: Line, plain: Line) -> Bool {
+  upgrade.replaces.has(plain.id) and not plain.replaces.all(id => upgrade.covers(id))
+}
+
+fn find_broken_chain(lines: [Line]) -> Flaw {
+  for upgrade in lines {
+    if lines.first_where(line => breaks_chain(upgrade, line)) is some(plain) {
+      return :broken_chain(upgrade.name, plain.name)
+    }
+  }
+
+  panic("upgrades that don't inherit have a broken chain")
 }
 
 fn included_in(lines: [Line], level: Level) -> List<Line> {

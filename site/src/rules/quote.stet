@@ -95,3 +95,28 @@ pub proof fn every_quote_can_be_delivered(quote: Quote) {
   // Nothing is sold at a level that doesn't offer it.
   claim every line in quote.scope() { line.roles.at(quote.level()) != :absent }
 }
+
+// However many upgrades lie between two lines, the client isn't sold both.
+pub proof fn no_line_is_sold_beside_a_distant_upgrade(quote: Quote, chain: [Line]) {
+  require is_chain_of_upgrades(chain, quote.offer)
+
+  spec best = chain[0]
+  spec plainest = chain[chain.size - 1]
+  claim best.id == plainest.id or not (quote.scope().has(best) and quote.scope().has(plainest))
+
+  chain_is_covered(chain, quote.offer)
+}
+
+// Each of the lines replaces the next.
+spec fn is_chain_of_upgrades(chain: [Line], offer: Offer) -> Bool {
+  chain.size > 0
+    and (every line in chain { offer.lines.has(line) })
+    and every at in 1..chain.size { chain[at - 1].replaces.has(chain[at].id) }
+}
+
+proof fn chain_is_covered(chain: [Line], offer: Offer) {
+  require is_chain_of_upgrades(chain, offer)
+  claim chain[0].covers(chain[chain.size - 1].id)
+
+  if chain.size > 1 { chain_is_covered(chain[..chain.size - 1], offer) }
+}
