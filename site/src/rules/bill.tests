@@ -1,4 +1,7 @@
+import random
 import ./helpers { ids, make_line, quote_of }
+import ./model
+import ./quote { Choice }
 
 fn priced_lines() -> List<Line> {
   [
@@ -25,3 +28,20 @@ test "a pick that's included, repeated or unknown adds nothing" {
 
 expect level_price(Offer(priced_lines()), :full) == 1100
 expect level_price(Offer.empty(), :full) == 0
+
+test "every choice is accepted or refused, and then billed, as the model says" (
+  seed: u32,
+  level: Level,
+) {
+  var rng = random.new(seed)
+  offer = Offer(model.sellable_lines(edit rng))
+  for picked in model.every_pick(offer.lines, level) {
+    sold = model.scope(offer.lines, level, picked)
+    checked = Quote.checked(offer, Choice { level, picked })
+    expect (checked is not none) == model.can_sell(sold)
+
+    quote = checked else continue
+    expect quote.scope() == sold
+    expect ids(Bill.of(quote).extras) == picked and Bill.of(quote).total == model.total(sold)
+  }
+}

@@ -1,6 +1,7 @@
 import random
 import ./helpers { ids, make_line, quote_of }
-import ./line { Role, Roles }
+import ./line { Roles }
+import ./model { every_valid_pick, sellable_lines, tangle_size }
 
 fn after(quote: Quote, wish: Wish) -> Quote { grant(quote, wish) else panic("it can be granted") }
 
@@ -64,51 +65,19 @@ test "a dead end is found quickly among many upgrades" {
   expect grant(quote_of(lines + [make_line(400, requires: [300])]), :add(400)) is none
 }
 
-const tangle_size = 7
-
-fn tangled_line(id: LineId, edit rng: random.Rng) -> Line {
-  var line = make_line(id)
-  roles: List<Role> = [:included, :absent, :extra, :extra, :extra, :extra]
-  for level in Level.all { line.roles.set(level, roles[rng.below(roles.size)]) }
-  for other in 0..tangle_size {
-    if other == id { continue }
-    match rng.below(14) {
-      0 => line.requires.push(other)
-      1 | 2 => line.replaces.push(other)
-      3 => line.excludes.push(other)
-      else => {}
-    }
-  }
-
-  line
-}
-
-fn tangled_offer(edit rng: random.Rng) -> Offer {
-  loop {
-    lines = List.filled_by(tangle_size, id => tangled_line(id, edit rng))
-    return Offer(lines) catch _ { continue }
-  }
-}
-
-// The slow model tries every set of extras, and returns those that can be sold.
-fn every_valid_pick(offer: Offer, level: Level) -> List<List<LineId>> {
-  var picks: List<List<LineId>> = [[]]
-  for extra in offer.extras(level) { picks += picks.map(picked => picked + [extra.id]) }
-  picks.filter(picked => Quote.checked(offer, Choice { level, picked }) is not none)
-}
-
 fn is_within(few: [LineId], many: [LineId]) -> Bool { few.all(id => many.has(id)) }
 
 test "a wish is granted whenever it can be, and changes no more than it must" (seed: u32) {
   var rng = random.new(seed)
-  var quote = Quote.plain(tangled_offer(edit rng), :basic)
+  lines = sellable_lines(edit rng)
+  var quote = Quote.plain(Offer(lines), :basic)
   for _ in 0..12 {
     id = rng.below(tangle_size)
     wishes: List<Wish> = [:add(id), :add(id), :add(id), :drop(id), :move_to(Level.all[id % 3])]
     wish = wishes[rng.below(wishes.size)]
     next = grant(quote, wish) else {
       expect wish == :add(id)
-      expect not every_valid_pick(quote.offer, quote.level()).any(picked => picked.has(id))
+      expect not every_valid_pick(lines, quote.level()).any(picked => picked.has(id))
       continue
     }
 
@@ -120,7 +89,7 @@ test "a wish is granted whenever it can be, and changes no more than it must" (s
     }
 
     asked = has.filter(other => quote.choice.picked.has(other) or wish == :add(other))
-    for picked in every_valid_pick(next.offer, next.level()) {
+    for picked in every_valid_pick(lines, next.level()) {
       if picked == has or (wish == :drop(id) and picked.has(id)) { continue }
 
       // Nothing that was dropped could have stayed, and nothing that was added could be left out.

@@ -1,5 +1,7 @@
+import random
 import ./helpers { make_line }
 import ./line { Roles }
+import ./model
 
 test "a level can't include two lines that conflict" {
   rival = Line { ..make_line(2, excludes: [1]), roles: Roles { full: :included } }
@@ -30,4 +32,14 @@ test "an upgrade has to replace all that its plain version replaces" {
   text = json.encode(Offer([original, better, Line { ..best, replaces: [2, 1] }]))
   expect json.try_decode<Offer>(text) is not none
   expect json.try_decode<Offer>(text.replace(`"replaces":[2,1]`, `"replaces":[2]`)) is none
+}
+
+test "lines make an offer just when the model can sell each level" (seed: u32) {
+  var rng = random.new(seed)
+  lines = model.tangled_lines(edit rng)
+  if model.can_sell_each_level(lines) {
+    expect Offer(lines) succeeds
+  } else {
+    expect Offer(lines) fails Flaw.conflict(_, _, _) | Flaw.unmet(_, _, _)
+  }
 }

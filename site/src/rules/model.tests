@@ -1,0 +1,122 @@
+// A slow, plain model of README.md's rules, and random offers to try it on. It only reads a line's
+// fields. If it called the code that it checks, one slip would change both.
+import random
+import ./line { Level, Line, LineId, Role, Roles }
+import ./price { Money, Price, Rate }
+
+pub fn role_in(line: Line, level: Level) -> Role {
+  [line.roles.basic, line.roles.standard, line.roles.full][Int(level)]
+}
+
+// The picked extras, and the included lines that none of those replaces.
+pub fn scope(lines: [Line], level: Level, picked: [LineId]) -> List<Line> {
+  extras = lines.filter(line => role_in(line, level) == :extra and picked.has(line.id))
+  replaced = extras.flat_map(line => line.replaces)
+  lines.filter(
+    line => extras.has(line) or (role_in(line, level) == :included and not replaced.has(line.id))
+  )
+}
+
+pub fn can_sell(sold: [Line]) -> Bool {
+  held = sold.map(line => line.id)
+  replaced = sold.flat_map(line => line.replaces)
+  barred = replaced + sold.flat_map(line => line.excludes)
+  required = sold.flat_map(line => line.requires)
+  not held.any(id => barred.has(id)) and required.all(id => held.has(id) or replaced.has(id))
+}
+
+// What a price comes to on a quote for these lines.
+pub fn charge(price: Price, sold: [Line]) -> Money {
+  match price {
+    :fixed(amount) => amount
+    :percent(rate) => {
+      cents = sold.sum(line => if line.price is :fixed(amount) { amount.units } else { 0 })
+      exact = cents * rate.units
+      Money.units(exact / 10_000 + if exact % 10_000 >= 5000 { 1 } else { 0 })
+    }
+  }
+}
+
+pub fn total(sold: [Line]) -> Money { sold.sum(line => charge(line.price, sold)) }
+
+// Every set of the level's extras, whether or not it can be sold.
+pub fn every_pick(lines: [Line], level: Level) -> List<List<LineId>> {
+  var picks: List<List<LineId>> = [[]]
+  for line in lines {
+    if role_in(line, level) == :extra { picks += picks.map(picked => picked + [line.id]) }
+  }
+
+  picks
+}
+
+pub fn every_valid_pick(lines: [Line], level: Level) -> List<List<LineId>> {
+  every_pick(lines, level).filter(picked => can_sell(scope(lines, level, picked)))
+}
+
+pub fn can_sell_each_level(lines: [Line]) -> Bool {
+  Level.all.all(level => can_sell(scope(lines, level, [])))
+}
+
+pub const tangle_size = 7
+
+// Lines with many rules between them, which may leave a level that can't be sold.
+pub fn tangled_lines(edit rng: random.Rng) -> List<Line> {
+  // In some offers most rules are requirements, and in others they're upgrades.
+  upgrade_odds = 1 + rng.below(4)
+  var lines = List.filled_by(tangle_size, id => tangled_line(id, upgrade_odds, edit rng))
+  for middle in 0..tangle_size {
+    inherited = copy lines[middle].replaces
+    for edit line in lines {
+      if not line.replaces.has(middle) { continue }
+      line.replaces += inherited.filter(id => id != line.id and not line.replaces.has(id))
+    }
+  }
+
+  lines
+}
+
+pub fn sellable_lines(edit rng: random.Rng) -> List<Line> {
+  loop {
+    lines = tangled_lines(edit rng)
+    if can_sell_each_level(lines) { return lines }
+  }
+}
+
+fn tangled_line(id: LineId, upgrade_odds: Int, edit rng: random.Rng) -> Line {
+  roles = Roles {
+    basic: drawn_role(edit rng),
+    standard: drawn_role(edit rng),
+    full: drawn_role(edit rng),
+  }
+
+  var line = Line { id, name: "L{id}", price: drawn_price(edit rng), roles }
+  for other in 0..tangle_size {
+    if other == id { continue }
+    draw = rng.below(28)
+    match draw {
+      0..=5 if draw < upgrade_odds => line.replaces.push(other)
+      0..=5 => line.requires.push(other)
+      6 | 7 => line.excludes.push(other)
+      else => {}
+    }
+  }
+
+  line
+}
+
+fn drawn_role(edit rng: random.Rng) -> Role {
+  match rng.below(6) {
+    0 => :included
+    1 => :absent
+    else => :extra
+  }
+}
+
+// Some are free, some tie, and some have odd cents for a percentage to round.
+pub fn drawn_price(edit rng: random.Rng) -> Price {
+  match rng.below(4) {
+    0 => :percent(Rate.units(rng.below(41) * 250))
+    1 => :fixed(Money.units(rng.below(3) * 10_000))
+    else => :fixed(Money.units(rng.below(500_000)))
+  }
+}
