@@ -57,6 +57,12 @@ test "a smaller level adds what a pick needs, but the studio's edit never does" 
   expect under_offer(quote, Offer([make_line(1), make_line(2, requires: [1])])).scope().is_empty()
 }
 
+test "a line that rules itself out is never added for another" {
+  odd = if each(true, false) { make_line(1, excludes: [1]) } else { make_line(1, replaces: [1]) }
+  quote = quote_of([odd, make_line(2, requires: [1])])
+  expect grant(quote, :add(1)) is none and grant(quote, :add(2)) is none
+}
+
 test "a dead end is found quickly among many upgrades" {
   var lines = List.filled_by(30, id => make_line(id, role: :included))
   lines += List.filled_by(30, id => make_line(100 + id, replaces: [id]))

@@ -24,12 +24,14 @@ pub fn without_line(offer: Offer, id: LineId) -> Offer {
   Offer(lines)
 }
 
+// A form may name a line that another tab has deleted, and a new line may then get that id itself.
 fn forget_missing_lines(edit lines: List<Line>) {
   ids = lines.map(line => line.id)
   for edit line in lines {
-    line.requires.retain(id => ids.has(id))
-    line.replaces.retain(id => ids.has(id))
-    line.excludes.retain(id => ids.has(id))
+    others = ids.filter(id => id != line.id)
+    line.requires.retain(id => others.has(id))
+    line.replaces.retain(id => others.has(id))
+    line.excludes.retain(id => others.has(id))
   }
 }
 

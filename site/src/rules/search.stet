@@ -70,8 +70,11 @@ fn Search.find_needless(self, scope: [Line], from: Int) -> Int? {
   none
 }
 
+// A line that was read from a file may conflict even with itself.
 fn companions(lines: [Line], scope: [Line]) -> List<Line> {
-  lines.filter(line => scope.all(other => other.id != line.id) and goes_with(line, scope))
+  lines.filter(
+    line => not scope.has(line) and goes_with(line, scope) and not line.conflicts_with(line)
+  )
 }
 
 fn goes_with(line: Line, scope: [Line]) -> Bool {
