@@ -63,6 +63,20 @@ test "a line that rules itself out is never added for another" {
   expect grant(quote, :add(1)) is none and grant(quote, :add(2)) is none
 }
 
+test "an upgrade is taken back if a later one does its job" {
+  in_full = Roles { basic: :absent, full: :included }
+  lines = [
+    make_line(0, role: :included),
+    Line { ..make_line(1), roles: in_full },
+    Line { ..make_line(2), roles: in_full },
+    make_line(3, requires: [1, 2]),
+    make_line(4, replaces: [0, 1]),
+    make_line(5, price: :fixed(200), replaces: [1, 2]),
+    make_line(6, price: :fixed(300), replaces: [2]),
+  ]
+  expect scope_after(quote_of(lines, picked: [3], level: :full), :move_to(:basic)) == [0, 3, 5]
+}
+
 test "a dead end is found quickly among many upgrades" {
   var lines = List.filled_by(30, id => make_line(id, role: :included))
   lines += List.filled_by(30, id => make_line(100 + id, replaces: [id]))

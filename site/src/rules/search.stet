@@ -12,10 +12,15 @@ type Gap { id: LineId, candidates: List<Line> }
 pub fn Search.scope_with(self, wanted: [Line]) -> List<Line>? {
   if not wanted.all(line => goes_with(line, wanted)) { return none }
 
-  var scope = try @fill(wanted, companions(@pool, wanted))
+  usable = companions(@pool, wanted)
+  var scope = try @fill(wanted, usable)
 
-  // A line that was added late may do the job of one that was added early.
-  while @find_needless(scope, wanted.size) is some(at) { _ = scope.remove(at) }
+  // A line that was added late may do the job of one that was added early, so try without each.
+  for added in scope.filter(line => not line.is_included(@level) and not wanted.has(line)) {
+    others = usable.filter(line => line.is_included(@level) or (line != added and scope.has(line)))
+    if @fill(wanted, others) is some(smaller) { scope = smaller }
+  }
+
   scope
 }
 
@@ -59,15 +64,6 @@ fn Search.unmet_needs(self, scope: [Line]) -> List<LineId> {
   }
 
   needs.filter(id => not is_covered(id, scope))
-}
-
-fn Search.find_needless(self, scope: [Line], from: Int) -> Int? {
-  for at in from..scope.size {
-    if scope[at].is_included(@level) { continue }
-    if @unmet_needs(scope[..at] + scope[at + 1..]).is_empty() { return at }
-  }
-
-  none
 }
 
 // A line that was read from a file may conflict even with itself.
