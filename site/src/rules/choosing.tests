@@ -2,6 +2,7 @@ import random
 import ./helpers { ids, make_line, quote_of }
 import ./line { Roles }
 import ./model { every_valid_pick, sellable_lines, tangle_size }
+import ./price { Price }
 
 fn after(quote: Quote, wish: Wish) -> Quote { grant(quote, wish) else panic("it can be granted") }
 
@@ -83,6 +84,30 @@ test "a dead end is found quickly among many upgrades" {
   lines += List.filled_by(3, id => make_line(200 + id, requires: [301], replaces: [300]))
   lines += [make_line(300, role: :absent), make_line(301, role: :absent)]
   expect grant(quote_of(lines + [make_line(400, requires: [300])]), :add(400)) is none
+}
+
+test "of two upgrades that would meet a need, the cheaper is added" (seed: u32) {
+  var rng = random.new(seed)
+  (one, other) = if each(true, false) {
+    (Price.fixed(100), Price.percent(50))
+  } else {
+    (model.drawn_price(edit rng), model.drawn_price(edit rng))
+  }
+
+  lines = [
+    make_line(0, role: :included, price: :fixed(5000)),
+    make_line(1, role: :absent),
+    make_line(2, requires: [1]),
+    make_line(3, price: one, replaces: [1]),
+    make_line(4, price: other, replaces: [1]),
+  ]
+  totals = [3, 4].map(id => model.total(model.scope(lines, :basic, [2, id])))
+  expect model.total(after(quote_of(lines), :add(2)).scope()) == totals.min()
+}
+
+test "a need is met by the very line that it names, even if an upgrade is cheaper" {
+  lines = [make_line(1, price: :fixed(5), replaces: [2]), make_line(2), make_line(3, requires: [2])]
+  expect scope_after(quote_of(lines), :add(3)) == [2, 3]
 }
 
 fn is_within(few: [LineId], many: [LineId]) -> Bool { few.all(id => many.has(id)) }

@@ -1,6 +1,7 @@
 // Finds the lines that have to go with some wanted ones. Nothing here is proved: it only proposes
 // a scope, and `Quote.checked` decides whether that can be sold.
 import ./line { Level, Line, LineId, is_covered }
+import ./price { Money }
 
 // `pool` has the lines that may be used, and those in `familiar` are tried before the others.
 pub data Search { level: Level, pool: List<Line>, familiar: List<LineId> }
@@ -32,7 +33,8 @@ fn Search.fill(self, scope: [Line], usable: [Line]) -> List<Line>? {
   if @unmet_needs(rounded_out).is_empty() { return rounded_out }
 
   gap = @most_urgent_gap(scope, usable) else return scope
-  for line in gap.candidates.sorted_by(line => @reluctance(line, gap.id)) {
+  work = rounded_out.sum(line => line.price.fixed_part())
+  for line in gap.candidates.sorted_by(line => @reluctance(line, gap.id, work)) {
     if @fill(scope + [line], companions(usable, [line])) is some(filled) { return filled }
   }
 
@@ -52,8 +54,8 @@ fn Search.most_urgent_gap(self, scope: [Line], usable: [Line]) -> Gap? {
 }
 
 // It's best to use what the client has, then the very line that's needed, and then a cheap upgrade.
-fn Search.reluctance(self, line: Line, needed: LineId) -> (Bool, Bool, Bool, Int) {
-  price = line.price.fixed_part().units
+fn Search.reluctance(self, line: Line, needed: LineId, work: Money) -> (Bool, Bool, Bool, Int) {
+  price = line.price.on(work).units
   (not line.is_included(@level), not @familiar.has(line.id), line.id != needed, price)
 }
 
