@@ -17,7 +17,12 @@ pub fn grant(quote: Quote, wish: Wish) -> Quote? {
 
 // The client's choice under an offer that the studio has changed. It may lose extras, but it never
 // gains one that the client didn't pick.
-pub fn under_offer(quote: Quote, offer: Offer) -> Quote { keep_what_fits(offer, quote.choice, []) }
+pub fn under_offer(quote: Quote, offer: Offer) -> Quote {
+  // A saved pick may name nothing that the level offers, and mustn't come to life with a new line.
+  offered = quote.offer.included(quote.level()) + quote.offer.extras(quote.level())
+  picked = quote.choice.picked.filter(id => offered.any(line => line.id == id))
+  keep_what_fits(offer, Choice { ..quote.choice, picked }, [])
+}
 
 fn with_extra(quote: Quote, id: LineId) -> Quote? {
   (level, picked) = (quote.level(), quote.choice.picked)

@@ -58,6 +58,11 @@ test "a smaller level adds what a pick needs, but the studio's edit never does" 
   expect under_offer(quote, Offer([make_line(1), make_line(2, requires: [1])])).scope().is_empty()
 }
 
+test "a saved pick of nothing on offer doesn't put the studio's next line on the quote" {
+  quote = quote_of([make_line(1, role: :absent)], picked: [1, 2])
+  expect under_offer(quote, Offer([make_line(1), make_line(2)])).scope().is_empty()
+}
+
 test "a line that rules itself out is never added for another" {
   odd = if each(true, false) { make_line(1, excludes: [1]) } else { make_line(1, replaces: [1]) }
   quote = quote_of([odd, make_line(2, requires: [1])])
