@@ -2,7 +2,7 @@
 import ./line { Level, Line, LineId }
 import ./offer { Offer }
 import ./quote { Choice, Quote }
-import ./search { Search }
+import ./search { Search, are_among }
 
 pub type Wish = add(LineId) | drop(LineId) | move_to(Level)
 
@@ -25,10 +25,10 @@ pub fn under_offer(quote: Quote, offer: Offer) -> Quote {
 }
 
 fn with_extra(quote: Quote, id: LineId) -> Quote? {
-  (level, picked) = (quote.level(), quote.choice.picked)
-  extra = try quote.offer.extras(level).first_where(line => line.id == id)
-  pool = quote.offer.included(level) + quote.offer.extras(level)
-  needed = try Search { level, pool, familiar: picked }.scope_with([extra])
+  level = quote.level()
+  extras = quote.offer.extras(level)
+  extra = try extras.first_where(line => line.id == id)
+  needed = try Search(quote.offer, quote.choice, extras).scope_with([extra])
 
   choice = Choice { level, picked: [id] + quote.choice.without(id).picked }
   keep_what_fits(quote.offer, choice, needed.map(line => line.id))
@@ -46,7 +46,7 @@ fn at_level(quote: Quote, level: Level) -> Quote {
 fn keep_what_fits(offer: Offer, choice: Choice, addable: [LineId]) -> Quote {
   (level, picked) = (choice.level, choice.picked)
   extras = offer.extras(level).filter(line => picked.has(line.id) or addable.has(line.id))
-  search = Search { level, pool: offer.included(level) + extras, familiar: picked }
+  search = Search(offer, choice, extras)
   wanted = picked.filter_map(id => extras.first_where(line => line.id == id))
   kept = widest_scope(search, wanted).filter(line => line.is_extra(level)).map(line => line.id)
 
@@ -59,10 +59,14 @@ fn keep_what_fits(offer: Offer, choice: Choice, addable: [LineId]) -> Quote {
 }
 
 fn widest_scope(search: Search, wanted: [Line]) -> List<Line> {
+  proved require are_among(wanted, search.pool)
+
   if search.scope_with(wanted) is some(scope) { return scope }
 
   var kept = List<Line>()
   for line in wanted {
+    invariant are_among(kept, search.pool)
+
     kept.push(line)
     if search.scope_with(kept) is none { _ = kept.pop() }
   }

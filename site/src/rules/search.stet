@@ -1,16 +1,50 @@
-// Finds the lines that have to go with some wanted ones. Nothing here is proved: it only proposes
-// a scope, and `Quote.checked` decides whether that can be sold.
-import ./line { Level, Line, LineId, is_covered }
+// Finds the lines that have to go with some wanted ones.
+import ./line { Level, Line, LineId, fit_together, is_covered }
+import ./offer { Offer }
 import ./price { Money }
+import ./quote { Choice }
 
 // `pool` has the lines that may be used, and those in `familiar` are tried before the others.
-pub data Search { level: Level, pool: List<Line>, familiar: List<LineId> }
+pub type Search { pub readonly level: Level, pub readonly pool: List<Line>, familiar: List<LineId> }
+  claim every line in @pool {
+    every other in @pool {
+      if line.is_included(@level) and other.is_included(@level) { not line.conflicts_with(other) }
+    }
+  }
+
+// A search among the level's own lines and these extras.
+pub fn Search.new(offer: Offer, choice: Choice, extras: [Line]) -> Search {
+  proved require every extra in extras { extra.is_extra(choice.level) }
+
+  Search {
+    level: choice.level,
+    pool: offer.included(choice.level) + extras,
+    familiar: choice.picked,
+  }
+}
 
 // Something that the scope lacks, and the lines that could supply it.
 type Gap { id: LineId, candidates: List<Line> }
 
+// Whether these lines of the pool can be sold together, and give all that the level promises.
+pub spec fn Search.can_sell(self, scope: [Line]) -> Bool {
+  are_among(scope, @pool) and fit_together(scope) and every line in @pool {
+    if line.is_included(@level) { is_covered(line.id, scope) }
+  }
+}
+
+pub spec fn are_among(few: [Line], many: [Line]) -> Bool {
+  every line in few { many.has(line) }
+}
+
 // Returns a scope that has all of `wanted` and nothing needless, or none if there's no such scope.
 pub fn Search.scope_with(self, wanted: [Line]) -> List<Line>? {
+  proved require are_among(wanted, @pool)
+  claim if result is some(found) { @can_sell(found) and are_among(wanted, found) }
+  claim if result is none {
+    every sold: List<Line> { not (@can_sell(sold) and are_among(wanted, sold)) }
+  }
+
   if not wanted.all(line => goes_with(line, wanted)) { return none }
 
   usable = companions(@pool, wanted)
@@ -18,6 +52,8 @@ pub fn Search.scope_with(self, wanted: [Line]) -> List<Line>? {
 
   // A line that was added late may do the job of one that was added early, so try without each.
   for added in scope.filter(line => not line.is_included(@level) and not wanted.has(line)) {
+    invariant @can_sell(scope) and are_among(wanted, scope)
+
     others = usable.filter(line => line.is_included(@level) or (line != added and scope.has(line)))
     if @fill(wanted, others) is some(smaller) { scope = smaller }
   }
@@ -27,6 +63,14 @@ pub fn Search.scope_with(self, wanted: [Line]) -> List<Line>? {
 
 // `usable` has the lines of the pool that aren't in the scope yet, and go with all of it.
 fn Search.fill(self, scope: [Line], usable: [Line]) -> List<Line>? {
+  proved require are_among(scope, @pool) and are_among(usable, @pool)
+  proved require every line in scope { goes_with(line, scope) }
+  proved require every line in usable { goes_with(line, scope) and not line.conflicts_with(line) }
+  claim if result is some(found) { @can_sell(found) and are_among(scope, found) }
+  claim if result is none {
+    every sold: List<Line> { not @completes(sold, scope, usable) }
+  }
+
   // Most often the level's own lines are all that's missing, and adding them at once is far
   // quicker.
   rounded_out = scope + usable.filter(line => line.is_included(@level))
@@ -34,22 +78,52 @@ fn Search.fill(self, scope: [Line], usable: [Line]) -> List<Line>? {
 
   gap = @most_urgent_gap(scope, usable) else return scope
   work = rounded_out.sum(line => line.price.fixed_part())
-  for line in gap.candidates.sorted_by(line => @reluctance(line, gap.id, work)) {
+  candidates = gap.candidates.sorted_by(line => @reluctance(line, gap.id, work))
+  for at, line in candidates {
+    invariant every sold: List<Line> {
+      if @completes(sold, scope, usable) {
+        every tried in candidates[..at] { not sold.has(tried) }
+      }
+    }
+
     if @fill(scope + [line], companions(usable, [line])) is some(filled) { return filled }
   }
 
   none
 }
 
+// Whether `sold` is one of the answers that `fill` is looking for.
+spec fn Search.completes(self, sold: [Line], scope: [Line], usable: [Line]) -> Bool {
+  @can_sell(sold)
+    and are_among(scope, sold)
+    and every line in sold { scope.has(line) or usable.has(line) }
+}
+
 // The gaps that the level's own lines can fill are left for last. They rarely lead to a dead end,
 // so the search doesn't try every mix of their upgrades before it finds one elsewhere.
 fn Search.most_urgent_gap(self, scope: [Line], usable: [Line]) -> Gap? {
+  claim match result {
+    none => every id: LineId {
+      if @is_needed(id, scope) { is_covered(id, scope) }
+    }
+    some(gap) => are_among(gap.candidates, usable) and every sold: List<Line> {
+      if @completes(sold, scope, usable) {
+        any line in gap.candidates { sold.has(line) }
+      }
+    }
+  }
+
   id = try @unmet_needs(scope).min_by(
     need => (
       usable.any(line => line.covers(need) and line.is_included(@level)),
       usable.count(line => line.covers(need)),
     )
   )
+  prove @is_needed(id, scope) and not is_covered(id, scope)
+  prove every sold: List<Line> {
+    if @completes(sold, scope, usable) { is_covered(id, sold) }
+  }
+
   Gap { id, candidates: usable.filter(line => line.covers(id)) }
 }
 
@@ -60,12 +134,18 @@ fn Search.reluctance(self, line: Line, needed: LineId, work: Money) -> (Bool, Bo
 }
 
 fn Search.unmet_needs(self, scope: [Line]) -> List<LineId> {
-  var needs = scope.flat_map(line => line.requires)
-  for line in @pool {
-    if line.is_included(@level) { needs.push(line.id) }
+  claim every id: LineId {
+    result.has(id) == (@is_needed(id, scope) and not is_covered(id, scope))
   }
 
+  promised = @pool.filter(line => line.is_included(@level)).map(line => line.id)
+  needs = scope.flat_map(line => line.requires) + promised
   needs.filter(id => not is_covered(id, scope))
+}
+
+spec fn Search.is_needed(self, id: LineId, scope: [Line]) -> Bool {
+  scope.any(line => line.requires.has(id))
+    or @pool.any(line => line.is_included(@level) and line.id == id)
 }
 
 // A line that was read from a file may conflict even with itself.
