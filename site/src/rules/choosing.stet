@@ -1,13 +1,23 @@
 // What becomes of a quote when the client ticks an extra, unticks one or picks another level.
-import ./line { Level, Line, LineId }
+import ./fitting { has_all_it_can, has_extra, is_out_of_reach, keep_what_fits, needed_for }
+import ./line { Level, LineId, are_among }
 import ./offer { Offer }
 import ./quote { Choice, Quote }
-import ./search { Search, are_among }
 
 pub type Wish = add(LineId) | drop(LineId) | move_to(Level)
 
 // Returns none if the wish is for an extra that no quote at this level can have.
 pub fn grant(quote: Quote, wish: Wish) -> Quote? {
+  claim if result is some(next) { next.offer == quote.offer and is_granted(wish, quote, next) }
+
+  // No other extra is lost that could have stayed.
+  claim if result is some(next) {
+    has_all_it_can(next, if wish is :drop(id) { quote.choice.without(id) } else { quote.choice })
+  }
+
+  // Only a tick is ever refused, and only if no choice of extras at this level could include it.
+  claim if result is none { wish is :add(id) and is_out_of_reach(quote, id) }
+
   match wish {
     :add(id) => with_extra(quote, id)
     :drop(id) => keep_what_fits(quote.offer, quote.choice.without(id), [])
@@ -15,23 +25,51 @@ pub fn grant(quote: Quote, wish: Wish) -> Quote? {
   }
 }
 
+pub spec fn is_granted(wish: Wish, before: Quote, after: Quote) -> Bool {
+  match wish {
+    :add(id) => after.level() == before.level() and has_extra(after, id)
+    :drop(id) => after.level() == before.level()
+      and not has_extra(after, id)
+      and are_among(after.extras(), before.extras())
+    :move_to(level) => after.level() == level
+  }
+}
+
 // The client's choice under an offer that the studio has changed. It may lose extras, but it never
 // gains one that the client didn't pick.
 pub fn under_offer(quote: Quote, offer: Offer) -> Quote {
+  claim result.offer == offer and result.level() == quote.level()
+  claim every extra in result.extras() { was_chosen(quote, extra.id) }
+  claim has_all_it_can(result, Choice {
+    ..quote.choice,
+    picked: quote.extras().map(line => line.id),
+  })
+
   // A saved pick may name nothing that the level offers, and mustn't come to life with a new line.
   offered = quote.offer.included(quote.level()) + quote.offer.extras(quote.level())
   picked = quote.choice.picked.filter(id => offered.any(line => line.id == id))
+  prove every id in quote.extras().map(line => line.id) { picked.has(id) }
   keep_what_fits(offer, Choice { ..quote.choice, picked }, [])
 }
 
-fn with_extra(quote: Quote, id: LineId) -> Quote? {
-  level = quote.level()
-  extras = quote.offer.extras(level)
-  extra = try extras.first_where(line => line.id == id)
-  needed = try Search(quote.offer, quote.choice, extras).scope_with([extra])
+// The client ticked this line, and either had it as an extra or had it included in their level.
+pub spec fn was_chosen(quote: Quote, id: LineId) -> Bool {
+  quote.choice.picked.has(id)
+    and (has_extra(quote, id) or quote.offer.included(quote.level()).any(line => line.id == id))
+}
 
-  choice = Choice { level, picked: [id] + quote.choice.without(id).picked }
-  keep_what_fits(quote.offer, choice, needed.map(line => line.id))
+fn with_extra(quote: Quote, id: LineId) -> Quote? {
+  claim if result is some(next) {
+    next.offer == quote.offer
+      and is_granted(:add(id), quote, next)
+      and has_all_it_can(next, quote.choice)
+  }
+
+  claim if result is none { is_out_of_reach(quote, id) }
+
+  needed = try needed_for(quote, id)
+  choice = Choice { level: quote.level(), picked: [id] + quote.choice.without(id).picked }
+  keep_what_fits(quote.offer, choice, needed.extras().map(line => line.id))
 }
 
 // An extra may need a line that the old level included and the new one doesn't, which is then
@@ -39,37 +77,4 @@ fn with_extra(quote: Quote, id: LineId) -> Quote? {
 fn at_level(quote: Quote, level: Level) -> Quote {
   addable = quote.offer.extras(level).map(line => line.id)
   keep_what_fits(quote.offer, Choice { ..quote.choice, level }, addable)
-}
-
-// Keeps each picked extra that can go with those before it. The newest pick comes first, so it wins
-// a conflict. No extra is added to save another unless it's `addable`.
-fn keep_what_fits(offer: Offer, choice: Choice, addable: [LineId]) -> Quote {
-  (level, picked) = (choice.level, choice.picked)
-  extras = offer.extras(level).filter(line => picked.has(line.id) or addable.has(line.id))
-  search = Search(offer, choice, extras)
-  wanted = picked.filter_map(id => extras.first_where(line => line.id == id))
-  kept = widest_scope(search, wanted).filter(line => line.is_extra(level)).map(line => line.id)
-
-  included = offer.included(level).map(line => line.id)
-  still_picked = picked.filter(id => kept.has(id) or included.has(id))
-  Quote.checked(offer, Choice {
-    level,
-    picked: still_picked + kept.filter(id => not picked.has(id)),
-  }) else panic("the search only finds scopes that fit together")
-}
-
-fn widest_scope(search: Search, wanted: [Line]) -> List<Line> {
-  proved require are_among(wanted, search.pool)
-
-  if search.scope_with(wanted) is some(scope) { return scope }
-
-  var kept = List<Line>()
-  for line in wanted {
-    invariant are_among(kept, search.pool)
-
-    kept.push(line)
-    if search.scope_with(kept) is none { _ = kept.pop() }
-  }
-
-  search.scope_with(kept) else panic("a level with no extras always fits together")
 }

@@ -1,6 +1,6 @@
 import random
 import ./helpers { ids, make_line, quote_of }
-import ./line { Roles }
+import ./line { Line, Roles }
 import ./model { every_valid_pick, sellable_lines, tangle_size }
 import ./price { Price }
 

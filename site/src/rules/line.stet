@@ -79,3 +79,12 @@ pub fn fit_together(lines: [Line]) -> Bool {
   lines.all(line => lines.all(other => not line.conflicts_with(other)))
     and lines.all(line => line.requires.all(id => is_covered(id, lines)))
 }
+
+pub spec fn are_among(few: [Line], many: [Line]) -> Bool {
+  every line in few { many.has(line) }
+}
+
+pub proof fn fit_in_any_order(lines: [Line], same: [Line]) {
+  require fit_together(lines) and are_among(lines, same) and are_among(same, lines)
+  claim fit_together(same)
+}

@@ -1,7 +1,7 @@
 // A quote is an offer together with what the client has chosen from it. The brief's rules are
 // claims on this type, so the page can't hold, show, save or print a quote that breaks them.
 import json { Json }
-import ./line { Level, Line, LineId, fit_together }
+import ./line { Level, Line, LineId, fit_in_any_order, fit_together, is_covered }
 import ./offer { Offer }
 
 // `picked` may name lines that the level includes. They cost nothing extra, and are remembered so
@@ -34,6 +34,39 @@ pub fn Quote.checked(offer: Offer, choice: Choice) -> Quote? {
   if fit_together(scope_of(offer, choice)) { Quote { offer, choice } } else { none }
 }
 
+// The check isn't too strict: it accepts a choice of the extras in any scope that can be sold.
+pub proof fn what_is_sellable_is_accepted(scope: [Line], offer: Offer, choice: Choice) {
+  require is_sellable(scope, offer, choice.level)
+  require every line in offer.lines {
+    if line.is_extra(choice.level) { choice.picked.has(line.id) == scope.has(line) }
+  }
+
+  claim Quote.checked(offer, choice) is not none
+
+  prove fit_together(offer.included(choice.level))
+  prove every line in offer.lines {
+    every other in offer.lines { line.id != other.id or line == other }
+  }
+
+  prove every line in scope { is_in_scope(line, offer, choice) }
+  prove every line in offer.lines {
+    if is_in_scope(line, offer, choice) { scope.has(line) }
+  }
+
+  prove every line: Line { scope_of(offer, choice).has(line) == scope.has(line) }
+
+  fit_in_any_order(scope, scope_of(offer, choice))
+}
+
+// Whether these lines are on offer, can be sold together, and give all that the level promises.
+pub spec fn is_sellable(scope: [Line], offer: Offer, level: Level) -> Bool {
+  fit_together(scope)
+    and (every line in scope { offer.lines.has(line) and line.roles.at(level) != :absent })
+    and every line in offer.lines {
+      if line.is_included(level) { is_covered(line.id, scope) }
+    }
+}
+
 pub fn Quote.level(self) -> Level { @choice.level }
 
 // All the work that the client gets.
@@ -41,7 +74,16 @@ pub fn Quote.scope(self) -> List<Line> { scope_of(@offer, @choice) }
 
 pub fn Quote.holds(self, line: Line) -> Bool { is_in_scope(line, @offer, @choice) }
 
-pub fn Quote.extras(self) -> List<Line> { @offer.extras(@level()).filter(line => @holds(line)) }
+pub fn Quote.extras(self) -> List<Line> {
+  claim every line: Line {
+    result.has(line)
+      == (@offer.lines.has(line)
+        and line.roles.at(@level()) == :extra
+        and @choice.picked.has(line.id))
+  }
+
+  @offer.extras(@level()).filter(line => @holds(line))
+}
 
 // The line on the quote that takes this one's place, if there is one.
 pub fn Quote.replacement_for(self, id: LineId) -> Line? {

@@ -1,8 +1,8 @@
 // Finds the lines that have to go with some wanted ones.
-import ./line { Level, Line, LineId, fit_together, is_covered }
+import ./line { Level, Line, LineId, are_among, fit_together, is_covered }
 import ./offer { Offer }
 import ./price { Money }
-import ./quote { Choice }
+import ./quote { Choice, Quote, every_quote_can_be_delivered }
 
 // `pool` has the lines that may be used, and those in `familiar` are tried before the others.
 pub type Search { pub readonly level: Level, pub readonly pool: List<Line>, familiar: List<LineId> }
@@ -12,15 +12,20 @@ pub type Search { pub readonly level: Level, pub readonly pool: List<Line>, fami
     }
   }
 
-// A search among the level's own lines and these extras.
-pub fn Search.new(offer: Offer, choice: Choice, extras: [Line]) -> Search {
-  proved require every extra in extras { extra.is_extra(choice.level) }
-
-  Search {
-    level: choice.level,
-    pool: offer.included(choice.level) + extras,
-    familiar: choice.picked,
+// A search among the level's own lines, and the extras that are picked or `addable`.
+pub fn Search.new(offer: Offer, choice: Choice, addable: [LineId]) -> Search {
+  claim result.level == choice.level
+  claim every line: Line {
+    result.pool.has(line)
+      == (offer.lines.has(line)
+        and (line.is_included(choice.level)
+          or (line.is_extra(choice.level)
+            and (choice.picked.has(line.id) or addable.has(line.id)))))
   }
+
+  (level, picked) = (choice.level, choice.picked)
+  extras = offer.extras(level).filter(line => picked.has(line.id) or addable.has(line.id))
+  Search { level, pool: offer.included(level) + extras, familiar: picked }
 }
 
 // Something that the scope lacks, and the lines that could supply it.
@@ -33,8 +38,18 @@ pub spec fn Search.can_sell(self, scope: [Line]) -> Bool {
   }
 }
 
-pub spec fn are_among(few: [Line], many: [Line]) -> Bool {
-  every line in few { many.has(line) }
+// The search's idea of what can be sold leaves out no quote that's made of its pool.
+pub proof fn can_sell_any_quote(search: Search, quote: Quote) {
+  require search.level == quote.level() and are_among(search.pool, quote.offer.lines)
+  require every line in quote.offer.lines {
+    if line.is_included(search.level) { search.pool.has(line) }
+  }
+
+  require are_among(quote.extras(), search.pool)
+  claim search.can_sell(quote.scope()) and are_among(quote.extras(), quote.scope())
+
+  every_quote_can_be_delivered(quote)
+  prove are_among(quote.scope(), search.pool)
 }
 
 // Returns a scope that has all of `wanted` and nothing needless, or none if there's no such scope.
