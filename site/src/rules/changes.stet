@@ -48,6 +48,8 @@ pub fn changes_between(before: Quote, after: Quote) -> List<Change> {
   claim result.sum(change => change.after - change.before)
     == Bill.of(after).total - Bill.of(before).total
 
+  claim lists_every_move(result, before, after)
+
   (old_work, new_work) = (Bill.of(before).work, Bill.of(after).work)
   var changes = List<Change>()
   lines = before.offer.lines
@@ -55,6 +57,13 @@ pub fn changes_between(before: Quote, after: Quote) -> List<Change> {
     invariant changes.sum(change => change.after - change.before)
       == lines[..at].sum(it => amount_on(after, it, new_work))
         - lines[..at].sum(it => amount_on(before, it, old_work))
+    invariant every done in lines[..at] {
+      before.holds(done) == after.holds(done) or any change in changes { change.line == done }
+    }
+
+    invariant every change in changes {
+      is_in_right_section(change.effect, change.line, before, after)
+    }
 
     (was, now) = (amount_on(before, line, old_work), amount_on(after, line, new_work))
     effect = effect_on(line, before, after)
@@ -66,6 +75,19 @@ pub fn changes_between(before: Quote, after: Quote) -> List<Change> {
   proof amounts_add_up(before)
   proof amounts_add_up(after)
   changes
+}
+
+// Every line that comes or goes is listed, and just those are said to be added or dropped.
+pub spec fn lists_every_move(changes: [Change], before: Quote, after: Quote) -> Bool {
+  changes.all(change => is_in_right_section(change.effect, change.line, before, after))
+    and every line in before.offer.lines {
+      before.holds(line) == after.holds(line) or any change in changes { change.line == line }
+    }
+}
+
+spec fn is_in_right_section(effect: Effect, line: Line, before: Quote, after: Quote) -> Bool {
+  (effect.section() == :adds) == (after.holds(line) and not before.holds(line))
+    and (effect.section() == :drops) == (before.holds(line) and not after.holds(line))
 }
 
 proof fn amounts_add_up(quote: Quote) {
@@ -80,6 +102,8 @@ fn amount_on(quote: Quote, line: Line, work: Money) -> Money {
 }
 
 fn effect_on(line: Line, before: Quote, after: Quote) -> Effect {
+  claim is_in_right_section(result, line, before, after)
+
   (was_held, is_held) = (before.holds(line), after.holds(line))
   if is_held and not was_held { return why_added(line, before, after) }
   if was_held and not is_held { return why_dropped(line, before, after) }

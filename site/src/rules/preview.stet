@@ -1,8 +1,8 @@
 // What the client is told about a wish before it's granted.
 import ./bill { Bill }
-import ./changes { Change, Section, changes_between }
+import ./changes { Change, Section, changes_between, lists_every_move }
 import ./choosing { Wish, grant }
-import ./line { Level, Line, is_covered }
+import ./line { Level, Line, LineId, is_covered }
 import ./price { Money }
 import ./quote { Quote }
 
@@ -17,6 +17,24 @@ pub data Preview {
 
 // Returns none if the wish can't be granted, and then `obstacle_to` says why.
 pub fn Preview.of(quote: Quote, wish: Wish) -> Preview? {
+  // It shows the very quote that granting the wish gives.
+  claim (result is none) == (grant(quote, wish) is none)
+  claim if result is some(preview) {
+    preview.wish == wish and preview.before == quote and grant(quote, wish) == preview.after
+  }
+
+  // Its totals are the two quotes' bills, and its changes lead from one to the other.
+  claim if result is some(preview) {
+    preview.old_total == Bill.of(quote).total and preview.new_total == Bill.of(preview.after).total
+  }
+
+  claim if result is some(preview) {
+    preview.old_total + preview.changes.sum(change => change.after - change.before)
+      == preview.new_total
+  }
+
+  claim if result is some(preview) { lists_every_move(preview.changes, quote, preview.after) }
+
   after = try grant(quote, wish)
   changes = changes_between(quote, after)
   (old_total, new_total) = (Bill.of(quote).total, Bill.of(after).total)
@@ -28,6 +46,18 @@ pub fn Preview.difference(self) -> Money { @new_total - @old_total }
 // The lines that would come or go without the client having asked for that.
 pub fn Preview.side_effects(self) -> List<Change> {
   @changes.filter(change => change.effect.section() is :adds | :drops and not @is_asked_for(change))
+}
+
+// The page only asks first if there are side effects, so without any, no other line may come or go.
+pub proof fn a_tick_hides_no_surprise(quote: Quote, id: LineId, preview: Preview) {
+  require preview.wish == :add(id) or preview.wish == :drop(id)
+  require Preview.of(quote, preview.wish) == preview
+
+  claim every line in quote.offer.lines {
+    if line.id != id and quote.holds(line) != preview.after.holds(line) {
+      any change in preview.side_effects() { change.line == line }
+    }
+  }
 }
 
 // The names of the lines that it also adds, or also drops.
