@@ -1,6 +1,6 @@
 // What a quote comes to.
 import ./line { Level, Line }
-import ./offer { Offer }
+import ./offer { Offer, ids_tell_lines_apart, upgrades_cover_what_they_inherit }
 import ./price { Money }
 import ./quote { Quote, every_quote_can_be_delivered }
 
@@ -12,12 +12,17 @@ pub fn Bill.of(quote: Quote) -> Bill {
   claim is_permutation(result.included + result.extras, quote.scope())
   claim result.work == quote.scope().sum(line => line.price.fixed_part())
   claim result.total == quote.scope().sum(line => line.price.on(result.work))
+  claim 0 <= result.work <= result.total
 
   // What the level includes is never billed as an extra, and nor is a plainer version of it.
   claim every extra in result.extras { extra.roles.at(quote.level()) == :extra }
   claim every extra in result.extras {
     every line in result.included { not line.replaces.has(extra.id) }
   }
+
+  // No extra is billed unless it's ticked, and none is passed off as included.
+  claim every extra in result.extras { quote.choice.picked.has(extra.id) }
+  claim every line in result.included { line.roles.at(quote.level()) == :included }
 
   scope = quote.scope()
   proof every_quote_can_be_delivered(quote)
@@ -30,7 +35,31 @@ pub fn Bill.of(quote: Quote) -> Bill {
   }
 }
 
-pub fn level_price(offer: Offer, level: Level) -> Money { Bill.of(Quote.plain(offer, level)).total }
+pub fn level_price(offer: Offer, level: Level) -> Money {
+  spec work = offer.included(level).sum(line => line.price.fixed_part())
+  claim result == offer.included(level).sum(line => line.price.on(work))
+
+  Bill.of(Quote.plain(offer, level)).total
+}
+
+// No plainer version of an included line is billed, even once that line has been upgraded. But two
+// lines that replace each other are alternatives, and either may be had in the other's place.
+pub proof fn what_the_level_covers_is_not_billed(quote: Quote, line: Line, extra: Line) {
+  require quote.offer.lines.has(line) and line.roles.at(quote.level()) == :included
+  require line.replaces.has(extra.id) and not extra.replaces.has(line.id)
+  claim not Bill.of(quote).extras.has(extra)
+
+  every_quote_can_be_delivered(quote)
+  if quote.scope().first_where(held => held.covers(line.id)) is some(upgrade) {
+    upgrades_cover_what_they_inherit(quote.offer, upgrade, line, extra.id)
+    if quote.scope().has(extra) {
+      ids_tell_lines_apart(quote.offer, upgrade, extra)
+      ids_tell_lines_apart(quote.offer, extra, line)
+    }
+  }
+
+  prove not quote.scope().has(extra)
+}
 
 pub proof fn no_line_is_sold_twice(quote: Quote) {
   claim every line in quote.scope() { quote.scope().count(other => other.id == line.id) == 1 }

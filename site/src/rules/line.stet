@@ -76,6 +76,16 @@ pub fn is_covered(id: LineId, lines: [Line]) -> Bool { lines.any(line => line.co
 
 // Whether these lines can be sold together: none conflict, and each has all that it requires.
 pub fn fit_together(lines: [Line]) -> Bool {
+  // This is worded without the helpers above, so that they can't be too strict or too lax.
+  claim result == every line in lines {
+    (every other in lines {
+      not line.excludes.has(other.id) and not line.replaces.has(other.id)
+    })
+      and every id in line.requires {
+        any other in lines { other.id == id or other.replaces.has(id) }
+      }
+  }
+
   lines.all(line => lines.all(other => not line.conflicts_with(other)))
     and lines.all(line => line.requires.all(id => is_covered(id, lines)))
 }

@@ -67,6 +67,25 @@ pub fn Offer.rivals(self, line: Line, level: Level) -> List<Line> {
     .filter(other => line.excludes.has(other.id) or other.excludes.has(line.id))
 }
 
+pub proof fn ids_tell_lines_apart(offer: Offer, line: Line, other: Line) {
+  require offer.lines.has(line) and offer.lines.has(other)
+  claim (line.id == other.id) == (line == other)
+}
+
+pub proof fn upgrades_cover_what_they_inherit(
+  offer: Offer,
+  upgrade: Line,
+  plain: Line,
+  id: LineId,
+) {
+  require offer.lines.has(upgrade) and offer.lines.has(plain)
+  require upgrade.covers(plain.id) and plain.replaces.has(id)
+  claim upgrade.covers(id)
+
+  ids_tell_lines_apart(offer, upgrade, plain)
+  prove not breaks_chain(upgrade, plain)
+}
+
 fn have_own_ids(lines: [Line]) -> Bool {
   lines.all(line => lines.count(other => other.id == line.id) == 1)
 }

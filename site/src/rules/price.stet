@@ -13,6 +13,9 @@ pub Price is Json
 
 // What this price adds to the work that percentages are taken of.
 pub fn Price.fixed_part(self) -> Money {
+  claim if self is :fixed(amount) { result == amount }
+  claim if self is :percent(_) { result == 0 }
+
   if self is :fixed(amount) { amount } else { 0 }
 }
 
