@@ -1,11 +1,11 @@
 // A line and its cost while they're being typed, when they may be incomplete or wrong.
 import unicode
-import ../rules/choosing { under_offer }
+import ../rules/choosing { respects_choice, under_offer }
 import ../rules/editing { unused_id, with_line, without_line }
 import ../rules/line { Line, LineId, Roles }
 import ../rules/offer { Offer }
 import ../rules/price { Amount, Money, Percent, Price, Rate }
-import ./project { Project }
+import ./project { Costs, Project }
 
 pub table Pricing | title: Str {
   fixed           | "Fixed"
@@ -45,6 +45,8 @@ pub fn LineForm.of(line: Line, cost: Price?) -> LineForm {
 
 // Returns the project with this line saved in it, or fails with a Refusal.
 pub fn LineForm.saved_in(self, project: Project) -> Project {
+  claim if succeeds { respects_choice(project.quote, result.quote) }
+
   line = @line(project.quote.offer)
   var costs = copy project.costs
   match @cost {
@@ -61,6 +63,8 @@ pub fn LineForm.saved_in(self, project: Project) -> Project {
 
 // Returns the project without this line, or fails with a Refusal.
 pub fn deleted_from(project: Project, id: LineId) -> Project {
+  claim if succeeds { respects_choice(project.quote, result.quote) }
+
   offer = without_line(project.quote.offer, id) catch flaw {
     fail Refusal { message: flaw.message() }
   }
@@ -68,6 +72,21 @@ pub fn deleted_from(project: Project, id: LineId) -> Project {
   var costs = copy project.costs
   _ = costs.swap_remove(id)
   Project { ..project, quote: under_offer(project.quote, offer), costs }
+}
+
+// package.stet keeps the client's code from the costs, and this keeps the costs out of what that
+// code is given. Neither the cost in the form nor those already saved make any difference to it.
+pub proof fn saving_a_line_leaks_no_cost(
+  form: LineForm,
+  project: Project,
+  cost: Amount?,
+  costs: Costs,
+) {
+  claim if form.saved_in(project) returns one {
+    if (LineForm { ..form, cost }).saved_in(Project { ..project, costs }) returns other {
+      one.quote == other.quote and one.heading == other.heading
+    }
+  }
 }
 
 fn LineForm.line(self, offer: Offer) -> Line {

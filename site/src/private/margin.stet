@@ -8,11 +8,20 @@ import ./project { Costs }
 pub data Margin { price: Money, cost: Money, uncosted: Int }
 
 pub fn Margin.of(quote: Quote, costs: Costs) -> Margin {
+  // It's worked out on just the lines that the client is billed for.
+  claim result.price == Bill.of(quote).total
+  spec work = Bill.of(quote).work
+  claim result.cost
+    == quote.scope().sum(line => if costs.get(line.id) is some(it) { it.on(work) } else { 0 })
+  claim result.uncosted == quote.scope().count(line => not costs.has(line.id))
+
   bill = Bill.of(quote)
-  scope = quote.scope()
-  known = scope.filter_map(line => costs.get(line.id))
-  cost = known.sum(it => it.on(bill.work))
-  Margin { price: bill.total, cost, uncosted: scope.size - known.size }
+  var cost: Money = 0, uncosted = 0
+  for line in quote.scope() {
+    if costs.get(line.id) is some(known) { cost += known.on(bill.work) } else { uncosted += 1 }
+  }
+
+  Margin { price: bill.total, cost, uncosted }
 }
 
 pub fn Margin.profit(self) -> Money { @price - @cost }

@@ -25,7 +25,7 @@ pub fn grant(quote: Quote, wish: Wish) -> Quote? {
   }
 }
 
-pub spec fn is_granted(wish: Wish, before: Quote, after: Quote) -> Bool {
+spec fn is_granted(wish: Wish, before: Quote, after: Quote) -> Bool {
   match wish {
     :add(id) => after.level() == before.level() and has_extra(after, id)
     :drop(id) => after.level() == before.level()
@@ -38,12 +38,7 @@ pub spec fn is_granted(wish: Wish, before: Quote, after: Quote) -> Bool {
 // The client's choice under an offer that the studio has changed. It may lose extras, but it never
 // gains one that the client didn't pick.
 pub fn under_offer(quote: Quote, offer: Offer) -> Quote {
-  claim result.offer == offer and result.level() == quote.level()
-  claim every extra in result.extras() { was_chosen(quote, extra.id) }
-  claim has_all_it_can(result, Choice {
-    ..quote.choice,
-    picked: quote.extras().map(line => line.id),
-  })
+  claim result.offer == offer and respects_choice(quote, result)
 
   // A saved pick may name nothing that the level offers, and mustn't come to life with a new line.
   offered = quote.offer.included(quote.level()) + quote.offer.extras(quote.level())
@@ -52,8 +47,18 @@ pub fn under_offer(quote: Quote, offer: Offer) -> Quote {
   keep_what_fits(offer, Choice { ..quote.choice, picked }, [])
 }
 
+// The level stays, no extra appears unasked, and none is lost that could have stayed.
+pub spec fn respects_choice(before: Quote, after: Quote) -> Bool {
+  after.level() == before.level()
+    and after.extras().all(extra => was_chosen(before, extra.id))
+    and has_all_it_can(after, Choice {
+      ..before.choice,
+      picked: before.extras().map(line => line.id),
+    })
+}
+
 // The client ticked this line, and either had it as an extra or had it included in their level.
-pub spec fn was_chosen(quote: Quote, id: LineId) -> Bool {
+spec fn was_chosen(quote: Quote, id: LineId) -> Bool {
   quote.choice.picked.has(id)
     and (has_extra(quote, id) or quote.offer.included(quote.level()).any(line => line.id == id))
 }
