@@ -1,4 +1,13 @@
+import json
+import random
 import test_tabs { BrowserTab, css, open_tab, role }
+import ./private/project { Costs, Project }
+import ./rules/heading { Heading }
+import ./rules/line { Level, Line }
+import ./rules/model
+import ./rules/offer { Offer }
+import ./rules/price { Money, Price }
+import ./rules/quote { Choice, Quote }
 
 pub fn total(tab: BrowserTab) -> Text { tab.texts(css(".summary .total .amount")).join(" ") }
 
@@ -38,4 +47,37 @@ pub fn table_row(tab: BrowserTab, name: Str) -> Text? {
 pub fn pick_line(tab: BrowserTab, rule: Str, name: Str) {
   tab.type(role(:field, rule), name)
   tab.click(role(:option, name))
+}
+
+// Puts this quote on the page, as another tab would.
+pub fn load(tab: BrowserTab, quote: Quote, costs: Costs = Map()) {
+  tab.store(:local, "project", json.encode(Project { heading: Heading {}, quote, costs }))
+}
+
+// A random offer, with a choice that the model says can be sold.
+pub fn drawn_quote(edit rng: random.Rng) -> Quote {
+  lines = model.sellable_lines(edit rng)
+  level = Level.all[rng.below(3)]
+  picks = model.every_valid_pick(lines, level)
+  choice = Choice { level, picked: picks[rng.below(picks.size)] }
+  Quote.checked(Offer(lines), choice) else panic("the model's choice should fit")
+}
+
+pub fn names_of(lines: [Line]) -> List<Text> { lines.map(line => line.name) }
+
+// These write prices without words.stet, so that a slip there shows.
+pub fn exact_dollars(amount: Money) -> Text {
+  cents = amount.units.abs()
+  sign = if amount < 0 { "-" } else { "" }
+  "{sign}${(cents / 100).with_commas()}.{(cents % 100).zero_pad(2)}"
+}
+
+pub fn dollars(amount: Money) -> Text { exact_dollars(amount).replace(".00", "") }
+
+pub fn price_tag(price: Price) -> Text {
+  match price {
+    :fixed(amount) => dollars(amount)
+    :percent(rate) if rate.units % 100 == 0 => "{rate.units / 100}%"
+    :percent(rate) => "{rate}%".replace("0%", "%")
+  }
 }

@@ -1,5 +1,7 @@
+import random
 import test_tabs { css, open_tab, wait }
-import ../helpers { click_and_accept }
+import ../helpers { click_and_accept, drawn_quote, exact_dollars, load, names_of, price_tag }
+import ../rules/model
 
 with test_tabs
 
@@ -42,7 +44,75 @@ test "a preview that hasn't been accepted isn't printed" {
 test "the date moves on if the page is left open" {
   tab = open_tab("/")
   tab.click("Finished quote")
-  yesterday = tab.texts(css("main .today"))
+  expect tab.texts(css("main .today")) == ["March 1, 2027"]
   wait(24h)
-  expect tab.texts(css("main .today")) != yesterday
+  expect tab.texts(css("main .today")) == ["March 2, 2027"]
+}
+
+test "the paper has all of the client's choice, whichever screen is open" {
+  set_time_limit(120s)
+  tab = open_tab("/")
+  for step in ["Basic", "Stock images", "Rush delivery"] { tab.click(step) }
+  click_and_accept(tab, "Identity system")
+  if each(false, true) { tab.click("Finished quote") }
+  tab.set_printing(true)
+
+  expect tab.texts(css("header strong, hgroup > *"))
+    == ["Marlow Studio", "Quote for Ostra Coffee Roasters", "A new brand and website"]
+  expect tab.texts(css("th.eyebrow, th > *, td")).join(" | ")
+    == [
+      "Included in Basic",
+      "Discovery workshop | A day together on your story, audience and goals. | $1,200.00",
+      "One-page site | Who you are and where to find you, in one scroll. | $1,800.00",
+      "Project management | 10% of $8,650.00",
+      "One contact, a shared plan and a weekly check-in. | $865.00",
+      "Chosen extras",
+      "Identity system | in place of Logo",
+      "Logo, type, color and illustration, as one family. | $5,200.00",
+      "Stock images | Thirty licensed pictures, graded to match. | $450.00",
+      "Rush delivery | 15% of $8,650.00 | Finished in five weeks in place of ten. | $1,297.50",
+    ].join(" | ")
+  expect tab.texts(css(".grand-total .amount, .declined h2, .declined li, .terms")) == [
+    "$10,812.50",
+    "Declined extras, not part of this quote",
+    "Multi-page site $4,600",
+    "Online shop $3,800",
+    "Photography $1,600",
+    "Brand guidelines $1,400",
+    "Packaging $2,200",
+    "Valid for 30 days. Half is due at the start and half on delivery. Prices exclude tax.",
+  ]
+}
+
+test "any finished quote has the model's lines, charges and declined extras" {
+  set_time_limit(120s)
+  var rng = random.new(u32(each(0..60)))
+  quote = drawn_quote(edit rng)
+  tab = open_tab("/")
+  load(tab, quote)
+  tab.click("Finished quote")
+
+  (lines, level) = (quote.offer.lines, quote.choice.level)
+  sold = model.scope(lines, level, quote.choice.picked)
+  included = sold.filter(line => model.role_in(line, level) == :included)
+  extras = sold.filter(line => model.role_in(line, level) == :extra)
+  expect tab.texts(css("main h1")) == ["Untitled project"]
+  expect tab.texts(css("main th.eyebrow, main th strong"))
+    == under("Included in {level.title}", names_of(included))
+      + under("Chosen extras", names_of(extras))
+  expect tab.texts(css("main td"))
+    == (included + extras).map(line => exact_dollars(model.charge(line.price, sold)))
+  expect tab.texts(css("main .grand-total .amount")) == [exact_dollars(model.total(sold))]
+
+  declined = lines
+    .filter(line => model.role_in(line, level) == :extra and not sold.has(line))
+    .filter(line => not sold.any(other => other.replaces.has(line.id)))
+    .map(line => "{line.name} {price_tag(line.price)}")
+  expect tab.texts(css("main .declined h2, main .declined li"))
+    == under("Declined extras, not part of this quote", declined)
+}
+
+// A heading is left out if it has no rows.
+fn under(heading: Text, rows: List<Text>) -> List<Text> {
+  if rows.is_empty() { [] } else { [heading] + rows }
 }
