@@ -1,5 +1,12 @@
-import test_tabs { css, open_tab }
-import ../helpers { changes_in, click_and_accept, ticked, total }
+import random
+import test_tabs { BrowserTab, css, open_tab }
+import ../helpers {
+  changes_in, click_and_accept, dollars, drawn_quote, load, names_of, price_tag, ticked, total,
+}
+import ../rules/helpers as rule_helpers { make_line, quote_of }
+import ../rules/line { Level, Line }
+import ../rules/model
+import ../rules/price { Money }
 
 with test_tabs
 
@@ -108,6 +115,8 @@ test "unticking what others need is previewed, and Escape leaves it ticked" {
   tab = open_tab("/")
   click_and_accept(tab, "Subscriptions")
   tab.click("Multi-page site")
+  expect tab.texts(css(".preview h2, .preview h3"))
+    == ["Drop Multi-page site?", "Adds", "Drops", "Reprices"]
   expect changes_in(tab, ".group-adds")
     == ["One-page site | +$1,800 | Back in place of its upgrade"]
   expect changes_in(tab, ".group-drops") == [
@@ -136,4 +145,132 @@ test "two tabs share a quote, and a change in one closes the other's preview" {
   second.click("Launch film")
   expect not first.is_visible("Add Online shop?")
   expect ticked(first) == ["Packaging", "Launch film"] and ticked(second) == ticked(first)
+}
+
+test "a change of level is previewed with what it adds, drops, reprices and keeps" {
+  tab = open_tab("/")
+  for step in ["Stock images", "Packaging", "Full"] { tab.click(step) }
+  expect tab.texts(css(".preview h2, .preview h3"))
+    == ["Move to Full?", "Adds", "Drops", "Reprices", "Keeps"]
+  expect changes_in(tab, ".preview") == [
+    "Multi-page site | +$4,600 | Comes with Full",
+    "Photography | +$1,600 | Comes with Full",
+    "One-page site | −$1,800 | Replaced by Multi-page site",
+    "Stock images | −$450 | Can't go with Photography",
+    "Project management | +$395 | 10% of the work: $1,225 → $1,620",
+    "Packaging |  | Included in Full, so no longer an extra",
+  ]
+  expect tab.texts(css(".totals .amount")) == ["$13,475", "$17,820"]
+
+  for step in ["Make these changes", "Launch film", "Basic"] { tab.click(step) }
+  expect changes_in(tab, ".group-keeps") == ["Packaging |  | An extra with Basic"]
+}
+
+test "a card names what it replaces, an upgrade that meets its need, and only rivals on offer" {
+  tab = open_tab("/")
+  expect tab.texts(css("h1")) == ["A new brand and website"]
+  expect tab.texts(css(".extra:first-child .about > :not(.outcome)"))
+    == ["Up to eight pages and a journal that you edit yourself.", "Replaces One-page site"]
+  tab.click("Packaging")
+  expect tab.texts(css(".ticked .rule, .ticked .outcome"))
+    == ["Requires Identity system", "On your quote"]
+  tab.click("Basic")
+  tab.click("Rush delivery")
+  expect tab.texts(css(".ticked .rule")) == ["Requires Logo", "Not with Online shop"]
+}
+
+test "a card says why it can't be ticked, or that it would lower the total" {
+  tab = open_tab("/")
+  load(tab, quote_of([
+    make_line(0, role: :included, replaces: [1]),
+    make_line(1),
+    make_line(2, requires: [5]),
+    make_line(3, requires: [2]),
+    make_line(4, price: :fixed(40), replaces: [0, 1]),
+    make_line(5, role: :absent),
+  ]))
+  expect tab.texts(css(".blocked strong")) == ["L1", "L2", "L3"]
+  expect tab.texts(css(".outcome b")) == [
+    "Already covered by L0, which Basic includes.",
+    "Requires L5, which isn't offered with Basic.",
+    "What it requires can't all be had together with Basic.",
+    "−$60 to your total",
+  ]
+}
+
+// Reads the amount that a text begins with, such as "−$1,800". No amount is drawn for zero.
+fn amount_in(text: Str) -> Money {
+  if text.is_empty() { return 0 }
+  figure = text.cut(' ').0.replace("$", "").replace(",", "").replace("+", "").replace("−", "-")
+  Money.read(figure) else panic("the text should begin with an amount")
+}
+
+fn sum_of(tab: BrowserTab, selector: Str) -> Money {
+  tab.texts(css(selector)).sum(text => amount_in(text))
+}
+
+// The lines that the client gets, going by the boxes that are ticked.
+fn sold_on(tab: BrowserTab, lines: [Line], level: Level) -> List<Line> {
+  picked = lines.filter(line => model.role_in(line, level) == :extra and tab.is_checked(line.name))
+  model.scope(lines, level, picked.map(line => line.id))
+}
+
+test "any quote's levels, cards and summary have the model's figures" {
+  set_time_limit(120s)
+  var rng = random.new(u32(each(0..40)))
+  (tab, quote) = (open_tab("/"), drawn_quote(edit rng))
+  load(tab, quote)
+
+  (lines, level) = (quote.offer.lines, quote.choice.level)
+  plain = Level.all.map(it => model.scope(lines, it, []))
+  expect tab.texts(css(".level [aria-pressed='true']")) == [level.title]
+  expect tab.texts(css(".level-price")) == plain.map(scope => dollars(model.total(scope)))
+  expect tab.texts(css(".level li")) == plain.flat_map(scope => names_of(scope))
+  expect tab.count(css(".level .muted")) == plain.count(scope => scope.is_empty())
+
+  extras = lines.filter(line => model.role_in(line, level) == :extra)
+  sold = model.scope(lines, level, quote.choice.picked)
+  expect tab.texts(css(".extra strong")) == names_of(extras)
+  expect tab.texts(css(".extra .amount")) == extras.map(line => price_tag(line.price))
+  expect sold_on(tab, lines, level) == sold
+
+  base = plain[Int(level)]
+  expect tab.texts(css(".base span")) == ["{level.title} level", dollars(model.total(base))]
+  expect tab.is_visible("No extras yet.") == (sold == base)
+  expect sum_of(tab, ".summary .change .amount") == model.total(sold) - model.total(base)
+  expect total(tab) == dollars(model.total(sold))
+}
+
+test "any tick or untick does what its card and its preview said, and asks before it moves another line" {
+  set_time_limit(120s)
+  var rng = random.new(u32(each(0..25)))
+  (tab, quote) = (open_tab("/"), drawn_quote(edit rng))
+  load(tab, quote)
+
+  (lines, level) = (quote.offer.lines, quote.choice.level)
+  for at, extra in lines.filter(line => model.role_in(line, level) == :extra) {
+    can_be_had = model.every_valid_pick(lines, level).any(picked => picked.has(extra.id))
+    expect tab.is_enabled(extra.name) == can_be_had
+    if not can_be_had { continue }
+
+    before = sold_on(tab, lines, level)
+    outlook = tab.texts(css(".outcome b"))[at]
+    tab.click(extra.name)
+    totals = tab.texts(css(".totals .amount"))
+    listed = tab.texts(css(".group-adds .name, .group-drops .name"))
+    difference = sum_of(tab, ".preview .change .amount")
+    if not totals.is_empty() { tab.click("Make these changes") }
+
+    after = sold_on(tab, lines, level)
+    (was, now) = (model.total(before), model.total(after))
+    moved = after.filter(line => not before.has(line)) + before.filter(line => not after.has(line))
+    expect moved.has(extra) and model.can_sell(after) and total(tab) == dollars(now)
+    expect before.has(extra) or amount_in(outlook) == now - was
+    if moved.size == 1 {
+      expect totals.is_empty()
+    } else {
+      expect totals == [dollars(was), dollars(now)]
+      expect listed == names_of(moved) and difference == now - was
+    }
+  }
 }
