@@ -1,0 +1,64 @@
+import random
+import test_tabs { css }
+import ../helpers { dollars, drawn_quote, load, open_studio, table_row }
+import ../rules/helpers as rule_helpers { make_line, quote_of }
+import ../rules/line { Line, Roles }
+import ../rules/model
+
+with test_tabs
+
+test "a loss, a break-even and missing costs are each shown for what they are" {
+  set_time_limit(120s)
+  lines = [
+    make_line(1, role: :included),
+    Line { ..make_line(2), roles: Roles { standard: :included, full: :included } },
+    Line { ..make_line(3, price: :fixed(200)), roles: Roles { full: :included } },
+    make_line(4, price: :fixed(50)),
+    make_line(5, price: :fixed(150)),
+    make_line(6, price: :percent(12.5)),
+  ]
+  var costs: Costs = Map()
+  costs[1] = :fixed(150)
+  costs[2] = :fixed(50)
+  costs[3] = :fixed(100)
+  costs[6] = :fixed(5)
+  tab = open_studio()
+  load(tab, quote_of(lines, picked: [4, 5]), costs: costs)
+
+  expect tab.texts(css(".margin .profit")) == ["-$50 · -50%", "$0 · 0%", "$100 · 25%", "$150 · 50%"]
+  expect tab.texts(css(".margin.loss h2")) == ["Basic"]
+  expect tab.texts(css(".margin:last-child small")) == ["2 lines have no cost yet."]
+  for at, width in [0, 0, 25, 50] {
+    expect tab.attribute(css(".margin:nth-child({at + 1}) .meter div"), "style")
+      == "width: {width}%;"
+  }
+
+  expect table_row(tab, "L1") == "Included | Included | Included | $100 | $150 | -50%"
+  expect table_row(tab, "L4") == "Extra | Extra | Extra | $50 | – | –"
+  expect table_row(tab, "L6") == "Extra | Extra | Extra | 12.5% | $5 | –"
+  expect tab.texts(css(".lines .danger")) == ["-50%"]
+}
+
+test "any quote's margins have the model's prices, costs and profits" {
+  set_time_limit(120s)
+  var rng = random.new(1)
+  tab = open_studio()
+  for _ in 0..20 {
+    quote = drawn_quote(edit rng)
+    lines = quote.offer.lines
+    var costs: Costs = Map()
+    for line in lines {
+      if rng.below(4) > 0 { costs[line.id] = model.drawn_price(edit rng) }
+    }
+
+    load(tab, quote, costs: costs)
+    scopes = Level.all.map(level => model.scope(lines, level, []))
+      + [model.scope(lines, quote.choice.level, quote.choice.picked)]
+    for at, sold in scopes {
+      cost = sold.sum(line => model.charge(costs.get(line.id) else :fixed(0), sold))
+      shown = tab.texts(css(".margin:nth-child({at + 1}) :is(.price, .cost, .profit)"))
+      expect shown.map(text => "{text.cut(' ').0}")
+        == [model.total(sold), cost, model.total(sold) - cost].map(amount => dollars(amount))
+    }
+  }
+}
