@@ -6,7 +6,7 @@ import ./rules/price { Price }
 
 with test_tabs
 
-// All that a client sees in a meeting: the options, a preview and the finished quote.
+// All that a client sees in a meeting: the options, a preview, the finished quote and the paper.
 fn meeting(tab: BrowserTab) -> List<Text> {
   var screens: List<Text> = [tab.screen()]
   for step in ["Rush delivery", "Online shop", "Make these changes", "Full", "Finished quote"] {
@@ -14,6 +14,9 @@ fn meeting(tab: BrowserTab) -> List<Text> {
     screens.push(tab.screen())
   }
 
+  tab.set_printing(true)
+  screens.push(tab.screen())
+  tab.set_printing(false)
   screens
 }
 
@@ -27,6 +30,18 @@ test "the client sees just the same, whatever the costs are" {
 
   show_costs(other)
   expect other.is_visible("$777")
+}
+
+test "the client sees just the same with no costs, or after the studio has had them open" {
+  set_time_limit(120s)
+  var project = sample_project()
+  project.costs.clear()
+  uncosted = open_tab("/", browser: "other")
+  uncosted.store(:local, "project", json.encode(project))
+
+  tab = open_studio()
+  for step in ["Edit Logo", "Cancel", "Client view"] { tab.click(step) }
+  expect meeting(tab) == meeting(uncosted)
 }
 
 test "costs show only after a yes, and are gone after a reload" {

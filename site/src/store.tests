@@ -30,6 +30,21 @@ test "the studio's edit can be undone only from the studio's view" {
   expect total(tab) == "$10,560"
 }
 
+test "the client can't undo past their own steps, or redo the studio's" {
+  tab = open_studio()
+  for name in ["Project management", "Discovery workshop"] {
+    tab.click("Edit {name}")
+    tab.click("Delete line")
+  }
+
+  tab.click("Undo")
+  tab.click("Client view")
+  expect tab.is_disabled("Redo")
+  tab.click("Packaging")
+  tab.click("Undo")
+  expect tab.is_disabled("Undo") and total(tab) == "$9,600"
+}
+
 test "undo doesn't erase another tab's change" {
   (first, second) = (open_tab("/"), open_tab("/"))
   first.click("Packaging")

@@ -30,8 +30,13 @@ test "a saved copy brings back the lines, the costs and the client's choice" {
 }
 
 test "a file that's damaged or breaks a rule is refused" {
-  shop_alone = json.encode(sample_project()).replace(`"picked":[]`, `"picked":[5]`)
-  text: Text = if each(true, false) { shop_alone } else { "not a quote" }
+  sample = json.encode(sample_project())
+  shop_alone = sample.replace(`"picked":[]`, `"picked":[5]`)
+
+  // Subscriptions would replace the Multi-page site, but not the One-page site that that replaces.
+  broken_chain = sample.replace(`"requires":[5],"replaces":[]`, `"requires":[5],"replaces":[4]`)
+  texts: List<Text> = [shop_alone, broken_chain, "not a quote"]
+  text = texts[each(0..3)]
   tab = open_studio()
   open_copy(tab, text.bytes)
   expect tab.is_visible("That file isn't a quote that this page can open.")

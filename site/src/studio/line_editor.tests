@@ -63,3 +63,24 @@ test "deleting a line reprices the levels" {
   tab.click("Delete line")
   expect tab.texts(css(".margin .price")) == ["$5,400", "$9,600", "$16,200", "$9,600"]
 }
+
+test "the studio is told when deleting a line takes it off the client's quote" {
+  (studio, client) = (open_studio(), open_tab("/"))
+  for extra in ["Launch film", "Packaging"] { client.click(extra) }
+  studio.click("Edit Packaging")
+  studio.click("Delete line")
+  expect studio.is_visible("That took Packaging off the client's quote.")
+  expect ticked(client) == ["Launch film"]
+}
+
+test "a new upgrade of an upgrade takes the original's place too" {
+  tab = open_studio()
+  tab.click("Add a line")
+  tab.type("Name", "Web app")
+  tab.type("Price (USD)", "9000")
+  pick_line(tab, "Replaces", "Multi-page site")
+  tab.click("Save line")
+  tab.click("Client view")
+  click_and_accept(tab, "Web app")
+  expect tab.texts(css(".level del")) == ["One-page site"] and total(tab) == "$18,480"
+}

@@ -1,5 +1,5 @@
 import test_tabs { css, open_tab }
-import ../helpers { open_studio, table_row }
+import ../helpers { open_studio, table_row, ticked, total }
 
 with test_tabs
 
@@ -64,13 +64,15 @@ test "new details reach the printout" {
   tab.click("Keep editing")
   tab.click("Save details")
   tab.click("Client view")
+  expect total(tab) == "€10,560"
   tab.click("Finished quote")
   expect tab.is_visible("Quote for Fern & Co") and tab.is_visible("Payable in May.")
   expect tab.texts(css("main .grand-total .amount")) == ["€10,560.00"]
 }
 
-test "lines can be put in another order" {
+test "lines can be put in another order, and the client keeps their choice" {
   tab = open_studio()
+  open_tab("/").click("Packaging")
   tab.click("Reorder")
   tab.focus(css(".order li:first-child button"))
   for key in ["space", "down", "down", "space"] { tab.press(key) }
@@ -78,4 +80,5 @@ test "lines can be put in another order" {
   tab.click("Client view")
   expect tab.texts(css(".level:first-child li"))
     == ["Logo", "Discovery workshop", "One-page site", "Project management"]
+  expect ticked(tab) == ["Packaging"]
 }
