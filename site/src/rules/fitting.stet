@@ -71,7 +71,6 @@ pub fn keep_what_fits(offer: Offer, choice: Choice, addable: [LineId]) -> Quote 
   wanted = picked_extras(offer, choice)
   scope = widest_scope(search, wanted)
   quote = quote_for(offer, choice, scope)
-  prove uses_only(quote, choice.picked, addable)
   prove every other: Quote {
     if is_alternative(other, quote) and uses_only(other, choice.picked, addable) {
       search.can_sell(other.scope()) and are_among(other.extras(), other.scope())
@@ -130,9 +129,6 @@ fn quote_for(offer: Offer, choice: Choice, scope: [Line]) -> Quote {
   included = offer.included(level).map(line => line.id)
   still_picked = picked.filter(id => kept.has(id) or included.has(id))
   now_picked = still_picked + kept.filter(id => not picked.has(id))
-  prove every line in offer.lines {
-    every other in offer.lines { line.id != other.id or line == other }
-  }
 
   prove every line in offer.lines {
     if line.is_extra(level) { not included.has(line.id) }

@@ -81,9 +81,6 @@ pub proof fn upgrades_cover_what_they_inherit(
   require offer.lines.has(upgrade) and offer.lines.has(plain)
   require upgrade.covers(plain.id) and plain.replaces.has(id)
   claim upgrade.covers(id)
-
-  ids_tell_lines_apart(offer, upgrade, plain)
-  prove not breaks_chain(upgrade, plain)
 }
 
 fn have_own_ids(lines: [Line]) -> Bool {

@@ -43,17 +43,10 @@ pub proof fn what_is_sellable_is_accepted(scope: [Line], offer: Offer, choice: C
 
   claim Quote.checked(offer, choice) is not none
 
-  prove fit_together(offer.included(choice.level))
-  prove every line in offer.lines {
-    every other in offer.lines { line.id != other.id or line == other }
-  }
-
   prove every line in scope { is_in_scope(line, offer, choice) }
   prove every line in offer.lines {
     if is_in_scope(line, offer, choice) { scope.has(line) }
   }
-
-  prove every line: Line { scope_of(offer, choice).has(line) == scope.has(line) }
 
   fit_in_any_order(scope, scope_of(offer, choice))
 }

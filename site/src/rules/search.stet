@@ -49,7 +49,6 @@ pub proof fn can_sell_any_quote(search: Search, quote: Quote) {
   claim search.can_sell(quote.scope()) and are_among(quote.extras(), quote.scope())
 
   every_quote_can_be_delivered(quote)
-  prove are_among(quote.scope(), search.pool)
 }
 
 // Returns a scope that has all of `wanted` and nothing needless, or none if there's no such scope.
@@ -67,8 +66,6 @@ pub fn Search.scope_with(self, wanted: [Line]) -> List<Line>? {
 
   // A line that was added late may do the job of one that was added early, so try without each.
   for added in scope.filter(line => not line.is_included(@level) and not wanted.has(line)) {
-    invariant @can_sell(scope) and are_among(wanted, scope)
-
     others = usable.filter(line => line.is_included(@level) or (line != added and scope.has(line)))
     if @fill(wanted, others) is some(smaller) { scope = smaller }
   }
@@ -134,7 +131,6 @@ fn Search.most_urgent_gap(self, scope: [Line], usable: [Line]) -> Gap? {
       usable.count(line => line.covers(need)),
     )
   )
-  prove @is_needed(id, scope) and not is_covered(id, scope)
   prove every sold: List<Line> {
     if @completes(sold, scope, usable) { is_covered(id, sold) }
   }
