@@ -61,16 +61,33 @@ pub fn Search.scope_with(self, wanted: [Line]) -> List<Line>? {
 
   if not wanted.all(line => goes_with(line, wanted)) { return none }
 
-  usable = companions(@pool, wanted)
-  var scope = try @fill(wanted, usable)
+  var scope = try @fill(wanted, companions(@pool, wanted))
 
-  // A line that was added late may do the job of one that was added early, so try without each.
-  for added in scope.filter(line => not line.is_included(@level) and not wanted.has(line)) {
-    others = usable.filter(line => line.is_included(@level) or (line != added and scope.has(line)))
-    if @fill(wanted, others) is some(smaller) { scope = smaller }
+  // A line that was added late may do the job of one that was added early.
+  while @with_fewer_extras(scope, wanted) is some(smaller) { scope = smaller }
+  scope
+}
+
+// Searches again without each added extra in turn. `scope` is in the order that it was filled in.
+fn Search.with_fewer_extras(self, scope: [Line], wanted: [Line]) -> List<Line>? {
+  proved require are_among(wanted, @pool) and every line in wanted { goes_with(line, wanted) }
+  claim if result is some(found) { @can_sell(found) and are_among(wanted, found) }
+
+  for at in wanted.size..scope.size {
+    added = scope[at]
+
+    // If any extras are needless, the first of them isn't one that an earlier line depends on.
+    if added.is_included(@level) or @is_only_supplier(added, scope[..at]) { continue }
+    others = @pool.filter(line => line.is_included(@level) or (line != added and scope.has(line)))
+    if @fill(wanted, companions(others, wanted)) is some(smaller) { return smaller }
   }
 
-  scope
+  none
+}
+
+fn Search.is_only_supplier(self, line: Line, needy: [Line]) -> Bool {
+  needy.any(other => other.requires.has(line.id))
+    and not @pool.any(other => other.replaces.has(line.id))
 }
 
 // `usable` has the lines of the pool that aren't in the scope yet, and go with all of it.
