@@ -198,6 +198,24 @@ test "a card says why it can't be ticked, or that it would lower the total" {
   ]
 }
 
+test "an upgrade isn't said to be required where the plain version would do" {
+  tab = open_tab("/")
+  for step in ["Basic", "Packaging"] { tab.click(step) }
+  click_and_accept(tab, "Identity system")
+  expect changes_in(tab, ".summary")[0]
+    == "Identity system | +$5,200 | Stands in for Logo, which Packaging requires"
+  expect tab.texts(css(".ticked .rule")) == ["Replaces Logo", "Requires Logo"]
+}
+
+test "an upgrade that's added to get round a conflict says so" {
+  tab = open_tab("/")
+  lines = [make_line(1, role: :included), make_line(2, excludes: [1]), make_line(3, replaces: [1])]
+  load(tab, quote_of(lines))
+  tab.click("L2")
+  expect changes_in(tab, ".group-adds")
+    == ["L2 | +$100 | ", "L3 | +$100 | Stands in for L1, which can't go with L2"]
+}
+
 // Reads the amount that a text begins with, such as "−$1,800". No amount is drawn for zero.
 fn amount_in(text: Str) -> Money {
   if text.is_empty() { return 0 }
