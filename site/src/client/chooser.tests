@@ -252,6 +252,12 @@ test "any quote's levels, cards and summary have the model's figures" {
   expect tab.texts(css(".extra .amount")) == extras.map(line => price_tag(line.price))
   expect sold_on(tab, lines, level) == sold
 
+  // A card never asks for another extra than those that its line names.
+  for at, extra in extras {
+    required = tab.texts(css(".extra:nth-child({at + 1}) .rule.requires")).join("")
+    expect extras.all(other => extra.requires.has(other.id) or not required.contains(other.name))
+  }
+
   base = plain[Int(level)]
   expect tab.texts(css(".base span")) == ["{level.title} level", dollars(model.total(base))]
   expect tab.is_visible("No extras yet.") == (sold == base)

@@ -1,6 +1,9 @@
+import random
+import ../helpers as page_helpers { drawn_quote }
 import ./changes { Effect }
 import ./helpers { make_line, quote_of }
 import ./line { LineId, Roles }
+import ./model
 
 fn preview(quote: Quote, wish: Wish) -> Preview {
   Preview.of(quote, wish) else panic("it can be granted")
@@ -64,4 +67,51 @@ test "an extra that can't be had says why" {
   expect lines[1..5].all(line => Preview.of(quote, :add(line.id)) is none)
   expect lines[1..5].map(line => obstacle_to(line, quote))
     == [:covered_by("L0"), :conflicts_with("L0"), :needs("L5"), :tangled]
+}
+
+fn every_wish(quote: Quote) -> List<Wish> {
+  Level.all.map(level => Wish.move_to(level))
+    + quote.offer.lines.map(line => Wish.add(line.id))
+    + quote.extras().map(line => Wish.drop(line.id))
+}
+
+fn named(lines: [Line], name: Str) -> Line {
+  lines.first_where(line => line.name == name) else panic("a reason names the wrong line")
+}
+
+fn are_rivals(line: Line, other: Line) -> Bool {
+  line.excludes.has(other.id) or other.excludes.has(line.id)
+}
+
+test "each line that comes or goes unasked has a reason, and every reason is true" (seed: u32) {
+  var rng = random.new(seed)
+  quote = drawn_quote(edit rng)
+  lines = quote.offer.lines
+  for wish in every_wish(quote) {
+    shown = Preview.of(quote, wish) else continue
+    level = shown.after.choice.level
+    sold = model.scope(lines, level, shown.after.choice.picked)
+    for change in shown.changes {
+      line = change.line
+      role = model.role_in(line, level)
+      match change.effect {
+        :added => expect wish == :add(line.id)
+        :dropped => expect wish == :drop(line.id)
+        :required_by(needy) => expect named(sold, needy).requires.has(line.id)
+        :replaced_by(upgrade) => expect named(sold, upgrade).replaces.has(line.id)
+        :conflicts_with(rival) => {
+          other = named(sold, rival)
+          expect are_rivals(line, other) or line.replaces.has(other.id)
+        }
+        :lacks(name) => {
+          id = named(lines, name).id
+          expect line.requires.has(id) and not sold.any(it => it.id == id or it.replaces.has(id))
+        }
+        :comes_with_level | :restored | :becomes_included => expect role == :included
+        :not_in_level => expect role != :included
+        :becomes_extra => expect role == :extra
+        :repriced => expect line.price is :percent(_)
+      }
+    }
+  }
 }
