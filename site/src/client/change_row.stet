@@ -1,4 +1,4 @@
-import ../rules/changes { Change }
+import ../rules/changes { Change, Purpose }
 import ../rules/line { Level }
 import ../words { money, price_text, signed }
 
@@ -18,7 +18,7 @@ fn reason(change: Change, level: Level) -> Text {
   match change.effect {
     :added if change.line.price is :percent(_) => "{price} of the work"
     :added | :dropped => ""
-    :required_by(name) => "Required by {name}"
+    :added_for(purpose) => purpose_text(purpose)
     :comes_with_level => "Comes with {level.title}"
     :restored => "Back in place of its upgrade"
     :becomes_included => "Included in {level.title}, so no longer an extra"
@@ -28,5 +28,13 @@ fn reason(change: Change, level: Level) -> Text {
     :lacks(name) => "Requires {name}"
     :not_in_level => "Not part of {level.title}"
     :repriced => "{price} of the work: {money(change.before)} → {money(change.after)}"
+  }
+}
+
+fn purpose_text(purpose: Purpose) -> Text {
+  match purpose {
+    :required_by(needy) => "Required by {needy}"
+    :meets_need(plain, needy) => "Stands in for {plain}, which {needy} requires"
+    :avoids_conflict(plain, rival) => "Stands in for {plain}, which can't go with {rival}"
   }
 }

@@ -57,9 +57,11 @@ view Outlook(preview: Preview) {
   if not dropped.is_empty() { <span class="muted">"Drops {locale.list(dropped)}"</span> }
 }
 
-// Where an upgrade on the quote meets a need, the client knows it by the upgrade's name.
+// Where the level includes an upgrade that meets a need, the client knows it by that name.
 fn required_names(extra: Line, quote: Quote) -> List<Text> {
-  quote.offer.names(extra.requires.map(id => quote.replacement_for(id)?.id else id))
+  included = quote.offer.included(quote.level())
+  ids = extra.requires.map(id => included.first_where(line => line.covers(id))?.id else id)
+  quote.offer.names(ids)
 }
 
 view Rules(extra: Line, quote: Quote) {

@@ -5,10 +5,16 @@ import ./line { Line, is_covered }
 import ./price { Money }
 import ./quote { Quote }
 
+// What an extra does for the rest of its quote. The texts are lines' names.
+pub type Purpose =
+  | required_by(Text)
+  | meets_need(plain: Text, needy: Text)
+  | avoids_conflict(plain: Text, rival: Text)
+
 // The texts are the names of the lines that are the cause.
 pub type Effect =
   | added
-  | required_by(Text)
+  | added_for(Purpose)
   | comes_with_level
   | restored
   | becomes_included
@@ -29,7 +35,7 @@ pub table Section | title: Str {
 
 pub fn Effect.section(self) -> Section {
   match self {
-    :added | :required_by(_) | :comes_with_level | :restored => :adds
+    :added | :added_for(_) | :comes_with_level | :restored => :adds
     :dropped | :replaced_by(_) | :conflicts_with(_) | :lacks(_) | :not_in_level => :drops
     :repriced => :reprices
     :becomes_included | :becomes_extra => :keeps
@@ -118,9 +124,30 @@ fn why_added(line: Line, before: Quote, after: Quote) -> Effect {
     return if line.is_included(before.level()) { :restored } else { :comes_with_level }
   }
 
-  needy =
-    after.scope().first_where(other => other.requires.any(id => line.covers(id))) else return :added
-  :required_by(needy.name)
+  if purpose_of(line, after) is some(purpose) { :added_for(purpose) } else { :added }
+}
+
+fn purpose_of(extra: Line, quote: Quote) -> Purpose? {
+  others = quote.scope().filter(line => line.id != extra.id)
+  if others.first_where(line => line.requires.has(extra.id)) is some(needy) {
+    return :required_by(needy.name)
+  }
+
+  replaced = quote.offer.lines.filter(line => extra.replaces.has(line.id))
+  for plain in replaced.filter(line => line.is_included(quote.level())) {
+    rivals = quote.offer.rivals(plain, quote.level())
+    if rivals.first_where(line => others.has(line)) is some(rival) {
+      return :avoids_conflict(plain.name, rival.name)
+    }
+  }
+
+  for plain in replaced {
+    if others.first_where(line => line.requires.has(plain.id)) is some(needy) {
+      return :meets_need(plain.name, needy.name)
+    }
+  }
+
+  none
 }
 
 fn why_dropped(line: Line, before: Quote, after: Quote) -> Effect {

@@ -1,6 +1,6 @@
 import random
 import ../helpers as page_helpers { drawn_quote }
-import ./changes { Effect }
+import ./changes { Effect, Purpose }
 import ./helpers { make_line, quote_of }
 import ./line { LineId, Roles }
 import ./model
@@ -25,7 +25,7 @@ test "each change comes with its reason" {
   quote = quote_of(lines, picked: [4, 5])
   expect effects(quote, :add(3)) == [
     (1, :replaced_by("L2")),
-    (2, :required_by("L3")),
+    (2, :added_for(:required_by("L3"))),
     (3, :added),
     (4, :conflicts_with("L3")),
     (5, :lacks("L4")),
@@ -83,6 +83,16 @@ fn are_rivals(line: Line, other: Line) -> Bool {
   line.excludes.has(other.id) or other.excludes.has(line.id)
 }
 
+fn serves(extra: Line, purpose: Purpose, lines: [Line], sold: [Line]) -> Bool {
+  others = sold.filter(line => line != extra)
+  replaced = lines.filter(line => extra.replaces.has(line.id))
+  match purpose {
+    :required_by(needy) => named(others, needy).requires.has(extra.id)
+    :meets_need(plain, needy) => named(others, needy).requires.has(named(replaced, plain).id)
+    :avoids_conflict(plain, rival) => are_rivals(named(replaced, plain), named(others, rival))
+  }
+}
+
 test "each line that comes or goes unasked has a reason, and every reason is true" (seed: u32) {
   var rng = random.new(seed)
   quote = drawn_quote(edit rng)
@@ -97,7 +107,7 @@ test "each line that comes or goes unasked has a reason, and every reason is tru
       match change.effect {
         :added => expect wish == :add(line.id)
         :dropped => expect wish == :drop(line.id)
-        :required_by(needy) => expect named(sold, needy).requires.has(line.id)
+        :added_for(purpose) => expect serves(line, purpose, lines, sold)
         :replaced_by(upgrade) => expect named(sold, upgrade).replaces.has(line.id)
         :conflicts_with(rival) => {
           other = named(sold, rival)
