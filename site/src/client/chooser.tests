@@ -137,6 +137,19 @@ test "a level that would lose an extra asks first" {
   expect total(tab) == "$5,940"
 }
 
+test "a smaller level asks before it charges for extras that the client never ticked" {
+  tab = open_tab("/")
+  for step in ["Full", "Online shop", "Standard"] { tab.click(step) }
+  expect ticked(tab) == ["Online shop"]
+  expect changes_in(tab, ".group-keeps") == [
+    "Multi-page site |  | An extra with Standard. Required by Online shop",
+    "Photography |  | An extra with Standard. Required by Online shop",
+  ]
+  tab.click("Make these changes")
+  expect ticked(tab) == ["Multi-page site", "Online shop", "Photography"]
+  expect total(tab) == "$19,580"
+}
+
 test "two tabs share a quote, and a change in one closes the other's preview" {
   (first, second) = (open_tab("/"), open_tab("/"))
   first.click("Packaging")
