@@ -60,6 +60,20 @@ pub proof fn a_tick_hides_no_surprise(quote: Quote, id: LineId, preview: Preview
   }
 }
 
+// Nor may a change of level bill an extra that was never ticked, or lose one that the client has.
+pub proof fn a_move_hides_no_surprise(quote: Quote, level: Level, preview: Preview) {
+  require Preview.of(quote, :move_to(level)) == preview
+
+  claim every extra in preview.after.extras() {
+    quote.choice.picked.has(extra.id)
+      or any change in preview.side_effects() { change.line == extra }
+  }
+
+  claim every extra in quote.extras() {
+    preview.after.holds(extra) or any change in preview.side_effects() { change.line == extra }
+  }
+}
+
 // The names of the lines that it also adds, or also drops.
 pub fn Preview.also(self, section: Section) -> List<Text> {
   @side_effects()
