@@ -22,7 +22,8 @@ fn reason(change: Change, level: Level) -> Text {
     :comes_with_level => "Comes with {level.title}"
     :restored => "Back in place of its upgrade"
     :becomes_included => "Included in {level.title}, so no longer an extra"
-    :becomes_extra => "An extra with {level.title}"
+    :becomes_extra(none) => "An extra with {level.title}"
+    :becomes_extra(some(purpose)) => "An extra with {level.title}. {purpose_text(purpose)}"
     :replaced_by(name) => "Replaced by {name}"
     :conflicts_with(name) => "Can't go with {name}"
     :lacks(name) => "Requires {name}"

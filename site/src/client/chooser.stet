@@ -17,7 +17,7 @@ pub view Chooser() {
     @pending = none
   }
 
-  // A wish that would bring or lose other lines waits for the client's yes.
+  // A wish that has side effects waits for the client's yes.
   fn ask_for(wish: Wish) {
     preview = Preview.of(store.quote, wish) else return
     if preview.side_effects().is_empty() { store.choose(wish) } else { @pending = preview }

@@ -18,7 +18,7 @@ pub type Effect =
   | comes_with_level
   | restored
   | becomes_included
-  | becomes_extra
+  | becomes_extra(Purpose?)
   | dropped
   | replaced_by(Text)
   | conflicts_with(Text)
@@ -38,7 +38,7 @@ pub fn Effect.section(self) -> Section {
     :added | :added_for(_) | :comes_with_level | :restored => :adds
     :dropped | :replaced_by(_) | :conflicts_with(_) | :lacks(_) | :not_in_level => :drops
     :repriced => :reprices
-    :becomes_included | :becomes_extra => :keeps
+    :becomes_included | :becomes_extra(_) => :keeps
   }
 }
 
@@ -64,7 +64,7 @@ pub fn changes_between(before: Quote, after: Quote) -> List<Change> {
       == lines[..at].sum(it => amount_on(after, it, new_work))
         - lines[..at].sum(it => amount_on(before, it, old_work))
     invariant every done in lines[..at] {
-      before.holds(done) == after.holds(done) or any change in changes { change.line == done }
+      stays_put(done, before, after) or any change in changes { change.line == done }
     }
 
     invariant every change in changes {
@@ -83,12 +83,18 @@ pub fn changes_between(before: Quote, after: Quote) -> List<Change> {
   changes
 }
 
-// Every line that comes or goes is listed, and just those are said to be added or dropped.
+// Every line that moves is listed, and just those that come or go are said to be added or dropped.
 pub spec fn lists_every_move(changes: [Change], before: Quote, after: Quote) -> Bool {
   changes.all(change => is_in_right_section(change.effect, change.line, before, after))
     and every line in before.offer.lines {
-      before.holds(line) == after.holds(line) or any change in changes { change.line == line }
+      stays_put(line, before, after) or any change in changes { change.line == line }
     }
+}
+
+// The line neither comes nor goes, nor moves between the level's own lines and the extras.
+spec fn stays_put(line: Line, before: Quote, after: Quote) -> Bool {
+  before.holds(line) == after.holds(line)
+    and if after.holds(line) { line.is_included(before.level()) == line.is_included(after.level()) }
 }
 
 spec fn is_in_right_section(effect: Effect, line: Line, before: Quote, after: Quote) -> Bool {
@@ -109,6 +115,7 @@ fn amount_on(quote: Quote, line: Line, work: Money) -> Money {
 
 fn effect_on(line: Line, before: Quote, after: Quote) -> Effect {
   claim is_in_right_section(result, line, before, after)
+  claim (result == :repriced) == stays_put(line, before, after)
 
   (was_held, is_held) = (before.holds(line), after.holds(line))
   if is_held and not was_held { return why_added(line, before, after) }
@@ -116,7 +123,7 @@ fn effect_on(line: Line, before: Quote, after: Quote) -> Effect {
 
   is_included = line.is_included(after.level())
   if not is_held or is_included == line.is_included(before.level()) { return :repriced }
-  if is_included { :becomes_included } else { :becomes_extra }
+  if is_included { :becomes_included } else { :becomes_extra(purpose_of(line, after)) }
 }
 
 fn why_added(line: Line, before: Quote, after: Quote) -> Effect {

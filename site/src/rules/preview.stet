@@ -43,9 +43,9 @@ pub fn Preview.of(quote: Quote, wish: Wish) -> Preview? {
 
 pub fn Preview.difference(self) -> Money { @new_total - @old_total }
 
-// The lines that would come or go without the client having asked for that.
+// The lines that would come, go or turn into extras without the client having asked for that.
 pub fn Preview.side_effects(self) -> List<Change> {
-  @changes.filter(change => change.effect.section() is :adds | :drops and not @is_asked_for(change))
+  @changes.filter(change => @is_side_effect(change))
 }
 
 // The page only asks first if there are side effects, so without any, no other line may come or go.
@@ -79,6 +79,11 @@ pub fn Preview.also(self, section: Section) -> List<Text> {
   @side_effects()
     .filter(change => change.effect.section() == section)
     .map(change => change.line.name)
+}
+
+fn Preview.is_side_effect(self, change: Change) -> Bool {
+  if change.effect.section() is :adds | :drops { return not @is_asked_for(change) }
+  change.line.is_extra(@after.level()) and not @before.choice.picked.has(change.line.id)
 }
 
 fn Preview.is_asked_for(self, change: Change) -> Bool {

@@ -119,7 +119,9 @@ test "each line that comes or goes unasked has a reason, and every reason is tru
         }
         :comes_with_level | :restored | :becomes_included => expect role == :included
         :not_in_level => expect role != :included
-        :becomes_extra => expect role == :extra
+        :becomes_extra(none) => expect role == :extra and quote.choice.picked.has(line.id)
+        :becomes_extra(some(purpose)) =>
+          expect role == :extra and serves(line, purpose, lines, sold)
         :repriced => expect line.price is :percent(_)
       }
     }
