@@ -51,6 +51,20 @@ test "a pick that a larger level includes is ticked again on the way back" {
   expect ids(after(full, :move_to(:basic)).extras()) == [1]
 }
 
+test "an old pick doesn't push out the upgrade that took its place" {
+  lines = [
+    Line { ..make_line(1), roles: Roles { full: :included } },
+    make_line(2, replaces: [1]),
+    make_line(3, requires: [2]),
+  ]
+  var quote = quote_of(lines, picked: [1])
+  for wish in [Wish.move_to(:full), Wish.add(3), Wish.drop(3)] { quote = after(quote, wish) }
+  expect ids(quote.scope()) == [2]
+
+  expect scope_after(quote, :move_to(:basic)) == [2]
+  expect ids(under_offer(quote, Offer([make_line(1)] + lines[1..])).scope()) == [2]
+}
+
 test "a smaller level adds what a pick needs, but the studio's edit never does" {
   base = Line { ..make_line(1), roles: Roles { full: :included } }
   quote = quote_of([base, make_line(2, requires: [1])], picked: [2], level: :full)
