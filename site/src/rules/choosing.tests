@@ -1,5 +1,6 @@
 import random
-import ./helpers { ids, make_line, quote_of }
+import ../helpers as page_helpers { drawn_quote }
+import ./helpers { ids, make_line, quote_of, with_old_picks }
 import ./line { Line, Roles }
 import ./model { every_valid_pick, sellable_lines, tangle_size }
 import ./price { Price }
@@ -162,5 +163,30 @@ test "a wish is granted whenever it can be, and changes no more than it must" (s
     }
 
     quote = next
+  }
+}
+
+test "no pick that's on the quote is lost for the sake of one that isn't" (
+  seed: u32,
+  level: Level,
+) {
+  var rng = random.new(seed)
+  quote = with_old_picks(drawn_quote(edit rng))
+  had = ids(quote.scope())
+
+  // Either the client moves to the level, or the studio makes all three just like it.
+  lines = quote.offer.lines.map(line => {
+    role = model.role_in(line, level)
+    Line { ..line, roles: Roles { basic: role, standard: role, full: role } }
+  })
+
+  is_move = each(true, false)
+  next = if is_move { after(quote, :move_to(level)) } else { under_offer(quote, Offer(lines)) }
+
+  kept = ids(next.extras()).filter(id => had.has(id))
+  for picked in every_valid_pick(lines, level) {
+    if is_within(kept, picked) and (is_move or is_within(picked, quote.choice.picked)) {
+      expect picked.filter(id => had.has(id)) == kept
+    }
   }
 }

@@ -21,3 +21,9 @@ pub fn ids(lines: [Line]) -> List<LineId> { lines.map(line => line.id) }
 pub fn quote_of(lines: [Line], picked: List<LineId> = [], level: Level = :basic) -> Quote {
   Quote.checked(Offer(lines), Choice { level, picked }) else panic("the test's choice should fit")
 }
+
+// The same quote, for a client who had ticked all of its level's own lines at another level.
+pub fn with_old_picks(quote: Quote) -> Quote {
+  (lines, level) = (quote.offer.lines, quote.choice.level)
+  quote_of(lines, picked: ids(quote.offer.included(level)) + quote.choice.picked, level: level)
+}

@@ -1,7 +1,7 @@
 import random
 import ../helpers as page_helpers { drawn_quote }
 import ./changes { Effect, Purpose }
-import ./helpers { make_line, quote_of }
+import ./helpers { make_line, quote_of, with_old_picks }
 import ./line { LineId, Roles }
 import ./model
 
@@ -95,7 +95,8 @@ fn serves(extra: Line, purpose: Purpose, lines: [Line], sold: [Line]) -> Bool {
 
 test "each line that comes or goes unasked has a reason, and every reason is true" (seed: u32) {
   var rng = random.new(seed)
-  quote = drawn_quote(edit rng)
+  drawn = drawn_quote(edit rng)
+  quote = if each(false, true) { with_old_picks(drawn) } else { drawn }
   lines = quote.offer.lines
   for wish in every_wish(quote) {
     shown = Preview.of(quote, wish) else continue
@@ -105,7 +106,7 @@ test "each line that comes or goes unasked has a reason, and every reason is tru
       line = change.line
       role = model.role_in(line, level)
       match change.effect {
-        :added => expect wish == :add(line.id)
+        :added => expect wish == :add(line.id) or quote.choice.picked.has(line.id)
         :dropped => expect wish == :drop(line.id)
         :added_for(purpose) => expect serves(line, purpose, lines, sold)
         :replaced_by(upgrade) => expect named(sold, upgrade).replaces.has(line.id)
