@@ -42,7 +42,7 @@ pub fn under_offer(quote: Quote, offer: Offer) -> Quote {
 
   // A saved pick may name nothing that the level offers, and mustn't come to life with a new line.
   offered = quote.offer.included(quote.level()) + quote.offer.extras(quote.level())
-  picked = quote.choice.picked.filter(id => offered.any(line => line.id == id))
+  picked = ranked_picks(quote).filter(id => offered.any(line => line.id == id))
   prove every id in quote.extras().map(line => line.id) { picked.has(id) }
   keep_what_fits(offer, Choice { ..quote.choice, picked }, [])
 }
@@ -81,5 +81,13 @@ fn with_extra(quote: Quote, id: LineId) -> Quote? {
 // added.
 fn at_level(quote: Quote, level: Level) -> Quote {
   addable = quote.offer.extras(level).map(line => line.id)
-  keep_what_fits(quote.offer, Choice { ..quote.choice, level }, addable)
+  keep_what_fits(quote.offer, Choice { level, picked: ranked_picks(quote) }, addable)
+}
+
+// A remembered pick that has since been upgraded goes last, so that it loses any conflict.
+fn ranked_picks(quote: Quote) -> List<LineId> {
+  claim every id: LineId { result.has(id) == quote.choice.picked.has(id) }
+
+  scope = quote.scope()
+  quote.choice.picked.sorted_by(id => not scope.any(line => line.id == id))
 }
