@@ -32,3 +32,18 @@ test "a new line that takes a deleted line's id doesn't exclude itself" {
   saved = form.saved_in(deleted_from(sample_project(), 13))
   expect saved.quote.offer.line(13) == Line { id: 13, name: "Signage", price: :fixed(101) }
 }
+
+fn form_for(project: Project, id: LineId) -> LineForm {
+  line = project.quote.offer.line(id) else panic("the line should be on offer")
+  LineForm.of(line, project.costs.get(id))
+}
+
+test "a rule that's entered on one line and taken off again leaves its upgrade as it was" {
+  (one_page, website, film) = (3, 4, 11)
+  web_app = LineForm { name: "Web app", price: 9000, replaces: [website], requires: [film] }
+  project = web_app.saved_in(sample_project())
+
+  form = form_for(project, website)
+  mistaken = (LineForm { ..form, replaces: [one_page, film] }).saved_in(project)
+  expect form.saved_in(mistaken).quote.offer.lines.last() == project.quote.offer.lines.last()
+}
