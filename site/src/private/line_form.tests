@@ -1,3 +1,5 @@
+import random
+import ../rules/line { Level }
 import ./sample { sample_project }
 
 fn refusal_of(form: LineForm) -> Text? {
@@ -46,4 +48,58 @@ test "a rule that's entered on one line and taken off again leaves its upgrade a
   form = form_for(project, website)
   mistaken = (LineForm { ..form, replaces: [one_page, film] }).saved_in(project)
   expect form.saved_in(mistaken).quote.offer.lines.last() == project.quote.offer.lines.last()
+}
+
+fn drawn_form(id: LineId, count: Int, edit rng: random.Rng) -> LineForm {
+  var form = LineForm {
+    id,
+    name: "L{id}",
+    detail: "Take {rng.below(100)}",
+    pricing: Pricing.all[rng.below(2)],
+    price: Amount.of(Money.units(rng.below(10_001))),
+    cost: if rng.below(3) == 0 { none } else { Amount.of(Money.units(rng.below(10_001))) },
+  }
+
+  form.roles.set(Level.all[rng.below(3)], :absent)
+  for other in 0..count {
+    if other == id { continue }
+    match rng.below(6) {
+      0 => form.requires.push(other)
+      1 => form.replaces.push(other)
+      2 => form.excludes.push(other)
+      else => {}
+    }
+  }
+
+  form
+}
+
+// All that can be reached from a form by following what each one replaces.
+fn replaced_through(forms: [LineForm], id: LineId) -> List<LineId> {
+  var reached = Set.of(forms[id].replaces)
+  for _ in forms {
+    for plain, form in forms {
+      if not reached.has(plain) { continue }
+      for plainer in form.replaces { reached.add(plainer) }
+    }
+  }
+
+  List.filled_by(forms.size, other => other).filter(other => other != id and reached.has(other))
+}
+
+test "after any edits, each line has what was last entered for it, and what follows from that" (
+  seed: u32,
+) {
+  var rng = random.new(seed), project = sample_project().emptied(), forms = List<LineForm>()
+  for step in 0..15 {
+    id = if step < 5 { step } else { rng.below(5) }
+    form = drawn_form(id, forms.size, edit rng)
+    if id == forms.size { forms.push(form) } else { forms[id] = form }
+    project = form.saved_in(project)
+
+    for at, line in project.quote.offer.lines {
+      expect line.replaces.sorted() == replaced_through(forms, at)
+      expect form_for(project, at) == forms[at]
+    }
+  }
 }
