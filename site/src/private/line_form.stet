@@ -38,7 +38,7 @@ pub fn LineForm.of(line: Line, cost: Price?) -> LineForm {
     cost: cost.map(it => figure_of(it)),
     roles: line.roles,
     requires: line.requires,
-    replaces: line.replaces,
+    replaces: line.replaces_directly(),
     excludes: line.excludes,
   }
 }

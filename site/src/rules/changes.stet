@@ -166,6 +166,6 @@ fn why_dropped(line: Line, before: Quote, after: Quote) -> Effect {
     return :conflicts_with(rival.name)
   }
 
-  missing = after.offer.names(line.requires.filter(id => not is_covered(id, scope)))
+  missing = after.offer.names(line.needs().filter(id => not is_covered(id, scope)))
   if missing.first() is some(name) { :lacks(name) } else { :dropped }
 }

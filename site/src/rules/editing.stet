@@ -17,10 +17,16 @@ pub fn with_line(offer: Offer, line: Line) -> Offer {
   Offer(lines)
 }
 
-// The rules that name the line go with it.
+// The rules that name the line go with it, and its upgrades go on replacing what it replaced.
 pub fn without_line(offer: Offer, id: LineId) -> Offer {
   var lines = offer.lines.filter(line => line.id != id)
+  passed_on = offer.line(id)?.replaces_directly() else []
+  for edit line in lines {
+    if line.replaces_directly().has(id) { line.inherited.retain(plain => not passed_on.has(plain)) }
+  }
+
   forget_missing_lines(edit lines)
+  inherit_replacements(edit lines)
   Offer(lines)
 }
 
@@ -40,19 +46,19 @@ fn inherit_replacements(edit lines: List<Line>) {
   for at in 0..lines.size {
     replaced = all_replaced_by(lines[at], lines)
     edit line = lines[at]
-    line.requires.retain(id => not replaced.has(id))
-    line.excludes.retain(id => not replaced.has(id))
-    line.replaces = replaced
+    entered = line.replaces_directly()
+    line.inherited = replaced.filter(id => not entered.has(id))
+    line.replaces = entered + line.inherited
   }
 }
 
 fn all_replaced_by(line: Line, lines: [Line]) -> List<LineId> {
-  var found = List<LineId>(), waiting = line.replaces.reversed()
+  var found = List<LineId>(), waiting = line.replaces_directly()
   while waiting.pop() is some(id) {
     if id == line.id or found.has(id) { continue }
     found.push(id)
     for other in lines {
-      if other.id == id { waiting.extend(other.replaces) }
+      if other.id == id { waiting.extend(other.replaces_directly()) }
     }
   }
 

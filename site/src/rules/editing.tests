@@ -53,8 +53,11 @@ test "no way of saving and deleting upgrades is refused for a broken chain" (see
   for _ in 0..20 {
     id = rng.below(6)
     if rng.below(5) == 0 {
+      others = offer.lines.filter(line => line.id != id)
       offer = without_line(offer, id)
       expect offer.line(id) is none
+      expect offer.lines.map(line => Set.of(line.replaces))
+        == others.map(line => Set.of(line.replaces.filter(plain => plain != id)))
     } else {
       offer = with_line(offer, make_line(id, replaces: [rng.below(6), rng.below(12)]))
       expect offer.line(id) is not none

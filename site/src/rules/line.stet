@@ -48,6 +48,8 @@ pub data Line {
   requires: List<LineId> = [],
   replaces: List<LineId> = [],
   excludes: List<LineId> = [],
+  // The part of `replaces` that the studio didn't enter, and that follows from other lines' rules.
+  inherited: List<LineId> = [],
 }
 
 pub Line is Json
@@ -58,6 +60,13 @@ pub fn Line.is_extra(self, level: Level) -> Bool { @roles.at(level) == :extra }
 
 // A line stands in for whatever it replaces, so an upgrade meets a need for the plain version.
 pub fn Line.covers(self, id: LineId) -> Bool { @id == id or @replaces.has(id) }
+
+pub fn Line.replaces_directly(self) -> List<LineId> {
+  @replaces.filter(id => not @inherited.has(id))
+}
+
+// What it requires of other lines. It may have come to stand in for the rest itself.
+pub fn Line.needs(self) -> List<LineId> { @requires.filter(id => not @covers(id)) }
 
 // A rule keeps two lines apart whichever of them it was entered on.
 pub fn Line.conflicts_with(self, other: Line) -> Bool {

@@ -116,7 +116,8 @@ test "each line that comes or goes unasked has a reason, and every reason is tru
         }
         :lacks(name) => {
           id = named(lines, name).id
-          expect line.requires.has(id) and not sold.any(it => it.id == id or it.replaces.has(id))
+          expect line.requires.has(id) and not line.replaces.has(id)
+          expect not sold.any(it => it.id == id or it.replaces.has(id))
         }
         :comes_with_level | :restored | :becomes_included => expect role == :included
         :not_in_level => expect role != :included
