@@ -84,3 +84,18 @@ test "a new upgrade of an upgrade takes the original's place too" {
   click_and_accept(tab, "Web app")
   expect tab.texts(css(".level del")) == ["One-page site"] and total(tab) == "$18,480"
 }
+
+test "a form that was left open doesn't overwrite a new line that took its id" {
+  set_time_limit(120s)
+  (first, second) = (open_studio(), open_studio())
+  first.click("Edit Project management")
+  for step in ["Edit Project management", "Delete line", "Add a line"] { second.click(step) }
+  second.type("Name", "Signage")
+  second.type("Price (USD)", "900")
+  second.click("Save line")
+
+  first.click("Save line")
+  expect table_row(second, "Signage") == "Extra | Extra | Extra | $900 | – | –"
+  expect first.texts(css(".editor .alert"))
+    == ["Another tab has changed this line. Cancel, and open it again."]
+}
