@@ -43,6 +43,15 @@ pub fn LineForm.of(line: Line, cost: Price?) -> LineForm {
   }
 }
 
+// Fails with a Refusal if the project's line is no longer the one that this form was opened on.
+pub fn LineForm.check_is_current(self, project: Project) {
+  id = @id else return
+  line = project.quote.offer.line(id) else return
+  if LineForm.of(line, project.costs.get(id)) != self {
+    fail Refusal { message: "Another tab has changed this line. Cancel, and open it again." }
+  }
+}
+
 // Returns the project with this line saved in it, or fails with a Refusal.
 pub fn LineForm.saved_in(self, project: Project) -> Project {
   claim if succeeds { respects_choice(project.quote, result.quote) }

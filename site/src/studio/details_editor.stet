@@ -5,18 +5,19 @@ import ../store
 import ./discarding { may_close }
 
 pub view DetailsEditor(on.close) {
+  var initial = store.heading
   var entry = store.heading
 
   fn save() {
-    heading = copy @entry
-    store.revise(project => Project { ..project, heading })
+    (opened, typed) = (copy @initial, copy @entry)
+    store.revise(it => Project { ..it, heading: it.heading.with_changes(opened, typed) })
     on.close()
   }
 
   action ask_to_close() {
     skip if running
 
-    if await may_close(@entry != store.heading) { await on.close() }
+    if await may_close(@entry != @initial) { await on.close() }
   }
 
   <dialog.Dialog aria-labelledby="details-title" on.close={ask_to_close()}>

@@ -2,10 +2,21 @@ import locale
 import widgets/dialog
 import widgets/toasts
 import ../private/line_form { LineForm, Pricing, deleted_from }
+import ../private/project { Project }
 import ../rules/line { Level, Line, LineId, Role, Roles }
 import ../store
 import ./discarding { may_close }
 import ./line_picker { LinePicker }
+
+type Request = save(LineForm) | delete(LineId)
+
+fn carried_out(request: Request, opened: LineForm, project: Project) -> Project {
+  opened.check_is_current(project)
+  match request {
+    :save(typed) => typed.saved_in(project)
+    :delete(id) => deleted_from(project, id)
+  }
+}
 
 pub view LineEditor(initial: LineForm, on.close) {
   var entry = initial
@@ -20,20 +31,9 @@ pub view LineEditor(initial: LineForm, on.close) {
     @problem = ""
   }
 
-  fn save() {
-    (typed, had) = (copy @entry, store.quote.extras())
-    store.revise(project => typed.saved_in(project)) catch refusal {
-      @problem = refusal.message
-      return
-    }
-
-    report_lost_extras(had)
-    on.close()
-  }
-
-  fn delete(id: LineId) {
-    had = store.quote.extras()
-    store.revise(project => deleted_from(project, id)) catch refusal {
+  fn send(request: Request) {
+    (opened, had) = (copy initial, store.quote.extras())
+    store.revise(project => carried_out(request, opened, project)) catch refusal {
       @problem = refusal.message
       return
     }
@@ -54,7 +54,7 @@ pub view LineEditor(initial: LineForm, on.close) {
     aria-labelledby="editor-title"
     on.close={ask_to_close()}
   >
-    <form on.submit={save()}>
+    <form on.submit={send(:save(@entry))}>
       <h2 id="editor-title">
         if initial.id is none { "New line" } else { "Edit line" }
       </h2>
@@ -83,7 +83,9 @@ pub view LineEditor(initial: LineForm, on.close) {
       <div class="actions">
         if not @problem.is_empty() { <p class="alert danger" role="alert">{@problem}</p> }
         if initial.id is some(id) {
-          <button type="button" class="ghost delete" on.click={delete(id)}>"Delete line"</button>
+          <button type="button" class="ghost delete" on.click={send(:delete(id))}>
+            "Delete line"
+          </button>
         }
         <button type="button" on.click={on.close()}>"Cancel"</button>
         <button class="primary">"Save line"</button>
