@@ -1,4 +1,4 @@
-import test_tabs { css, open_tab }
+import test_tabs { css, open_tab, role }
 import ../helpers { click_and_accept, open_studio, pick_line, table_row, ticked, total }
 
 with test_tabs
@@ -98,4 +98,20 @@ test "a form that was left open doesn't overwrite a new line that took its id" {
   expect table_row(second, "Signage") == "Extra | Extra | Extra | $900 | – | –"
   expect first.texts(css(".editor .alert"))
     == ["Another tab has changed this line. Cancel, and open it again."]
+}
+
+test "a rule that's typed but not picked from the list holds up the save" {
+  set_time_limit(120s)
+  tab = open_studio()
+  tab.click("Edit Launch film")
+  tab.type(role(:field, "Requires"), "Photography")
+  tab.press("tab")
+  tab.click("Save line")
+  expect tab.is_visible("Edit line")
+  expect tab.texts(css(".editor .alert"))
+    == ["“Photography” isn't a rule yet. Pick a line from its list, or clear it."]
+
+  pick_line(tab, "Requires", "Photography")
+  tab.click("Save line")
+  expect tab.count(css("g[aria-label='Launch film requires Photography']")) == 1
 }
