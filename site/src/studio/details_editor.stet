@@ -2,7 +2,7 @@ import widgets/dialog
 import ../private/project { Project }
 import ../rules/heading { Currency }
 import ../store
-import ./discarding { may_close }
+import ./discarding { AskBeforeLeaving, may_close }
 
 pub view DetailsEditor(on.close) {
   var initial = store.heading
@@ -42,4 +42,5 @@ pub view DetailsEditor(on.close) {
       </footer>
     </form>
   </dialog.Dialog>
+  if @entry != @initial { <AskBeforeLeaving/> }
 }

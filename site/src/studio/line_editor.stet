@@ -5,7 +5,7 @@ import ../private/line_form { LineForm, Pricing, deleted_from }
 import ../private/project { Project }
 import ../rules/line { Level, Line, LineId, Role, Roles }
 import ../store
-import ./discarding { may_close }
+import ./discarding { AskBeforeLeaving, may_close }
 import ./line_picker { LinePicker }
 
 type Request = save(LineForm) | delete(LineId)
@@ -18,17 +18,31 @@ fn carried_out(request: Request, opened: LineForm, project: Project) -> Project 
   }
 }
 
+data Searches { requires: Text = "", replaces: Text = "", excludes: Text = "" }
+
 pub view LineEditor(initial: LineForm, on.close) {
   var entry = initial
+  var searches = Searches {}
   var problem = ""
 
   live others = store.quote.offer.lines.filter(line => line.id != initial.id)
+  live unpicked =
+    [@searches.requires, @searches.replaces, @searches.excludes].filter(text => not text.is_blank())
+  live is_changed = @entry != initial or not @unpicked.is_empty()
 
   // A problem is about what was in the form when it was sent.
   task clear_problem {
-    restart on @entry
+    restart on @entry, @searches
 
     @problem = ""
+  }
+
+  fn save() {
+    if @unpicked.first() is some(text) {
+      @problem = "“{text}” isn't a rule yet. Pick a line from its list, or clear it."
+    } else {
+      send(:save(@entry))
+    }
   }
 
   fn send(request: Request) {
@@ -45,7 +59,7 @@ pub view LineEditor(initial: LineForm, on.close) {
   action ask_to_close() {
     skip if running
 
-    if await may_close(@entry != initial) { await on.close() }
+    if await may_close(@is_changed) { await on.close() }
   }
 
   <dialog.Sheet
@@ -54,7 +68,7 @@ pub view LineEditor(initial: LineForm, on.close) {
     aria-labelledby="editor-title"
     on.close={ask_to_close()}
   >
-    <form on.submit={send(:save(@entry))}>
+    <form on.submit={save()}>
       <h2 id="editor-title">
         if initial.id is none { "New line" } else { "Edit line" }
       </h2>
@@ -67,18 +81,21 @@ pub view LineEditor(initial: LineForm, on.close) {
         hint="These are added with it."
         lines={@others}
         ids={edit @entry.requires}
+        search={edit @searches.requires}
       />
       <LinePicker
         label="Replaces"
         hint="It stands in for these, and for whatever they replace."
         lines={@others}
         ids={edit @entry.replaces}
+        search={edit @searches.replaces}
       />
       <LinePicker
         label="Excludes"
         hint="These are never sold with it."
         lines={@others}
         ids={edit @entry.excludes}
+        search={edit @searches.excludes}
       />
       <div class="actions">
         if not @problem.is_empty() { <p class="alert danger" role="alert">{@problem}</p> }
@@ -92,6 +109,7 @@ pub view LineEditor(initial: LineForm, on.close) {
       </div>
     </form>
   </dialog.Sheet>
+  if @is_changed { <AskBeforeLeaving/> }
 }
 
 view PriceFields(edit entry: LineForm) {
