@@ -55,6 +55,16 @@ test "costs show only after a yes, and are gone after a reload" {
   expect not tab.is_visible("$650")
 }
 
+// A test's tab has no back/forward cache, so this sends the event that leads to one.
+test "the costs are put away when the tab goes to another site, so Back can't show them" {
+  set_time_limit(120s)
+  tab = open_studio()
+  is_editing = each(false, true)
+  if is_editing { tab.click("Edit Logo") }
+  tab.fire_event(if is_editing { "Save line" } else { "Client view" }, "pagehide")
+  expect tab.screen() == open_tab("/", browser: "other").screen()
+}
+
 test "printing from the studio view gives the client's printout, even with a line open" {
   set_time_limit(120s)
   client = open_tab("/", browser: "other")
