@@ -9,8 +9,16 @@ import ./studio/studio { StudioView }
 
 const config = site.Config { base: "./" }
 
-// This isn't saved or kept in the address, so neither a reload nor Back can bring the costs up.
+// This isn't saved or kept in the address, so a reload can't bring the costs up.
 var side = Side.client
+
+// Nor can Back, though the browser may keep a page just as it was left.
+task put_costs_away {
+  run while @side == :studio
+
+  await Window.wait_for(["pagehide"])
+  leave_studio()
+}
 
 type Shortcut = undo | redo
 
