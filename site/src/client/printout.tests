@@ -106,7 +106,9 @@ test "any finished quote has the model's lines, charges and declined extras" {
 
   declined = lines
     .filter(line => model.role_in(line, level) == :extra and not sold.has(line))
-    .filter(line => not sold.any(other => other.replaces.has(line.id)))
+    .filter(
+      line => not sold.any(other => other.replaces.has(line.id) and not line.replaces.has(other.id))
+    )
     .map(line => "{line.name} {price_tag(line.price)}")
   expect tab.texts(css("main .declined h2, main .declined li"))
     == under("Declined extras, not part of this quote", declined)

@@ -87,7 +87,10 @@ pub fn Quote.replacement_for(self, id: LineId) -> Line? {
 pub fn Quote.declined(self) -> List<Line> {
   claim every line in result { @offer.lines.has(line) }
   claim every line in @offer.lines {
-    result.has(line) == (line.is_extra(@level()) and not @scope().any(held => held.covers(line.id)))
+    result.has(line)
+      == (line.is_extra(@level()) and not @choice.picked.has(line.id) and every held in @scope() {
+        if held.replaces.has(line.id) { line.replaces.has(held.id) }
+      })
   }
 
   scope = @scope()
