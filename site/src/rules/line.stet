@@ -61,6 +61,11 @@ pub fn Line.is_extra(self, level: Level) -> Bool { @roles.at(level) == :extra }
 // A line stands in for whatever it replaces, so an upgrade meets a need for the plain version.
 pub fn Line.covers(self, id: LineId) -> Bool { @id == id or @replaces.has(id) }
 
+// Two lines that replace each other are alternatives, and neither is an upgrade.
+pub fn Line.is_upgrade_of(self, plain: Line) -> Bool {
+  @replaces.has(plain.id) and not plain.replaces.has(@id)
+}
+
 pub fn Line.replaces_directly(self) -> List<LineId> {
   @replaces.filter(id => not @inherited.has(id))
 }

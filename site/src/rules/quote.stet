@@ -94,7 +94,8 @@ pub fn Quote.declined(self) -> List<Line> {
   }
 
   scope = @scope()
-  @offer.extras(@level()).filter(line => not scope.any(held => held.covers(line.id)))
+  @offer.extras(@level())
+    .filter(line => not @holds(line) and not scope.any(held => held.is_upgrade_of(line)))
 }
 
 fn scope_of(offer: Offer, choice: Choice) -> List<Line> {
