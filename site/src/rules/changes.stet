@@ -94,7 +94,9 @@ pub spec fn lists_every_move(changes: [Change], before: Quote, after: Quote) -> 
 // The line neither comes nor goes, nor moves between the level's own lines and the extras.
 spec fn stays_put(line: Line, before: Quote, after: Quote) -> Bool {
   before.holds(line) == after.holds(line)
-    and if after.holds(line) { line.is_included(before.level()) == line.is_included(after.level()) }
+    and if after.holds(line) {
+      line.is_included(before.level()) == line.is_included(after.level())
+    }
 }
 
 spec fn is_in_right_section(effect: Effect, line: Line, before: Quote, after: Quote) -> Bool {

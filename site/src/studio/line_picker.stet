@@ -3,7 +3,13 @@ import widgets/combobox { MultiSelect, Option }
 import ../rules/line { Line, LineId }
 
 // Picks some of `lines` by name, for one kind of rule. `search` is what's typed and not yet picked.
-pub view LinePicker(label: Str, hint: Str, lines: [Line], edit ids: List<LineId>, edit search: Text) {
+pub view LinePicker(
+  label: Str,
+  hint: Str,
+  lines: [Line],
+  edit ids: List<LineId>,
+  edit search: Text,
+) {
   live chosen = @ids.filter_map(id => lines.first_where(line => line.id == id))
   live matches = lines.filter(line => text_search.contains(line.name, @search))
 
