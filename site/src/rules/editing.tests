@@ -10,6 +10,16 @@ test "a changed line keeps its place, and a new one goes last" {
   expect ids(with_line(offer, make_line(unused_id(offer))).lines) == [5, 2, 6]
 }
 
+test "a line can be added to a file that has the largest id" {
+  offer = Offer([make_line(Int.max_value()), make_line(0)])
+  expect with_line(offer, make_line(unused_id(offer))).lines.size == 3
+}
+
+test "a file's rule about a missing line doesn't fall on the next new one" {
+  offer = Offer([make_line(1, requires: [2])])
+  expect with_line(offer, make_line(unused_id(offer))).lines[0] == make_line(1)
+}
+
 test "an upgrade of an upgrade replaces the original, whichever rule came first" {
   (plain, better) = (make_line(1, role: :included), make_line(2, replaces: [1]))
   best = make_line(3, replaces: [2])
