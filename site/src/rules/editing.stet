@@ -2,7 +2,17 @@
 import ./line { Level, Line, LineId }
 import ./offer { Offer }
 
-pub fn unused_id(offer: Offer) -> LineId { (offer.lines.map(line => line.id).max() else 0) + 1 }
+pub fn unused_id(offer: Offer) -> LineId {
+  claim never panics
+  claim every line in offer.lines {
+    line.id != result
+      and not line.requires.has(result)
+      and not line.replaces.has(result)
+      and not line.excludes.has(result)
+  }
+
+  (offer.lines.map(line => line.id).max() else 0) + 1
+}
 
 // Adds the line, or puts it in the place of the one that has its id.
 pub fn with_line(offer: Offer, line: Line) -> Offer {
