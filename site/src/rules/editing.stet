@@ -11,7 +11,10 @@ pub fn unused_id(offer: Offer) -> LineId {
       and not line.excludes.has(result)
   }
 
-  (offer.lines.map(line => line.id).max() else 0) + 1
+  taken = offer.lines.flat_map(line => line.requires + line.replaces + line.excludes + [line.id])
+  var id = taken.max() else 1
+  while taken.has(id) { id = id.checked_add(1) else 0 }
+  id
 }
 
 // Adds the line, or puts it in the place of the one that has its id.
