@@ -46,6 +46,22 @@ test "the map has an arc for each rule, between the right rows" {
   expect tab.attribute(css("{arc} .arrow"), "d") == "M94 165 l-4.5 10 h9 z"
 }
 
+test "the map picks out a line's rules for the keyboard, just as for the mouse" {
+  set_time_limit(120s)
+  (mouse, keyboard) = (open_studio(), open_studio())
+  for name in mouse.texts(css(".map button")) {
+    mouse.hover(css(".map button", text: name))
+    keyboard.focus(css(".map button", text: name))
+    for tab in [mouse, keyboard] {
+      expect tab.count(css(".map g.faded[aria-label*='{name}']")) == 0
+      expect tab.count(css(".map g:not(.faded, [aria-label*='{name}'])")) == 0
+    }
+  }
+
+  keyboard.press("tab")
+  expect keyboard.count(css(".map g.faded")) == 0
+}
+
 test "the studio is told of an extra that nobody can pick, until that's mended" {
   tab = open_studio()
   expect tab.texts(css(".dead-end"))
