@@ -28,6 +28,8 @@ pub view RuleMap(offer: Offer, on.open: LineId) {
           class="plain"
           style.height="{row_height}px"
           on.pointerenter={@pointed_at = at}
+          on.focus={@pointed_at = at}
+          on.blur={@pointed_at = none}
           on.click={on.open(line.id)}
         >
           {line.name}
