@@ -22,6 +22,8 @@ pub data Roles { basic: Role = :extra, standard: Role = :extra, full: Role = :ex
 pub Roles is Json
 
 pub fn Roles.at(self, level: Level) -> Role {
+  claim result == [@basic, @standard, @full][Int(level)]
+
   match level {
     :basic => @basic
     :standard => @standard

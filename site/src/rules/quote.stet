@@ -10,6 +10,11 @@ pub data Choice { level: Level, picked: List<LineId> = [] }
 pub Choice is Json
 
 pub fn Choice.without(self, id: LineId) -> Choice {
+  claim result.level == @level
+  claim every other: LineId {
+    result.picked.has(other) == (other != id and @picked.has(other))
+  }
+
   Choice { ..self, picked: @picked.filter(other => other != id) }
 }
 
