@@ -8,6 +8,7 @@ pub type Wish = add(LineId) | drop(LineId) | move_to(Level)
 
 // Returns none if the wish is for an extra that no quote at this level can have.
 pub fn grant(quote: Quote, wish: Wish) -> Quote? {
+  claim terminates
   claim if result is some(next) { next.offer == quote.offer and is_granted(wish, quote, next) }
 
   // No other extra is lost that could have stayed.

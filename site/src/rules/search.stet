@@ -54,6 +54,7 @@ pub proof fn can_sell_any_quote(search: Search, quote: Quote) {
 // Returns a scope that has all of `wanted` and nothing needless, or none if there's no such scope.
 pub fn Search.scope_with(self, wanted: [Line]) -> List<Line>? {
   proved require are_among(wanted, @pool)
+  claim terminates
   claim if result is some(found) { @can_sell(found) and are_among(wanted, found) }
   claim if result is none {
     every sold: List<Line> { not (@can_sell(sold) and are_among(wanted, sold)) }
@@ -64,14 +65,34 @@ pub fn Search.scope_with(self, wanted: [Line]) -> List<Line>? {
   var scope = try @fill(wanted, companions(@pool, wanted))
 
   // A line that was added late may do the job of one that was added early.
-  while @with_fewer_extras(scope, wanted) is some(smaller) { scope = smaller }
+  while @with_fewer_extras(scope, wanted) is some(smaller) {
+    invariant @can_sell(scope) and are_among(wanted, scope) and adds_only_others(scope, wanted)
+    decreases @extras_in(scope)
+
+    scope = smaller
+  }
+
   scope
+}
+
+spec fn Search.extras_in(self, scope: [Line]) -> Int {
+  @pool.count(line => not line.is_included(@level) and scope.has(line))
+}
+
+spec fn adds_only_others(scope: [Line], wanted: [Line]) -> Bool {
+  every at in wanted.size..scope.size { not wanted.has(scope[at]) }
 }
 
 // Searches again without each added extra in turn. `scope` is in the order that it was filled in.
 fn Search.with_fewer_extras(self, scope: [Line], wanted: [Line]) -> List<Line>? {
   proved require are_among(wanted, @pool) and every line in wanted { goes_with(line, wanted) }
+  proved require are_among(wanted, scope)
+    and are_among(scope, @pool)
+    and adds_only_others(scope, wanted)
   claim if result is some(found) { @can_sell(found) and are_among(wanted, found) }
+  claim if result is some(found) {
+    adds_only_others(found, wanted) and @extras_in(found) < @extras_in(scope)
+  }
 
   for at in wanted.size..scope.size {
     added = scope[at]
@@ -79,10 +100,24 @@ fn Search.with_fewer_extras(self, scope: [Line], wanted: [Line]) -> List<Line>? 
     // If any extras are needless, the first of them isn't one that an earlier line depends on.
     if added.is_included(@level) or @is_only_supplier(added, scope[..at]) { continue }
     others = @pool.filter(line => line.is_included(@level) or (line != added and scope.has(line)))
-    if @fill(wanted, companions(others, wanted)) is some(smaller) { return smaller }
+    if @fill(wanted, companions(others, wanted)) is some(smaller) {
+      proof has_fewer_extras(@pool, @level, smaller, scope, added)
+      return smaller
+    }
   }
 
   none
+}
+
+proof fn has_fewer_extras(pool: [Line], level: Level, few: [Line], many: [Line], gone: Line) {
+  require every line in few { line.is_included(level) or many.has(line) }
+  require many.has(gone) and not few.has(gone) and not gone.is_included(level)
+  claim pool.count(line => not line.is_included(level) and few.has(line)) + Int(pool.has(gone))
+    <= pool.count(line => not line.is_included(level) and many.has(line))
+
+  if pool.size > 0 {
+    has_fewer_extras(pool[..pool.size - 1], level, few, many, gone)
+  }
 }
 
 fn Search.is_only_supplier(self, line: Line, needy: [Line]) -> Bool {
@@ -96,9 +131,18 @@ fn Search.fill(self, scope: [Line], usable: [Line]) -> List<Line>? {
   proved require every line in scope { goes_with(line, scope) }
   proved require every line in usable { goes_with(line, scope) and not line.conflicts_with(line) }
   claim if result is some(found) { @can_sell(found) and are_among(scope, found) }
+  claim if result is some(found) {
+    found.size >= scope.size and every at, line in found {
+      if at < scope.size { line == scope[at] } else { usable.has(line) }
+    }
+  }
+
   claim if result is none {
     every sold: List<Line> { not @completes(sold, scope, usable) }
   }
+
+  claim terminates
+  decreases usable.size
 
   // Most often the level's own lines are all that's missing, and adding them at once is far
   // quicker.
@@ -167,8 +211,13 @@ fn Search.unmet_needs(self, scope: [Line]) -> List<LineId> {
   }
 
   promised = @pool.filter(line => line.is_included(@level)).map(line => line.id)
-  needs = scope.flat_map(line => line.requires) + promised
-  needs.filter(id => not is_covered(id, scope))
+  required = scope.flat_map(line => line.requires)
+  prove every id: LineId { required.has(id) == scope.any(line => line.requires.has(id)) }
+  prove every id: LineId {
+    promised.has(id) == @pool.any(line => line.is_included(@level) and line.id == id)
+  }
+
+  (required + promised).filter(id => not is_covered(id, scope))
 }
 
 spec fn Search.is_needed(self, id: LineId, scope: [Line]) -> Bool {
