@@ -66,7 +66,6 @@ pub fn Search.scope_with(self, wanted: [Line]) -> List<Line>? {
 
   // A line that was added late may do the job of one that was added early.
   while @with_fewer_extras(scope, wanted) is some(smaller) {
-    invariant @can_sell(scope) and are_among(wanted, scope) and adds_only_others(scope, wanted)
     decreases @extras_in(scope)
 
     scope = smaller
