@@ -55,5 +55,5 @@ li { display: flex; justify-content: space-between; gap: 1rem; margin: 0; break-
 
 .terms { margin: 1.4rem 0 0; white-space: pre-line }
 
-footer { display: grid; grid-template-columns: 2fr 1fr; gap: 3rem; margin-top: 3rem; break-inside: avoid }
+footer { display: grid; grid-template-columns: 2fr 1fr; gap: 3rem; margin-top: 3rem; break-inside: avoid; break-before: avoid }
 footer span { padding-top: 0.2rem; border-top: 1px solid; color: var(--muted-foreground) }
