@@ -8,17 +8,21 @@ A page for a studio to go over a proposal with its client, in three levels, with
 
 ## Using it
 
-- **With the client,** pick a level and tick extras. Each extra says what it would do to the total. One that brings or loses other lines is previewed first, with the reasons. **Finished quote** shows what **Print** puts on paper: the chosen scope, with the declined extras beneath.
+- **With the client,** pick a level and tick extras. Each extra says what it would do to the total. One that brings or loses other lines is previewed first, with the reasons, and so is a change of level that would add or lose an extra. **Finished quote** shows what **Print** puts on paper: the chosen scope, with the declined extras beneath.
 - **Beforehand,** open **Studio view** to enter the lines, their private costs and their rules. It has the margin on each level and on the client's choice, a map of the rules, and a warning for any extra that nobody can pick.
 - The browser keeps one quote, and **File** saves and opens others. Tabs share it, so the client can choose on one screen while you watch the margin on another.
 
 ## Questions that the brief leaves open
 
-- **Does an upgrade meet a need for what it replaces?** Here it does. Packaging requires the Logo, and is satisfied by the Identity system that replaces it. An upgrade also replaces whatever its plain version replaces, but doesn't take on that version's requirements or exclusions.
+- **Does an upgrade meet a need for what it replaces?** Here it does. Packaging requires the Logo, and is satisfied by the Identity system that replaces it. An upgrade also replaces whatever its plain version replaces, for as long as that does.
+- **Should an upgrade take on its plain version's other rules?** Here it doesn't, so enter them on both. Otherwise an upgrade of the Online shop is sold without a site, and an upgrade of Photography is sold beside Stock images. In Full, ticking Stock images would even add that upgrade.
 - **What if an extra replaces something included?** The included line's price comes off, so the client pays the difference.
-- **Can two upgrades of one line be sold together?** Yes, each at its full price, unless one excludes or replaces the other.
-- **What if two lines replace each other?** They're alternatives, and either can be had in the other's place.
+- **Can two upgrades of one line be sold together?** Yes, each at its full price, unless one excludes or replaces the other. If both prices cover the plain version's work, the client pays for that work twice.
+- **What if two lines replace each other?** They're alternatives, and either can be had in the other's place. The one that isn't chosen is listed as declined, if it's an extra.
 - **What if an extra excludes something included?** It can't be ticked, unless an upgrade takes that line's place.
+- **Should a need be met in the cheapest way?** Here it's met by the line that's named, or else by the lowest-priced upgrade that fits. So a $100 upgrade that requires $5,000 of other work is proposed before a $200 one that requires none.
+- **Is an extra that couldn't be ticked declined?** Here it is, so Full's paper lists Stock images.
+- **What if a required line is deleted?** The rules that name it go too, with no warning.
 - **What's a percentage taken of?** All the fixed-price work on the quote, and never another percentage. Tax isn't worked out.
 
 ## The rules that it keeps
@@ -38,28 +42,34 @@ A page for a studio to go over a proposal with its client, in three levels, with
 - A tick gives the client that extra, and is refused only if no quote at that level could have it. An untick takes the extra off and adds no other. Neither changes the level, and picking a level gives that level.
 - Saving or deleting a line keeps the client's level, and gives them no extra that wasn't ticked already.
 - None of those drops another extra that could have stayed beside the rest.
+- The search for what a tick, an untick or a change of level needs always ends.
 - A preview shows the very quote that a yes would give, with the right totals before and after, and lists every line that comes or goes. Its changes add up to the change in the total, as do the running summary's.
+- A preview marks as unasked every other line that a tick or an untick moves. For a change of level, it marks every extra that's lost, or that would be billed though it wasn't ticked.
+- The id that's chosen for a new line is one that no other line has or names.
 - When a line is saved, neither its cost nor any other makes a difference to the client's quote.
 
-**Where the proofs stop:** they're about the figures and lists that the views are given, and not about what's drawn or which button does what. They cover each call that returns, so they don't say that the search ends, or how soon.
+**Where the proofs stop:** they're about the figures and lists that the views are given, and not about what's drawn or which button does what. They don't say that a line is saved as it was typed, which of two conflicting picks stays, or how soon the search ends. A tick took under 0.1 s with 60 lines, and 0.3 s with 120. But an extra that can't be had, and that requires many lines which each have an upgrade, can double the time with each: 15 of them took over a second.
 
-**Checked at run time:** an offer and a quote are checked when they're read from storage or a file, and an offer when it's edited. One that breaks a rule is refused, as is one with an upgrade that doesn't replace all that its plain version replaces.
+**Checked at run time:** an offer and a quote are checked when they're read from storage or a file, and an offer when it's edited. One that breaks a rule is refused, as is one with an upgrade that doesn't replace all that its plain version replaces. If the stored quote is refused, the page says so and shows the sample. The next change moves the old text to the storage key `project.unread`, and the page has no way to get it back.
 
 **Checked by the compiler:** the code of the client's view and the printout can't get at the private costs. A quote has no field for them, and package.stet bars that code from the storage and from the functions that give them out.
 
 **Only tested:**
 
 - What the screens, the printout and the margins draw, including the profit and its percentage. They're compared with figures worked out by hand, and on random offers with rules/model.tests, a slow model that shares no code with the rules.
-- A change that would bring or lose other lines waits for a yes.
-- The search adds no extra needlessly, which is checked against trying every set of extras. It meets a need with the very line that's named if it can, and otherwise with the lowest-priced upgrade that fits. That may not make the cheapest quote.
+- A change that has anything marked as unasked waits for a yes, and the reasons that it gives are true.
+- A pick that's on the quote wins over one that was given up for an upgrade.
+- The search adds no extra needlessly, which is checked against trying every set of extras.
 - The client's screens and the paper are the same whatever the costs are, and printing gives the client's quote even from the studio's view.
-- The studio's view opens only after a yes, and a reload closes it.
+- The studio's view opens only after a yes, and a reload or leaving the page closes it.
 - If an edit takes an extra off the client's quote, the studio is told. Reordering the lines keeps the client's choice.
-- Saving an upgrade fills in what its plain version replaces.
+- Each line keeps what was last entered for it, and an upgrade also replaces what its plain version does.
+- A line can't be saved or deleted from a form that was opened before another tab changed it. The details form saves only the fields that were changed.
+- A rule that's typed but not picked holds up the save, and Escape or a reload asks before it loses what's in a form.
 - An edit is refused if a level would then break a rule by itself. Including an upgrade in a level takes the plain version out of that level.
 - Each side can undo only its own steps, until the other side or another tab makes a change.
 
-**Not tested:** that the Print button opens the browser's dialog, and how the paper splits into sheets.
+**Tried only by hand:** that the Print button asks the browser to print, that a long quote runs over several sheets, and that Back shows no costs when the browser has kept the page.
 
 The studio's view has no password. The costs are in the browser's storage and in saved copies, unencrypted, so send a client the printout and not the file.
 
