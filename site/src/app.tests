@@ -25,7 +25,7 @@ test "the client sees just the same, whatever the costs are" {
   var project = sample_project()
   for line in project.quote.offer.lines { project.costs[line.id] = Price.fixed(777) }
   other = open_tab("/", browser: "other")
-  other.store(:local, "project", json.encode(project))
+  other.store(:local, "project", json.encode(project.saved()))
   expect meeting(other) == meeting(open_tab("/"))
 
   show_costs(other)
@@ -37,7 +37,7 @@ test "the client sees just the same with no costs, or after the studio has had t
   var project = sample_project()
   project.costs.clear()
   uncosted = open_tab("/", browser: "other")
-  uncosted.store(:local, "project", json.encode(project))
+  uncosted.store(:local, "project", json.encode(project.saved()))
 
   tab = open_studio()
   for step in ["Edit Logo", "Cancel", "Client view"] { tab.click(step) }

@@ -51,7 +51,7 @@ pub fn pick_line(tab: BrowserTab, rule: Str, name: Str) {
 
 // Puts this quote on the page, as another tab would.
 pub fn load(tab: BrowserTab, quote: Quote, costs: Costs = Map()) {
-  tab.store(:local, "project", json.encode(Project { heading: Heading {}, quote, costs }))
+  tab.store(:local, "project", json.encode(Project { heading: Heading {}, quote, costs }.saved()))
 }
 
 // A random offer, with a choice that the model says can be sold.

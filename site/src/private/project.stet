@@ -5,12 +5,24 @@ import ../rules/line { LineId }
 import ../rules/offer { Offer }
 import ../rules/price { Price }
 import ../rules/quote { Quote }
+import ../rules/saved_quote { SavedQuote }
 
 // A line that has no entry hasn't been costed yet.
 pub type Costs = Map<LineId, Price>
 
 pub data Project { heading: Heading, quote: Quote, costs: Costs }
-pub Project is Json
+
+// A project as it's kept in storage or a file.
+pub data SavedProject { heading: Heading, quote: SavedQuote, costs: Costs }
+pub SavedProject is Json
+
+pub fn Project.saved(self) -> SavedProject {
+  SavedProject { heading: @heading, quote: SavedQuote.of(@quote), costs: @costs }
+}
+
+pub fn SavedProject.opened(self) -> Project {
+  Project { heading: @heading, quote: @quote.opened(), costs: @costs }
+}
 
 // The same lines and costs, without the last client's name or choices.
 pub fn Project.for_next_client(self) -> Project {

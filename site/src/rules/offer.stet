@@ -1,5 +1,4 @@
 // The lines that a studio offers, in the order that the client reads them.
-import json { Json }
 import ./line { Level, Line, LineId, fit_together, is_covered }
 
 pub type Offer { pub readonly lines: List<Line> }
@@ -9,8 +8,6 @@ pub type Offer { pub readonly lines: List<Line> }
   claim fit_together(included_in(@lines, :basic))
   claim fit_together(included_in(@lines, :standard))
   claim fit_together(included_in(@lines, :full))
-
-pub Offer is Json
 
 // Why some lines don't make an offer. The texts are lines' names.
 pub type Flaw =
@@ -83,12 +80,12 @@ pub proof fn upgrades_cover_what_they_inherit(
   claim upgrade.covers(id)
 }
 
-fn have_own_ids(lines: [Line]) -> Bool {
+pub fn have_own_ids(lines: [Line]) -> Bool {
   lines.all(line => lines.count(other => other.id == line.id) == 1)
 }
 
 // An upgrade of an upgrade replaces the original too, or else a client could be sold both.
-fn upgrades_inherit(lines: [Line]) -> Bool {
+pub fn upgrades_inherit(lines: [Line]) -> Bool {
   lines.all(upgrade => lines.all(plain => not breaks_chain(upgrade, plain)))
 }
 
@@ -106,7 +103,7 @@ fn find_broken_chain(lines: [Line]) -> Flaw {
   panic("upgrades that don't inherit have a broken chain")
 }
 
-fn included_in(lines: [Line], level: Level) -> List<Line> {
+pub fn included_in(lines: [Line], level: Level) -> List<Line> {
   lines.filter(line => line.is_included(level))
 }
 

@@ -28,10 +28,6 @@ test "an upgrade has to replace all that its plain version replaces" {
   (original, better) = (make_line(1), make_line(2, role: :absent, replaces: [1]))
   best = make_line(3, role: :included, replaces: [2])
   expect Offer([original, better, best]) fails Flaw.broken_chain("L3", "L2")
-
-  text = json.encode(Offer([original, better, Line { ..best, replaces: [2, 1] }]))
-  expect json.try_decode<Offer>(text) is not none
-  expect json.try_decode<Offer>(text.replace(`"replaces":[2,1]`, `"replaces":[2]`)) is none
 }
 
 test "lines make an offer just when the model can sell each level" (seed: u32) {

@@ -19,9 +19,7 @@ pub fn Choice.without(self, id: LineId) -> Choice {
 }
 
 pub type Quote { pub readonly offer: Offer, pub readonly choice: Choice }
-  claim fit_together(scope_of(@offer, @choice))
-
-pub Quote is Json
+  claim fit_together(scope_of(@offer.lines, @choice))
 
 // The level as it stands, with no extras.
 pub fn Quote.plain(offer: Offer, level: Level) -> Quote {
@@ -33,10 +31,10 @@ pub fn Quote.plain(offer: Offer, level: Level) -> Quote {
 
 // Returns none if the choice would break a rule.
 pub fn Quote.checked(offer: Offer, choice: Choice) -> Quote? {
-  claim (result is not none) == fit_together(scope_of(offer, choice))
+  claim (result is not none) == fit_together(scope_of(offer.lines, choice))
   claim if result is some(quote) { quote.offer == offer and quote.choice == choice }
 
-  if fit_together(scope_of(offer, choice)) { Quote { offer, choice } } else { none }
+  if fit_together(scope_of(offer.lines, choice)) { Quote { offer, choice } } else { none }
 }
 
 // The check isn't too strict: it accepts a choice of the extras in any scope that can be sold.
@@ -48,12 +46,12 @@ pub proof fn what_is_sellable_is_accepted(scope: [Line], offer: Offer, choice: C
 
   claim Quote.checked(offer, choice) is not none
 
-  prove every line in scope { is_in_scope(line, offer, choice) }
+  prove every line in scope { is_in_scope(line, offer.lines, choice) }
   prove every line in offer.lines {
-    if is_in_scope(line, offer, choice) { scope.has(line) }
+    if is_in_scope(line, offer.lines, choice) { scope.has(line) }
   }
 
-  fit_in_any_order(scope, scope_of(offer, choice))
+  fit_in_any_order(scope, scope_of(offer.lines, choice))
 }
 
 // Whether these lines are on offer, can be sold together, and give all that the level promises.
@@ -68,9 +66,9 @@ pub spec fn is_sellable(scope: [Line], offer: Offer, level: Level) -> Bool {
 pub fn Quote.level(self) -> Level { @choice.level }
 
 // All the work that the client gets.
-pub fn Quote.scope(self) -> List<Line> { scope_of(@offer, @choice) }
+pub fn Quote.scope(self) -> List<Line> { scope_of(@offer.lines, @choice) }
 
-pub fn Quote.holds(self, line: Line) -> Bool { is_in_scope(line, @offer, @choice) }
+pub fn Quote.holds(self, line: Line) -> Bool { is_in_scope(line, @offer.lines, @choice) }
 
 pub fn Quote.extras(self) -> List<Line> {
   claim every line: Line {
@@ -103,13 +101,13 @@ pub fn Quote.declined(self) -> List<Line> {
     .filter(line => not @holds(line) and not scope.any(held => held.is_upgrade_of(line)))
 }
 
-fn scope_of(offer: Offer, choice: Choice) -> List<Line> {
-  offer.lines.filter(line => is_in_scope(line, offer, choice))
+pub fn scope_of(lines: [Line], choice: Choice) -> List<Line> {
+  lines.filter(line => is_in_scope(line, lines, choice))
 }
 
-fn is_in_scope(line: Line, offer: Offer, choice: Choice) -> Bool {
+fn is_in_scope(line: Line, lines: [Line], choice: Choice) -> Bool {
   if not line.is_included(choice.level) { return choice.adds(line) }
-  not offer.lines.any(other => other.replaces.has(line.id) and choice.adds(other))
+  not lines.any(other => other.replaces.has(line.id) and choice.adds(other))
 }
 
 fn Choice.adds(self, line: Line) -> Bool { line.is_extra(@level) and @picked.has(line.id) }

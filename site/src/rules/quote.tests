@@ -32,10 +32,3 @@ test "a choice that breaks a rule makes no quote" {
   expect picking([4, 5]) is none
   expect picking([4, 6]) is none
 }
-
-test "saved text that breaks a rule isn't read as a quote" {
-  text = json.encode(picking([3, 4]) else panic("these fit"))
-  expect json.try_decode<Quote>(text) is not none
-  expect json.try_decode<Quote>(text.replace(`"picked":[3,4]`, `"picked":[3]`)) is none
-  expect json.try_decode<Quote>(text.replace(`"picked":[3,4]`, `"picked":[4,5]`)) is none
-}

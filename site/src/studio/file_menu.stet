@@ -6,7 +6,7 @@ import uploads
 import widgets/dialog
 import widgets/menus { Menu, MenuItem }
 import widgets/toasts
-import ../private/project { Project }
+import ../private/project { Project, SavedProject }
 import ../private/sample { sample_project }
 import ../store
 
@@ -29,7 +29,7 @@ pub view FileMenu() {
 
 fn download() {
   name = "{store.heading.addressed("Private costing")}.json"
-  Files.download(File([json.encode(store.private_project())], name))
+  Files.download(File([json.encode(store.private_project().saved())], name))
 }
 
 action switch_to(project: Project) {
@@ -53,7 +53,8 @@ view OpenDialog(on.close) {
     skip if running
 
     text = await Files.read_text(file)
-    if text is some(saved) and json.try_decode<Project>(saved) is some(project) {
+    if text is some(contents) and json.try_decode<SavedProject>(contents) is some(saved) {
+      project = saved.opened()
       store.revise(_ => project)
       toasts.show("Opened {project.heading.title()}.", kind: :success)
       await on.close()

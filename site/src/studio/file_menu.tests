@@ -30,7 +30,7 @@ test "a saved copy brings back the lines, the costs and the client's choice" {
 }
 
 test "a file that's damaged or breaks a rule is refused" {
-  sample = json.encode(sample_project())
+  sample = json.encode(sample_project().saved())
   shop_alone = sample.replace(`"picked":[]`, `"picked":[5]`)
 
   // Subscriptions would replace the Multi-page site, but not the One-page site that that replaces.

@@ -123,7 +123,12 @@ test "no form erases what another tab saved while it was open" {
   tab.type(use.field, "Typed here")
 
   // This tab hasn't yet heard of the other's save.
-  tab.store(:local, "project", json.encode(sample_project()).replace(was, now), is_heard: false)
+  tab.store(
+    :local,
+    "project",
+    json.encode(sample_project().saved()).replace(was, now),
+    is_heard: false,
+  )
   tab.click(use.button)
   saved = tab.stored(:local, "project") else ""
   expect saved.contains(now)
