@@ -1,0 +1,84 @@
+// Upgrades that the studio adds to the sample, from its form to the client's paper.
+import test_tabs { BrowserTab, css }
+import ./helpers { changes_in, click_and_accept, open_studio, pick_line, ticked, total }
+
+with test_tabs
+
+fn add_upgrade(tab: BrowserTab, name: Str, price: Str, replaced: [Text]) {
+  tab.click("Add a line")
+  tab.type("Name", name)
+  tab.type("Price (USD)", price)
+  for plain in replaced { pick_line(tab, "Replaces", plain) }
+  tab.click("Save line")
+}
+
+// The rules on the card of the last extra.
+fn last_rules(tab: BrowserTab) -> List<Text> { tab.texts(css(".extra:last-child .rule")) }
+
+test "an upgrade brings what its plain version requires, and drops what that excludes" {
+  set_time_limit(120s)
+  tab = open_studio()
+  add_upgrade(tab, "Shop Pro", "6000", ["Online shop"])
+  tab.click("Client view")
+  tab.click("Rush delivery")
+  expect total(tab) == "$12,000"
+  expect last_rules(tab) == [
+    "Requires Multi-page site and Photography",
+    "Replaces Online shop",
+    "Not with Rush delivery",
+  ]
+  expect tab.texts(css(".ticked .rule")) == ["Not with Online shop, Launch film, or Shop Pro"]
+
+  tab.click("Shop Pro")
+  expect changes_in(tab, ".group-adds") == [
+    "Multi-page site | +$4,600 | Required by Shop Pro",
+    "Photography | +$1,600 | Required by Shop Pro",
+    "Shop Pro | +$6,000 | ",
+  ]
+  expect changes_in(tab, ".group-drops") == [
+    "One-page site | −$1,800 | Replaced by Multi-page site",
+    "Rush delivery | −$1,440 | Can't go with Shop Pro",
+  ]
+  tab.click("Make these changes")
+  expect total(tab) == "$22,000"
+}
+
+test "an upgrade follows edits to its plain version, and its form keeps only what was entered" {
+  set_time_limit(120s)
+  tab = open_studio()
+  add_upgrade(tab, "Shop Pro", "6000", ["Online shop"])
+  tab.click("Edit Shop Pro")
+  tab.type("In Basic", "Included")
+  tab.click("Save line")
+  expect tab.texts(css(".editor .alert"))
+    == ["Basic would include Shop Pro without Multi-page site, which it requires."]
+
+  for step in ["Cancel", "Edit Online shop", "Remove Photography", "Save line"] { tab.click(step) }
+  tab.click("Edit Shop Pro")
+  expect tab.count(css(".picker [aria-label^='Remove']")) == 1
+  expect tab.is_visible("Remove Online shop")
+
+  for step in ["Cancel", "Client view"] { tab.click(step) }
+  click_and_accept(tab, "Shop Pro")
+  expect ticked(tab) == ["Multi-page site", "Shop Pro"] and total(tab) == "$20,240"
+}
+
+test "an upgrade of Photography doesn't let Stock images in" {
+  set_time_limit(120s)
+  tab = open_studio()
+  add_upgrade(tab, "Studio shoot", "3000", ["Photography"])
+  expect tab.texts(css(".dead-end"))
+    == ["Stock images can't be picked in Full. Can't go with Photography, which Full includes."]
+  for step in ["Client view", "Full"] { tab.click(step) }
+  expect tab.is_disabled("Stock images")
+}
+
+test "an upgrade of two lines that exclude each other doesn't conflict with itself" {
+  set_time_limit(120s)
+  tab = open_studio()
+  add_upgrade(tab, "Image bundle", "1900", ["Photography", "Stock images"])
+  for step in ["Client view", "Full"] { tab.click(step) }
+  click_and_accept(tab, "Image bundle")
+  expect total(tab) == "$18,150"
+  expect last_rules(tab) == ["Replaces Stock images and Photography"]
+}
