@@ -265,10 +265,11 @@ test "any quote's levels, cards and summary have the model's figures" {
   expect tab.texts(css(".extra .amount")) == extras.map(line => price_tag(line.price))
   expect sold_on(tab, lines, level) == sold
 
-  // A card never asks for another extra than those that its line names.
+  // A card never asks for another extra than those that its line, or a plain version, names.
   for at, extra in extras {
     required = tab.texts(css(".extra:nth-child({at + 1}) .rule.requires")).join("")
-    expect extras.all(other => extra.requires.has(other.id) or not required.contains(other.name))
+    named = model.required_by(lines, extra)
+    expect extras.all(other => named.has(other.id) or not required.contains(other.name))
   }
 
   base = plain[Int(level)]
@@ -301,7 +302,7 @@ test "any tick or untick does what its card and its preview said, and asks befor
     after = sold_on(tab, lines, level)
     (was, now) = (model.total(before), model.total(after))
     moved = after.filter(line => not before.has(line)) + before.filter(line => not after.has(line))
-    expect moved.has(extra) and model.can_sell(after) and total(tab) == dollars(now)
+    expect moved.has(extra) and model.can_sell(lines, after) and total(tab) == dollars(now)
     expect before.has(extra) or amount_in(outlook) == now - was
     if moved.size == 1 {
       expect totals.is_empty()

@@ -38,7 +38,7 @@ test "every choice is accepted or refused, and then billed, as the model says" (
   for picked in model.every_pick(offer.lines, level) {
     sold = model.scope(offer.lines, level, picked)
     checked = Quote.checked(offer, Choice { level, picked })
-    expect (checked is not none) == model.can_sell(sold)
+    expect (checked is not none) == model.can_sell(offer.lines, sold)
 
     quote = checked else continue
     expect quote.scope() == sold

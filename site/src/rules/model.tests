@@ -17,12 +17,30 @@ pub fn scope(lines: [Line], level: Level, picked: [LineId]) -> List<Line> {
   )
 }
 
-pub fn can_sell(sold: [Line]) -> Bool {
+// The line itself, and those that it's an upgrade of.
+pub fn versions(lines: [Line], line: Line) -> List<Line> {
+  lines.filter(
+    plain => plain.id == line.id or (line.replaces.has(plain.id) and not plain.replaces.has(line.id))
+  )
+}
+
+pub fn required_by(lines: [Line], line: Line) -> List<LineId> {
+  versions(lines, line).flat_map(plain => plain.requires)
+}
+
+pub fn are_rivals(lines: [Line], line: Line, other: Line) -> Bool {
+  (ours, theirs) = (versions(lines, line), versions(lines, other))
+  line.id != other.id
+    and ours.any(one => theirs.any(two => one.excludes.has(two.id) or two.excludes.has(one.id)))
+}
+
+pub fn can_sell(lines: [Line], sold: [Line]) -> Bool {
   held = sold.map(line => line.id)
   replaced = sold.flat_map(line => line.replaces)
-  barred = replaced + sold.flat_map(line => line.excludes)
-  required = sold.flat_map(line => line.requires)
-  not held.any(id => barred.has(id)) and required.all(id => held.has(id) or replaced.has(id))
+  required = sold.flat_map(line => required_by(lines, line))
+  not held.any(id => replaced.has(id))
+    and not sold.any(line => sold.any(other => are_rivals(lines, line, other)))
+    and required.all(id => held.has(id) or replaced.has(id))
 }
 
 // What a price comes to on a quote for these lines.
@@ -50,11 +68,11 @@ pub fn every_pick(lines: [Line], level: Level) -> List<List<LineId>> {
 }
 
 pub fn every_valid_pick(lines: [Line], level: Level) -> List<List<LineId>> {
-  every_pick(lines, level).filter(picked => can_sell(scope(lines, level, picked)))
+  every_pick(lines, level).filter(picked => can_sell(lines, scope(lines, level, picked)))
 }
 
 pub fn can_sell_each_level(lines: [Line]) -> Bool {
-  Level.all.all(level => can_sell(scope(lines, level, [])))
+  Level.all.all(level => can_sell(lines, scope(lines, level, [])))
 }
 
 pub const tangle_size = 7

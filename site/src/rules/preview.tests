@@ -3,7 +3,7 @@ import ../helpers as page_helpers { drawn_quote }
 import ./changes { Effect, Purpose }
 import ./helpers { make_line, quote_of, with_old_picks }
 import ./line { LineId, Roles }
-import ./model
+import ./model { are_rivals, required_by }
 
 fn preview(quote: Quote, wish: Wish) -> Preview {
   Preview.of(quote, wish) else panic("it can be granted")
@@ -79,17 +79,13 @@ fn named(lines: [Line], name: Str) -> Line {
   lines.first_where(line => line.name == name) else panic("a reason names the wrong line")
 }
 
-fn are_rivals(line: Line, other: Line) -> Bool {
-  line.excludes.has(other.id) or other.excludes.has(line.id)
-}
-
 fn serves(extra: Line, purpose: Purpose, lines: [Line], sold: [Line]) -> Bool {
   others = sold.filter(line => line != extra)
   replaced = lines.filter(line => extra.replaces.has(line.id))
   match purpose {
-    :required_by(needy) => named(others, needy).requires.has(extra.id)
-    :meets_need(plain, needy) => named(others, needy).requires.has(named(replaced, plain).id)
-    :avoids_conflict(plain, rival) => are_rivals(named(replaced, plain), named(others, rival))
+    :required_by(needy) => required_by(lines, named(others, needy)).has(extra.id)
+    :meets_need(plain, needy) => required_by(lines, named(others, needy)).has(named(replaced, plain).id)
+    :avoids_conflict(plain, rival) => are_rivals(lines, named(replaced, plain), named(others, rival))
   }
 }
 
@@ -112,11 +108,11 @@ test "each line that comes or goes unasked has a reason, and every reason is tru
         :replaced_by(upgrade) => expect named(sold, upgrade).replaces.has(line.id)
         :conflicts_with(rival) => {
           other = named(sold, rival)
-          expect are_rivals(line, other) or line.replaces.has(other.id)
+          expect are_rivals(lines, line, other) or line.replaces.has(other.id)
         }
         :lacks(name) => {
           id = named(lines, name).id
-          expect line.requires.has(id) and not line.replaces.has(id)
+          expect required_by(lines, line).has(id) and not line.replaces.has(id)
           expect not sold.any(it => it.id == id or it.replaces.has(id))
         }
         :comes_with_level | :restored | :becomes_included => expect role == :included

@@ -139,6 +139,28 @@ pub proof fn every_quote_can_be_delivered(quote: Quote) {
   claim every line in quote.scope() { line.roles.at(quote.level()) != :absent }
 }
 
+// Nor does an upgrade get round a rule that was entered on, or against, its plain version.
+pub proof fn no_upgrade_escapes_a_rule(quote: Quote, line: Line, plain: Line) {
+  require quote.scope().has(line) and quote.offer.lines.has(plain) and is_version_of(line, plain)
+
+  claim every id in plain.requires {
+    any other in quote.scope() { other.id == id or other.replaces.has(id) }
+  }
+
+  claim every other in quote.scope() {
+    every rival in quote.offer.lines {
+      if other != line and is_version_of(other, rival) {
+        not plain.excludes.has(rival.id) and not rival.excludes.has(plain.id)
+      }
+    }
+  }
+}
+
+// The line is this very one, or an upgrade of it.
+spec fn is_version_of(line: Line, plain: Line) -> Bool {
+  line == plain or (line.replaces.has(plain.id) and not plain.replaces.has(line.id))
+}
+
 // However many upgrades lie between two lines, the client isn't sold both.
 pub proof fn no_line_is_sold_beside_a_distant_upgrade(quote: Quote, chain: [Line]) {
   require is_chain_of_upgrades(chain, quote.offer)
