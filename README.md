@@ -12,14 +12,19 @@ A page for a studio to go over a proposal with its client, in three levels, with
 - **Beforehand,** open **Studio view** to enter the lines, their private costs and their rules. It has the margin on each level and on the client's choice, a map of the rules, and a warning for any extra that nobody can pick.
 - The browser keeps one quote, and **File** saves and opens others. Tabs share it, so the client can choose on one screen while you watch the margin on another.
 
+## How lines go together
+
+- **A line is an upgrade of another** if it replaces it, directly or through others, and isn't replaced by it.
+- **An upgrade takes on its plain version's requirements and exclusions,** whichever line an exclusion was entered on. So upgrades of two lines that exclude each other do so too. A line never conflicts with itself, and meets its own need for anything that it replaces.
+- **A line's form has only what was entered,** so editing a plain version changes its upgrades too. The map doesn't draw the rules that an upgrade takes on, but the cards, previews and warnings go by them.
+- **An extra that excludes an included line** can't be ticked, unless it or an alternative takes that line's place.
+
 ## Questions that the brief leaves open
 
 - **Does an upgrade meet a need for what it replaces?** Here it does. Packaging requires the Logo, and is satisfied by the Identity system that replaces it. An upgrade also replaces whatever its plain version replaces, for as long as that does.
-- **Should an upgrade take on its plain version's other rules?** Here it doesn't, so enter them on both. Otherwise an upgrade of the Online shop is sold without a site, and an upgrade of Photography is sold beside Stock images. In Full, ticking Stock images would even add that upgrade.
 - **What if an extra replaces something included?** The included line's price comes off, so the client pays the difference.
 - **Can two upgrades of one line be sold together?** Yes, each at its full price, unless one excludes or replaces the other. If both prices cover the plain version's work, the client pays for that work twice.
 - **What if two lines replace each other?** They're alternatives, and either can be had in the other's place. The one that isn't chosen is listed as declined, if it's an extra.
-- **What if an extra excludes something included?** It can't be ticked, unless an upgrade takes that line's place.
 - **Should a need be met in the cheapest way?** Here it's met by the line that's named, or else by the lowest-priced upgrade that fits. So a $100 upgrade that requires $5,000 of other work is proposed before a $200 one that requires none.
 - **Is an extra that couldn't be ticked declined?** Here it is, so Full's paper lists Stock images.
 - **What if a required line is deleted?** The rules that name it go too, with no warning.
@@ -31,7 +36,8 @@ A page for a studio to go over a proposal with its client, in three levels, with
 
 - It never has two lines of which one excludes or replaces the other, nor a line beside an upgrade of its upgrade, however long the chain.
 - It never has a line without what it requires, or an upgrade of that.
-- It has all that its level includes, or an upgrade of it, and nothing that its level doesn't offer. Any choice that keeps these three rules is accepted.
+- It never has an upgrade without what its plain version requires, or beside what that excludes or an upgrade of it.
+- It has all that its level includes, or an upgrade of it, and nothing that its level doesn't offer. Any choice that keeps these rules is accepted.
 - A line that the level includes is never billed as an extra, and having ticked it doesn't change the total. Nor is a plainer version of it billed, unless the two replace each other. No line is billed twice, and no extra unless it's ticked.
 - The total is the sum of the lines, with each percentage rounded to the nearest cent.
 - The declined extras are just the level's extras that the client gets neither as they are nor upgraded.

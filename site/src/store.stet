@@ -14,7 +14,10 @@ live saved = storage.slot<SavedProject>(
   on.outside_change: @history.clear(),
 )
 
-live opened = @saved.value.opened()
+// The offer stays the very same value through a tick, which spares each card from comparing it.
+live saved_offer = @saved.value.quote.offer
+live offer = @saved_offer.opened()
+live opened = @saved.value.opened_in(@offer)
 
 // The history has only one side's steps at a time, so a client can't undo the studio's edits.
 var history = History<Project>.new(max_steps: 100)

@@ -53,10 +53,11 @@ test "an upgrade follows edits to its plain version, and its form keeps only wha
   expect tab.texts(css(".editor .alert"))
     == ["Basic would include Shop Pro without Multi-page site, which it requires."]
 
-  for step in ["Cancel", "Edit Online shop", "Remove Photography", "Save line"] { tab.click(step) }
-  tab.click("Edit Shop Pro")
-  expect tab.count(css(".picker [aria-label^='Remove']")) == 1
-  expect tab.is_visible("Remove Online shop")
+  for step in ["Cancel", "Edit Online shop", "Remove: Photography", "Save line", "Edit Shop Pro"] {
+    tab.click(step)
+  }
+
+  expect tab.texts(css(".picker")).map(text => text.contains("×")) == [false, true, false]
 
   for step in ["Cancel", "Client view"] { tab.click(step) }
   click_and_accept(tab, "Shop Pro")

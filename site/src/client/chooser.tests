@@ -220,9 +220,13 @@ test "an upgrade isn't said to be required where the plain version would do" {
   expect tab.texts(css(".ticked .rule")) == ["Replaces Logo", "Requires Logo"]
 }
 
-test "an upgrade that's added to get round a conflict says so" {
+test "an alternative that's added to get round a conflict says so" {
   tab = open_tab("/")
-  lines = [make_line(1, role: :included), make_line(2, excludes: [1]), make_line(3, replaces: [1])]
+  lines = [
+    make_line(1, role: :included, replaces: [3]),
+    make_line(2, excludes: [1]),
+    make_line(3, replaces: [1]),
+  ]
   load(tab, quote_of(lines))
   tab.click("L2")
   expect changes_in(tab, ".group-adds")

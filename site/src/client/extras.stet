@@ -60,7 +60,7 @@ view Outlook(preview: Preview) {
 // Where the level includes an upgrade that meets a need, the client knows it by that name.
 fn required_names(extra: Line, quote: Quote) -> List<Text> {
   included = quote.offer.included(quote.level())
-  ids = extra.needs().map(id => included.first_where(line => line.covers(id))?.id else id)
+  ids = extra.needs.map(id => included.first_where(line => line.covers(id))?.id else id)
   quote.offer.names(ids)
 }
 

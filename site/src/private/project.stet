@@ -20,8 +20,11 @@ pub fn Project.saved(self) -> SavedProject {
   SavedProject { heading: @heading, quote: SavedQuote.of(@quote), costs: @costs }
 }
 
-pub fn SavedProject.opened(self) -> Project {
-  Project { heading: @heading, quote: @quote.opened(), costs: @costs }
+pub fn SavedProject.opened(self) -> Project { @opened_in(@quote.offer.opened()) }
+
+// For a caller that has opened the project's offer already.
+pub fn SavedProject.opened_in(self, offer: Offer) -> Project {
+  Project { heading: @heading, quote: @quote.opened_in(offer), costs: @costs }
 }
 
 // The same lines and costs, without the last client's name or choices.

@@ -138,7 +138,7 @@ fn why_added(line: Line, before: Quote, after: Quote) -> Effect {
 
 fn purpose_of(extra: Line, quote: Quote) -> Purpose? {
   others = quote.scope().filter(line => line.id != extra.id)
-  if others.first_where(line => line.requires.has(extra.id)) is some(needy) {
+  if others.first_where(line => line.needs.has(extra.id)) is some(needy) {
     return :required_by(needy.name)
   }
 
@@ -151,7 +151,7 @@ fn purpose_of(extra: Line, quote: Quote) -> Purpose? {
   }
 
   for plain in replaced {
-    if others.first_where(line => line.requires.has(plain.id)) is some(needy) {
+    if others.first_where(line => line.needs.has(plain.id)) is some(needy) {
       return :meets_need(plain.name, needy.name)
     }
   }
@@ -168,6 +168,6 @@ fn why_dropped(line: Line, before: Quote, after: Quote) -> Effect {
     return :conflicts_with(rival.name)
   }
 
-  missing = after.offer.names(line.needs().filter(id => not is_covered(id, scope)))
+  missing = after.offer.names(line.needs.filter(id => not is_covered(id, scope)))
   if missing.first() is some(name) { :lacks(name) } else { :dropped }
 }

@@ -39,10 +39,41 @@ test "dropping a line never buys its upgrade to save another" {
   expect scope_after(quote_of(lines, picked: [1, 3]), :drop(1)) == []
 }
 
-test "an extra that excludes an included line needs an upgrade of that line" {
-  lines = [make_line(1, role: :included), make_line(2, excludes: [1])]
-  expect grant(quote_of(lines), :add(2)) is none
-  expect scope_after(quote_of(lines + [make_line(3, replaces: [1])]), :add(2)) == [2, 3]
+test "an extra that excludes an included line needs an alternative to it, and no upgrade will do" {
+  (included, extra) = (make_line(1, role: :included), make_line(2, excludes: [1]))
+  other = make_line(3, replaces: [1])
+  expect grant(quote_of([included, extra]), :add(2)) is none
+  expect grant(quote_of([included, extra, other]), :add(2)) is none
+  expect scope_after(quote_of([Line { ..included, replaces: [3] }, extra, other]), :add(2))
+    == [2, 3]
+}
+
+test "upgrades of two lines that exclude each other do so too" {
+  lines = [
+    make_line(1, excludes: [2]),
+    make_line(2),
+    make_line(3, replaces: [1]),
+    make_line(4, replaces: [2]),
+  ]
+  expect scope_after(quote_of(lines, picked: [3]), :add(4)) == [4]
+  expect scope_after(quote_of(lines, picked: [4]), :add(3)) == [3]
+}
+
+test "an upgrade meets its own need for what it replaces" {
+  lines = [make_line(1, requires: [2]), make_line(2), make_line(3, replaces: [1, 2])]
+  expect scope_after(quote_of(lines), :add(3)) == [3]
+}
+
+test "an alternative takes on none of the other's rules, but an upgrade of it does" {
+  lines = [
+    make_line(1, requires: [4], replaces: [2], excludes: [5]),
+    make_line(2, replaces: [1]),
+    make_line(3, replaces: [2, 1]),
+    make_line(4),
+    make_line(5),
+  ]
+  expect scope_after(quote_of(lines, picked: [5]), :add(2)) == [2, 5]
+  expect scope_after(quote_of(lines, picked: [5]), :add(3)) == [3, 4]
 }
 
 test "a pick that a larger level includes is ticked again on the way back" {
@@ -78,10 +109,10 @@ test "a saved pick of nothing on offer doesn't put the studio's next line on the
   expect under_offer(quote, Offer([make_line(1), make_line(2)])).scope().is_empty()
 }
 
-test "a line that rules itself out is never added for another" {
+test "a line never conflicts with itself, whatever a file says" {
   odd = if each(true, false) { make_line(1, excludes: [1]) } else { make_line(1, replaces: [1]) }
   quote = quote_of([odd, make_line(2, requires: [1])])
-  expect grant(quote, :add(1)) is none and grant(quote, :add(2)) is none
+  expect scope_after(quote, :add(1)) == [1] and scope_after(quote, :add(2)) == [1, 2]
 }
 
 test "an upgrade is taken back if a later one does its job" {

@@ -52,9 +52,16 @@ pub data Line {
   excludes: List<LineId> = [],
   // The part of `replaces` that the studio didn't enter, and that follows from other lines' rules.
   inherited: List<LineId> = [],
+  // `requires` and `excludes` are only what was entered, and these are the rules that it's sold by.
+  // An Offer works them out from all of its lines, so they aren't saved.
+  needs: List<LineId> = [],
+  rivals: List<LineId> = [],
 }
 
-pub Line is Json
+pub Line is Json {
+  skip needs
+  skip rivals
+}
 
 pub fn Line.is_included(self, level: Level) -> Bool { @roles.at(level) == :included }
 
@@ -68,19 +75,19 @@ pub fn Line.is_upgrade_of(self, plain: Line) -> Bool {
   @replaces.has(plain.id) and not plain.replaces.has(@id)
 }
 
+// The line is this very one, or an upgrade of it.
+pub fn Line.goes_by_rules_of(self, plain: Line) -> Bool { @id == plain.id or @is_upgrade_of(plain) }
+
 pub fn Line.replaces_directly(self) -> List<LineId> {
   @replaces.filter(id => not @inherited.has(id))
 }
 
-// What it requires of other lines. It may have come to stand in for the rest itself.
-pub fn Line.needs(self) -> List<LineId> { @requires.filter(id => not @covers(id)) }
-
-// A rule keeps two lines apart whichever of them it was entered on.
 pub fn Line.conflicts_with(self, other: Line) -> Bool {
-  @excludes.has(other.id)
-    or @replaces.has(other.id)
-    or other.excludes.has(@id)
-    or other.replaces.has(@id)
+  (@rivals.has(other.id)
+      or @replaces.has(other.id)
+      or other.rivals.has(@id)
+      or other.replaces.has(@id))
+    and @id != other.id
 }
 
 // An included line isn't in the way of its own upgrade, since it steps aside for that.
@@ -90,20 +97,20 @@ pub fn Line.is_blocked_by(self, other: Line, level: Level) -> Bool {
 
 pub fn is_covered(id: LineId, lines: [Line]) -> Bool { lines.any(line => line.covers(id)) }
 
-// Whether these lines can be sold together: none conflict, and each has all that it requires.
+// Whether these lines can be sold together: none conflict, and each has all that it needs.
 pub fn fit_together(lines: [Line]) -> Bool {
   // This is worded without the helpers above, so that they can't be too strict or too lax.
   claim result == every line in lines {
     (every other in lines {
-      not line.excludes.has(other.id) and not line.replaces.has(other.id)
+      other.id == line.id or (not line.rivals.has(other.id) and not line.replaces.has(other.id))
     })
-      and every id in line.requires {
+      and every id in line.needs {
         any other in lines { other.id == id or other.replaces.has(id) }
       }
   }
 
   lines.all(line => lines.all(other => not line.conflicts_with(other)))
-    and lines.all(line => line.requires.all(id => is_covered(id, lines)))
+    and lines.all(line => line.needs.all(id => is_covered(id, lines)))
 }
 
 pub spec fn are_among(few: [Line], many: [Line]) -> Bool {

@@ -20,7 +20,8 @@ pub fn scope(lines: [Line], level: Level, picked: [LineId]) -> List<Line> {
 // The line itself, and those that it's an upgrade of.
 pub fn versions(lines: [Line], line: Line) -> List<Line> {
   lines.filter(
-    plain => plain.id == line.id or (line.replaces.has(plain.id) and not plain.replaces.has(line.id))
+    plain => plain.id == line.id
+      or (line.replaces.has(plain.id) and not plain.replaces.has(line.id))
   )
 }
 
@@ -41,6 +42,15 @@ pub fn can_sell(lines: [Line], sold: [Line]) -> Bool {
   not held.any(id => replaced.has(id))
     and not sold.any(line => sold.any(other => are_rivals(lines, line, other)))
     and required.all(id => held.has(id) or replaced.has(id))
+}
+
+// Earlier versions of the page saved any quote that kept just the rules entered on its own lines.
+pub fn could_sell_before(sold: [Line]) -> Bool {
+  held = sold.map(line => line.id)
+  replaced = sold.flat_map(line => line.replaces)
+  barred = replaced + sold.flat_map(line => line.excludes)
+  required = sold.flat_map(line => line.requires)
+  not held.any(id => barred.has(id)) and required.all(id => held.has(id) or replaced.has(id))
 }
 
 // What a price comes to on a quote for these lines.

@@ -1,9 +1,11 @@
 // The lines that a studio offers, in the order that the client reads them.
 import ./line { Level, Line, LineId, fit_together, is_covered }
+import ./taking_on { are_rules_taken_on, with_rules_taken_on }
 
 pub type Offer { pub readonly lines: List<Line> }
   claim have_own_ids(@lines)
   claim upgrades_inherit(@lines)
+  claim are_rules_taken_on(@lines)
   // Each level can be sold as it stands, so there's always a quote to fall back on.
   claim fit_together(included_in(@lines, :basic))
   claim fit_together(included_in(@lines, :standard))
@@ -30,13 +32,15 @@ pub fn Flaw.message(self) -> Text {
 
 pub fn Offer.empty() -> Offer { Offer { lines: [] } }
 
-pub fn Offer.new(lines: [Line]) -> Offer {
+pub fn Offer.new(entered: [Line]) -> Offer {
+  spec all = with_rules_taken_on(entered)
   claim succeeds
-    == (have_own_ids(lines)
-      and upgrades_inherit(lines)
-      and every level: Level { fit_together(included_in(lines, level)) })
-  claim if succeeds { result.lines == lines }
+    == (have_own_ids(all)
+      and upgrades_inherit(all)
+      and every level: Level { fit_together(included_in(all, level)) })
+  claim if succeeds { result.lines == all }
 
+  lines = with_rules_taken_on(entered)
   if not have_own_ids(lines) { fail Flaw.shared_id }
   if not upgrades_inherit(lines) { fail find_broken_chain(lines) }
   check_level(lines, :basic)
@@ -57,11 +61,16 @@ pub fn Offer.names(self, ids: [LineId]) -> List<Text> {
   @lines.filter(line => ids.has(line.id)).map(line => line.name)
 }
 
-// The lines offered at this level that exclude this one, or that it excludes.
+// The line's rivals that are offered at this level. Where one of the two replaces the other, that's
+// said already, so it's left out unless an exclusion was entered too.
 pub fn Offer.rivals(self, line: Line, level: Level) -> List<Line> {
   @lines
-    .filter(other => other.roles.at(level) != :absent)
-    .filter(other => line.excludes.has(other.id) or other.excludes.has(line.id))
+    .filter(other => other.roles.at(level) != :absent and line.rivals.has(other.id))
+    .filter(
+      other => line.excludes.has(other.id)
+        or other.excludes.has(line.id)
+        or not (line.covers(other.id) or other.covers(line.id))
+    )
 }
 
 pub proof fn ids_tell_lines_apart(offer: Offer, line: Line, other: Line) {
@@ -118,7 +127,7 @@ fn find_flaw(lines: [Line], level: Level) -> Flaw {
       return :conflict(level, line.name, rival.name)
     }
 
-    if line.requires.first_where(id => not is_covered(id, included)) is some(missing) {
+    if line.needs.first_where(id => not is_covered(id, included)) is some(missing) {
       required = lines.first_where(other => other.id == missing)?.name else "a deleted line"
       return :unmet(level, line.name, required)
     }

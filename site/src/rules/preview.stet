@@ -109,7 +109,7 @@ pub fn obstacle_to(extra: Line, quote: Quote) -> Obstacle {
   }
 
   offered = included + quote.offer.extras(quote.level())
-  missing = quote.offer.names(extra.requires.filter(id => not is_covered(id, offered)))
+  missing = quote.offer.names(extra.needs.filter(id => not is_covered(id, offered)))
   if missing.first() is some(name) { :needs(name) } else { :tangled }
 }
 

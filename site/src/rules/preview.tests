@@ -65,7 +65,7 @@ test "an extra that can't be had says why" {
   ]
   quote = quote_of(lines)
   expect lines[1..5].all(line => Preview.of(quote, :add(line.id)) is none)
-  expect lines[1..5].map(line => obstacle_to(line, quote))
+  expect quote.offer.lines[1..5].map(line => obstacle_to(line, quote))
     == [:covered_by("L0"), :conflicts_with("L0"), :needs("L5"), :tangled]
 }
 
@@ -84,8 +84,10 @@ fn serves(extra: Line, purpose: Purpose, lines: [Line], sold: [Line]) -> Bool {
   replaced = lines.filter(line => extra.replaces.has(line.id))
   match purpose {
     :required_by(needy) => required_by(lines, named(others, needy)).has(extra.id)
-    :meets_need(plain, needy) => required_by(lines, named(others, needy)).has(named(replaced, plain).id)
-    :avoids_conflict(plain, rival) => are_rivals(lines, named(replaced, plain), named(others, rival))
+    :meets_need(plain, needy) =>
+      required_by(lines, named(others, needy)).has(named(replaced, plain).id)
+    :avoids_conflict(plain, rival) =>
+      are_rivals(lines, named(replaced, plain), named(others, rival))
   }
 }
 

@@ -2,7 +2,8 @@
 // claims on this type, so the page can't hold, show, save or print a quote that breaks them.
 import json { Json }
 import ./line { Level, Line, LineId, fit_in_any_order, fit_together, is_covered }
-import ./offer { Offer }
+import ./offer { Offer, ids_tell_lines_apart }
+import ./taking_on { needs_are_taken_on, rivals_are_taken_on }
 
 // `picked` may name lines that the level includes. They cost nothing extra, and are remembered so
 // that they're ticked again if the client goes back to a smaller level.
@@ -114,10 +115,10 @@ fn Choice.adds(self, line: Line) -> Bool { line.is_extra(@level) and @picked.has
 
 // These are the harms, worded without the helpers that the code checks a choice with.
 pub proof fn every_quote_can_be_delivered(quote: Quote) {
-  // No line is sold beside one that it excludes or replaces.
+  // No line is sold beside another that it excludes or replaces.
   claim every line in quote.scope() {
     every other in quote.scope() {
-      not line.excludes.has(other.id) and not line.replaces.has(other.id)
+      other == line or (not line.excludes.has(other.id) and not line.replaces.has(other.id))
     }
   }
 
@@ -137,6 +138,13 @@ pub proof fn every_quote_can_be_delivered(quote: Quote) {
 
   // Nothing is sold at a level that doesn't offer it.
   claim every line in quote.scope() { line.roles.at(quote.level()) != :absent }
+
+  prove every line in quote.scope() {
+    (every id in line.requires { is_covered(id, quote.scope()) })
+      and every other in quote.scope() { other == line or not line.excludes.has(other.id) }
+  } by {
+    no_upgrade_escapes_a_rule(quote, line, line)
+  }
 }
 
 // Nor does an upgrade get round a rule that was entered on, or against, its plain version.
@@ -153,6 +161,18 @@ pub proof fn no_upgrade_escapes_a_rule(quote: Quote, line: Line, plain: Line) {
         not plain.excludes.has(rival.id) and not rival.excludes.has(plain.id)
       }
     }
+  }
+
+  needs_are_taken_on(quote.offer.lines, line, plain)
+  prove every other in quote.scope() {
+    every rival in quote.offer.lines {
+      if other != line and is_version_of(other, rival) {
+        not plain.excludes.has(rival.id) and not rival.excludes.has(plain.id)
+      }
+    }
+  } by {
+    ids_tell_lines_apart(quote.offer, line, other)
+    rivals_are_taken_on(quote.offer.lines, line, plain, other, rival)
   }
 }
 

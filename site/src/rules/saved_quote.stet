@@ -1,11 +1,15 @@
 // A quote as it's kept in storage or a file. Its claims are checked as it's read, and they mustn't
 // get stricter when a Quote's do, or quotes that were saved earlier would no longer open.
 import json { Json }
-import ./line { Line, is_covered }
+import ./fitting { keep_what_fits }
+import ./line { Level, Line, LineId, Roles, are_among, fit_together, is_covered }
 import ./offer { Offer, have_own_ids, included_in, upgrades_inherit }
 import ./quote { Choice, Quote, scope_of }
+import ./taking_on {
+  are_rules_taken_on, needs_are_taken_on, rivals_are_taken_on, with_rules_taken_on,
+}
 
-type SavedOffer { lines: List<Line> }
+pub type SavedOffer { lines: List<Line> }
   claim have_own_ids(@lines)
   claim upgrades_inherit(@lines)
   claim fit_as_entered(included_in(@lines, :basic))
@@ -14,24 +18,82 @@ type SavedOffer { lines: List<Line> }
 
 pub SavedOffer is Json
 
-pub type SavedQuote { offer: SavedOffer, choice: Choice }
+pub type SavedQuote { pub readonly offer: SavedOffer, choice: Choice }
   claim fit_as_entered(scope_of(@offer.lines, @choice))
 
 pub SavedQuote is Json
 
 pub fn SavedQuote.of(quote: Quote) -> SavedQuote {
+  spec lines = quote.offer.lines
+  proof what_fits_can_be_read(included_in(lines, :basic), lines)
+  proof what_fits_can_be_read(included_in(lines, :standard), lines)
+  proof what_fits_can_be_read(included_in(lines, :full), lines)
+  proof what_fits_can_be_read(quote.scope(), lines)
   SavedQuote { offer: SavedOffer { lines: quote.offer.lines }, choice: quote.choice }
 }
 
-pub fn SavedQuote.opened(self) -> Quote {
-  offer = Offer(@offer.lines) catch _ { panic("saved lines make an offer") }
-  Quote.checked(offer, @choice) else panic("a saved choice fits its offer")
+// Where a level breaks a rule that's newer than it, some of its included lines become extras.
+pub fn SavedOffer.opened(self) -> Offer {
+  var lines = with_rules_taken_on(@lines)
+  for level in Level.all {
+    misfits = misfits_in(level, lines)
+    for edit line in lines {
+      if misfits.has(line.id) { line.roles.set(level, :extra) }
+    }
+  }
+
+  Offer(lines) catch _ { panic("a level fits together without its misfits") }
+}
+
+// `offer` is this quote's own, once it's opened. A line that became an extra there starts unticked,
+// and so does an extra that no longer fits.
+pub fn SavedQuote.opened_in(self, offer: Offer) -> Quote {
+  level = @choice.level
+  was_included = included_in(@offer.lines, level).map(line => line.id)
+  made_extra = offer.extras(level).map(line => line.id).filter(id => was_included.has(id))
+  choice = Choice { level, picked: @choice.picked.filter(id => not made_extra.has(id)) }
+  Quote.checked(offer, choice) else keep_what_fits(offer, choice, [])
+}
+
+// The lines that a level can't go on including. It keeps as many as will fit, as if they were a
+// client's picks, and tries the upgrades last.
+fn misfits_in(level: Level, lines: [Line]) -> List<LineId> {
+  included = included_in(lines, level)
+  if fit_together(included) { return [] }
+
+  all_extras = Offer(lines.map(line => Line { ..line, roles: Roles {} })) catch _ {
+    panic("a level that includes nothing fits together")
+  }
+
+  picked = included.sorted_by(line => not line.replaces.is_empty()).map(line => line.id)
+  kept = keep_what_fits(all_extras, Choice { level, picked }, []).choice.picked
+  picked.filter(id => not kept.has(id))
 }
 
 // Whether each of these lines keeps the rules that were entered on it.
 fn fit_as_entered(lines: [Line]) -> Bool {
   lines.all(
     line => line.requires.all(id => is_covered(id, lines))
-      and not lines.any(other => line.excludes.has(other.id) or line.replaces.has(other.id))
+      and not lines.any(
+        other => other.id != line.id
+          and (line.excludes.has(other.id) or line.replaces.has(other.id))
+      )
   )
+}
+
+proof fn what_fits_can_be_read(sold: [Line], lines: [Line]) {
+  require are_rules_taken_on(lines) and are_among(sold, lines) and fit_together(sold)
+  claim fit_as_entered(sold)
+
+  prove every line in sold {
+    every id in line.requires { is_covered(id, sold) }
+  } by {
+    needs_are_taken_on(lines, line, line)
+  }
+
+  prove every line in sold {
+    every other in sold { other.id == line.id or not line.excludes.has(other.id) }
+  } by {
+    rivals_are_taken_on(lines, line, line, other, other)
+  }
 }

@@ -1,6 +1,11 @@
-import ./helpers { make_line, quote_of }
+import random
+import ../helpers as page_helpers { drawn_quote }
+import ./helpers { ids, make_line, quote_of, with_old_picks }
+import ./model
 
 fn text_of(quote: Quote) -> Text { json.encode(SavedQuote.of(quote)) }
+
+fn SavedQuote.opened(self) -> Quote { @opened_in(@offer.opened()) }
 
 fn can_read(text: Str) -> Bool { json.try_decode<SavedQuote>(text) is not none }
 
@@ -17,4 +22,73 @@ test "nor is one with an upgrade that doesn't replace all that its plain version
   text = text_of(quote_of([original, better, make_line(3, role: :included, replaces: [2, 1])]))
   expect can_read(text)
   expect not can_read(text.replace(`"replaces":[2,1]`, `"replaces":[2]`))
+}
+
+test "a quote that keeps the rules opens just as it was saved" (seed: u32) {
+  var rng = random.new(seed)
+  quote = with_old_picks(drawn_quote(edit rng))
+  expect json.try_decode<SavedQuote>(text_of(quote))?.opened() == quote
+}
+
+// What an earlier version of the page would have saved.
+fn saved_before(lines: [Line], choice: Choice) -> SavedQuote {
+  text = json.fill(`{"offer": {"lines": ?}, "choice": ?}`, copy lines, choice)
+  json.try_decode<SavedQuote>(text) else panic("an earlier version's quote should be read")
+}
+
+test "an included upgrade that breaks its level becomes an extra, as does what needs it" {
+  lines = [
+    make_line(1, role: :included, replaces: [2]),
+    make_line(2, role: :absent),
+    Line { ..make_line(3, excludes: [2]), roles: Roles { full: :included } },
+    make_line(4, role: :included, requires: [1]),
+    make_line(5, requires: [4]),
+  ]
+  quote = saved_before(lines, Choice { level: :full, picked: [5, 1] }).opened()
+  expect ids(quote.offer.included(:basic)) == [1, 4]
+  expect ids(quote.offer.extras(:full)) == [1, 4, 5] and ids(quote.scope()) == [3]
+}
+
+fn older_lines(edit rng: random.Rng) -> List<Line> {
+  loop {
+    lines = model.tangled_lines(edit rng)
+    if Level.all.all(level => model.could_sell_before(model.scope(lines, level, []))) {
+      return lines
+    }
+  }
+}
+
+fn is_within(few: [LineId], many: [LineId]) -> Bool { few.all(id => many.has(id)) }
+
+test "any older quote opens with all its lines, and gives up no more than it must" (seed: u32) {
+  var rng = random.new(seed)
+  lines = older_lines(edit rng)
+  for level in Level.all {
+    for picked in model.every_pick(lines, level) {
+      if not model.could_sell_before(model.scope(lines, level, picked)) { continue }
+      quote = saved_before(lines, Choice { level, picked }).opened()
+      now = quote.offer.lines
+      has = ids(quote.extras())
+      expect quote.level() == level and model.can_sell(now, model.scope(now, level, has))
+      expect is_within(has, picked)
+      for other in model.every_valid_pick(now, level) {
+        if is_within(has, other) and is_within(other, picked) { expect other == has }
+      }
+    }
+
+    now = saved_before(lines, Choice { level }).opened().offer.lines
+    expect now.size == lines.size
+    for at, line in now {
+      expect Line { ..line, roles: lines[at].roles, needs: [], rivals: [] } == lines[at]
+      roles = (model.role_in(lines[at], level), model.role_in(line, level))
+      expect roles.0 == roles.1 or roles == (:included, :extra)
+    }
+
+    // No more of the level's own lines could have stayed.
+    (was, stays) = (ids(model.scope(lines, level, [])), ids(model.scope(now, level, [])))
+    for more in model.every_pick(now, level).filter(it => is_within(it, was)) {
+      sold = now.filter(line => stays.has(line.id) or more.has(line.id))
+      expect model.can_sell(now, sold) == more.is_empty()
+    }
+  }
 }

@@ -120,7 +120,7 @@ proof fn has_fewer_extras(pool: [Line], level: Level, few: [Line], many: [Line],
 }
 
 fn Search.is_only_supplier(self, line: Line, needy: [Line]) -> Bool {
-  needy.any(other => other.requires.has(line.id))
+  needy.any(other => other.needs.has(line.id))
     and not @pool.any(other => other.replaces.has(line.id))
 }
 
@@ -128,7 +128,7 @@ fn Search.is_only_supplier(self, line: Line, needy: [Line]) -> Bool {
 fn Search.fill(self, scope: [Line], usable: [Line]) -> List<Line>? {
   proved require are_among(scope, @pool) and are_among(usable, @pool)
   proved require every line in scope { goes_with(line, scope) }
-  proved require every line in usable { goes_with(line, scope) and not line.conflicts_with(line) }
+  proved require every line in usable { goes_with(line, scope) }
   claim if result is some(found) { @can_sell(found) and are_among(scope, found) }
   claim if result is some(found) {
     found.size >= scope.size and every at, line in found {
@@ -210,8 +210,8 @@ fn Search.unmet_needs(self, scope: [Line]) -> List<LineId> {
   }
 
   promised = @pool.filter(line => line.is_included(@level)).map(line => line.id)
-  required = scope.flat_map(line => line.requires)
-  prove every id: LineId { required.has(id) == scope.any(line => line.requires.has(id)) }
+  required = scope.flat_map(line => line.needs)
+  prove every id: LineId { required.has(id) == scope.any(line => line.needs.has(id)) }
   prove every id: LineId {
     promised.has(id) == @pool.any(line => line.is_included(@level) and line.id == id)
   }
@@ -220,15 +220,12 @@ fn Search.unmet_needs(self, scope: [Line]) -> List<LineId> {
 }
 
 spec fn Search.is_needed(self, id: LineId, scope: [Line]) -> Bool {
-  scope.any(line => line.requires.has(id))
+  scope.any(line => line.needs.has(id))
     or @pool.any(line => line.is_included(@level) and line.id == id)
 }
 
-// A line that was read from a file may conflict even with itself.
 fn companions(lines: [Line], scope: [Line]) -> List<Line> {
-  lines.filter(
-    line => not scope.has(line) and goes_with(line, scope) and not line.conflicts_with(line)
-  )
+  lines.filter(line => not scope.has(line) and goes_with(line, scope))
 }
 
 fn goes_with(line: Line, scope: [Line]) -> Bool {

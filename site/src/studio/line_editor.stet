@@ -85,7 +85,7 @@ pub view LineEditor(initial: LineForm, on.close) {
       />
       <LinePicker
         label="Replaces"
-        hint="It stands in for these, and for whatever they replace."
+        hint="It stands in for these and whatever they replace, and takes on their rules."
         lines={@others}
         ids={edit @entry.replaces}
         search={edit @searches.replaces}

@@ -1,0 +1,124 @@
+// Works out the rules that each line is sold by, from those that the studio entered.
+import ./line { Line, LineId }
+
+pub fn with_rules_taken_on(lines: [Line]) -> List<Line> {
+  claim result.size == lines.size
+  claim every at, line in result {
+    line == Line { ..lines[at], needs: line.needs, rivals: line.rivals }
+  }
+
+  claim are_rules_taken_on(result)
+
+  ruled =
+    lines.map(line => Line { ..line, needs: needs_of(line, lines), rivals: rivals_of(line, lines) })
+  prove every at, line in ruled {
+    every id: LineId {
+      line.needs.has(id) == is_needed_by(line, id, ruled)
+        and line.rivals.has(id) == is_rival_of(line, id, ruled)
+    }
+  } by {
+    only_entered_rules_count(lines, ruled, at, id)
+  }
+
+  prove are_rules_taken_on(ruled) by { unfold are_rules_taken_on(ruled) }
+  ruled
+}
+
+proof fn only_entered_rules_count(lines: [Line], ruled: [Line], at: Int, id: LineId) {
+  require ruled.size == lines.size and 0 <= at < lines.size
+  require every i in 0..lines.size {
+    ruled[i].id == lines[i].id
+      and ruled[i].requires == lines[i].requires
+      and ruled[i].replaces == lines[i].replaces
+      and ruled[i].excludes == lines[i].excludes
+  }
+
+  claim is_needed_by(ruled[at], id, ruled) == is_needed_by(lines[at], id, lines)
+  claim is_rival_of(ruled[at], id, ruled) == is_rival_of(lines[at], id, lines)
+
+  prove every i in 0..lines.size {
+    every j in 0..lines.size {
+      ruled[i].goes_by_rules_of(ruled[j]) == lines[i].goes_by_rules_of(lines[j])
+    }
+  }
+
+  prove every i in 0..lines.size {
+    are_kept_apart(ruled[at], ruled[i], ruled) == are_kept_apart(lines[at], lines[i], lines)
+  }
+}
+
+pub proof fn needs_are_taken_on(lines: [Line], line: Line, plain: Line) {
+  require are_rules_taken_on(lines) and lines.has(line) and lines.has(plain)
+  require line.goes_by_rules_of(plain)
+  claim every id in plain.requires { line.covers(id) or line.needs.has(id) }
+
+  prove every id: LineId { line.needs.has(id) == is_needed_by(line, id, lines) } by {
+    unfold are_rules_taken_on(lines)
+  }
+}
+
+pub proof fn rivals_are_taken_on(lines: [Line], line: Line, plain: Line, other: Line, rival: Line) {
+  require are_rules_taken_on(lines)
+    and lines.has(line)
+    and lines.has(plain)
+    and lines.has(other)
+    and lines.has(rival)
+  claim if line.id != other.id
+      and line.goes_by_rules_of(plain)
+      and other.goes_by_rules_of(rival)
+      and (plain.excludes.has(rival.id) or rival.excludes.has(plain.id)) {
+    line.rivals.has(other.id)
+  }
+
+  prove line.rivals.has(other.id) == is_rival_of(line, other.id, lines) by {
+    unfold are_rules_taken_on(lines)
+  }
+}
+
+// Each line has its own rules and those of its plain versions, and no others.
+pub spec fn are_rules_taken_on(lines: [Line]) -> Bool {
+  opaque
+  every line in lines {
+    (every id: LineId { line.needs.has(id) == is_needed_by(line, id, lines) })
+      and every id: LineId { line.rivals.has(id) == is_rival_of(line, id, lines) }
+  }
+}
+
+spec fn is_needed_by(line: Line, id: LineId, lines: [Line]) -> Bool {
+  not line.covers(id)
+    and any plain in lines { line.goes_by_rules_of(plain) and plain.requires.has(id) }
+}
+
+spec fn is_rival_of(line: Line, id: LineId, lines: [Line]) -> Bool {
+  id != line.id and any other in lines { other.id == id and are_kept_apart(line, other, lines) }
+}
+
+spec fn are_kept_apart(line: Line, other: Line, lines: [Line]) -> Bool {
+  any plain in lines {
+    line.goes_by_rules_of(plain) and any rival in lines {
+      other.goes_by_rules_of(rival)
+        and (plain.excludes.has(rival.id) or rival.excludes.has(plain.id))
+    }
+  }
+}
+
+fn needs_of(line: Line, lines: [Line]) -> List<LineId> {
+  claim every id: LineId { result.has(id) == is_needed_by(line, id, lines) }
+
+  lines
+    .filter(plain => line.goes_by_rules_of(plain))
+    .flat_map(plain => plain.requires)
+    .filter(id => not line.covers(id))
+}
+
+fn rivals_of(line: Line, lines: [Line]) -> List<LineId> {
+  claim every id: LineId { result.has(id) == is_rival_of(line, id, lines) }
+
+  versions = lines.filter(plain => line.goes_by_rules_of(plain))
+  excluded = lines.filter(
+    rival => versions.any(plain => plain.excludes.has(rival.id) or rival.excludes.has(plain.id))
+  )
+  lines
+    .filter(other => other.id != line.id and excluded.any(rival => other.goes_by_rules_of(rival)))
+    .map(other => other.id)
+}
