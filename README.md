@@ -18,6 +18,7 @@ A page for a studio to go over a proposal with its client, in three levels, with
 - **An upgrade takes on its plain version's requirements and exclusions,** whichever line an exclusion was entered on. So upgrades of two lines that exclude each other do so too. A line never conflicts with itself, and meets its own need for anything that it replaces.
 - **A line's form has only what was entered,** so editing a plain version changes its upgrades too. The map doesn't draw the rules that an upgrade takes on, but the cards, previews and warnings go by them.
 - **An extra that excludes an included line** can't be ticked, unless it or an alternative takes that line's place.
+- **A quote that was saved under older rules** opens with every line and cost. A level that breaks a rule keeps as many of its lines as will fit, and the rest become extras, unticked. Then the client's extras that don't fit come off, and the newest pick wins a conflict. Both views say which, until someone dismisses that or starts on a new client.
 
 ## Questions that the brief leaves open
 

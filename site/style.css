@@ -36,6 +36,11 @@ h2 { font-size: 1.45rem }
 .replaces { color: var(--replaces) }
 .excludes { color: var(--excludes) }
 
+/* A warning along the top of the page. */
+.notice { display: flex; flex-wrap: wrap; align-items: center; gap: 0.5rem 1rem; margin: 0; border-radius: 0 }
+.notice > :first-child { flex: 1 1 16rem }
+.notice :is(p, ul) { margin: 0 }
+
 .panel { padding: 1.25rem; border: 1px solid var(--border); border-radius: 14px; background: var(--card) }
 
 @media screen and (width < 40rem) {

@@ -4,6 +4,7 @@ import widgets/shortcuts
 import widgets/tooltips
 import ./client/client { ClientView }
 import ./client/printout { Printout }
+import ./mends_notice { MendsNotice }
 import ./store { Side }
 import ./studio/studio { StudioView }
 
@@ -69,6 +70,7 @@ view Page() {
         "The saved quote couldn't be read, so this is the sample."
       </p>
     }
+    <MendsNotice side={@side}/>
     if @side == :studio {
       <StudioView on.leave={leave_studio()}/>
     } else {

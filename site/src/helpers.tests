@@ -49,6 +49,13 @@ pub fn pick_line(tab: BrowserTab, rule: Str, name: Str) {
   tab.click(role(:option, name))
 }
 
+pub fn open_copy(tab: BrowserTab, body: [u8]) {
+  tab.add_file("copy.json", "application/json", body)
+  tab.click("File")
+  tab.click("Open a saved copy")
+  tab.drop_files(css(".drop-zone"), ["copy.json"])
+}
+
 // Puts this quote on the page, as another tab would.
 pub fn load(tab: BrowserTab, quote: Quote, costs: Costs = Map()) {
   tab.store(:local, "project", json.encode(Project { heading: Heading {}, quote, costs }.saved()))

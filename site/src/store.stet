@@ -25,6 +25,7 @@ var last_to_act = Side.client
 
 pub live quote = @opened.quote
 pub live heading = @opened.heading
+pub live mends = @opened.mends
 pub live is_unreadable = @saved.is_unreadable
 
 pub fn choose(wish: Wish) {
@@ -33,6 +34,8 @@ pub fn choose(wish: Wish) {
     quote: grant(project.quote, wish) else project.quote,
   })
 }
+
+pub fn dismiss_mends(side: Side) { change(side, project => Project { ..project, mends: [] }) }
 
 // This has the costs in it, so package.stet lets only the studio's files call it.
 pub fn private_project() -> Project { @opened }

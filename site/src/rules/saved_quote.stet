@@ -55,6 +55,33 @@ pub fn SavedQuote.opened_in(self, offer: Offer) -> Quote {
   Quote.checked(offer, choice) else keep_what_fits(offer, choice, [])
 }
 
+// What opening a quote changed in it. The texts are lines' names.
+pub type Mend = made_extra(Text, Level) | unticked(Text)
+pub Mend is Json
+
+pub fn Mend.message(self) -> Text {
+  match self {
+    :made_extra(name, level) => "{name} was included in {level.title}, and became an extra there."
+    :unticked(name) => "{name} was unticked."
+  }
+}
+
+pub fn SavedQuote.mends_in(self, opened: Quote) -> List<Mend> {
+  var mends = List<Mend>()
+  for level in Level.all {
+    still_included = opened.offer.included(level).map(line => line.id)
+    for line in included_in(@offer.lines, level) {
+      if not still_included.has(line.id) { mends.push(:made_extra(line.name, level)) }
+    }
+  }
+
+  for line in scope_of(@offer.lines, @choice) {
+    if line.is_extra(@choice.level) and not opened.holds(line) { mends.push(:unticked(line.name)) }
+  }
+
+  mends
+}
+
 // The lines that a level can't go on including. It keeps as many as will fit, as if they were a
 // client's picks, and tries the upgrades last.
 fn misfits_in(level: Level, lines: [Line]) -> List<LineId> {

@@ -27,7 +27,8 @@ test "nor is one with an upgrade that doesn't replace all that its plain version
 test "a quote that keeps the rules opens just as it was saved" (seed: u32) {
   var rng = random.new(seed)
   quote = with_old_picks(drawn_quote(edit rng))
-  expect json.try_decode<SavedQuote>(text_of(quote))?.opened() == quote
+  saved = json.decode<SavedQuote>(text_of(quote))
+  expect saved.opened() == quote and saved.mends_in(quote).is_empty()
 }
 
 // What an earlier version of the page would have saved.
@@ -60,17 +61,31 @@ fn older_lines(edit rng: random.Rng) -> List<Line> {
 
 fn is_within(few: [LineId], many: [LineId]) -> Bool { few.all(id => many.has(id)) }
 
-test "any older quote opens with all its lines, and gives up no more than it must" (seed: u32) {
+fn made_extras(was: [Line], now: [Line]) -> List<Mend> {
+  Level.all.flat_map(
+    level => was
+      .filter(line => model.role_in(line, level) != model.role_in(now[line.id], level))
+      .map(line => Mend.made_extra(line.name, level))
+  )
+}
+
+test "any older quote opens with all its lines, gives up no more than it must, and says what" (
+  seed: u32,
+) {
   var rng = random.new(seed)
   lines = older_lines(edit rng)
   for level in Level.all {
     for picked in model.every_pick(lines, level) {
       if not model.could_sell_before(model.scope(lines, level, picked)) { continue }
-      quote = saved_before(lines, Choice { level, picked }).opened()
+      saved = saved_before(lines, Choice { level, picked })
+      quote = saved.opened()
       now = quote.offer.lines
       has = ids(quote.extras())
       expect quote.level() == level and model.can_sell(now, model.scope(now, level, has))
       expect is_within(has, picked)
+      expect saved.mends_in(quote)
+        == made_extras(lines, now)
+          + picked.filter(id => not has.has(id)).map(id => Mend.unticked("L{id}"))
       for other in model.every_valid_pick(now, level) {
         if is_within(has, other) and is_within(other, picked) { expect other == has }
       }

@@ -1,17 +1,10 @@
 import test_tabs { BrowserTab, css, open_tab }
-import ../helpers { open_studio, show_costs, total }
+import ../helpers { open_copy, open_studio, show_costs, total }
 
 with test_tabs
 
 fn replace_with(tab: BrowserTab, item: Str) {
   for step in ["File", item, "Replace"] { tab.click(step) }
-}
-
-fn open_copy(tab: BrowserTab, body: [u8]) {
-  tab.add_file("copy.json", "application/json", body)
-  tab.click("File")
-  tab.click("Open a saved copy")
-  tab.drop_files(css(".drop-zone"), ["copy.json"])
 }
 
 test "a saved copy brings back the lines, the costs and the client's choice" {

@@ -1,0 +1,55 @@
+import test_tabs { BrowserTab, css, open_tab }
+import ./helpers { open_copy, open_studio, show_costs, table_row, ticked, total }
+
+with test_tabs
+
+// The page saved this while upgrades kept only their own rules. It's the sample with Shop Pro,
+// which replaces Online shop, ticked beside Rush delivery.
+const shop_pro: Str = embed "golden/shop_pro_19500.json"
+
+fn mends(tab: BrowserTab) -> List<Text> { tab.texts(css(".mends li")) }
+
+fn opened_with(text: Str) -> BrowserTab {
+  tab = open_tab("/")
+  tab.store(:local, "project", text)
+  tab.reload()
+  tab
+}
+
+test "an older quote opens with all its lines and costs, from storage or a file, and says what came off" {
+  set_time_limit(120s)
+  is_file = each(false, true)
+  tab = if is_file { open_studio() } else { opened_with(shop_pro) }
+  if is_file { open_copy(tab, shop_pro.bytes) } else { show_costs(tab) }
+
+  expect mends(tab) == ["Shop Pro was unticked."]
+  expect tab.count(css(".lines .row-link")) == 15
+  expect table_row(tab, "Shop Pro") == "Extra | Extra | Extra | $6,000 | $3,500 | 42%"
+  tab.click("Client view")
+  expect mends(tab) == ["Shop Pro was unticked."]
+  expect ticked(tab) == ["Rush delivery"] and total(tab) == "$12,000"
+
+  // Nothing else in it has changed, and an older version of the page could still read it.
+  tab.click("Got it")
+  expect (tab.stored(:local, "project") else "").replace(`,"mends":[]`, "")
+    == shop_pro.trim().replace("[14,12]", "[12]")
+}
+
+test "the notice names the lines that became extras, and stays until it's dismissed" {
+  extra = `{"fixed":6000.00},"roles":{"basic":"extra"`
+  tab = opened_with(shop_pro.replace(extra, extra.replace("extra", "included")))
+  tab.click("Packaging")
+  tab.reload()
+  expect mends(tab)
+    == ["Shop Pro was included in Basic, and became an extra there.", "Shop Pro was unticked."]
+  expect tab.texts(css(".level-price")) == ["$5,940", "$10,560", "$17,820"]
+
+  tab.click("Got it")
+  tab.reload()
+  expect tab.count(css(".mends")) == 0
+}
+
+test "an older quote that keeps the rules opens with no notice" {
+  tab = opened_with(shop_pro.replace("[14,12]", "[14,4,8]"))
+  expect total(tab) == "$22,000" and tab.count(css(".mends")) == 0
+}
