@@ -83,3 +83,44 @@ test "an upgrade of two lines that exclude each other doesn't conflict with itse
   expect total(tab) == "$18,150"
   expect last_rules(tab) == ["Replaces Stock images and Photography"]
 }
+
+fn open_with_two_shoots() -> BrowserTab {
+  tab = open_studio()
+  add_upgrade(tab, "Studio shoot", "3000", ["Photography"])
+  add_upgrade(tab, "Location shoot", "3500", ["Photography"])
+  tab
+}
+
+test "ticking a second upgrade of one line previews dropping the first, which is then declined" {
+  set_time_limit(120s)
+  tab = open_with_two_shoots()
+  for step in ["Client view", "Full"] { tab.click(step) }
+  expect tab.is_disabled("Stock images")
+  click_and_accept(tab, "Studio shoot")
+  expect total(tab) == "$19,360"
+
+  tab.click("Location shoot")
+  expect changes_in(tab, ".group-drops")
+    == ["Studio shoot | −$3,000 | Can't go with Location shoot, which also replaces Photography"]
+  tab.click("Make these changes")
+  expect total(tab) == "$19,910"
+  expect last_rules(tab) == ["Replaces Photography", "Not with Stock images or Studio shoot"]
+  tab.click("Finished quote")
+  expect tab.texts(css("main .declined li")).has("Studio shoot $3,000")
+}
+
+test "a level can't include two upgrades of one line" {
+  set_time_limit(120s)
+  tab = open_with_two_shoots()
+  for name in ["Studio shoot", "Location shoot"] {
+    tab.click("Edit {name}")
+    tab.type("In Full", "Included")
+    tab.click("Save line")
+  }
+
+  expect tab.texts(css(".editor .alert"))
+    == ["Full would include both Studio shoot and Location shoot, which can't go together."]
+  tab.click("Cancel")
+  expect tab.texts(css(".dead-end")).last()
+    == "Location shoot can't be picked in Full. Can't go with Studio shoot, which Full includes."
+}
