@@ -40,6 +40,7 @@ pub fn can_sell(lines: [Line], sold: [Line]) -> Bool {
   replaced = sold.flat_map(line => line.replaces)
   required = sold.flat_map(line => required_by(lines, line))
   not held.any(id => replaced.has(id))
+    and replaced.all(id => sold.count(line => line.replaces.has(id)) == 1)
     and not sold.any(line => sold.any(other => are_rivals(lines, line, other)))
     and required.all(id => held.has(id) or replaced.has(id))
 }

@@ -181,6 +181,13 @@ spec fn is_version_of(line: Line, plain: Line) -> Bool {
   line == plain or (line.replaces.has(plain.id) and not plain.replaces.has(line.id))
 }
 
+// The client never pays twice for one line's work: just one line on the quote is it or replaces it.
+pub proof fn no_work_is_sold_twice(quote: Quote, line: Line, other: Line, id: LineId) {
+  require quote.scope().has(line) and (line.id == id or line.replaces.has(id))
+  require quote.scope().has(other) and (other.id == id or other.replaces.has(id))
+  claim line == other
+}
+
 // However many upgrades lie between two lines, the client isn't sold both.
 pub proof fn no_line_is_sold_beside_a_distant_upgrade(quote: Quote, chain: [Line]) {
   require is_chain_of_upgrades(chain, quote.offer)
