@@ -16,6 +16,7 @@ A page for a studio to go over a proposal with its client, in three levels, with
 
 - **A line is an upgrade of another** if it replaces it, directly or through others, and isn't replaced by it.
 - **An upgrade takes on its plain version's requirements and exclusions,** whichever line an exclusion was entered on. So upgrades of two lines that exclude each other do so too. A line never conflicts with itself, and meets its own need for anything that it replaces.
+- **Two lines that replace the same line** are never sold together. Ticking one previews dropping the other.
 - **A line's form has only what was entered,** so editing a plain version changes its upgrades too. The map doesn't draw the rules that an upgrade takes on, but the cards, previews and warnings go by them.
 - **An extra that excludes an included line** can't be ticked, unless it or an alternative takes that line's place.
 - **A quote that was saved under older rules** opens with every line and cost. A level that breaks a rule keeps as many of its lines as will fit, and the rest become extras, unticked. Then the client's extras that don't fit come off, and the newest pick wins a conflict. Both views say which, until someone dismisses that or starts on a new client.
@@ -24,7 +25,6 @@ A page for a studio to go over a proposal with its client, in three levels, with
 
 - **Does an upgrade meet a need for what it replaces?** Here it does. Packaging requires the Logo, and is satisfied by the Identity system that replaces it. An upgrade also replaces whatever its plain version replaces, for as long as that does.
 - **What if an extra replaces something included?** The included line's price comes off, so the client pays the difference.
-- **Can two upgrades of one line be sold together?** Yes, each at its full price, unless one excludes or replaces the other. If both prices cover the plain version's work, the client pays for that work twice.
 - **What if two lines replace each other?** They're alternatives, and either can be had in the other's place. The one that isn't chosen is listed as declined, if it's an extra.
 - **Should a need be met in the cheapest way?** Here it's met by the line that's named, or else by the lowest-priced upgrade that fits. So a $100 upgrade that requires $5,000 of other work is proposed before a $200 one that requires none.
 - **Is an extra that couldn't be ticked declined?** Here it is, so Full's paper lists Stock images.
@@ -38,6 +38,7 @@ A page for a studio to go over a proposal with its client, in three levels, with
 - It never has two lines of which one excludes or replaces the other, nor a line beside an upgrade of its upgrade, however long the chain.
 - It never has a line without what it requires, or an upgrade of that.
 - It never has an upgrade without what its plain version requires, or beside what that excludes or an upgrade of it.
+- It never has two lines that replace the same line.
 - It has all that its level includes, or an upgrade of it, and nothing that its level doesn't offer. Any choice that keeps these rules is accepted.
 - A line that the level includes is never billed as an extra, and having ticked it doesn't change the total. Nor is a plainer version of it billed, unless the two replace each other. No line is billed twice, and no extra unless it's ticked.
 - The total is the sum of the lines, with each percentage rounded to the nearest cent.

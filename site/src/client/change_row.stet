@@ -26,6 +26,7 @@ fn reason(change: Change, level: Level) -> Text {
     :becomes_extra(some(purpose)) => "An extra with {level.title}. {purpose_text(purpose)}"
     :replaced_by(name) => "Replaced by {name}"
     :conflicts_with(name) => "Can't go with {name}"
+    :same_work(rival, plain) => "Can't go with {rival}, which also replaces {plain}"
     :lacks(name) => "Requires {name}"
     :not_in_level => "Not part of {level.title}"
     :repriced => "{price} of the work: {money(change.before)} → {money(change.after)}"

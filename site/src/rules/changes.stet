@@ -22,6 +22,7 @@ pub type Effect =
   | dropped
   | replaced_by(Text)
   | conflicts_with(Text)
+  | same_work(rival: Text, plain: Text)
   | lacks(Text)
   | not_in_level
   | repriced
@@ -36,7 +37,12 @@ pub table Section | title: Str {
 pub fn Effect.section(self) -> Section {
   match self {
     :added | :added_for(_) | :comes_with_level | :restored => :adds
-    :dropped | :replaced_by(_) | :conflicts_with(_) | :lacks(_) | :not_in_level => :drops
+    :dropped
+      | :replaced_by(_)
+      | :conflicts_with(_)
+      | :same_work(_, _)
+      | :lacks(_)
+      | :not_in_level => :drops
     :repriced => :reprices
     :becomes_included | :becomes_extra(_) => :keeps
   }
@@ -165,6 +171,12 @@ fn why_dropped(line: Line, before: Quote, after: Quote) -> Effect {
 
   scope = after.scope()
   if scope.first_where(other => line.is_blocked_by(other, after.level())) is some(rival) {
+    if not line.covers(rival.id)
+        and line.shared_with(rival) is some(id)
+        and after.offer.line(id) is some(plain) {
+      return :same_work(rival.name, plain.name)
+    }
+
     return :conflicts_with(rival.name)
   }
 

@@ -115,7 +115,7 @@ test "a line never conflicts with itself, whatever a file says" {
   expect scope_after(quote, :add(1)) == [1] and scope_after(quote, :add(2)) == [1, 2]
 }
 
-test "an upgrade is taken back if a later one does its job" {
+test "an upgrade isn't added beside another of the same line, even if it's the cheapest" {
   in_full = Roles { basic: :absent, full: :included }
   lines = [
     make_line(0, role: :included),
@@ -126,7 +126,7 @@ test "an upgrade is taken back if a later one does its job" {
     make_line(5, price: :fixed(200), replaces: [1, 2]),
     make_line(6, price: :fixed(300), replaces: [2]),
   ]
-  expect scope_after(quote_of(lines, picked: [3], level: :full), :move_to(:basic)) == [0, 3, 5]
+  expect scope_after(quote_of(lines, picked: [3], level: :full), :move_to(:basic)) == [3, 4, 6]
 }
 
 test "a dead end is found quickly among many upgrades" {

@@ -78,6 +78,11 @@ pub fn Line.is_upgrade_of(self, plain: Line) -> Bool {
 // The line is this very one, or an upgrade of it.
 pub fn Line.goes_by_rules_of(self, plain: Line) -> Bool { @id == plain.id or @is_upgrade_of(plain) }
 
+// A line that both of these replace.
+pub fn Line.shared_with(self, other: Line) -> LineId? {
+  @replaces.first_where(id => other.replaces.has(id))
+}
+
 pub fn Line.replaces_directly(self) -> List<LineId> {
   @replaces.filter(id => not @inherited.has(id))
 }

@@ -112,6 +112,10 @@ test "each line that comes or goes unasked has a reason, and every reason is tru
           other = named(sold, rival)
           expect are_rivals(lines, line, other) or line.replaces.has(other.id)
         }
+        :same_work(rival, plain) => {
+          id = named(lines, plain).id
+          expect line.replaces.has(id) and named(sold, rival).replaces.has(id)
+        }
         :lacks(name) => {
           id = named(lines, name).id
           expect required_by(lines, line).has(id) and not line.replaces.has(id)

@@ -3,7 +3,7 @@
 import json { Json }
 import ./line { Level, Line, LineId, fit_in_any_order, fit_together, is_covered }
 import ./offer { Offer, ids_tell_lines_apart }
-import ./taking_on { needs_are_taken_on, rivals_are_taken_on }
+import ./taking_on { needs_are_taken_on, rivals_are_taken_on, stand_ins_are_rivals }
 
 // `picked` may name lines that the level includes. They cost nothing extra, and are remembered so
 // that they're ticked again if the client goes back to a smaller level.
@@ -186,6 +186,9 @@ pub proof fn no_work_is_sold_twice(quote: Quote, line: Line, other: Line, id: Li
   require quote.scope().has(line) and (line.id == id or line.replaces.has(id))
   require quote.scope().has(other) and (other.id == id or other.replaces.has(id))
   claim line == other
+
+  ids_tell_lines_apart(quote.offer, line, other)
+  stand_ins_are_rivals(quote.offer.lines, line, other, id)
 }
 
 // However many upgrades lie between two lines, the client isn't sold both.

@@ -50,6 +50,17 @@ test "an included upgrade that breaks its level becomes an extra, as does what n
   expect ids(quote.offer.extras(:full)) == [1, 4, 5] and ids(quote.scope()) == [3]
 }
 
+test "of two lines that replace a third, a level keeps the first and a client the newest pick" {
+  in_full = Roles { full: :included }
+  lines = [
+    make_line(1, role: :absent),
+    Line { ..make_line(2, replaces: [1]), roles: in_full },
+    Line { ..make_line(3, replaces: [1]), roles: in_full },
+  ]
+  saved = saved_before(lines, Choice { level: :basic, picked: [3, 2] })
+  expect saved.mends_in(saved.opened()) == [:made_extra("L3", :full), :unticked("L2")]
+}
+
 fn older_lines(edit rng: random.Rng) -> List<Line> {
   loop {
     lines = model.tangled_lines(edit rng)

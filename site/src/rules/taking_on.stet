@@ -57,6 +57,17 @@ pub proof fn needs_are_taken_on(lines: [Line], line: Line, plain: Line) {
   }
 }
 
+pub proof fn stand_ins_are_rivals(lines: [Line], line: Line, other: Line, id: LineId) {
+  require are_rules_taken_on(lines) and lines.has(line) and lines.has(other)
+  claim if line.id != other.id and line.replaces.has(id) and other.replaces.has(id) {
+    line.rivals.has(other.id)
+  }
+
+  prove line.rivals.has(other.id) == is_rival_of(line, other.id, lines) by {
+    unfold are_rules_taken_on(lines)
+  }
+}
+
 pub proof fn rivals_are_taken_on(lines: [Line], line: Line, plain: Line, other: Line, rival: Line) {
   require are_rules_taken_on(lines)
     and lines.has(line)
@@ -75,7 +86,8 @@ pub proof fn rivals_are_taken_on(lines: [Line], line: Line, plain: Line, other: 
   }
 }
 
-// Each line has its own rules and those of its plain versions, and no others.
+// Each line has its own rules and those of its plain versions, and is a rival of any other that
+// replaces the same line. It has no other rules.
 pub spec fn are_rules_taken_on(lines: [Line]) -> Bool {
   opaque
   every line in lines {
@@ -94,7 +106,7 @@ spec fn is_rival_of(line: Line, id: LineId, lines: [Line]) -> Bool {
 }
 
 spec fn are_kept_apart(line: Line, other: Line, lines: [Line]) -> Bool {
-  any plain in lines {
+  (any id in line.replaces { other.replaces.has(id) }) or any plain in lines {
     line.goes_by_rules_of(plain) and any rival in lines {
       other.goes_by_rules_of(rival)
         and (plain.excludes.has(rival.id) or rival.excludes.has(plain.id))
@@ -119,6 +131,10 @@ fn rivals_of(line: Line, lines: [Line]) -> List<LineId> {
     rival => versions.any(plain => plain.excludes.has(rival.id) or rival.excludes.has(plain.id))
   )
   lines
-    .filter(other => other.id != line.id and excluded.any(rival => other.goes_by_rules_of(rival)))
+    .filter(other => other.id != line.id)
+    .filter(
+      other => line.shared_with(other) is not none
+        or excluded.any(rival => other.goes_by_rules_of(rival))
+    )
     .map(other => other.id)
 }
