@@ -62,66 +62,8 @@ pub fn Search.scope_with(self, wanted: [Line]) -> List<Line>? {
 
   if not wanted.all(line => goes_with(line, wanted)) { return none }
 
-  var scope = try @fill(wanted, companions(@pool, wanted))
-
-  // A line that was added late may do the job of one that was added early.
-  while @with_fewer_extras(scope, wanted) is some(smaller) {
-    decreases @extras_in(scope)
-
-    scope = smaller
-  }
-
-  scope
-}
-
-spec fn Search.extras_in(self, scope: [Line]) -> Int {
-  @pool.count(line => not line.is_included(@level) and scope.has(line))
-}
-
-spec fn adds_only_others(scope: [Line], wanted: [Line]) -> Bool {
-  every at in wanted.size..scope.size { not wanted.has(scope[at]) }
-}
-
-// Searches again without each added extra in turn. `scope` is in the order that it was filled in.
-fn Search.with_fewer_extras(self, scope: [Line], wanted: [Line]) -> List<Line>? {
-  proved require are_among(wanted, @pool) and every line in wanted { goes_with(line, wanted) }
-  proved require are_among(wanted, scope)
-    and are_among(scope, @pool)
-    and adds_only_others(scope, wanted)
-  claim if result is some(found) { @can_sell(found) and are_among(wanted, found) }
-  claim if result is some(found) {
-    adds_only_others(found, wanted) and @extras_in(found) < @extras_in(scope)
-  }
-
-  for at in wanted.size..scope.size {
-    added = scope[at]
-
-    // If any extras are needless, the first of them isn't one that an earlier line depends on.
-    if added.is_included(@level) or @is_only_supplier(added, scope[..at]) { continue }
-    others = @pool.filter(line => line.is_included(@level) or (line != added and scope.has(line)))
-    if @fill(wanted, companions(others, wanted)) is some(smaller) {
-      proof has_fewer_extras(@pool, @level, smaller, scope, added)
-      return smaller
-    }
-  }
-
-  none
-}
-
-proof fn has_fewer_extras(pool: [Line], level: Level, few: [Line], many: [Line], gone: Line) {
-  require every line in few { line.is_included(level) or many.has(line) }
-  require many.has(gone) and not few.has(gone) and not gone.is_included(level)
-  claim pool.count(line => not line.is_included(level) and few.has(line)) + Int(pool.has(gone))
-    <= pool.count(line => not line.is_included(level) and many.has(line))
-
-  if pool.size > 0 {
-    has_fewer_extras(pool[..pool.size - 1], level, few, many, gone)
-  }
-}
-
-fn Search.is_only_supplier(self, line: Line, needy: [Line]) -> Bool {
-  needy.any(other => other.needs.has(line.id))
-    and not @pool.any(other => other.replaces.has(line.id))
+  // Only one line of a scope can meet a given need, so none that's added makes another needless.
+  @fill(wanted, companions(@pool, wanted))
 }
 
 // `usable` has the lines of the pool that aren't in the scope yet, and go with all of it.
@@ -130,12 +72,6 @@ fn Search.fill(self, scope: [Line], usable: [Line]) -> List<Line>? {
   proved require every line in scope { goes_with(line, scope) }
   proved require every line in usable { goes_with(line, scope) }
   claim if result is some(found) { @can_sell(found) and are_among(scope, found) }
-  claim if result is some(found) {
-    found.size >= scope.size and every at, line in found {
-      if at < scope.size { line == scope[at] } else { usable.has(line) }
-    }
-  }
-
   claim if result is none {
     every sold: List<Line> { not @completes(sold, scope, usable) }
   }
