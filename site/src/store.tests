@@ -1,4 +1,4 @@
-import test_tabs { open_tab }
+import test_tabs { BrowserTab, open_tab, role }
 import ./helpers { click_and_accept, open_studio, show_costs, ticked, total }
 
 with test_tabs
@@ -52,9 +52,33 @@ test "undo doesn't erase another tab's change" {
   expect first.is_disabled("Undo") and not second.is_disabled("Undo")
 }
 
+fn is_warning(tab: BrowserTab) -> Bool {
+  tab.texts(role(:alert)).any(text => text.starts_with("The saved quote couldn't be read"))
+}
+
 test "damaged storage is reported, and not passed off as the studio's quote" {
   tab = open_tab("/")
   tab.store(:local, "project", "damaged")
   tab.reload()
   expect tab.is_visible("The saved quote couldn't be read, so this is the sample.")
+}
+
+test "an unreadable quote is kept through changes and reloads, until the studio discards it" {
+  set_time_limit(120s)
+  tab = open_tab("/")
+  tab.store(:local, "project", "garbage")
+  tab.reload()
+  tab.click("Packaging")
+  tab.reload()
+  expect is_warning(tab) and not tab.is_visible("Download") and not tab.is_visible("Discard")
+
+  show_costs(tab)
+  tab.click("Download")
+  expect tab.downloads().map(file => file.text()) == ["garbage"]
+  for step in ["Discard", "Cancel"] { tab.click(step) }
+  expect is_warning(tab)
+  for step in ["Discard", "Discard for good"] { tab.click(step) }
+  expect not is_warning(tab)
+  tab.reload()
+  expect not is_warning(tab) and ticked(tab) == ["Packaging"]
 }
