@@ -1,4 +1,5 @@
-import test_tabs { BrowserTab, open_tab, role }
+import random
+import test_tabs { BrowserTab, css, open_tab, role }
 import ./helpers { click_and_accept, open_studio, show_costs, ticked, total }
 
 with test_tabs
@@ -81,4 +82,46 @@ test "an unreadable quote is kept through changes and reloads, until the studio 
   expect not is_warning(tab)
   tab.reload()
   expect not is_warning(tab) and ticked(tab) == ["Packaging"]
+}
+
+// The texts that the studio can download. Asking for them changes nothing.
+fn kept_texts(tab: BrowserTab) -> List<Text> {
+  earlier = tab.downloads().size
+  for row in 1..=tab.count(css(".unread li")) {
+    tab.click(css(".unread li:nth-child({row}) button", text: "Download"))
+  }
+
+  tab.downloads()[earlier..].map(file => file.text())
+}
+
+test "whatever happens in two tabs, each unreadable text is kept and warned of until it's discarded" {
+  set_time_limit(240s)
+  var rng = random.new(u32(each(0..4))), kept = List<Text>()
+  (studio, client) = (open_studio(), open_tab("/"))
+  odd_texts: List<Text> = ["", " \{\"heading\":\r\n", "Café ☕\n", "null"]
+  for step in 0..16 {
+    action = rng.below(7)
+    is_readable = not kept.has(client.stored(:local, "project") else "nothing")
+    match action {
+      0..=2 if is_readable => {
+        text = odd_texts.first_where(it => not kept.has(it)) else "garbage {step}"
+        client.store(:local, "project", text, is_heard: action != 0)
+        kept.push(text)
+        if action == 0 { client.click("Launch film") }
+      }
+      3 => client.reload()
+      4 if client.is_enabled("Undo") => client.click("Undo")
+      5 if not kept.is_empty() => {
+        at = rng.below(kept.size)
+        gone = kept_texts(studio)[at]
+        studio.click(css(".unread li:nth-child({at + 1}) button", text: "Discard"))
+        studio.click("Discard for good")
+        kept.retain(text => text != gone)
+      }
+      else => client.click("Packaging")
+    }
+
+    expect [studio, client].all(tab => is_warning(tab) == not kept.is_empty())
+    expect kept_texts(studio).sorted() == kept.sorted()
+  }
 }
