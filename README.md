@@ -11,6 +11,7 @@ A page for a studio to go over a proposal with its client, in three levels, with
 - **With the client,** pick a level and tick extras. Each extra says what it would do to the total. One that brings or loses other lines is previewed first, with the reasons, and so is a change of level that would add or lose an extra. **Finished quote** shows what **Print** puts on paper: the chosen scope, with the declined extras beneath.
 - **Beforehand,** open **Studio view** to enter the lines, their private costs and their rules. It has the margin on each level and on the client's choice, a map of the rules, and a warning for any extra that nobody can pick.
 - The browser keeps one quote, and **File** saves and opens others. Tabs share it, so the client can choose on one screen while you watch the margin on another.
+- **If the stored quote can't be read,** the page says so and shows the sample. It keeps the old text and the warning, through changes and reloads, until you discard the text in **Studio view**, where you can also download it just as it was stored.
 
 ## How lines go together
 
@@ -58,7 +59,7 @@ A page for a studio to go over a proposal with its client, in three levels, with
 
 **Where the proofs stop:** they're about the figures and lists that the views are given, and not about what's drawn or which button does what. They don't say that a line is saved as it was typed, which of two conflicting picks stays, or how soon the search ends. A tick took under 0.1 s with 60 lines, and 0.3 s with 120. But an extra that can't be had, and that requires many lines which each have an upgrade, can double the time with each: 15 of them took over a second.
 
-**Checked at run time:** an offer and a quote are checked when they're read from storage or a file, and an offer when it's edited. One that breaks a rule is refused, as is one with an upgrade that doesn't replace all that its plain version replaces. If the stored quote is refused, the page says so and shows the sample. The next change moves the old text to the storage key `project.unread`, and the page has no way to get it back.
+**Checked at run time:** an offer and a quote are checked when they're read from storage or a file, and an offer when it's edited. One that breaks a rule is refused, as is one with an upgrade that doesn't replace all that its plain version replaces.
 
 **Checked by the compiler:** the code of the client's view and the printout can't get at the private costs. A quote has no field for them, and package.stet bars that code from the storage and from the functions that give them out.
 

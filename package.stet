@@ -6,6 +6,7 @@ limits site
 
   // The client's view and the printout have no way to reach the studio's costs.
   only site/src/studio/ may use site/src/store.private_project, site/src/store.revise
+  only site/src/studio/ may use site/src/store.unread_texts, site/src/store.discard_unread
   only site/src/private/, site/src/studio/, site/src/store may use site/src/private/
   only site/src/studio/, site/src/app may use site/src/studio/
   only site/src/store may use Storage

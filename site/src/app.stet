@@ -35,6 +35,9 @@ fn run(shortcut: Shortcut) {
   }
 }
 
+// An unreadable quote is discarded only after a yes.
+claim before store.discard_unread(_) { dialog.confirm returned true }
+
 claim before enter_studio() { dialog.confirm returned true }
 
 fn enter_studio() {
@@ -65,9 +68,13 @@ view Page() {
     class="on-screen"
     on.keydown={if @keys.press(event, commands) is some(shortcut) { run(shortcut) }}
   >
-    if store.is_unreadable {
-      <p class="alert warning" role="alert">
-        "The saved quote couldn't be read, so this is the sample."
+    if store.has_unread {
+      <p class="alert warning notice" role="alert">
+        if store.is_unreadable {
+          "The saved quote couldn't be read, so this is the sample."
+        } else {
+          "The saved quote couldn't be read, so this one has taken its place. The studio view has the old text."
+        }
       </p>
     }
     <MendsNotice side={@side}/>

@@ -84,14 +84,15 @@ test "an unreadable quote is kept through changes and reloads, until the studio 
   expect not is_warning(tab) and ticked(tab) == ["Packaging"]
 }
 
-// The texts that the studio can download. Asking for them changes nothing.
-fn kept_texts(tab: BrowserTab) -> List<Text> {
-  earlier = tab.downloads().size
-  for row in 1..=tab.count(css(".unread li")) {
-    tab.click(css(".unread li:nth-child({row}) button", text: "Download"))
-  }
+fn listed_sizes(tab: BrowserTab) -> List<Int> {
+  tab.texts(css(".unread li small")).map(text => text.cut(' ').0.to_int() else -1).sorted()
+}
 
-  tab.downloads()[earlier..].map(file => file.text())
+// Chromium drops a tab's downloads beyond ten a second, so a test can't ask for more than that.
+fn downloaded(tab: BrowserTab, row: Int) -> Text {
+  earlier = tab.downloads().size
+  tab.click(css(".unread li:nth-child({row + 1}) button", text: "Download"))
+  tab.downloads()[earlier].text()
 }
 
 test "whatever happens in two tabs, each unreadable text is kept and warned of until it's discarded" {
@@ -104,7 +105,7 @@ test "whatever happens in two tabs, each unreadable text is kept and warned of u
     is_readable = not kept.has(client.stored(:local, "project") else "nothing")
     match action {
       0..=2 if is_readable => {
-        text = odd_texts.first_where(it => not kept.has(it)) else "garbage {step}"
+        text = odd_texts.first_where(it => not kept.has(it)) else "garbage".repeat(step)
         client.store(:local, "project", text, is_heard: action != 0)
         kept.push(text)
         if action == 0 { client.click("Launch film") }
@@ -113,7 +114,8 @@ test "whatever happens in two tabs, each unreadable text is kept and warned of u
       4 if client.is_enabled("Undo") => client.click("Undo")
       5 if not kept.is_empty() => {
         at = rng.below(kept.size)
-        gone = kept_texts(studio)[at]
+        gone = downloaded(studio, at)
+        expect kept.has(gone)
         studio.click(css(".unread li:nth-child({at + 1}) button", text: "Discard"))
         studio.click("Discard for good")
         kept.retain(text => text != gone)
@@ -122,6 +124,35 @@ test "whatever happens in two tabs, each unreadable text is kept and warned of u
     }
 
     expect [studio, client].all(tab => is_warning(tab) == not kept.is_empty())
-    expect kept_texts(studio).sorted() == kept.sorted()
+    expect listed_sizes(studio) == kept.map(text => Int(text.char_count())).sorted()
   }
+
+  expect List.filled_by(kept.size, at => downloaded(studio, at)).sorted() == kept.sorted()
+}
+
+test "many unreadable texts are all kept, even if storage is full for a while" {
+  set_time_limit(120s)
+  (studio, client) = (open_studio(), open_tab("/"))
+  texts = List.filled_by(12, at => "x".repeat(at))
+  for text in texts {
+    client.store(:local, "project", text)
+    for is_full in [true, false] {
+      client.set_storage_full(is_full)
+      client.click("Packaging")
+    }
+  }
+
+  expect listed_sizes(studio) == List.filled_by(12, at => Int(at))
+}
+
+test "discarding an unreadable text spares the quote that another tab has saved in its place" {
+  set_time_limit(120s)
+  (studio, client) = (open_studio(), open_tab("/"))
+  client.store(:local, "project", "garbage")
+  studio.click("Discard")
+  is_saved = each(true, false)
+  if is_saved { client.click("Packaging") }
+  studio.click("Discard for good")
+  client.reload()
+  expect not is_warning(client) and client.is_checked("Packaging") == is_saved
 }

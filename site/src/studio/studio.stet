@@ -12,6 +12,7 @@ import ./lines_table { LinesTable }
 import ./margins { Margins }
 import ./order_editor { OrderEditor }
 import ./rule_map { DeadEnds, RuleMap }
+import ./unread { UnreadQuotes }
 
 type Editor = line(LineForm) | details | order
 
@@ -44,6 +45,7 @@ pub view StudioView(on.leave) {
       <FileMenu/>
       <button on.click={@editing = :details}><Icon name={icons.pencil}/>"Edit details"</button>
     </header>
+    <UnreadQuotes/>
     <Margins quote={store.quote} costs={@project.costs}/>
     <div class="workbench">
       <section class="panel">
