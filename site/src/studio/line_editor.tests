@@ -115,3 +115,17 @@ test "a rule that's typed but not picked from the list holds up the save" {
   tab.click("Save line")
   expect tab.count(css("g[aria-label='Launch film requires Photography']")) == 1
 }
+
+test "deleting a line that another requires asks first, and a no changes nothing" {
+  set_time_limit(120s)
+  tab = open_studio()
+  tab.click("Edit Multi-page site")
+  tab.click("Delete line")
+  expect tab.is_visible("Delete Multi-page site?")
+  expect tab.is_visible("Online shop requires it. The rules that name it will go too.")
+  tab.click("Keep it")
+  expect tab.stored(:local, "project") is none and tab.is_visible("Edit line")
+
+  for step in ["Delete line", "Delete", "Edit Launch film", "Delete line"] { tab.click(step) }
+  expect table_row(tab, "Multi-page site") is none and table_row(tab, "Launch film") is none
+}
