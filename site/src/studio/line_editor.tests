@@ -1,5 +1,9 @@
+import random
 import test_tabs { css, open_tab, role }
-import ../helpers { click_and_accept, open_studio, pick_line, table_row, ticked, total }
+import ../helpers {
+  click_and_accept, drawn_quote, load, names_of, open_studio, pick_line, table_row, ticked, total,
+}
+import ../rules/model
 
 with test_tabs
 
@@ -128,4 +132,32 @@ test "deleting a line that another requires asks first, and a no changes nothing
 
   for step in ["Delete line", "Delete", "Edit Launch film", "Delete line"] { tab.click(step) }
   expect table_row(tab, "Multi-page site") is none and table_row(tab, "Launch film") is none
+}
+
+test "in any offer, a deletion asks just when another line would lose a rule by it, and names each" {
+  set_time_limit(240s)
+  var rng = random.new(u32(each(0..4)))
+  (tab, quote) = (open_studio(), drawn_quote(edit rng))
+  lines = quote.offer.lines
+  for line in lines {
+    load(tab, quote)
+    stored = tab.stored(:local, "project")
+    tab.click("Edit {line.name}")
+    tab.click("Delete line")
+
+    others = lines.filter(other => other != line)
+    freed = others.filter(
+      other => model.required_by(lines, other).has(line.id)
+        or model.versions(lines, other).has(line)
+    )
+    expect tab.is_visible("Delete {line.name}?") == not freed.is_empty()
+    if not freed.is_empty() {
+      question = tab.texts(css("dialog:not(.editor) p")).join(" ")
+      expect names_of(others).filter(name => question.contains(name)) == names_of(freed)
+      tab.click("Keep it")
+      expect tab.stored(:local, "project") == stored
+    }
+
+    if tab.is_visible("Edit line") { tab.click("Cancel") }
+  }
 }
