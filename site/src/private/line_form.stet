@@ -1,7 +1,7 @@
 // A line and its cost while they're being typed, when they may be incomplete or wrong.
 import unicode
 import ../rules/choosing { respects_choice, under_offer }
-import ../rules/editing { unused_id, with_line, without_line }
+import ../rules/editing { dependents, unused_id, with_line, without_line }
 import ../rules/line { Line, LineId, Roles }
 import ../rules/offer { Offer }
 import ../rules/price { Amount, Money, Percent, Price, Rate }
@@ -70,9 +70,21 @@ pub fn LineForm.saved_in(self, project: Project) -> Project {
   Project { ..project, quote: under_offer(project.quote, offer), costs }
 }
 
-// Returns the project without this line, or fails with a Refusal.
-pub fn deleted_from(project: Project, id: LineId) -> Project {
+// Returns the project without this line, or fails with a Refusal. `named` has the lines that the
+// studio was told depend on it.
+pub fn deleted_from(project: Project, id: LineId, named: [LineId]) -> Project {
   claim if succeeds { respects_choice(project.quote, result.quote) }
+
+  // No line loses a requirement or a plain version unless the studio was told.
+  claim if succeeds and project.quote.offer.line(id) is some(deleted) {
+    every line in project.quote.offer.lines {
+      if line.needs.has(id) or line.is_upgrade_of(deleted) { line.id == id or named.has(line.id) }
+    }
+  }
+
+  if not dependents(project.quote.offer, id).all(line => named.has(line.id)) {
+    fail Refusal { message: "Another tab has changed what depends on this line. Try again." }
+  }
 
   offer = without_line(project.quote.offer, id) catch flaw {
     fail Refusal { message: flaw.message() }

@@ -26,12 +26,12 @@ test "a form that's incomplete or contradicts itself is refused" {
 }
 
 test "a deleted line's cost is deleted too" {
-  expect sample_project().costs.has(13) and not deleted_from(sample_project(), 13).costs.has(13)
+  expect sample_project().costs.has(13) and not deleted_from(sample_project(), 13, []).costs.has(13)
 }
 
 test "a new line that takes a deleted line's id doesn't exclude itself" {
   form = LineForm { name: "Signage", price: 101, excludes: [13] }
-  saved = form.saved_in(deleted_from(sample_project(), 13))
+  saved = form.saved_in(deleted_from(sample_project(), 13, []))
   expect saved.quote.offer.line(13) == Line { id: 13, name: "Signage", price: :fixed(101) }
 }
 

@@ -30,6 +30,15 @@ pub fn with_line(offer: Offer, line: Line) -> Offer {
   Offer(lines)
 }
 
+// The lines that require this one, by their own rule or a plain version's, or are upgrades of it.
+pub fn dependents(offer: Offer, id: LineId) -> List<Line> {
+  deleted = offer.line(id) else return []
+  offer.lines.filter(
+    line => line.id != id
+      and (line.needs.has(id) or line.requires.has(id) or line.is_upgrade_of(deleted))
+  )
+}
+
 // The rules that name the line go with it, and its upgrades go on replacing what it replaced.
 pub fn without_line(offer: Offer, id: LineId) -> Offer {
   var lines = offer.lines.filter(line => line.id != id)

@@ -3,18 +3,19 @@ import widgets/dialog
 import widgets/toasts
 import ../private/line_form { LineForm, Pricing, deleted_from }
 import ../private/project { Project }
+import ../rules/editing { dependents }
 import ../rules/line { Level, Line, LineId, Role, Roles }
 import ../store
 import ./discarding { AskBeforeLeaving, may_close }
 import ./line_picker { LinePicker }
 
-type Request = save(LineForm) | delete(LineId)
+type Request = save(LineForm) | delete(LineId, named: List<LineId>)
 
 fn carried_out(request: Request, opened: LineForm, project: Project) -> Project {
   opened.check_is_current(project)
   match request {
     :save(typed) => typed.saved_in(project)
-    :delete(id) => deleted_from(project, id)
+    :delete(id, named) => deleted_from(project, id, named)
   }
 }
 
@@ -54,6 +55,17 @@ pub view LineEditor(initial: LineForm, on.close) {
 
     report_lost_extras(had)
     on.close()
+  }
+
+  action ask_to_delete(id: LineId) {
+    skip if running
+
+    affected = dependents(store.quote.offer, id)
+    if store.quote.offer.line(id) is some(line) and not affected.is_empty() {
+      if not await may_delete(line, affected) { return }
+    }
+
+    send(:delete(id, affected.map(line => line.id)))
   }
 
   action ask_to_close() {
@@ -100,7 +112,7 @@ pub view LineEditor(initial: LineForm, on.close) {
       <div class="actions">
         if not @problem.is_empty() { <p class="alert danger" role="alert">{@problem}</p> }
         if initial.id is some(id) {
-          <button type="button" class="ghost delete" on.click={send(:delete(id))}>
+          <button type="button" class="ghost delete" on.click={ask_to_delete(id)}>
             "Delete line"
           </button>
         }
@@ -110,6 +122,26 @@ pub view LineEditor(initial: LineForm, on.close) {
     </form>
   </dialog.Sheet>
   if @is_changed { <AskBeforeLeaving/> }
+}
+
+fn may_delete(deleted: Line, affected: [Line]) -> Bool {
+  upgrades = affected.filter(line => line.is_upgrade_of(deleted))
+  needy = affected.filter(line => not line.is_upgrade_of(deleted))
+  detail = sentence(needy, "requires it", "require it")
+    + sentence(upgrades, "is an upgrade of it", "are upgrades of it")
+    + "The rules that name it will go too."
+  await dialog.confirm(
+    "Delete {deleted.name}?",
+    detail: detail,
+    accept: "Delete",
+    decline: "Keep it",
+    is_destructive: true,
+  )
+}
+
+fn sentence(lines: [Line], of_one: Str, of_several: Str) -> Text {
+  if lines.is_empty() { return "" }
+  "{locale.list(lines.map(line => line.name))} {if lines.size == 1 { of_one } else { of_several }}. "
 }
 
 view PriceFields(edit entry: LineForm) {

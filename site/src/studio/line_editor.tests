@@ -158,6 +158,25 @@ test "in any offer, a deletion asks just when another line would lose a rule by 
       expect tab.stored(:local, "project") == stored
     }
 
-    if tab.is_visible("Edit line") { tab.click("Cancel") }
+    if tab.is_visible("Edit line") { tab.press("escape") }
   }
+}
+
+test "a yes doesn't free a line that another tab made depend on it while the question was open" {
+  set_time_limit(120s)
+  (first, second) = (open_studio(), open_studio())
+  for step in ["Edit Logo", "Delete line"] { first.click(step) }
+  second.click("Edit Launch film")
+  pick_line(second, "Requires", "Logo")
+  second.click("Save line")
+
+  first.click("Delete")
+  expect first.texts(css(".editor .alert"))
+    == ["Another tab has changed what depends on this line. Try again."]
+  first.click("Delete line")
+  expect first.is_visible(
+    "Packaging and Launch film require it. Identity system is an upgrade of it. The rules that name it will go too."
+  )
+  first.click("Delete")
+  expect table_row(second, "Logo") is none
 }
