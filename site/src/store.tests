@@ -156,3 +156,12 @@ test "discarding an unreadable text spares the quote that another tab has saved 
   client.reload()
   expect not is_warning(client) and client.is_checked("Packaging") == is_saved
 }
+
+test "the question about discarding goes when the studio's view does" {
+  set_time_limit(120s)
+  tab = open_studio()
+  tab.store(:local, "project", "garbage")
+  tab.click("Discard")
+  tab.fire_event("Discard for good", "pagehide")
+  expect is_warning(tab) and not tab.is_visible("Discard for good")
+}
