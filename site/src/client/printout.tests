@@ -33,6 +33,17 @@ test "the finished quote has the chosen scope, with the declined extras beneath"
   ]
 }
 
+test "an extra that nobody could tick isn't declined, but one that conflicts with a pick is" {
+  tab = open_tab("/")
+  for step in ["Photography", "Finished quote"] { tab.click(step) }
+  expect tab.texts(css("main .declined li")).has("Stock images $450")
+
+  for step in ["Options", "Full", "Finished quote"] { tab.click(step) }
+  expect tab.texts(css("main .grand-total .amount")) == ["$17,820.00"]
+  expect tab.texts(css("main .declined li"))
+    == ["Online shop $3,800", "Subscriptions $1,500", "Launch film $2,900", "Rush delivery 15%"]
+}
+
 test "a preview that hasn't been accepted isn't printed" {
   tab = open_tab("/")
   tab.click("Online shop")
