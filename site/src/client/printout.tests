@@ -115,7 +115,9 @@ test "any finished quote has the model's lines, charges and declined extras" {
     == (included + extras).map(line => exact_dollars(model.charge(line.price, sold)))
   expect tab.texts(css("main .grand-total .amount")) == [exact_dollars(model.total(sold))]
 
+  picks = model.every_valid_pick(lines, level)
   declined = lines
+    .filter(line => picks.any(picked => picked.has(line.id)))
     .filter(line => model.role_in(line, level) == :extra and not sold.has(line))
     .filter(
       line => not sold.any(other => other.replaces.has(line.id) and not line.replaces.has(other.id))

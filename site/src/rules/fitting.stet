@@ -28,6 +28,11 @@ pub spec fn has_extra(quote: Quote, id: LineId) -> Bool {
   any extra in quote.extras() { extra.id == id }
 }
 
+// The paper never says that the client declined what they couldn't have had.
+pub proof fn only_what_could_be_had_is_declined(quote: Quote) {
+  claim every line in quote.declined() { not is_out_of_reach(quote, line.id) }
+}
+
 // A quote with just this extra and what has to go with it.
 pub fn needed_for(quote: Quote, id: LineId) -> Quote? {
   claim if result is some(least) { is_alternative(least, quote) and has_extra(least, id) }
