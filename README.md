@@ -20,6 +20,7 @@ A page for a studio to go over a proposal with its client, in three levels, with
 - **Two lines that replace the same line** are never sold together. Ticking one previews dropping the other.
 - **A line's form has only what was entered,** so editing a plain version changes its upgrades too. The map doesn't draw the rules that an upgrade takes on, but the cards, previews and warnings go by them.
 - **An extra that excludes an included line** can't be ticked, unless it or an alternative takes that line's place.
+- **The paper lists as declined** only extras that some quote at that level could have, so Full's leaves off Stock images. One that merely conflicts with the client's other picks is declined.
 - **Deleting a line** that another requires or is an upgrade of asks first, and names those lines. The rules that name it go with it, and its upgrades go on replacing what it replaced.
 - **A quote that was saved under older rules** opens with every line and cost. A level that breaks a rule keeps as many of its lines as will fit, and the rest become extras, unticked. Then the client's extras that don't fit come off, and the newest pick wins a conflict. Both views say which, until someone dismisses that or starts on a new client.
 
@@ -29,7 +30,6 @@ A page for a studio to go over a proposal with its client, in three levels, with
 - **What if an extra replaces something included?** The included line's price comes off, so the client pays the difference.
 - **What if two lines replace each other?** They're alternatives, and either can be had in the other's place. The one that isn't chosen is listed as declined, if it's an extra.
 - **Should a need be met in the cheapest way?** Here it's met by the line that's named, or else by the lowest-priced upgrade that fits. So a $100 upgrade that requires $5,000 of other work is proposed before a $200 one that requires none.
-- **Is an extra that couldn't be ticked declined?** Here it is, so Full's paper lists Stock images.
 - **What's a percentage taken of?** All the fixed-price work on the quote, and never another percentage. Tax isn't worked out.
 
 ## The rules that it keeps
@@ -43,7 +43,7 @@ A page for a studio to go over a proposal with its client, in three levels, with
 - It has all that its level includes, or an upgrade of it, and nothing that its level doesn't offer. Any choice that keeps these rules is accepted.
 - A line that the level includes is never billed as an extra, and having ticked it doesn't change the total. Nor is a plainer version of it billed, unless the two replace each other. No line is billed twice, and no extra unless it's ticked.
 - The total is the sum of the lines, with each percentage rounded to the nearest cent.
-- The declined extras are just the level's extras that the client gets neither as they are nor upgraded.
+- The declined extras are just those that some quote at that level could have, and that the client gets neither as they are nor upgraded.
 - A margin's price is the client's total, and its cost is that of the same lines. Those with no cost yet are counted.
 
 **Proved,** of every change to one:

@@ -1,6 +1,7 @@
 // The finished quote, as it goes on paper.
 import locale
 import ../rules/bill { Bill }
+import ../rules/fitting { declined }
 import ../rules/heading { Heading }
 import ../rules/line { Line }
 import ../rules/price { Money }
@@ -9,6 +10,7 @@ import ../words { exact_money, price_text }
 
 pub view Printout(heading: Heading, quote: Quote) {
   live bill = Bill.of(quote)
+  live turned_down = declined(quote)
 
   <article class="printout light">
     <header>
@@ -29,7 +31,7 @@ pub view Printout(heading: Heading, quote: Quote) {
       <Charges title="Chosen extras" lines={@bill.extras} work={@bill.work} quote={quote}/>
     </table>
     <p class="grand-total">"Total" <span class="amount">{exact_money(@bill.total)}</span></p>
-    <Declined lines={quote.declined()}/>
+    <Declined lines={@turned_down}/>
     if not heading.terms.is_blank() { <p class="terms">{heading.terms}</p> }
     <footer><span>"Accepted by"</span><span>"Date"</span></footer>
   </article>

@@ -28,9 +28,19 @@ pub spec fn has_extra(quote: Quote, id: LineId) -> Bool {
   any extra in quote.extras() { extra.id == id }
 }
 
-// The paper never says that the client declined what they couldn't have had.
-pub proof fn only_what_could_be_had_is_declined(quote: Quote) {
-  claim every line in quote.declined() { not is_out_of_reach(quote, line.id) }
+// The extras that the client goes without, though they could have had them.
+pub fn declined(quote: Quote) -> List<Line> {
+  claim every line: Line {
+    result.has(line) == (quote.unchosen().has(line) and not is_out_of_reach(quote, line.id))
+  }
+
+  quote.unchosen().filter(line => is_within_reach(quote, line.id))
+}
+
+fn is_within_reach(quote: Quote, id: LineId) -> Bool {
+  claim result == not is_out_of_reach(quote, id)
+
+  needed_for(quote, id) is not none
 }
 
 // A quote with just this extra and what has to go with it.

@@ -88,7 +88,7 @@ pub fn Quote.replacement_for(self, id: LineId) -> Line? {
 }
 
 // The extras that the client goes without. One whose upgrade they're getting isn't among them.
-pub fn Quote.declined(self) -> List<Line> {
+pub fn Quote.unchosen(self) -> List<Line> {
   claim every line in result { @offer.lines.has(line) }
   claim every line in @offer.lines {
     result.has(line)

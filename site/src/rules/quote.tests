@@ -1,3 +1,4 @@
+import ./fitting { declined }
 import ./helpers { ids, make_line, quote_of }
 
 fn small_offer() -> Offer {
@@ -19,12 +20,12 @@ test "an upgrade takes the place of what it replaces, and meets needs for it" {
   quote = picking([2, 3, 6]) else panic("these fit")
   expect ids(quote.scope()) == [2, 3, 6]
   expect quote.replacement_for(1)?.id == 2
-  expect ids(quote.declined()) == [5]
+  expect ids(declined(quote)) == [5]
 }
 
 test "an alternative that the client turned down is declined" {
   lines = [make_line(1, replaces: [2]), make_line(2, replaces: [1])]
-  expect ids(quote_of(lines, picked: [1]).declined()) == [2]
+  expect ids(declined(quote_of(lines, picked: [1]))) == [2]
 }
 
 test "a choice that breaks a rule makes no quote" {
