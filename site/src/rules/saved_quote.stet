@@ -34,12 +34,27 @@ pub fn SavedQuote.of(quote: Quote) -> SavedQuote {
 
 // Where a level breaks a rule that's newer than it, some of its included lines become extras.
 pub fn SavedOffer.opened(self) -> Offer {
-  var lines = with_rules_taken_on(@lines)
+  // Every line is still there, as it was entered.
+  claim are_same_work(result.lines, @lines)
+
+  Offer(@lines) catch _ { mended(@lines) }
+}
+
+spec fn are_same_work(lines: [Line], saved: [Line]) -> Bool {
+  lines.size == saved.size and every at, line in lines {
+    line == Line { ..saved[at], roles: line.roles, needs: line.needs, rivals: line.rivals }
+  }
+}
+
+fn mended(saved: [Line]) -> Offer {
+  claim are_same_work(result.lines, saved)
+
+  var lines = with_rules_taken_on(saved)
   for level in Level.all {
+    invariant are_same_work(lines, saved)
+
     misfits = misfits_in(level, lines)
-    for edit line in lines {
-      if misfits.has(line.id) { line.roles.set(level, :extra) }
-    }
+    lines = lines.map(line => if misfits.has(line.id) { as_extra(line, level) } else { line })
   }
 
   Offer(lines) catch _ { panic("a level fits together without its misfits") }
@@ -48,6 +63,9 @@ pub fn SavedOffer.opened(self) -> Offer {
 // `offer` is this quote's own, once it's opened. A line that became an extra there starts unticked,
 // and so does an extra that no longer fits.
 pub fn SavedQuote.opened_in(self, offer: Offer) -> Quote {
+  claim result.offer == offer and result.level() == @choice.level
+  claim every extra in result.extras() { @choice.picked.has(extra.id) }
+
   level = @choice.level
   was_included = included_in(@offer.lines, level).map(line => line.id)
   made_extra = offer.extras(level).map(line => line.id).filter(id => was_included.has(id))
@@ -80,6 +98,12 @@ pub fn SavedQuote.mends_in(self, opened: Quote) -> List<Mend> {
   }
 
   mends
+}
+
+fn as_extra(line: Line, level: Level) -> Line {
+  var roles = line.roles
+  roles.set(level, :extra)
+  Line { ..line, roles }
 }
 
 // The lines that a level can't go on including. It keeps as many as will fit, as if they were a

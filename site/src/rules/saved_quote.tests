@@ -118,3 +118,7 @@ test "any older quote opens with all its lines, gives up no more than it must, a
     }
   }
 }
+
+test "whatever can be read also opens, however odd its ids and rules" (saved: SavedQuote) {
+  expect saved.opened().offer.lines.size == saved.offer.lines.size
+}
