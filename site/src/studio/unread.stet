@@ -33,9 +33,7 @@ pub view UnreadQuotes() {
         <li>
           <div>
             "Stored text {at + 1}"
-            <small>
-              "{text.char_count().with_noun("character", "characters")}, which may hold costs"
-            </small>
+            <small>{text.char_count().with_noun("character", "characters")}</small>
           </div>
           <button on.click={Files.download(File([text], "Unreadable quote {at + 1}.txt"))}>
             <Icon name={icons.download}/>"Download"
