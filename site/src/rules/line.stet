@@ -76,7 +76,12 @@ pub fn Line.is_upgrade_of(self, plain: Line) -> Bool {
 }
 
 // The line is this very one, or an upgrade of it.
-pub fn Line.goes_by_rules_of(self, plain: Line) -> Bool { @id == plain.id or @is_upgrade_of(plain) }
+pub fn Line.goes_by_rules_of(self, plain: Line) -> Bool {
+  // The claims on an offer's rules use this too, so it mustn't let an alternative in.
+  claim result == (@id == plain.id or (@replaces.has(plain.id) and not plain.replaces.has(@id)))
+
+  @id == plain.id or @is_upgrade_of(plain)
+}
 
 // A line that both of these replace.
 pub fn Line.shared_with(self, other: Line) -> LineId? {
