@@ -2,7 +2,7 @@
 // claims on this type, so the page can't hold, show, save or print a quote that breaks them.
 import json { Json }
 import ./line { Level, Line, LineId, fit_in_any_order, fit_together, is_covered }
-import ./offer { Offer, ids_tell_lines_apart }
+import ./offer { Offer }
 import ./taking_on { needs_are_taken_on, rivals_are_taken_on, stand_ins_are_rivals }
 
 // `picked` may name lines that the level includes. They cost nothing extra, and are remembered so
@@ -171,7 +171,6 @@ pub proof fn no_upgrade_escapes_a_rule(quote: Quote, line: Line, plain: Line) {
       }
     }
   } by {
-    ids_tell_lines_apart(quote.offer, line, other)
     rivals_are_taken_on(quote.offer.lines, line, plain, other, rival)
   }
 }
@@ -187,7 +186,6 @@ pub proof fn no_work_is_sold_twice(quote: Quote, line: Line, other: Line, id: Li
   require quote.scope().has(other) and (other.id == id or other.replaces.has(id))
   claim line == other
 
-  ids_tell_lines_apart(quote.offer, line, other)
   stand_ins_are_rivals(quote.offer.lines, line, other, id)
 }
 

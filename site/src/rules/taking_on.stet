@@ -20,7 +20,6 @@ pub fn with_rules_taken_on(lines: [Line]) -> List<Line> {
     only_entered_rules_count(lines, ruled, at, id)
   }
 
-  prove are_rules_taken_on(ruled) by { unfold are_rules_taken_on(ruled) }
   ruled
 }
 
@@ -35,16 +34,6 @@ proof fn only_entered_rules_count(lines: [Line], ruled: [Line], at: Int, id: Lin
 
   claim is_needed_by(ruled[at], id, ruled) == is_needed_by(lines[at], id, lines)
   claim is_rival_of(ruled[at], id, ruled) == is_rival_of(lines[at], id, lines)
-
-  prove every i in 0..lines.size {
-    every j in 0..lines.size {
-      ruled[i].goes_by_rules_of(ruled[j]) == lines[i].goes_by_rules_of(lines[j])
-    }
-  }
-
-  prove every i in 0..lines.size {
-    are_kept_apart(ruled[at], ruled[i], ruled) == are_kept_apart(lines[at], lines[i], lines)
-  }
 }
 
 pub proof fn needs_are_taken_on(lines: [Line], line: Line, plain: Line) {
@@ -52,19 +41,13 @@ pub proof fn needs_are_taken_on(lines: [Line], line: Line, plain: Line) {
   require line.goes_by_rules_of(plain)
   claim every id in plain.requires { line.covers(id) or line.needs.has(id) }
 
-  prove every id: LineId { line.needs.has(id) == is_needed_by(line, id, lines) } by {
-    unfold are_rules_taken_on(lines)
-  }
+  prove every id: LineId { line.needs.has(id) == is_needed_by(line, id, lines) }
 }
 
 pub proof fn stand_ins_are_rivals(lines: [Line], line: Line, other: Line, id: LineId) {
   require are_rules_taken_on(lines) and lines.has(line) and lines.has(other)
   claim if line.id != other.id and line.replaces.has(id) and other.replaces.has(id) {
     line.rivals.has(other.id)
-  }
-
-  prove line.rivals.has(other.id) == is_rival_of(line, other.id, lines) by {
-    unfold are_rules_taken_on(lines)
   }
 }
 
@@ -80,14 +63,11 @@ pub proof fn rivals_are_taken_on(lines: [Line], line: Line, plain: Line, other: 
       and (plain.excludes.has(rival.id) or rival.excludes.has(plain.id)) {
     line.rivals.has(other.id)
   }
-
-  prove line.rivals.has(other.id) == is_rival_of(line, other.id, lines) by {
-    unfold are_rules_taken_on(lines)
-  }
 }
 
 // Each line has its own rules and those of its plain versions, and is a rival of any other that
-// replaces the same line. It has no other rules.
+// replaces the same line. It has no other rules. It's opaque since it would slow every proof about
+// an Offer, so those that need it use the lemmas above.
 pub spec fn are_rules_taken_on(lines: [Line]) -> Bool {
   opaque
   every line in lines {
