@@ -16,21 +16,23 @@ A page for a studio to go over a proposal with its client, in three levels, with
 ## How lines go together
 
 - **A line is an upgrade of another** if it replaces it, directly or through others, and isn't replaced by it.
+- **An upgrade meets a need for what it replaces.** Packaging requires the Logo, and is satisfied by the Identity system. Replacing an included line takes its price off, so the client pays the difference.
 - **An upgrade takes on its plain version's requirements and exclusions,** whichever line an exclusion was entered on. So upgrades of two lines that exclude each other do so too. A line never conflicts with itself, and meets its own need for anything that it replaces.
 - **Two lines that replace the same line** are never sold together. Ticking one previews dropping the other.
+- **Lines that replace each other are alternatives.** Each stands in for the other, and neither takes on the other's rules. The one that isn't chosen is listed as declined, if it's an extra.
+- **A need is met by the line that's named,** or else by the lowest-priced upgrade that fits. So a $100 upgrade that requires $5,000 of other work is proposed before a $200 one that requires none.
+- **Percentages are of the fixed-price work only,** and never of another percentage.
 - **A line's form has only what was entered,** so editing a plain version changes its upgrades too. The map doesn't draw the rules that an upgrade takes on, but the cards, previews and warnings go by them.
 - **An extra that excludes an included line** can't be ticked, unless it or an alternative takes that line's place.
 - **The paper lists as declined** only extras that some quote at that level could have, so Full's leaves off Stock images. One that merely conflicts with the client's other picks is declined.
 - **Deleting a line** that another requires or is an upgrade of asks first, and names those lines. The rules that name it go with it, and its upgrades go on replacing what it replaced.
 - **A quote that was saved under older rules** opens with every line and cost. A level that breaks a rule keeps as many of its lines as will fit, and the rest become extras, unticked. Then the client's extras that don't fit come off, and the newest pick wins a conflict. Both views say which, until someone dismisses that or starts on a new client.
 
-## Questions that the brief leaves open
+## Limits
 
-- **Does an upgrade meet a need for what it replaces?** Here it does. Packaging requires the Logo, and is satisfied by the Identity system that replaces it. An upgrade also replaces whatever its plain version replaces, for as long as that does.
-- **What if an extra replaces something included?** The included line's price comes off, so the client pays the difference.
-- **What if two lines replace each other?** They're alternatives, and either can be had in the other's place. The one that isn't chosen is listed as declined, if it's an extra.
-- **Should a need be met in the cheapest way?** Here it's met by the line that's named, or else by the lowest-priced upgrade that fits. So a $100 upgrade that requires $5,000 of other work is proposed before a $200 one that requires none.
-- **What's a percentage taken of?** All the fixed-price work on the quote, and never another percentage. Tax isn't worked out.
+- **The studio's view has no password.** The costs are in the browser's storage and in saved copies, unencrypted, so send a client the printout and not the file.
+- **A contrived offer may be slow.** A tick takes about 0.1 s with 60 lines, and 0.2 s with 120. But an extra that can't be had, and that requires many lines which each have an upgrade, can double the time with each, and 15 of them take over a second.
+- Tax isn't worked out.
 
 ## The rules that it keeps
 
@@ -54,14 +56,21 @@ A page for a studio to go over a proposal with its client, in three levels, with
 - The search for what a tick, an untick or a change of level needs always ends.
 - A preview shows the very quote that a yes would give, with the right totals before and after, and lists every line that comes or goes. Its changes add up to the change in the total, as do the running summary's.
 - A preview marks as unasked every other line that a tick or an untick moves. For a change of level, it marks every extra that's lost, or that would be billed though it wasn't ticked.
+- A line is deleted only if all that need it, or are upgrades of it, are in the list that's passed as named to the studio. Asking is only tested.
 - The id that's chosen for a new line is one that no other line has or names.
 - When a line is saved, neither its cost nor any other makes a difference to the client's quote.
 
-**Where the proofs stop:** they're about the figures and lists that the views are given, and not about what's drawn or which button does what. They don't say that a line is saved as it was typed, which of two conflicting picks stays, or how soon the search ends. A tick took under 0.1 s with 60 lines, and 0.3 s with 120. But an extra that can't be had, and that requires many lines which each have an upgrade, can double the time with each: 15 of them took over a second.
+**Proved,** of what's stored:
 
-**Checked at run time:** an offer and a quote are checked when they're read from storage or a file, and an offer when it's edited. One that breaks a rule is refused, as is one with an upgrade that doesn't replace all that its plain version replaces.
+- Every quote passes the checks that it'll be read with.
+- A quote that opens has every line that was saved, with its name, price and entered rules. It has the same level, and no extra that wasn't ticked.
+- The step that discards an unreadable quote is taken only after a yes.
 
-**Checked by the compiler:** the code of the client's view and the printout can't get at the private costs. A quote has no field for them, and package.stet bars that code from the storage and from the functions that give them out.
+**Where the proofs stop:** they're about the figures and lists that the views are given, and not about what's drawn or which button does what. They don't say that a line is saved as it was typed, which of two conflicting picks stays, or how soon the search ends.
+
+**Checked at run time:** an offer and a quote are checked when they're read from storage or a file, and an offer when it's edited. A saved one is refused if a line breaks a rule that was entered on it, or an upgrade doesn't replace all that its plain version replaces. If it only breaks the rules that upgrades take on, or has two lines that replace the same one, it's changed to fit and checked again.
+
+**Checked by the compiler:** the code of the client's view and the printout can't get at the private costs. A quote has no field for them, and package.stet bars that code from the storage and from the functions that give out the costs or an unreadable quote.
 
 **Only tested:**
 
@@ -76,19 +85,20 @@ A page for a studio to go over a proposal with its client, in three levels, with
 - A line can't be saved or deleted from a form that was opened before another tab changed it. The details form saves only the fields that were changed.
 - A rule that's typed but not picked holds up the save, and Escape or a reload asks before it loses what's in a form.
 - An edit is refused if a level would then break a rule by itself. Including an upgrade in a level takes the plain version out of that level.
+- Deleting a line asks just when others depend on it, and names them.
+- An older quote always opens, keeps its costs, gives up no more than it must, and says what. One that keeps the rules opens just as it was saved.
+- Each unreadable text is kept and warned of until it's discarded, even with two tabs or full storage, and downloads as it was stored.
 - Each side can undo only its own steps, until the other side or another tab makes a change.
 
 **Tried only by hand:** that the Print button asks the browser to print, that a long quote runs over several sheets, and that Back shows no costs when the browser has kept the page.
-
-The studio's view has no password. The costs are in the browser's storage and in saved copies, unencrypted, so send a client the printout and not the file.
 
 ## The code
 
 | In site/src | What's there |
 |-|-|
-| rules/ | Offers, quotes, prices and previews, with their claims. Begin at quote.stet and choosing.stet |
+| rules/ | Offers, quotes, prices and previews, with their claims. Begin at quote.stet and choosing.stet. taking_on.stet works out an upgrade's rules, and saved_quote.stet opens older quotes |
 | private/ | The saved project with its costs, the margins, and the sample |
 | client/, studio/ | The two views |
-| store.stet | Saving and undo |
+| store.stet | Saving, undo and unreadable quotes |
 
 The page uses Stet's look, data_table, sortable, undo, uploads and icons, and its dialog, toasts, tabs, menus, tooltips, shortcuts and MultiSelect. The printout has a plain table in place of data_table, since it's a document: it has no column headers, and mustn't sort, fold or turn into cards.
