@@ -28,11 +28,28 @@ A page for a studio to go over a proposal with its client, in three levels, with
 - **Deleting a line** that another requires or is an upgrade of asks first, and names those lines. The rules that name it go with it, and its upgrades go on replacing what it replaced.
 - **A quote that was saved under older rules** opens with every line and cost. A level that breaks a rule keeps as many of its lines as will fit, and the rest become extras, unticked. Then the client's extras that don't fit come off, and the newest pick wins a conflict. Both views say which, until someone dismisses that or starts on a new client.
 
+## What the client pays
+
+The subtotal is the sum of the lines, at their full prices. The studio may set four things, which apply to it in this order. Each figure is rounded to the nearest cent, with half a cent going up, except a payment. A tax rate has up to three decimals, and other percentages have two.
+
+1. **A level's discount** is a percentage of what that level's lines come to with no extras. It's never more than the subtotal.
+2. **The agreed discount** is an amount, or a percentage of what's left. It never takes more than is left, and what was entered is kept for when the quote grows.
+3. **Tax** is its rate of the taxable amount, which is what's left after both discounts, times the taxed lines' sum, over the subtotal. A line can be marked as not taxed, and its upgrades don't take that on.
+4. **Payments,** up to six, add up to 100%. Each is its share of the total, rounded down, and the first takes the cents left over.
+
+- **Every total that the client sees** has the discounts and the tax in it, and says so if some of it is tax. The summary begins at the level's lines at full price, and lists the discounts and the tax after the extras. A preview has a row for each of them that changes, but that alone never calls for a preview.
+- **A discount of 0 is the same as none.** Any other is listed, even where there's nothing left for it to take, and so is a tax of 0%. The client sees what a discount takes, and not a larger amount that was entered.
+- **A margin's price** is after discounts and before tax. The studio's view warns of a loss, and allows it.
+- **A half-filled entry is refused,** such as a label with no discount, or a tax with no rate.
+- **Two tabs can change different settings at once.** If both change the same discount, the tax or the payments, the second to save is refused.
+- **New client, same lines** clears the agreed discount. **New blank quote** keeps only the tax and the payments.
+- **The terms are printed as they were typed,** so the studio has to keep them in step with the tax and the payments.
+
 ## Limits
 
 - **The studio's view has no password.** The costs are in the browser's storage and in saved copies, unencrypted, so send a client the printout and not the file.
 - **A contrived offer may be slow.** A tick takes about 0.1 s with 60 lines, and 0.2 s with 120. But an extra that can't be had, and that requires many lines which each have an upgrade, can double the time with each, and 15 of them take over a second.
-- Tax isn't worked out.
+- **There's one tax,** and it's added to the prices.
 
 ## The rules that it keeps
 
