@@ -1,5 +1,5 @@
 import icons { Icon }
-import ../rules/bill { level_price }
+import ../rules/bill { level_subtotal }
 import ../rules/line { Level }
 import ../rules/preview { Preview }
 import ../rules/quote { Quote }
@@ -12,7 +12,7 @@ pub view Levels(quote: Quote, on.pick: Level) {
         <button class="plain" aria-pressed={level == quote.level()} on.click={on.pick(level)}>
           {level.title}
         </button>
-        <p class="level-price">{money(level_price(quote.offer, level))}</p>
+        <p class="level-price">{money(level_subtotal(quote.offer, level))}</p>
         included = quote.offer.included(level)
         if included.is_empty() { <p class="muted">"Nothing is included yet."</p> }
         <ul>

@@ -30,7 +30,7 @@ pub view Printout(heading: Heading, quote: Quote) {
       />
       <Charges title="Chosen extras" lines={@bill.extras} work={@bill.work} quote={quote}/>
     </table>
-    <p class="grand-total">"Total" <span class="amount">{exact_money(@bill.total)}</span></p>
+    <p class="grand-total">"Total" <span class="amount">{exact_money(@bill.subtotal)}</span></p>
     <Declined lines={@turned_down}/>
     if not heading.terms.is_blank() { <p class="terms">{heading.terms}</p> }
     <footer><span>"Accepted by"</span><span>"Date"</span></footer>

@@ -1,4 +1,4 @@
-import ../rules/bill { Bill, level_price }
+import ../rules/bill { Bill, level_subtotal }
 import ../rules/changes { changes_between }
 import ../rules/quote { Quote }
 import ../words { money }
@@ -13,7 +13,7 @@ pub view Summary(quote: Quote) {
     <h2>"Your quote"</h2>
     <p class="base">
       <span>"{@level.title} level"</span>
-      <span class="amount">{money(level_price(quote.offer, @level))}</span>
+      <span class="amount">{money(level_subtotal(quote.offer, @level))}</span>
     </p>
     if @changes.is_empty() { <p class="muted">"No extras yet."</p> }
     <ul>
@@ -23,7 +23,7 @@ pub view Summary(quote: Quote) {
     </ul>
     <p class="total" role="status">
       <span>"Total"</span>
-      <span class="amount">{money(Bill.of(quote).total)}</span>
+      <span class="amount">{money(Bill.of(quote).subtotal)}</span>
     </p>
   </section>
 }

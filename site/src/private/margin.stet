@@ -9,7 +9,7 @@ pub data Margin { price: Money, cost: Money, uncosted: Int }
 
 pub fn Margin.of(quote: Quote, costs: Costs) -> Margin {
   // It's worked out on just the lines that the client is billed for.
-  claim result.price == Bill.of(quote).total
+  claim result.price == Bill.of(quote).subtotal
   spec work = Bill.of(quote).work
   claim result.cost
     == quote.scope().sum(line => if costs.get(line.id) is some(it) { it.on(work) } else { 0 })
@@ -21,7 +21,7 @@ pub fn Margin.of(quote: Quote, costs: Costs) -> Margin {
     if costs.get(line.id) is some(known) { cost += known.on(bill.work) } else { uncosted += 1 }
   }
 
-  Margin { price: bill.total, cost, uncosted }
+  Margin { price: bill.subtotal, cost, uncosted }
 }
 
 pub fn Margin.profit(self) -> Money { @price - @cost }

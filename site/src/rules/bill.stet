@@ -1,18 +1,18 @@
-// What a quote comes to.
+// What a quote's lines come to, before any discount or tax.
 import ./line { Level, Line }
 import ./offer { Offer, ids_tell_lines_apart, upgrades_cover_what_they_inherit }
 import ./price { Money }
 import ./quote { Quote, every_quote_can_be_delivered }
 
 // `work` is the sum of the fixed prices, which is what percentages are taken of.
-pub data Bill { included: List<Line>, extras: List<Line>, work: Money, total: Money }
+pub data Bill { included: List<Line>, extras: List<Line>, work: Money, subtotal: Money }
 
 pub fn Bill.of(quote: Quote) -> Bill {
   // Every line of the scope is on the bill as often as it's in the scope, and nothing else is.
   claim is_permutation(result.included + result.extras, quote.scope())
   claim result.work == quote.scope().sum(line => line.price.fixed_part())
-  claim result.total == quote.scope().sum(line => line.price.on(result.work))
-  claim 0 <= result.work <= result.total
+  claim result.subtotal == quote.scope().sum(line => line.price.on(result.work))
+  claim 0 <= result.work <= result.subtotal
 
   // What the level includes is never billed as an extra, and nor is a plainer version of it.
   claim every extra in result.extras { extra.roles.at(quote.level()) == :extra }
@@ -31,15 +31,15 @@ pub fn Bill.of(quote: Quote) -> Bill {
     included: scope.filter(line => line.is_included(quote.level())),
     extras: scope.filter(line => not line.is_included(quote.level())),
     work,
-    total: scope.sum(line => line.price.on(work)),
+    subtotal: scope.sum(line => line.price.on(work)),
   }
 }
 
-pub fn level_price(offer: Offer, level: Level) -> Money {
+pub fn level_subtotal(offer: Offer, level: Level) -> Money {
   spec work = offer.included(level).sum(line => line.price.fixed_part())
   claim result == offer.included(level).sum(line => line.price.on(work))
 
-  Bill.of(Quote.plain(offer, level)).total
+  Bill.of(Quote.plain(offer, level)).subtotal
 }
 
 // No plainer version of an included line is billed, even once that line has been upgraded. But two
@@ -73,7 +73,7 @@ pub proof fn picking_what_is_included_is_free(one: Quote, other: Quote) {
       or one.choice.picked.has(line.id) == other.choice.picked.has(line.id)
   }
 
-  claim Bill.of(one).total == Bill.of(other).total
+  claim Bill.of(one).subtotal == Bill.of(other).subtotal
 
   // Both quotes hold the same lines, so their scopes are the same.
   proof filter_same(one.offer.lines, line => one.holds(line), line => other.holds(line))

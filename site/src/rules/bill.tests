@@ -15,19 +15,19 @@ fn priced_lines() -> List<Line> {
 test "an upgrade is paid for in place of what it replaces" {
   bill = Bill.of(quote_of(priced_lines(), picked: [2]))
   expect ids(bill.included) == [3] and ids(bill.extras) == [2]
-  expect bill.total == 2750
+  expect bill.subtotal == 2750
 }
 
 test "percentages aren't taken of each other" {
-  expect Bill.of(quote_of(priced_lines(), picked: [4])).total == 1300
+  expect Bill.of(quote_of(priced_lines(), picked: [4])).subtotal == 1300
 }
 
 test "a pick that's included, repeated or unknown adds nothing" {
-  expect Bill.of(quote_of(priced_lines(), picked: [1, 3, 4, 4, 99])).total == 1300
+  expect Bill.of(quote_of(priced_lines(), picked: [1, 3, 4, 4, 99])).subtotal == 1300
 }
 
-expect level_price(Offer(priced_lines()), :full) == 1100
-expect level_price(Offer.empty(), :full) == 0
+expect level_subtotal(Offer(priced_lines()), :full) == 1100
+expect level_subtotal(Offer.empty(), :full) == 0
 
 test "every choice is accepted or refused, and then billed, as the model says" (
   seed: u32,
@@ -42,6 +42,6 @@ test "every choice is accepted or refused, and then billed, as the model says" (
 
     quote = checked else continue
     expect quote.scope() == sold
-    expect ids(Bill.of(quote).extras) == picked and Bill.of(quote).total == model.total(sold)
+    expect ids(Bill.of(quote).extras) == picked and Bill.of(quote).subtotal == model.total(sold)
   }
 }

@@ -58,7 +58,7 @@ pub fn changes_between(before: Quote, after: Quote) -> List<Change> {
 
   // The changes that are listed account for every cent of the difference.
   claim result.sum(change => change.after - change.before)
-    == Bill.of(after).total - Bill.of(before).total
+    == Bill.of(after).subtotal - Bill.of(before).subtotal
 
   claim lists_every_move(result, before, after)
 
@@ -112,7 +112,7 @@ spec fn is_in_right_section(effect: Effect, line: Line, before: Quote, after: Qu
 
 proof fn amounts_add_up(quote: Quote) {
   spec bill = Bill.of(quote)
-  claim bill.total == quote.offer.lines.sum(line => amount_on(quote, line, bill.work))
+  claim bill.subtotal == quote.offer.lines.sum(line => amount_on(quote, line, bill.work))
 
   filter_sum(quote.offer.lines, line => quote.holds(line), line => line.price.on(bill.work).units)
 }

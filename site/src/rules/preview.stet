@@ -25,7 +25,8 @@ pub fn Preview.of(quote: Quote, wish: Wish) -> Preview? {
 
   // Its totals are the two quotes' bills, and its changes lead from one to the other.
   claim if result is some(preview) {
-    preview.old_total == Bill.of(quote).total and preview.new_total == Bill.of(preview.after).total
+    preview.old_total == Bill.of(quote).subtotal
+      and preview.new_total == Bill.of(preview.after).subtotal
   }
 
   claim if result is some(preview) {
@@ -37,7 +38,7 @@ pub fn Preview.of(quote: Quote, wish: Wish) -> Preview? {
 
   after = try grant(quote, wish)
   changes = changes_between(quote, after)
-  (old_total, new_total) = (Bill.of(quote).total, Bill.of(after).total)
+  (old_total, new_total) = (Bill.of(quote).subtotal, Bill.of(after).subtotal)
   Preview { wish, before: quote, after, changes, old_total, new_total }
 }
 
