@@ -70,6 +70,13 @@ pub fn drawn_quote(edit rng: random.Rng) -> Quote {
   Quote.checked(Offer(lines), choice) else panic("the model's choice should fit")
 }
 
+// The same quote, with some of its lines marked as not taxed.
+pub fn partly_taxed(quote: Quote, edit rng: random.Rng) -> Quote {
+  var lines = copy quote.offer.lines
+  for edit line in lines { line.is_untaxed = rng.below(3) == 0 }
+  Quote.checked(Offer(lines), quote.choice) else panic("no rule depends on tax")
+}
+
 pub fn names_of(lines: [Line]) -> List<Text> { lines.map(line => line.name) }
 
 // These write prices without words.stet, so that a slip there shows.

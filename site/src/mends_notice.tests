@@ -31,7 +31,8 @@ test "an older quote opens with all its lines and costs, from storage or a file,
 
   // Nothing else in it has changed, and an older version of the page could still read it.
   tab.click("Got it")
-  expect (tab.stored(:local, "project") else "").replace(`,"mends":[]`, "")
+  stored = tab.stored(:local, "project") else ""
+  expect stored.replace(`,"mends":[]`, "").replace(`,"is_untaxed":false`, "")
     == shop_pro.trim().replace("[14,12]", "[12]")
 }
 

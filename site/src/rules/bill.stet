@@ -4,8 +4,9 @@ import ./offer { Offer, ids_tell_lines_apart, upgrades_cover_what_they_inherit }
 import ./price { Money }
 import ./quote { Quote, every_quote_can_be_delivered }
 
-// `work` is the sum of the fixed prices, which is what percentages are taken of.
-pub data Bill { included: List<Line>, extras: List<Line>, work: Money, subtotal: Money }
+// `work` is the sum of the fixed prices, which is what percentages are taken of. `taxed` is the
+// part of the subtotal that's for taxed lines.
+pub data Bill { included: List<Line>, extras: List<Line>, work: Money, taxed: Money, subtotal: Money }
 
 pub fn Bill.of(quote: Quote) -> Bill {
   // Every line of the scope is on the bill as often as it's in the scope, and nothing else is.
@@ -13,6 +14,9 @@ pub fn Bill.of(quote: Quote) -> Bill {
   claim result.work == quote.scope().sum(line => line.price.fixed_part())
   claim result.subtotal == quote.scope().sum(line => line.price.on(result.work))
   claim 0 <= result.work <= result.subtotal
+  claim result.taxed
+    == quote.scope().sum(line => if line.is_untaxed { 0 } else { line.price.on(result.work) })
+  claim 0 <= result.taxed <= result.subtotal
 
   // What the level includes is never billed as an extra, and nor is a plainer version of it.
   claim every extra in result.extras { extra.roles.at(quote.level()) == :extra }
@@ -31,6 +35,7 @@ pub fn Bill.of(quote: Quote) -> Bill {
     included: scope.filter(line => line.is_included(quote.level())),
     extras: scope.filter(line => not line.is_included(quote.level())),
     work,
+    taxed: scope.sum(line => if line.is_untaxed { 0 } else { line.price.on(work) }),
     subtotal: scope.sum(line => line.price.on(work)),
   }
 }

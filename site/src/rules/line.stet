@@ -46,6 +46,7 @@ pub data Line {
   name: Text,
   detail: Text = "",
   price: Price,
+  is_untaxed: Bool = false,
   roles: Roles = Roles {},
   requires: List<LineId> = [],
   replaces: List<LineId> = [],

@@ -1,8 +1,9 @@
 // A slow, plain model of README.md's rules, and random offers to try it on. It only reads a line's
 // fields. If it called the code that it checks, one slip would change both.
 import random
+import ./billing { AgreedDiscount, Billing, FineRate, LevelDiscounts, Tax }
 import ./line { Level, Line, LineId, Role, Roles }
-import ./price { Money, Price, Rate }
+import ./price { Money, Percent, Price, Rate }
 
 pub fn role_in(line: Line, level: Level) -> Role {
   [line.roles.basic, line.roles.standard, line.roles.full][Int(level)]
@@ -67,6 +68,43 @@ pub fn charge(price: Price, sold: [Line]) -> Money {
 }
 
 pub fn total(sold: [Line]) -> Money { sold.sum(line => charge(line.price, sold)) }
+
+pub data Figures {
+  level_discount: Money,
+  agreed_discount: Money,
+  before_tax: Money,
+  taxable: Money,
+  tax: Money,
+  to_pay: Money,
+}
+
+// What the client pays for these lines at this level.
+pub fn figures(lines: [Line], level: Level, sold: [Line], billing: Billing) -> Figures {
+  subtotal = total(sold)
+  rates = billing.level_discounts
+  rate = [rates.basic, rates.standard, rates.full][Int(level)]
+  var level_discount = scaled(total(scope(lines, level, [])), rate.units, 100 * 100)
+  if level_discount > subtotal { level_discount = subtotal }
+
+  left = subtotal - level_discount
+  var agreed_discount: Money = match billing.agreed.reduction {
+    :fixed(amount) => amount
+    :percent(share) => scaled(left, share.units, 100 * 100)
+  }
+
+  if agreed_discount > left { agreed_discount = left }
+
+  before_tax = left - agreed_discount
+  taxed = sold.filter(line => not line.is_untaxed).sum(line => charge(line.price, sold))
+  taxable = if subtotal == 0 { 0 } else { scaled(before_tax, taxed.units, subtotal.units) }
+  tax = scaled(taxable, billing.tax?.rate.units else 0, 100 * 1000)
+  Figures { level_discount, agreed_discount, before_tax, taxable, tax, to_pay: before_tax + tax }
+}
+
+fn scaled(amount: Money, times: Int, over: Int) -> Money {
+  exact = i128(amount.units) * times
+  Money.units(Int(exact / over) + if exact % over * 2 >= over { 1 } else { 0 })
+}
 
 // Every set of the level's extras, whether or not it can be sold.
 pub fn every_pick(lines: [Line], level: Level) -> List<List<LineId>> {
@@ -147,5 +185,31 @@ pub fn drawn_price(edit rng: random.Rng) -> Price {
     0 => :percent(Rate.units(rng.below(41) * 250))
     1 => :fixed(Money.units(rng.below(3) * 10_000))
     else => :fixed(Money.units(rng.below(500_000)))
+  }
+}
+
+// Each setting is sometimes left out, and a discount is sometimes all that there is, or more.
+pub fn drawn_billing(edit rng: random.Rng) -> Billing {
+  level_discounts = LevelDiscounts {
+    basic: drawn_rate(edit rng),
+    standard: drawn_rate(edit rng),
+    full: drawn_rate(edit rng),
+  }
+
+  agreed = match rng.below(3) {
+    0 => AgreedDiscount {}
+    1 => AgreedDiscount { label: "Friend", reduction: :percent(drawn_rate(edit rng)) }
+    else => AgreedDiscount { reduction: :fixed(Money.units(rng.below(400_000))) }
+  }
+
+  tax = Tax { name: "VAT", rate: FineRate.units(rng.below(100_001)) }
+  Billing { level_discounts, agreed, tax: if rng.below(4) == 0 { none } else { tax } }
+}
+
+fn drawn_rate(edit rng: random.Rng) -> Percent {
+  match rng.below(8) {
+    0 | 1 => 0
+    2 => 100
+    else => Rate.units(rng.below(10_001))
   }
 }
