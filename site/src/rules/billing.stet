@@ -3,6 +3,7 @@
 import json { Json }
 import ./line { Level }
 import ./price { Money, Percent }
+import ./schedule { Schedule }
 
 // A level that has no discount has 0.
 pub data LevelDiscounts { basic: Percent = 0, standard: Percent = 0, full: Percent = 0 }
@@ -39,6 +40,7 @@ pub data Billing {
   level_discounts: LevelDiscounts = LevelDiscounts {},
   agreed: AgreedDiscount = AgreedDiscount {},
   tax: Tax? = none,
+  schedule: Schedule = Schedule.empty(),
 }
 
 pub Billing is Json

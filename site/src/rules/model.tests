@@ -4,6 +4,7 @@ import random
 import ./billing { AgreedDiscount, Billing, FineRate, LevelDiscounts, Tax }
 import ./line { Level, Line, LineId, Role, Roles }
 import ./price { Money, Percent, Price, Rate }
+import ./schedule { Payment, Schedule }
 
 pub fn role_in(line: Line, level: Level) -> Role {
   [line.roles.basic, line.roles.standard, line.roles.full][Int(level)]
@@ -99,6 +100,12 @@ pub fn figures(lines: [Line], level: Level, sold: [Line], billing: Billing) -> F
   taxable = if subtotal == 0 { 0 } else { scaled(before_tax, taxed.units, subtotal.units) }
   tax = scaled(taxable, billing.tax?.rate.units else 0, 100 * 1000)
   Figures { level_discount, agreed_discount, before_tax, taxable, tax, to_pay: before_tax + tax }
+}
+
+pub fn installments(payments: [Payment], to_pay: Money) -> List<Money> {
+  var cents = payments.map(payment => Int(i128(to_pay.units) * payment.share.units / 10_000))
+  while not cents.is_empty() and cents.sum() < to_pay.units { cents[0] += 1 }
+  cents.map(count => Money.units(count))
 }
 
 fn scaled(amount: Money, times: Int, over: Int) -> Money {
@@ -202,8 +209,20 @@ pub fn drawn_billing(edit rng: random.Rng) -> Billing {
     else => AgreedDiscount { reduction: :fixed(Money.units(rng.below(400_000))) }
   }
 
-  tax = Tax { name: "VAT", rate: FineRate.units(rng.below(100_001)) }
-  Billing { level_discounts, agreed, tax: if rng.below(4) == 0 { none } else { tax } }
+  vat = Tax { name: "VAT", rate: FineRate.units(rng.below(100_001)) }
+  tax: Tax? = if rng.below(4) == 0 { none } else { vat }
+  Billing { level_discounts, agreed, tax, schedule: drawn_schedule(edit rng) }
+}
+
+pub fn drawn_schedule(edit rng: random.Rng) -> Schedule {
+  var payments = List<Payment>(), left = 10_000
+  for later in reverse 0..rng.below(7) {
+    share = if later == 0 { left } else { 1 + rng.below(left - later) }
+    payments.push(Payment { name: "P{payments.size}", share: Rate.units(share) })
+    left -= share
+  }
+
+  Schedule.checked(payments) else panic("the drawn shares should add up")
 }
 
 fn drawn_rate(edit rng: random.Rng) -> Percent {
