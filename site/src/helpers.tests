@@ -2,6 +2,7 @@ import json
 import random
 import test_tabs { BrowserTab, css, open_tab, role }
 import ./private/project { Costs, Project }
+import ./rules/billing { Billing }
 import ./rules/heading { Heading }
 import ./rules/line { Level, Line }
 import ./rules/model
@@ -57,8 +58,9 @@ pub fn open_copy(tab: BrowserTab, body: [u8]) {
 }
 
 // Puts this quote on the page, as another tab would.
-pub fn load(tab: BrowserTab, quote: Quote, costs: Costs = Map()) {
-  tab.store(:local, "project", json.encode(Project { heading: Heading {}, quote, costs }.saved()))
+pub fn load(tab: BrowserTab, quote: Quote, costs: Costs = Map(), billing: Billing = Billing {}) {
+  project = Project { heading: Heading {}, quote, billing, costs }
+  tab.store(:local, "project", json.encode(project.saved()))
 }
 
 // A random offer, with a choice that the model says can be sold.

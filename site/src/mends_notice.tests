@@ -1,5 +1,7 @@
+import json
 import test_tabs { BrowserTab, css, open_tab }
 import ./helpers { open_copy, open_studio, show_costs, table_row, ticked, total }
+import ./rules/billing { Billing }
 
 with test_tabs
 
@@ -32,7 +34,8 @@ test "an older quote opens with all its lines and costs, from storage or a file,
   // Nothing else in it has changed, and an older version of the page could still read it.
   tab.click("Got it")
   stored = tab.stored(:local, "project") else ""
-  expect stored.replace(`,"mends":[]`, "").replace(`,"is_untaxed":false`, "")
+  billing = `,"billing":` + json.encode(Billing {})
+  expect stored.replace(`,"mends":[]`, "").replace(`,"is_untaxed":false`, "").replace(billing, "")
     == shop_pro.trim().replace("[14,12]", "[12]")
 }
 

@@ -31,6 +31,7 @@ var unread = find_unread()
 live other_tabs = storage.watch(slot_key, on.outside_change: @unread = find_unread())
 
 pub live quote = @opened.quote
+pub live billing = @opened.billing
 pub live heading = @opened.heading
 pub live mends = @opened.mends
 pub live is_unreadable = @saved.is_unreadable

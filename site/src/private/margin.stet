@@ -1,15 +1,19 @@
 // What the studio would earn.
 import ../rules/bill { Bill }
+import ../rules/billing { Billing, Tax }
 import ../rules/price { Money, Price }
 import ../rules/quote { Quote }
+import ../rules/totals { Totals }
 import ./project { Costs }
 
 // `uncosted` counts the lines that have no cost yet, which make the profit look better than it is.
 pub data Margin { price: Money, cost: Money, uncosted: Int }
 
-pub fn Margin.of(quote: Quote, costs: Costs) -> Margin {
+pub fn Margin.of(quote: Quote, billing: Billing, costs: Costs) -> Margin {
+  // Its price is what the client pays, less the tax.
+  claim result.price == Totals.of(quote, billing).total - Totals.of(quote, billing).tax
+
   // It's worked out on just the lines that the client is billed for.
-  claim result.price == Bill.of(quote).subtotal
   spec work = Bill.of(quote).work
   claim result.cost
     == quote.scope().sum(line => if costs.get(line.id) is some(it) { it.on(work) } else { 0 })
@@ -21,7 +25,13 @@ pub fn Margin.of(quote: Quote, costs: Costs) -> Margin {
     if costs.get(line.id) is some(known) { cost += known.on(bill.work) } else { uncosted += 1 }
   }
 
-  Margin { price: bill.subtotal, cost, uncosted }
+  totals = Totals.of(quote, billing)
+  Margin { price: totals.total - totals.tax, cost, uncosted }
+}
+
+pub proof fn tax_is_never_profit(quote: Quote, billing: Billing, costs: Costs, tax: Tax?) {
+  claim Margin.of(quote, Billing { ..billing, tax }, costs) == Margin.of(quote, billing, costs)
+  claim Margin.of(quote, billing, costs).price <= Bill.of(quote).subtotal
 }
 
 pub fn Margin.profit(self) -> Money { @price - @cost }

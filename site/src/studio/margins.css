@@ -22,4 +22,7 @@ dl > :last-child { text-align: end }
 dd { margin: 0; font-weight: 600 }
 
 .loss .meter { background: var(--excludes) }
-.loss .profit { color: var(--excludes) }
+.loss .profit, .losing { color: var(--excludes) }
+.losing { margin: 0.5rem 0 0; font-size: 0.85rem; font-weight: 600 }
+
+.basis { margin-top: -0.75rem }

@@ -1,17 +1,24 @@
 import locale
 import ../private/margin { Margin }
 import ../private/project { Costs }
+import ../rules/billing { Billing }
 import ../rules/line { Level }
 import ../rules/quote { Quote }
 import ../words { money }
 
-pub view Margins(quote: Quote, costs: Costs) {
+pub view Margins(quote: Quote, billing: Billing, costs: Costs) {
   <div class="margins">
     for level in Level.all {
-      <MarginCard title={level.title} margin={Margin.of(Quote.plain(quote.offer, level), costs)}/>
+      <MarginCard
+        title={level.title}
+        margin={Margin.of(Quote.plain(quote.offer, level), billing, costs)}
+      />
     }
-    <MarginCard title="The client's choice" margin={Margin.of(quote, costs)}/>
+    <MarginCard title="The client's choice" margin={Margin.of(quote, billing, costs)}/>
   </div>
+  if billing != Billing {} {
+    <small class="basis muted">"These prices are after discounts and before tax."</small>
+  }
 }
 
 view MarginCard(title: Str, margin: Margin) {
@@ -29,6 +36,7 @@ view MarginCard(title: Str, margin: Margin) {
         </dd>
       </div>
     </dl>
+    if margin.profit() < 0 { <p class="losing">"{title} loses money."</p> }
     if margin.uncosted > 0 {
       <small class="warning">
         "{margin.uncosted.with_noun("line has", "lines have")} no cost yet."

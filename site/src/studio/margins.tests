@@ -1,9 +1,10 @@
 import random
 import test_tabs { css }
-import ../helpers { dollars, drawn_quote, load, open_studio, table_row }
+import ../helpers { dollars, drawn_quote, load, open_studio, partly_taxed, table_row }
 import ../rules/helpers as rule_helpers { make_line, quote_of }
 import ../rules/line { Line, Roles }
 import ../rules/model
+import ../rules/quote { Choice }
 
 with test_tabs
 
@@ -27,6 +28,7 @@ test "a loss, a break-even and missing costs are each shown for what they are" {
 
   expect tab.texts(css(".margin .profit")) == ["-$50 · -50%", "$0 · 0%", "$100 · 25%", "$150 · 50%"]
   expect tab.texts(css(".margin.loss h2")) == ["Basic"]
+  expect tab.texts(css(".losing")) == ["Basic loses money."]
   expect tab.texts(css(".margin:last-child small")) == ["2 lines have no cost yet."]
   for at, width in [0, 0, 25, 50] {
     expect tab.attribute(css(".margin:nth-child({at + 1}) .meter div"), "style")
@@ -59,6 +61,30 @@ test "any quote's margins have the model's prices, costs and profits" {
       shown = tab.texts(css(".margin:nth-child({at + 1}) :is(.price, .cost, .profit)"))
       expect shown.map(text => "{text.cut(' ').0}")
         == [model.total(sold), cost, model.total(sold) - cost].map(amount => dollars(amount))
+    }
+  }
+}
+
+test "any margin's price is after discounts and before tax, and just a loss is warned of" {
+  set_time_limit(120s)
+  var rng = random.new(2)
+  tab = open_studio()
+  for _ in 0..15 {
+    drawn = drawn_quote(edit rng)
+    (quote, billing) = (partly_taxed(drawn, edit rng), model.drawn_billing(edit rng))
+    lines = quote.offer.lines
+    var costs: Costs = Map()
+    for line in lines { costs[line.id] = model.drawn_price(edit rng) }
+
+    load(tab, quote, costs: costs, billing: billing)
+    for at, choice in Level.all.map(level => Choice { level }) + [quote.choice] {
+      sold = model.scope(lines, choice.level, choice.picked)
+      price = model.figures(lines, choice.level, sold, billing).before_tax
+      cost = sold.sum(line => model.charge(costs.get(line.id) else :fixed(0), sold))
+      card = ".margin:nth-child({at + 1})"
+      expect tab.texts(css("{card} :is(.price, .cost, .profit)")).map(text => "{text.cut(' ').0}")
+        == [price, cost, price - cost].map(amount => dollars(amount))
+      expect (tab.count(css("{card} .losing")) == 1) == (price < cost)
     }
   }
 }

@@ -46,7 +46,7 @@ pub view StudioView(on.leave) {
       <button on.click={@editing = :details}><Icon name={icons.pencil}/>"Edit details"</button>
     </header>
     <UnreadQuotes/>
-    <Margins quote={store.quote} costs={@project.costs}/>
+    <Margins quote={store.quote} billing={store.billing} costs={@project.costs}/>
     <div class="workbench">
       <section class="panel">
         <header>
