@@ -1,6 +1,8 @@
 // How the page writes prices.
 import locale
+import ./rules/billing { Billing }
 import ./rules/price { Money, Price }
+import ./rules/totals { Adjustment }
 import ./store
 
 // Whole amounts are written without their cents.
@@ -22,5 +24,14 @@ pub fn price_text(price: Price) -> Text {
   match price {
     :fixed(amount) => money(amount)
     :percent(rate) => "{locale.number(rate)}%"
+  }
+}
+
+pub fn adjustment_name(adjustment: Adjustment, billing: Billing) -> Text {
+  match adjustment {
+    :level_discount => "Level discount"
+    :agreed_discount if billing.agreed.label.is_blank() => "Agreed discount"
+    :agreed_discount => billing.agreed.label
+    :tax => billing.tax?.name else "Tax"
   }
 }

@@ -36,7 +36,7 @@ pub view ClientView(on.leave) {
   <tabs.Panel id="screens">
     match @screen {
       :options => <Chooser/>
-      :finished => <main><Printout heading={store.heading} quote={store.quote}/></main>
+      :finished => <main><Printout heading={store.heading} quote={store.quote} billing={store.billing}/></main>
     }
   </tabs.Panel>
 }

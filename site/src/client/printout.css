@@ -49,6 +49,9 @@ td { padding-inline-start: 1rem; text-align: end }
   break-before: avoid;
 }
 
+.adjustments, .payments { break-inside: avoid }
+.subtotal > * { padding-top: 1.3rem }
+
 .declined { margin-top: 1.6rem; color: var(--muted-foreground); break-inside: avoid }
 ul { margin: 0; padding: 0; columns: 14rem 2; column-gap: 3rem }
 li { display: flex; justify-content: space-between; gap: 1rem; margin: 0; break-inside: avoid }

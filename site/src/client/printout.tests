@@ -1,7 +1,13 @@
 import random
 import test_tabs { css, open_tab, wait }
-import ../helpers { click_and_accept, drawn_quote, exact_dollars, load, names_of, price_tag }
+import ../helpers {
+  click_and_accept, drawn_quote, exact_dollars, load, names_of, partly_taxed, price_tag,
+}
+import ../rules/billing { AgreedDiscount, Billing, LevelDiscounts, Tax }
+import ../rules/helpers as rule_helpers { make_line, quote_of }
+import ../rules/line { Line }
 import ../rules/model
+import ../rules/price { Money }
 
 with test_tabs
 
@@ -125,6 +131,63 @@ test "any finished quote has the model's lines, charges and declined extras" {
     .map(line => "{line.name} {price_tag(line.price)}")
   expect tab.texts(css("main .declined h2, main .declined li"))
     == under("Declined extras, not part of this quote", declined)
+}
+
+test "the paper leaves out what isn't set, and marks an untaxed line only if there's a tax" {
+  quote = quote_of(
+    [Line { ..make_line(1, role: :included), is_untaxed: true }, make_line(2)],
+    picked: [2],
+  )
+  tab = open_tab("/")
+  tab.click("Finished quote")
+  load(tab, quote, billing: Billing {
+    level_discounts: LevelDiscounts { full: 10 },
+    agreed: AgreedDiscount { label: "Friend", reduction: :percent(0) },
+  })
+
+  expect tab.count(css("main :is(.adjustments, .payments, em)")) == 0
+
+  load(tab, quote, billing: Billing { tax: Tax { name: "VAT", rate: 0 } })
+  expect tab.texts(css("main :is(th > strong, em, td)")).join(" | ")
+    == "L1 | not taxed | $100.00 | L2 | $100.00 | Subtotal | $200.00 | VAT | 0% of $100.00 | $0.00"
+}
+
+fn taken_off(amount: Money) -> Text { exact_dollars(-amount).replace("-", "−") }
+
+test "any finished quote has the model's discounts, tax, total and payments" {
+  set_time_limit(120s)
+  var rng = random.new(3)
+  tab = open_tab("/")
+  tab.click("Finished quote")
+  for _ in 0..25 {
+    drawn = drawn_quote(edit rng)
+    (quote, billing) = (partly_taxed(drawn, edit rng), model.drawn_billing(edit rng))
+    load(tab, quote, billing: billing)
+
+    (lines, level) = (quote.offer.lines, quote.choice.level)
+    sold = model.scope(lines, level, quote.choice.picked)
+    figures = model.figures(lines, level, sold, billing)
+    var rows = List<Text>()
+    if billing.level_discounts.at(level) != 0 {
+      rows += ["Level discount", taken_off(figures.level_discount)]
+    }
+
+    match billing.agreed.reduction {
+      :fixed(amount) if amount > 0 =>
+        rows += ["Agreed discount", taken_off(figures.agreed_discount)]
+      :percent(rate) if rate > 0 => rows += ["Friend", taken_off(figures.agreed_discount)]
+      else => {}
+    }
+
+    if billing.tax is not none { rows += ["VAT", exact_dollars(figures.tax)] }
+    if not rows.is_empty() { rows = ["Subtotal", exact_dollars(model.total(sold))] + rows }
+    expect tab.texts(css("main .adjustments :is(strong, td)")) == rows
+    expect tab.texts(css("main .grand-total .amount")) == [exact_dollars(figures.to_pay)]
+    expect tab.texts(css("main .payments td"))
+      == model.installments(billing.schedule.payments, figures.to_pay).map(it => exact_dollars(it))
+    expect tab.texts(css("main em")).count(text => text == "not taxed")
+      == sold.count(line => line.is_untaxed and billing.tax is not none)
+  }
 }
 
 // A heading is left out if it has no rows.

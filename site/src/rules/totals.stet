@@ -1,6 +1,7 @@
 // From a quote's subtotal to what the client pays.
 import ./bill { Bill, level_subtotal }
 import ./billing { Billing }
+import ./line { Level }
 import ./price { Money }
 import ./quote { Quote }
 
@@ -68,6 +69,36 @@ pub fn Totals.of(quote: Quote, billing: Billing) -> Totals {
   taxable = if subtotal == 0 { 0 } else { part_of(net, bill.taxed.units, subtotal.units) }
   tax = if billing.tax is some(it) { part_of(taxable, it.rate.units, 100_000) } else { 0 }
   Totals { subtotal, level_discount, agreed_discount, taxable, tax, total: net + tax }
+}
+
+// A row between the lines and the total.
+pub type Adjustment = level_discount | agreed_discount | tax
+
+// What the row adds to the total, which for a discount is below zero.
+pub fn Totals.added_by(self, adjustment: Adjustment) -> Money {
+  claim result.units == [-@level_discount.units, -@agreed_discount.units, @tax.units][Int(adjustment)]
+
+  match adjustment {
+    :level_discount => -@level_discount
+    :agreed_discount => -@agreed_discount
+    :tax => @tax
+  }
+}
+
+// The rows that the summary and the paper show, which are those that the studio has set.
+pub fn adjustments_at(level: Level, billing: Billing) -> List<Adjustment> {
+  var shown = List<Adjustment>()
+  if billing.level_discounts.at(level) > 0 { shown.push(:level_discount) }
+  if billing.agreed.is_set() { shown.push(:agreed_discount) }
+  if billing.tax is not none { shown.push(:tax) }
+  shown
+}
+
+// Nothing is taken off or added that has no row.
+pub proof fn the_rows_shown_add_up(quote: Quote, billing: Billing) {
+  spec totals = Totals.of(quote, billing)
+  claim totals.total
+    == Bill.of(quote).subtotal + adjustments_at(quote.level(), billing).sum(it => totals.added_by(it))
 }
 
 // The product may be too large for an Int, which mul_div allows.
