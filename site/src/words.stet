@@ -35,3 +35,8 @@ pub fn adjustment_name(adjustment: Adjustment, billing: Billing) -> Text {
     :tax => billing.tax?.name else "Tax"
   }
 }
+
+// Follows a figure that has this much tax in it.
+pub fn including_tax(tax: Money, billing: Billing) -> Text {
+  if tax == 0 { "" } else { ", including {adjustment_name(:tax, billing)}" }
+}

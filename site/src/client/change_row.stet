@@ -1,5 +1,6 @@
 import ../rules/changes { Change, Purpose }
 import ../rules/line { Level }
+import ../rules/price { Money }
 import ../words { money, price_text, signed }
 
 // `level` is that of the quote which the change leads to.
@@ -10,6 +11,15 @@ pub view ChangeRow(change: Change, level: Level) {
       if change.difference() != 0 { {signed(change.difference())} }
     </span>
     <small>{reason(change, level)}</small>
+  </li>
+}
+
+// A discount or the tax, or a change in one.
+pub view AdjustmentRow(name: Str, amount: Money, note: Str) {
+  <li class="change">
+    <span class="name">{name}</span>
+    <span class="amount">{if amount == 0 { money(amount) } else { signed(amount) }}</span>
+    <small>{note}</small>
   </li>
 }
 

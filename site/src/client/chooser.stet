@@ -10,16 +10,17 @@ import ./summary { Summary }
 pub view Chooser() {
   var pending: Preview? = none
 
-  // A preview is only true of the quote that it was made from, which another tab may change.
+  // A preview is only true of the quote and prices that it was made from, which another tab may
+  // change.
   task close_outdated_preview {
-    restart on store.quote
+    restart on store.quote, store.billing
 
     @pending = none
   }
 
   // A wish that has side effects waits for the client's yes.
   fn ask_for(wish: Wish) {
-    preview = Preview.of(store.quote, wish) else return
+    preview = Preview.of(store.quote, store.billing, wish) else return
     if preview.side_effects().is_empty() { store.choose(wish) } else { @pending = preview }
   }
 
@@ -36,16 +37,21 @@ pub view Chooser() {
     <div class="choices">
       <section>
         <h2>"Choose a level"</h2>
-        <Levels quote={store.quote} on.pick={ask_for(:move_to(value))}/>
+        <Levels quote={store.quote} billing={store.billing} on.pick={ask_for(:move_to(value))}/>
       </section>
       <section>
         <h2>"Add extras"</h2>
-        <Extras quote={store.quote} on.wish={ask_for(value)}/>
+        <Extras quote={store.quote} billing={store.billing} on.wish={ask_for(value)}/>
       </section>
     </div>
-    <aside aria-label="Your quote"><Summary quote={store.quote}/></aside>
+    <aside aria-label="Your quote"><Summary quote={store.quote} billing={store.billing}/></aside>
     if @pending is some(preview) {
-      <PreviewDialog preview={preview} on.accept={accept(preview.wish)} on.close={@pending = none}/>
+      <PreviewDialog
+        preview={preview}
+        billing={store.billing}
+        on.accept={accept(preview.wish)}
+        on.close={@pending = none}
+      />
     }
   </main>
 }

@@ -1,8 +1,11 @@
 import random
 import test_tabs { BrowserTab, css, open_tab }
 import ../helpers {
-  changes_in, click_and_accept, dollars, drawn_quote, load, names_of, price_tag, ticked, total,
+  changes_in, click_and_accept, dollars, drawn_quote, load, names_of, partly_taxed, price_tag,
+  ticked, total,
 }
+import ../private/sample { sample_project }
+import ../rules/billing { Billing, LevelDiscounts, Tax }
 import ../rules/helpers as rule_helpers { make_line, quote_of }
 import ../rules/line { Level, Line }
 import ../rules/model
@@ -315,4 +318,77 @@ test "any tick or untick does what its card and its preview said, and asks befor
       expect listed == names_of(moved) and difference == now - was
     }
   }
+}
+
+test "with any discounts and tax, each total is what the client would pay, and the rows add up" {
+  set_time_limit(120s)
+  var rng = random.new(u32(each(0..20)))
+  (tab, drawn) = (open_tab("/"), drawn_quote(edit rng))
+  (quote, billing) = (partly_taxed(drawn, edit rng), model.drawn_billing(edit rng))
+  load(tab, quote, billing: billing)
+
+  (lines, level) = (quote.offer.lines, quote.choice.level)
+  plain = Level.all.map(it => model.figures(lines, it, model.scope(lines, it, []), billing))
+  expect tab.texts(css(".level-price")) == plain.map(it => dollars(it.to_pay))
+  expect tab.texts(css(".level-note:not(.saving)")).size == plain.count(it => it.tax > 0)
+  expect tab.texts(css(".saving"))
+    == plain.filter(it => it.level_discount > 0).map(it => "Saves {dollars(it.level_discount)}")
+
+  for at, extra in lines.filter(line => model.role_in(line, level) == :extra) {
+    if not tab.is_enabled(extra.name) { continue }
+
+    before = sold_on(tab, lines, level)
+    outlook = tab.texts(css(".outcome b"))[at]
+    tab.click(extra.name)
+    totals = tab.texts(css(".totals .amount"))
+    difference = sum_of(tab, ".preview .change .amount")
+    if not totals.is_empty() { tab.click("Make these changes") }
+
+    after = sold_on(tab, lines, level)
+    was = model.figures(lines, level, before, billing)
+    now = model.figures(lines, level, after, billing)
+    expect total(tab) == dollars(now.to_pay)
+    expect sum_of(tab, ".summary :is(.base, .change) .amount") == now.to_pay
+    expect tab.is_visible("Total, including VAT") == (now.tax > 0)
+    if not before.has(extra) {
+      expect amount_in(outlook) == now.to_pay - was.to_pay
+      expect outlook.ends_with("including VAT") == (now.tax != was.tax)
+    }
+
+    if lines.count(line => before.has(line) != after.has(line)) == 1 {
+      expect totals.is_empty()
+    } else {
+      expect totals == [dollars(was.to_pay), dollars(now.to_pay)]
+      expect difference == now.to_pay - was.to_pay
+    }
+  }
+}
+
+fn full_at_half_price() -> Billing {
+  Billing { level_discounts: LevelDiscounts { full: 50 }, tax: Tax { name: "VAT", rate: 20 } }
+}
+
+test "a change of level lists the change in its discount, but doesn't ask because of that" {
+  tab = open_tab("/")
+  load(tab, sample_project().quote, billing: full_at_half_price())
+  tab.click("Full")
+  expect total(tab) == "$10,692"
+
+  for step in ["Launch film", "Basic"] { tab.click(step) }
+  expect tab.texts(css(".with-extras"))
+    == ["$16,500 with 1 extra, including VAT", "$14,520 with 1 extra, including VAT"]
+  expect changes_in(tab, ".group-adjusts")
+    == ["Level discount | +$8,910 | $8,910 → $0", "VAT | −$1,232 | $2,420 → $1,188"]
+  expect tab.texts(css(".totals > :is(span, strong)"))
+    == ["Total, including VAT", "$14,520", "$7,128"]
+  expect sum_of(tab, ".preview .change .amount") == -7392
+}
+
+test "a preview closes when another tab changes only the discounts or the tax" {
+  tab = open_tab("/")
+  tab.click("Online shop")
+  load(tab, sample_project().quote)
+  expect tab.is_visible("Add Online shop?")
+  load(tab, sample_project().quote, billing: full_at_half_price())
+  expect not tab.is_visible("Add Online shop?")
 }

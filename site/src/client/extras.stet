@@ -1,12 +1,13 @@
 import icons { Icon }
 import locale
+import ../rules/billing { Billing }
 import ../rules/choosing { Wish }
 import ../rules/line { Line }
 import ../rules/preview { Preview, obstacle_to }
 import ../rules/quote { Quote }
-import ../words { price_text, signed }
+import ../words { including_tax, price_text, signed }
 
-pub view Extras(quote: Quote, on.wish: Wish) {
+pub view Extras(quote: Quote, billing: Billing, on.wish: Wish) {
   live extras = quote.offer.extras(quote.level())
 
   if @extras.is_empty() {
@@ -14,15 +15,15 @@ pub view Extras(quote: Quote, on.wish: Wish) {
   }
   <div class="extras">
     for extra in @extras {
-      <Extra extra={extra} quote={quote} on.wish={on.wish(value)}/>
+      <Extra extra={extra} quote={quote} billing={billing} on.wish={on.wish(value)}/>
     }
   </div>
 }
 
-view Extra(extra: Line, quote: Quote, on.wish: Wish) {
+view Extra(extra: Line, quote: Quote, billing: Billing, on.wish: Wish) {
   live is_ticked = quote.holds(extra)
   live wish = if @is_ticked { Wish.drop(extra.id) } else { Wish.add(extra.id) }
-  live preview = Preview.of(quote, @wish)
+  live preview = Preview.of(quote, billing, @wish)
 
   <label class="extra" class.ticked={@is_ticked} class.blocked={@preview is none}>
     <input
@@ -42,17 +43,18 @@ view Extra(extra: Line, quote: Quote, on.wish: Wish) {
         match @preview {
           none => <b>{obstacle_to(extra, quote).message(quote.level())}</b>
           some(_) if @is_ticked => <b class="requires">"On your quote"</b>
-          some(preview) => <Outlook preview={preview}/>
+          some(preview) => <Outlook preview={preview} billing={billing}/>
         }
       </span>
     </span>
   </label>
 }
 
-view Outlook(preview: Preview) {
+view Outlook(preview: Preview, billing: Billing) {
   (added, dropped) = (preview.also(:adds), preview.also(:drops))
+  tax = preview.now.tax - preview.was.tax
 
-  <b>"{signed(preview.difference())} to your total"</b>
+  <b>"{signed(preview.difference())} to your total{including_tax(tax, billing)}"</b>
   if not added.is_empty() { <span class="muted">"Also adds {locale.list(added)}"</span> }
   if not dropped.is_empty() { <span class="muted">"Drops {locale.list(dropped)}"</span> }
 }

@@ -45,6 +45,9 @@ button::after {
 .chosen button::after { border: 5px solid var(--gold) }
 
 .level-price { margin: 0.2rem 0 0.7rem; font: 2.1rem/1.15 var(--font-heading) }
+.level-note { margin: -0.6rem 0 0.7rem; font-size: 0.875rem }
+.saving { color: var(--requires); font-weight: 600 }
+.chosen .saving { color: var(--gold) }
 
 ul { display: grid; gap: 0.2rem; margin: 0; padding: 0; font-size: 0.875rem; list-style: none }
 li { display: flex; align-items: center; gap: 0.45rem }

@@ -1,18 +1,24 @@
 import icons { Icon }
-import ../rules/bill { level_subtotal }
+import ../rules/billing { Billing }
 import ../rules/line { Level }
 import ../rules/preview { Preview }
 import ../rules/quote { Quote }
-import ../words { money }
+import ../rules/totals { Totals }
+import ../words { adjustment_name, including_tax, money }
 
-pub view Levels(quote: Quote, on.pick: Level) {
+pub view Levels(quote: Quote, billing: Billing, on.pick: Level) {
   <div class="levels" role="group" aria-label="Level">
     for level in Level.all {
       <article class="level" class.chosen={level == quote.level()}>
         <button class="plain" aria-pressed={level == quote.level()} on.click={on.pick(level)}>
           {level.title}
         </button>
-        <p class="level-price">{money(level_subtotal(quote.offer, level))}</p>
+        plain = Totals.of(Quote.plain(quote.offer, level), billing)
+        <p class="level-price">{money(plain.total)}</p>
+        if plain.tax > 0 { <p class="level-note">"Including {adjustment_name(:tax, billing)}"</p> }
+        if plain.level_discount > 0 {
+          <p class="level-note saving">"Saves {money(plain.level_discount)}"</p>
+        }
         included = quote.offer.included(level)
         if included.is_empty() { <p class="muted">"Nothing is included yet."</p> }
         <ul>
@@ -27,9 +33,10 @@ pub view Levels(quote: Quote, on.pick: Level) {
             </li>
           }
         </ul>
-        if Preview.of(quote, :move_to(level)) is some(move) and not move.after.extras().is_empty() {
+        if Preview.of(quote, billing, :move_to(level)) is some(move) and not move.after.extras().is_empty() {
+          extras = move.after.extras().size.with_noun("extra", "extras")
           <p class="with-extras">
-            "{money(move.new_total)} with {move.after.extras().size.with_noun("extra", "extras")}"
+            "{money(move.now.total)} with {extras}{including_tax(move.now.tax, billing)}"
           </p>
         }
       </article>

@@ -21,6 +21,7 @@ ul { margin: 0; padding: 0 }
 
 .totals {
   display: flex;
+  flex-wrap: wrap;
   align-items: center;
   gap: 0.6rem;
   padding-block: 0.8rem 1.1rem;

@@ -3,6 +3,7 @@ ul { margin: 0; padding: 0 }
 
 .base, .total { display: flex; align-items: baseline; justify-content: space-between; gap: 1rem }
 .base { padding-block: 0.7rem 0.3rem; font-weight: 600 }
+.adjustments { margin-top: 0.5rem; padding-top: 0.3rem; border-top: 1px solid var(--border) }
 
 .total { margin-top: 0.7rem; padding-top: 0.7rem; border-top: 1px solid var(--foreground) }
 .total .amount { font: 2.1rem/1.1 var(--font-heading) }

@@ -1,13 +1,18 @@
-import ../rules/bill { Bill, level_subtotal }
+import ../rules/bill { level_subtotal }
+import ../rules/billing { Billing }
 import ../rules/changes { changes_between }
 import ../rules/quote { Quote }
-import ../words { money }
-import ./change_row { ChangeRow }
+import ../rules/totals { Totals, adjustments_at }
+import ../words { adjustment_name, including_tax, money }
+import ./basis { basis_of }
+import ./change_row { AdjustmentRow, ChangeRow }
 
-// Leads from the level's price to the total, a line at a time.
-pub view Summary(quote: Quote) {
+// Leads from what the level's lines come to, to the total, a row at a time.
+pub view Summary(quote: Quote, billing: Billing) {
   live level = quote.level()
   live changes = changes_between(Quote.plain(quote.offer, @level), quote)
+  live totals = Totals.of(quote, billing)
+  live adjustments = adjustments_at(@level, billing)
 
   <section class="summary panel">
     <h2>"Your quote"</h2>
@@ -21,9 +26,20 @@ pub view Summary(quote: Quote) {
         <ChangeRow change={change} level={@level}/>
       }
     </ul>
+    if not @adjustments.is_empty() {
+      <ul class="adjustments">
+        for adjustment in @adjustments {
+          <AdjustmentRow
+            name={adjustment_name(adjustment, billing)}
+            amount={@totals.added_by(adjustment)}
+            note={basis_of(adjustment, quote, billing, it => money(it))}
+          />
+        }
+      </ul>
+    }
     <p class="total" role="status">
-      <span>"Total"</span>
-      <span class="amount">{money(Bill.of(quote).subtotal)}</span>
+      <span>"Total{including_tax(@totals.tax, billing)}"</span>
+      <span class="amount">{money(@totals.total)}</span>
     </p>
   </section>
 }

@@ -1,48 +1,56 @@
 // What the client is told about a wish before it's granted.
-import ./bill { Bill }
+import ./billing { Billing }
 import ./changes { Change, Section, changes_between, lists_every_move }
 import ./choosing { Wish, grant }
 import ./line { Level, Line, LineId, is_covered }
 import ./price { Money }
 import ./quote { Quote }
+import ./totals { Adjustment, Totals }
 
 pub data Preview {
   wish: Wish,
   before: Quote,
   after: Quote,
   changes: List<Change>,
-  old_total: Money,
-  new_total: Money,
+  was: Totals,
+  now: Totals,
 }
 
 // Returns none if the wish can't be granted, and then `obstacle_to` says why.
-pub fn Preview.of(quote: Quote, wish: Wish) -> Preview? {
+pub fn Preview.of(quote: Quote, billing: Billing, wish: Wish) -> Preview? {
   // It shows the very quote that granting the wish gives.
   claim (result is none) == (grant(quote, wish) is none)
   claim if result is some(preview) {
     preview.wish == wish and preview.before == quote and grant(quote, wish) == preview.after
   }
 
-  // Its totals are the two quotes' bills, and its changes lead from one to the other.
+  // Its totals are what the client would pay for each quote, and its rows lead from one to the
+  // other.
   claim if result is some(preview) {
-    preview.old_total == Bill.of(quote).subtotal
-      and preview.new_total == Bill.of(preview.after).subtotal
+    preview.was == Totals.of(quote, billing) and preview.now == Totals.of(preview.after, billing)
   }
 
   claim if result is some(preview) {
-    preview.old_total + preview.changes.sum(change => change.after - change.before)
-      == preview.new_total
+    preview.was.total
+        + preview.changes.sum(change => change.after - change.before)
+        + preview.adjusted().sum(it => preview.now.added_by(it) - preview.was.added_by(it))
+      == preview.now.total
   }
 
   claim if result is some(preview) { lists_every_move(preview.changes, quote, preview.after) }
 
   after = try grant(quote, wish)
   changes = changes_between(quote, after)
-  (old_total, new_total) = (Bill.of(quote).subtotal, Bill.of(after).subtotal)
-  Preview { wish, before: quote, after, changes, old_total, new_total }
+  (was, now) = (Totals.of(quote, billing), Totals.of(after, billing))
+  Preview { wish, before: quote, after, changes, was, now }
 }
 
-pub fn Preview.difference(self) -> Money { @new_total - @old_total }
+pub fn Preview.difference(self) -> Money { @now.total - @was.total }
+
+// The discounts and the tax that would change. They're listed, but they aren't side effects.
+pub fn Preview.adjusted(self) -> List<Adjustment> {
+  Adjustment.all.filter(it => @now.added_by(it) != @was.added_by(it))
+}
 
 // The lines that would come, go or turn into extras without the client having asked for that.
 pub fn Preview.side_effects(self) -> List<Change> {
@@ -50,9 +58,14 @@ pub fn Preview.side_effects(self) -> List<Change> {
 }
 
 // The page only asks first if there are side effects, so without any, no other line may come or go.
-pub proof fn a_tick_hides_no_surprise(quote: Quote, id: LineId, preview: Preview) {
+pub proof fn a_tick_hides_no_surprise(
+  quote: Quote,
+  billing: Billing,
+  id: LineId,
+  preview: Preview,
+) {
   require preview.wish == :add(id) or preview.wish == :drop(id)
-  require Preview.of(quote, preview.wish) == preview
+  require Preview.of(quote, billing, preview.wish) == preview
 
   claim every line in quote.offer.lines {
     if line.id != id and quote.holds(line) != preview.after.holds(line) {
@@ -62,8 +75,13 @@ pub proof fn a_tick_hides_no_surprise(quote: Quote, id: LineId, preview: Preview
 }
 
 // Nor may a change of level bill an extra that was never ticked, or lose one that the client has.
-pub proof fn a_move_hides_no_surprise(quote: Quote, level: Level, preview: Preview) {
-  require Preview.of(quote, :move_to(level)) == preview
+pub proof fn a_move_hides_no_surprise(
+  quote: Quote,
+  billing: Billing,
+  level: Level,
+  preview: Preview,
+) {
+  require Preview.of(quote, billing, :move_to(level)) == preview
 
   claim every extra in preview.after.extras() {
     quote.choice.picked.has(extra.id)

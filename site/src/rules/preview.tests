@@ -6,7 +6,7 @@ import ./line { LineId, Roles }
 import ./model { are_rivals, required_by }
 
 fn preview(quote: Quote, wish: Wish) -> Preview {
-  Preview.of(quote, wish) else panic("it can be granted")
+  Preview.of(quote, Billing {}, wish) else panic("it can be granted")
 }
 
 fn effects(quote: Quote, wish: Wish) -> List<(LineId, Effect)> {
@@ -33,7 +33,7 @@ test "each change comes with its reason" {
   ]
 
   shown = preview(quote, :add(3))
-  expect shown.old_total == 330 and shown.new_total == 660
+  expect shown.was.total == 330 and shown.now.total == 660
   expect shown.side_effects().map(change => change.line.id) == [1, 2, 4, 5]
 }
 
@@ -64,7 +64,7 @@ test "an extra that can't be had says why" {
     make_line(5, role: :absent),
   ]
   quote = quote_of(lines)
-  expect lines[1..5].all(line => Preview.of(quote, :add(line.id)) is none)
+  expect lines[1..5].all(line => Preview.of(quote, Billing {}, :add(line.id)) is none)
   expect quote.offer.lines[1..5].map(line => obstacle_to(line, quote))
     == [:covered_by("L0"), :conflicts_with("L0"), :needs("L5"), :tangled]
 }
@@ -97,7 +97,7 @@ test "each line that comes or goes unasked has a reason, and every reason is tru
   quote = if each(false, true) { with_old_picks(drawn) } else { drawn }
   lines = quote.offer.lines
   for wish in every_wish(quote) {
-    shown = Preview.of(quote, wish) else continue
+    shown = Preview.of(quote, Billing {}, wish) else continue
     level = shown.after.choice.level
     sold = model.scope(lines, level, shown.after.choice.picked)
     for change in shown.changes {
