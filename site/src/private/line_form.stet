@@ -140,10 +140,13 @@ fn LineForm.line(self, offer: Offer) -> Line {
 }
 
 fn LineForm.price_of(self, figure: Amount) -> Price {
-  if @pricing == :fixed { return :fixed(figure) }
-  rate = Percent.of(Rate.units(figure.units))
+  if @pricing == :fixed { :fixed(figure) } else { :percent(percent_of(figure)) }
+}
+
+// For a field that holds either an amount or a percentage.
+pub fn percent_of(figure: Money) -> Percent {
+  Percent.of(Rate.units(figure.units))
     else fail Refusal { message: "A percentage can't be over 100." }
-  :percent(rate)
 }
 
 fn figure_of(price: Price) -> Amount {

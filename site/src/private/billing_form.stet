@@ -1,0 +1,154 @@
+// The discounts, the tax and the payments while they're being typed, when they may be incomplete.
+import unicode
+import ../rules/billing { AgreedDiscount, Billing, LevelDiscounts, MoneyOff, Tax, TaxRate }
+import ../rules/line { Level }
+import ../rules/price { Money, Percent, Rate }
+import ../rules/schedule { Payment, Schedule, Share, max_payments }
+import ./line_form { Pricing, Refusal, percent_of }
+import ./project { Project }
+
+pub data PaymentForm { key id: Int, name: Text = "", share: Share? = none }
+
+pub data BillingForm {
+  basic: Percent? = none,
+  standard: Percent? = none,
+  full: Percent? = none,
+  agreed_label: Text = "",
+  agreed_pricing: Pricing = :fixed,
+  agreed: MoneyOff? = none,
+  tax_name: Text = "",
+  tax_rate: TaxRate? = none,
+  payments: List<PaymentForm> = [],
+}
+
+pub fn BillingForm.of(billing: Billing) -> BillingForm {
+  (rates, agreed, payments) = (billing.level_discounts, billing.agreed, billing.schedule.payments)
+  figure: MoneyOff = match agreed.reduction {
+    :fixed(amount) => amount
+    :percent(rate) => Money.units(rate.units)
+  }
+
+  BillingForm {
+    basic: unless_zero(rates.basic),
+    standard: unless_zero(rates.standard),
+    full: unless_zero(rates.full),
+    agreed_label: agreed.label,
+    agreed_pricing: if agreed.reduction is :percent(_) { :percent } else { :fixed },
+    agreed: if agreed == AgreedDiscount {} { none } else { figure },
+    tax_name: billing.tax?.name else "",
+    tax_rate: billing.tax?.rate,
+    payments: List.filled_by(payments.size, id => PaymentForm {
+      id,
+      name: payments[id].name,
+      share: payments[id].share,
+    }),
+  }
+}
+
+fn unless_zero(rate: Percent) -> Percent? {
+  if rate == 0 { none } else { rate }
+}
+
+// Returns the project with the settings that were changed since the form was `opened`, or fails
+// with a Refusal. Another tab may have changed the rest.
+pub fn BillingForm.saved_in(self, project: Project, opened: Billing) -> Project {
+  // Nothing else changes, so the client keeps their level and their extras.
+  claim if succeeds { result == Project { ..project, billing: result.billing } }
+
+  // What another tab has saved meanwhile is never lost.
+  claim if succeeds { keeps_changes(result.billing, opened, project.billing) }
+
+  (stored, typed) = (project.billing, @billing())
+  (now, was, ours) = (stored.level_discounts, opened.level_discounts, typed.level_discounts)
+  billing = Billing {
+    level_discounts: LevelDiscounts {
+      basic: merged("Basic's discount", now.basic, was.basic, ours.basic),
+      standard: merged("Standard's discount", now.standard, was.standard, ours.standard),
+      full: merged("Full's discount", now.full, was.full, ours.full),
+    },
+    agreed: merged("the agreed discount", stored.agreed, opened.agreed, typed.agreed),
+    tax: merged("the tax", stored.tax, opened.tax, typed.tax),
+    schedule: merged("the payments", stored.schedule, opened.schedule, typed.schedule),
+  }
+
+  Project { ..project, billing }
+}
+
+// `saved` has each setting that differs between `was` and `now` just as `now` has it.
+spec fn keeps_changes(saved: Billing, was: Billing, now: Billing) -> Bool {
+  (now.agreed == was.agreed or saved.agreed == now.agreed)
+    and (now.tax == was.tax or saved.tax == now.tax)
+    and (now.schedule == was.schedule or saved.schedule == now.schedule)
+    and every level: Level {
+      now.level_discounts.at(level) == was.level_discounts.at(level)
+        or saved.level_discounts.at(level) == now.level_discounts.at(level)
+    }
+}
+
+fn merged<T: Equal + Copy>(setting: Str, stored: T, opened: T, typed: T) -> T {
+  if typed == opened { return stored }
+  if stored != opened and stored != typed {
+    fail Refusal { message: "Another tab has changed {setting}. Cancel, and open this again." }
+  }
+
+  typed
+}
+
+fn BillingForm.billing(self) -> Billing {
+  Billing {
+    level_discounts: LevelDiscounts {
+      basic: @basic else 0,
+      standard: @standard else 0,
+      full: @full else 0,
+    },
+    agreed: @agreed_discount(),
+    tax: @tax(),
+    schedule: @schedule(),
+  }
+}
+
+fn BillingForm.agreed_discount(self) -> AgreedDiscount {
+  label = unicode.trim(@agreed_label)
+  figure = @agreed else {
+    if label.is_empty() { return AgreedDiscount {} }
+    fail Refusal { message: "Give the agreed discount a figure, or clear its label." }
+  }
+
+  AgreedDiscount {
+    label,
+    reduction: if @agreed_pricing == :fixed {
+      :fixed(figure)
+    } else {
+      :percent(percent_of(figure))
+    },
+  }
+}
+
+fn BillingForm.tax(self) -> Tax? {
+  name = unicode.trim(@tax_name)
+  rate = @tax_rate else {
+    if name.is_empty() { return none }
+    fail Refusal { message: "Give the tax a rate, or clear its name." }
+  }
+
+  if name.is_empty() { fail Refusal { message: "Give the tax a name." } }
+  Tax { name, rate }
+}
+
+fn BillingForm.schedule(self) -> Schedule {
+  var payments = List<Payment>()
+  for at, row in @payments {
+    name = unicode.trim(row.name)
+    if name.is_empty() { fail Refusal { message: "Give payment {at + 1} a name." } }
+    share = row.share else fail Refusal { message: "Give payment {at + 1} a percentage." }
+    payments.push(Payment { name, share })
+  }
+
+  if payments.size > max_payments {
+    fail Refusal { message: "There can't be more than {max_payments} payments." }
+  }
+
+  sum = Rate.units(payments.sum(payment => payment.share.units)).text().without_trailing_zeros()
+  Schedule.checked(payments)
+    else fail Refusal { message: "The payments add up to {sum}%, and must add up to 100%." }
+}
