@@ -43,6 +43,26 @@ h2 { font-size: 1.45rem }
 
 .panel { padding: 1.25rem; border: 1px solid var(--border); border-radius: 14px; background: var(--card) }
 
+/* The studio's forms that slide in from the side. */
+.editor { width: min(34rem, 100vw); max-width: none; padding-bottom: 0 }
+.editor form { display: flex; flex: 1; flex-direction: column; gap: 0.9rem; min-height: 100% }
+.editor h2 { font-size: 1.7rem }
+
+/* The buttons, and any problem, stay in sight when the form is taller than the window. */
+.editor .actions {
+  position: sticky;
+  bottom: 0;
+  display: flex;
+  flex-wrap: wrap;
+  justify-content: end;
+  gap: 0.5rem;
+  margin-top: auto;
+  padding-block: 0.75rem 1rem;
+  background: var(--popover);
+}
+
+.editor .alert { width: 100%; margin: 0 }
+
 @media screen and (width < 40rem) {
   main { padding: 1.25rem 1rem 3rem }
 }

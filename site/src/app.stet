@@ -88,5 +88,7 @@ view Page() {
   </div>
 
   // Whatever is on the screen, this is all that a printer gets.
-  <div class="on-paper"><Printout heading={store.heading} quote={store.quote} billing={store.billing}/></div>
+  <div class="on-paper">
+    <Printout heading={store.heading} quote={store.quote} billing={store.billing}/>
+  </div>
 }

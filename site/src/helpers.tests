@@ -50,6 +50,19 @@ pub fn pick_line(tab: BrowserTab, rule: Str, name: Str) {
   tab.click(role(:option, name))
 }
 
+// Types in the form for discounts, tax and payments, and sends it.
+pub fn set_billing(tab: BrowserTab, entries: [(Text, Text)], payments: [(Text, Text)] = []) {
+  tab.click("Discounts, tax and payments")
+  for (field, text) in entries { tab.type(role(:field, field), text) }
+  for at, (name, share) in payments {
+    tab.click("Add a payment")
+    tab.type("Payment {at + 1} name", name)
+    tab.type("Payment {at + 1} (%)", share)
+  }
+
+  tab.click("Save settings")
+}
+
 pub fn open_copy(tab: BrowserTab, body: [u8]) {
   tab.add_file("copy.json", "application/json", body)
   tab.click("File")

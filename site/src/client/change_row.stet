@@ -18,7 +18,9 @@ pub view ChangeRow(change: Change, level: Level) {
 pub view AdjustmentRow(name: Str, amount: Money, note: Str) {
   <li class="change">
     <span class="name">{name}</span>
-    <span class="amount">{if amount == 0 { money(amount) } else { signed(amount) }}</span>
+    <span class="amount">
+      {if amount == 0 { money(amount) } else { signed(amount) }}
+    </span>
     <small>{note}</small>
   </li>
 }

@@ -36,7 +36,9 @@ pub view ClientView(on.leave) {
   <tabs.Panel id="screens">
     match @screen {
       :options => <Chooser/>
-      :finished => <main><Printout heading={store.heading} quote={store.quote} billing={store.billing}/></main>
+      :finished => <main>
+        <Printout heading={store.heading} quote={store.quote} billing={store.billing}/>
+      </main>
     }
   </tabs.Panel>
 }

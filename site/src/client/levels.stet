@@ -15,7 +15,9 @@ pub view Levels(quote: Quote, billing: Billing, on.pick: Level) {
         </button>
         plain = Totals.of(Quote.plain(quote.offer, level), billing)
         <p class="level-price">{money(plain.total)}</p>
-        if plain.tax > 0 { <p class="level-note">"Including {adjustment_name(:tax, billing)}"</p> }
+        if plain.tax > 0 {
+          <p class="level-note">"Including {adjustment_name(:tax, billing)}"</p>
+        }
         if plain.level_discount > 0 {
           <p class="level-note saving">"Saves {money(plain.level_discount)}"</p>
         }
@@ -33,7 +35,8 @@ pub view Levels(quote: Quote, billing: Billing, on.pick: Level) {
             </li>
           }
         </ul>
-        if Preview.of(quote, billing, :move_to(level)) is some(move) and not move.after.extras().is_empty() {
+        if Preview.of(quote, billing, :move_to(level)) is some(move)
+            and not move.after.extras().is_empty() {
           extras = move.after.extras().size.with_noun("extra", "extras")
           <p class="with-extras">
             "{money(move.now.total)} with {extras}{including_tax(move.now.tax, billing)}"

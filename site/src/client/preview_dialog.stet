@@ -40,6 +40,7 @@ pub view PreviewDialog(preview: Preview, billing: Billing, on.accept, on.close) 
 
 view Adjusted(preview: Preview, billing: Billing) {
   adjusted = preview.adjusted()
+
   if adjusted.is_empty() { return }
   <div class="group group-adjusts">
     <h3>"Adjusts"</h3>

@@ -6,7 +6,13 @@ import ./quote { Quote, every_quote_can_be_delivered }
 
 // `work` is the sum of the fixed prices, which is what percentages are taken of. `taxed` is the
 // part of the subtotal that's for taxed lines.
-pub data Bill { included: List<Line>, extras: List<Line>, work: Money, taxed: Money, subtotal: Money }
+pub data Bill {
+  included: List<Line>,
+  extras: List<Line>,
+  work: Money,
+  taxed: Money,
+  subtotal: Money,
+}
 
 pub fn Bill.of(quote: Quote) -> Bill {
   // Every line of the scope is on the bill as often as it's in the scope, and nothing else is.

@@ -76,7 +76,8 @@ pub type Adjustment = level_discount | agreed_discount | tax
 
 // What the row adds to the total, which for a discount is below zero.
 pub fn Totals.added_by(self, adjustment: Adjustment) -> Money {
-  claim result.units == [-@level_discount.units, -@agreed_discount.units, @tax.units][Int(adjustment)]
+  claim result.units
+    == [-@level_discount.units, -@agreed_discount.units, @tax.units][Int(adjustment)]
 
   match adjustment {
     :level_discount => -@level_discount
@@ -98,7 +99,8 @@ pub fn adjustments_at(level: Level, billing: Billing) -> List<Adjustment> {
 pub proof fn the_rows_shown_add_up(quote: Quote, billing: Billing) {
   spec totals = Totals.of(quote, billing)
   claim totals.total
-    == Bill.of(quote).subtotal + adjustments_at(quote.level(), billing).sum(it => totals.added_by(it))
+    == Bill.of(quote).subtotal
+      + adjustments_at(quote.level(), billing).sum(it => totals.added_by(it))
 }
 
 // The product may be too large for an Int, which mul_div allows.

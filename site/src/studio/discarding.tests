@@ -16,6 +16,11 @@ const fields: List<(Text, Text)> = [
   ("Edit details", "Client"),
   ("Edit details", "Project"),
   ("Edit details", "Terms on the printout"),
+  ("Discounts, tax and payments", "Off Basic (%)"),
+  ("Discounts, tax and payments", "Label (optional)"),
+  ("Discounts, tax and payments", "Discount (USD)"),
+  ("Discounts, tax and payments", "Tax name"),
+  ("Discounts, tax and payments", "Tax rate (%)"),
 ]
 
 test "whatever is typed in a form is saved, or the form says why not" {
@@ -28,7 +33,7 @@ test "whatever is typed in a form is saved, or the form says why not" {
     tab.type(role(:field, field), "{4300 + at}")
     tab.press("tab")
     tab.click(css("dialog form .primary"))
-    is_refused = tab.count(css("dialog .alert")) == 1
+    is_refused = tab.count(css("dialog :is(.alert, .field-error)")) == 1
     expect (tab.stored(:local, "project") else "").contains("{4300 + at}") != is_refused
     if is_refused { tab.click("Cancel") }
   }
@@ -50,7 +55,7 @@ test "Escape and a reload ask before they lose what's typed, in any field" {
 
 test "a form that hasn't been changed goes without a question" {
   set_time_limit(120s)
-  (tab, opener) = (open_studio(), each("Edit Logo", "Edit details"))
+  (tab, opener) = (open_studio(), each("Edit Logo", "Edit details", "Discounts, tax and payments"))
   tab.click(opener)
   tab.press("escape")
   tab.click(opener)

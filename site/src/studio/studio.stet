@@ -2,9 +2,11 @@
 import icons { Icon }
 import widgets/toasts
 import ../private/line_form { LineForm }
+import ../rules/billing { Billing }
 import ../rules/line { LineId }
 import ../store
 import ../undo_buttons { UndoButtons }
+import ./billing_editor { BillingEditor }
 import ./details_editor { DetailsEditor }
 import ./file_menu { FileMenu }
 import ./line_editor { LineEditor }
@@ -14,7 +16,7 @@ import ./order_editor { OrderEditor }
 import ./rule_map { DeadEnds, RuleMap }
 import ./unread { UnreadQuotes }
 
-type Editor = line(LineForm) | details | order
+type Editor = line(LineForm) | billing(Billing) | details | order
 
 pub view StudioView(on.leave) {
   var editing: Editor? = none
@@ -44,6 +46,9 @@ pub view StudioView(on.leave) {
       </hgroup>
       <FileMenu/>
       <button on.click={@editing = :details}><Icon name={icons.pencil}/>"Edit details"</button>
+      <button on.click={@editing = :billing(store.billing)}>
+        <Icon name={icons.percent}/>"Discounts, tax and payments"
+      </button>
     </header>
     <UnreadQuotes/>
     <Margins quote={store.quote} billing={store.billing} costs={@project.costs}/>
@@ -78,6 +83,7 @@ pub view StudioView(on.leave) {
   if @editing is some(editor) {
     match editor {
       :line(initial) => <LineEditor initial={initial} on.close={@editing = none}/>
+      :billing(opened) => <BillingEditor opened={opened} on.close={@editing = none}/>
       :details => <DetailsEditor on.close={@editing = none}/>
       :order => <OrderEditor on.close={@editing = none}/>
     }
