@@ -20,6 +20,7 @@ pub data LineForm {
   pricing: Pricing = :fixed,
   price: Amount? = none,
   cost: Amount? = none,
+  is_untaxed: Bool = false,
   roles: Roles = Roles {},
   requires: List<LineId> = [],
   replaces: List<LineId> = [],
@@ -36,6 +37,7 @@ pub fn LineForm.of(line: Line, cost: Price?) -> LineForm {
     pricing: if line.price is :percent(_) { :percent } else { :fixed },
     price: figure_of(line.price),
     cost: cost.map(it => figure_of(it)),
+    is_untaxed: line.is_untaxed,
     roles: line.roles,
     requires: line.requires,
     replaces: line.replaces_directly(),
@@ -132,6 +134,7 @@ fn LineForm.line(self, offer: Offer) -> Line {
     name,
     detail: unicode.trim(@detail),
     price: @price_of(figure),
+    is_untaxed: @is_untaxed,
     roles: @roles,
     requires: @requires,
     replaces: @replaces,

@@ -1,4 +1,5 @@
 import random
+import ../helpers { drawn_quote }
 import ../rules/line { Level }
 import ./sample { sample_project }
 
@@ -40,6 +41,27 @@ fn form_for(project: Project, id: LineId) -> LineForm {
   LineForm.of(line, project.costs.get(id))
 }
 
+test "marking a line as not taxed marks no other, and keeps the client's level and extras" (
+  seed: u32,
+) {
+  var rng = random.new(seed)
+  project = Project { ..sample_project(), quote: drawn_quote(edit rng), costs: Map() }
+  for line in project.quote.offer.lines {
+    form = form_for(project, line.id)
+    marked = (LineForm { ..form, is_untaxed: true }).saved_in(project) catch refusal {
+      // A drawn line may name another in two rules, which the form refuses with or without the
+      // mark.
+      expect form.saved_in(project) fails refusal
+      continue
+    }
+
+    quote = marked.quote
+    expect quote.offer.lines.filter(it => it.is_untaxed).map(it => it.id) == [line.id]
+    expect quote.level() == project.quote.level()
+    expect quote.scope().map(it => it.id) == project.quote.scope().map(it => it.id)
+  }
+}
+
 test "a rule that's entered on one line and taken off again leaves its upgrade as it was" {
   (one_page, website, film) = (3, 4, 11)
   web_app = LineForm { name: "Web app", price: 9000, replaces: [website], requires: [film] }
@@ -58,6 +80,7 @@ fn drawn_form(id: LineId, count: Int, edit rng: random.Rng) -> LineForm {
     pricing: Pricing.all[rng.below(2)],
     price: Amount.of(Money.units(rng.below(10_001))),
     cost: if rng.below(3) == 0 { none } else { Amount.of(Money.units(rng.below(10_001))) },
+    is_untaxed: rng.below(3) == 0,
   }
 
   form.roles.set(Level.all[rng.below(3)], :absent)

@@ -87,6 +87,7 @@ pub view LineEditor(initial: LineForm, on.close) {
       <label>"Name" <input autofocus value={edit @entry.name}/></label>
       <label>"Description for the client" <input value={edit @entry.detail}/></label>
       <PriceFields entry={edit @entry}/>
+      <label><input type="checkbox" checked={edit @entry.is_untaxed}/>"Not taxed"</label>
       <RoleFields roles={edit @entry.roles}/>
       <LinePicker
         label="Requires"

@@ -1,7 +1,8 @@
 import random
 import test_tabs { css, open_tab, role }
 import ../helpers {
-  click_and_accept, drawn_quote, load, names_of, open_studio, pick_line, table_row, ticked, total,
+  click_and_accept, drawn_quote, load, names_of, open_studio, pick_line, set_billing, table_row,
+  ticked, total,
 }
 import ../rules/model
 
@@ -21,6 +22,17 @@ test "a new line reaches the client with its price and its rule" {
   tab.click("Client view")
   click_and_accept(tab, "Signage")
   expect ticked(tab) == ["Packaging", "Signage"] and total(tab) == "$13,970.55"
+}
+
+test "a line that's marked as not taxed stays so, until that's unticked" {
+  set_time_limit(120s)
+  (studio, client) = (open_studio(), open_tab("/"))
+  set_billing(studio, [("Tax name", "VAT"), ("Tax rate (%)", "20")])
+  expect total(client) == "$12,672"
+  for step in ["Edit Project management", "Not taxed", "Save line"] { studio.click(step) }
+  expect total(client) == "$12,480"
+  for step in ["Edit Project management", "Not taxed", "Save line"] { studio.click(step) }
+  expect total(client) == "$12,672"
 }
 
 test "an edit that would break a level is refused, and stays in the form" {
