@@ -23,6 +23,7 @@ ul { margin: 0; padding: 0 }
   display: flex;
   flex-wrap: wrap;
   align-items: center;
+  justify-content: end;
   gap: 0.6rem;
   padding-block: 0.8rem 1.1rem;
   border-top: 1px solid var(--foreground);

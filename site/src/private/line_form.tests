@@ -51,7 +51,7 @@ test "marking a line as not taxed marks no other, and keeps the client's level a
     marked = (LineForm { ..form, is_untaxed: true }).saved_in(project) catch refusal {
       // A drawn line may name another in two rules, which the form refuses with or without the
       // mark.
-      expect form.saved_in(project) fails refusal
+      expect form.saved_in(project) fails Refusal { message: refusal.message }
       continue
     }
 
