@@ -3,7 +3,7 @@ import ../rules/bill { Bill }
 import ../rules/billing { Billing, Tax }
 import ../rules/price { Money, Price }
 import ../rules/quote { Quote }
-import ../rules/totals { Totals }
+import ../rules/totals { Totals, tax_leaves_the_discounts_alone }
 import ./project { Costs }
 
 // `uncosted` counts the lines that have no cost yet, which make the profit look better than it is.
@@ -12,6 +12,7 @@ pub data Margin { price: Money, cost: Money, uncosted: Int }
 pub fn Margin.of(quote: Quote, billing: Billing, costs: Costs) -> Margin {
   // Its price is what the client pays, less the tax.
   claim result.price == Totals.of(quote, billing).total - Totals.of(quote, billing).tax
+  claim 0 <= result.price <= Bill.of(quote).subtotal
 
   // It's worked out on just the lines that the client is billed for.
   spec work = Bill.of(quote).work
@@ -26,12 +27,16 @@ pub fn Margin.of(quote: Quote, billing: Billing, costs: Costs) -> Margin {
   }
 
   totals = Totals.of(quote, billing)
-  Margin { price: totals.total - totals.tax, cost, uncosted }
+  Margin { price: totals.subtotal - totals.level_discount - totals.agreed_discount, cost, uncosted }
 }
 
 pub proof fn tax_is_never_profit(quote: Quote, billing: Billing, costs: Costs, tax: Tax?) {
-  claim Margin.of(quote, Billing { ..billing, tax }, costs) == Margin.of(quote, billing, costs)
-  claim Margin.of(quote, billing, costs).price <= Bill.of(quote).subtotal
+  spec retaxed = Billing { ..billing, tax }
+  claim if Totals.of(quote, billing) returns _ and Totals.of(quote, retaxed) returns _ {
+    Margin.of(quote, billing, costs) == Margin.of(quote, retaxed, costs)
+  }
+
+  tax_leaves_the_discounts_alone(quote, billing, tax)
 }
 
 pub fn Margin.profit(self) -> Money { @price - @cost }

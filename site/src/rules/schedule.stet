@@ -52,5 +52,19 @@ pub fn Schedule.amounts(self, total: Money) -> List<Money> {
   if @payments.is_empty() { return [] }
   later =
     @payments[1..].map(payment => total.mul_div(payment.share.units, 10_000, :floor) else never)
+  proof rounding_down_leaves_enough(total, @payments[1..], later)
   [total - later.sum()] + later
+}
+
+proof fn rounding_down_leaves_enough(total: Money, payments: [Payment], amounts: [Money]) {
+  require total >= 0 and amounts.size == payments.size
+  require every at, amount in amounts {
+    amount.units * 10_000 <= total.units * payments[at].share.units
+  }
+
+  claim amounts.sum().units * 10_000 <= total.units * payments.sum(payment => payment.share.units)
+
+  if payments.size > 0 {
+    rounding_down_leaves_enough(total, payments[1..], amounts[1..])
+  }
 }

@@ -1,6 +1,6 @@
 // From a quote's subtotal to what the client pays.
 import ./bill { Bill, level_subtotal }
-import ./billing { Billing }
+import ./billing { Billing, Tax }
 import ./line { Level }
 import ./price { Money }
 import ./quote { Quote }
@@ -69,6 +69,16 @@ pub fn Totals.of(quote: Quote, billing: Billing) -> Totals {
   taxable = if subtotal == 0 { 0 } else { part_of(net, bill.taxed.units, subtotal.units) }
   tax = if billing.tax is some(it) { part_of(taxable, it.rate.units, 100_000) } else { 0 }
   Totals { subtotal, level_discount, agreed_discount, taxable, tax, total: net + tax }
+}
+
+pub proof fn tax_leaves_the_discounts_alone(quote: Quote, billing: Billing, tax: Tax?) {
+  claim if Totals.of(quote, billing) returns one {
+    if Totals.of(quote, Billing { ..billing, tax }) returns other {
+      one.subtotal == other.subtotal
+        and one.level_discount == other.level_discount
+        and one.agreed_discount == other.agreed_discount
+    }
+  }
 }
 
 // A row between the lines and the total.

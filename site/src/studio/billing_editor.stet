@@ -64,7 +64,9 @@ pub view BillingEditor(opened: Billing, on.close) {
 view LevelFields(edit draft: Draft<BillingForm>) {
   <fieldset>
     <legend>"A discount for each level"</legend>
-    <small class="muted">"It's a percentage of what the level's lines come to with no extras."</small>
+    <small class="muted">
+      "It's a percentage of what the level's lines come to with no extras."
+    </small>
     <div class="fields">
       <label>
         "Off Basic (%)" <input autofocus inputmode="decimal" value={edit @draft.basic}/>
