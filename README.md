@@ -8,8 +8,8 @@ A page for a studio to go over a proposal with its client, in three levels, with
 
 ## Using it
 
-- **With the client,** pick a level and tick extras. Each extra says what it would do to the total. One that brings or loses other lines is previewed first, with the reasons, and so is a change of level that would add or lose an extra. **Finished quote** shows what **Print** puts on paper: the chosen scope, with the declined extras beneath.
-- **Beforehand,** open **Studio view** to enter the lines, their private costs and their rules. It has the margin on each level and on the client's choice, a map of the rules, and a warning for any extra that nobody can pick.
+- **With the client,** pick a level and tick extras. Each extra says what it would do to the total. One that brings or loses other lines is previewed first, with the reasons, and so is a change of level that would add or lose an extra. **Finished quote** shows what **Print** puts on paper: the chosen scope, the total and its payments, with the declined extras beneath.
+- **Beforehand,** open **Studio view** to enter the lines, their private costs and their rules. It has the margin on each level and on the client's choice, a map of the rules, and a warning for any extra that nobody can pick. **Discounts, tax and payments** sets those, and a line's own form marks it as not taxed.
 - The browser keeps one quote, and **File** saves and opens others. Tabs share it, so the client can choose on one screen while you watch the margin on another.
 - **If the stored quote can't be read,** the page says so and shows the sample. It keeps the old text and the warning, through changes and reloads, until you discard the text in **Studio view**, where you can also download it just as it was stored.
 
@@ -61,9 +61,12 @@ The subtotal is the sum of the lines, at their full prices. The studio may set f
 - It never has two lines that replace the same line.
 - It has all that its level includes, or an upgrade of it, and nothing that its level doesn't offer. Any choice that keeps these rules is accepted.
 - A line that the level includes is never billed as an extra, and having ticked it doesn't change the total. Nor is a plainer version of it billed, unless the two replace each other. No line is billed twice, and no extra unless it's ticked.
-- The total is the sum of the lines, with each percentage rounded to the nearest cent.
+- The subtotal is the sum of the lines, with each percentage rounded to the nearest cent.
+- Each discount, the taxable amount and the tax is just what its rule above gives.
+- The total is the subtotal, less the discounts that are listed, plus the tax that's listed. It's never below zero, no discount adds to it, and no more is taxed than is left after the discounts.
+- The payments add up to the total exactly, and none is below zero. Each but the first is its share, rounded down, and the first is at least that. There are at most six.
 - The declined extras are just those that some quote at that level could have, and that the client gets neither as they are nor upgraded.
-- A margin's price is the client's total, and its cost is that of the same lines. Those with no cost yet are counted.
+- A margin's price is the client's total less the tax, and its cost is that of the same lines. Those with no cost yet are counted. Setting, changing or removing the tax makes no difference to a margin.
 
 **Proved,** of every change to one:
 
@@ -71,10 +74,11 @@ The subtotal is the sum of the lines, at their full prices. The studio may set f
 - Saving or deleting a line keeps the client's level, and gives them no extra that wasn't ticked already.
 - None of those drops another extra that could have stayed beside the rest.
 - The search for what a tick, an untick or a change of level needs always ends.
-- A preview shows the very quote that a yes would give, with the right totals before and after, and lists every line that comes or goes. Its changes add up to the change in the total, as do the running summary's.
+- A preview shows the very quote that a yes would give, with the right totals before and after, and lists every line that comes or goes. Its rows, with those for the discounts and the tax, add up to the change in the total. The running summary's lines add up to the subtotal.
 - A preview marks as unasked every other line that a tick or an untick moves. For a change of level, it marks every extra that's lost, or that would be billed though it wasn't ticked.
 - A line is deleted only if all that need it, or are upgrades of it, are in the list that's passed as named to the studio. Asking is only tested.
 - The id that's chosen for a new line is one that no other line has or names.
+- Saving the discounts, tax and payments changes nothing else, such as the client's level or extras, and keeps any of them that another tab has changed since the form was opened.
 - When a line is saved, neither its cost nor any other makes a difference to the client's quote.
 
 **Proved,** of what's stored:
@@ -83,19 +87,23 @@ The subtotal is the sum of the lines, at their full prices. The studio may set f
 - A quote that opens has every line that was saved, with its name, price and entered rules. It has the same level, and no extra that wasn't ticked.
 - The step that discards an unreadable quote is taken only after a yes.
 
-**Where the proofs stop:** they're about the figures and lists that the views are given, and not about what's drawn or which button does what. They don't say that a line is saved as it was typed, which of two conflicting picks stays, or how soon the search ends.
+**Where the proofs stop:** they're about the figures and lists that the views are given, and not about what's drawn or which button does what. They don't say that a line or a setting is saved as it was typed, which of two conflicting picks stays, or how soon the search ends.
 
-**Checked at run time:** an offer and a quote are checked when they're read from storage or a file, and an offer when it's edited. A saved one is refused if a line breaks a rule that was entered on it, or an upgrade doesn't replace all that its plain version replaces. If it only breaks the rules that upgrades take on, or has two lines that replace the same one, it's changed to fit and checked again.
+**Checked at run time:** an offer and a quote are checked when they're read from storage or a file, and an offer when it's edited. A saved one is refused if a line breaks a rule that was entered on it, or an upgrade doesn't replace all that its plain version replaces. If it only breaks the rules that upgrades take on, or has two lines that replace the same one, it's changed to fit and checked again. It's also refused if a discount or a rate is out of range, or its payments don't add up to 100%.
 
 **Checked by the compiler:** the code of the client's view and the printout can't get at the private costs. A quote has no field for them, and package.stet bars that code from the storage and from the functions that give out the costs or an unreadable quote.
 
 **Only tested:**
 
-- What the screens, the printout and the margins draw, including the profit and its percentage. They're compared with figures worked out by hand, and on random offers with rules/model.tests, a slow model that shares no code with the rules.
+- What the screens, the printout and the margins draw, including the profit, its percentage and the warning of a loss, and that the screen and the paper have the same total. They're compared with figures worked out by hand, and on random offers with rules/model.tests, a slow model that shares no code with the rules.
 - A change that has anything marked as unasked waits for a yes, and the reasons that it gives are true.
 - A pick that's on the quote wins over one that was given up for an upgrade.
 - The search adds no extra needlessly, which is checked against trying every set of extras.
 - The client's screens and the paper are the same whatever the costs are, and printing gives the client's quote even from the studio's view.
+- A bad discount, tax or payment is refused with its reason, and saves nothing. A good one is saved as it was typed, reaches other tabs and can be undone.
+- Marking a line as not taxed marks no other, and keeps the client's level and extras.
+- What a new client and a blank quote keep of the discounts, tax and payments.
+- A quote that was saved before there were discounts opens with the same total and paper.
 - The studio's view opens only after a yes, and a reload or leaving the page closes it.
 - If an edit takes an extra off the client's quote, the studio is told. Reordering the lines keeps the client's choice.
 - Each line keeps what was last entered for it, and an upgrade also replaces what its plain version does.
@@ -113,9 +121,9 @@ The subtotal is the sum of the lines, at their full prices. The studio may set f
 
 | In site/src | What's there |
 |-|-|
-| rules/ | Offers, quotes, prices and previews, with their claims. Begin at quote.stet and choosing.stet. taking_on.stet works out an upgrade's rules, and saved_quote.stet opens older quotes |
-| private/ | The saved project with its costs, the margins, and the sample |
+| rules/ | Offers, quotes, prices and previews, with their claims. Begin at quote.stet and choosing.stet. taking_on.stet works out an upgrade's rules, saved_quote.stet opens older quotes, and totals.stet and schedule.stet get from the subtotal to the payments |
+| private/ | The saved project with its costs, the margins, the checks on the studio's forms, and the sample |
 | client/, studio/ | The two views |
 | store.stet | Saving, undo and unreadable quotes |
 
-The page uses Stet's look, data_table, sortable, undo, uploads and icons, and its dialog, toasts, tabs, menus, tooltips, shortcuts and MultiSelect. The printout has a plain table in place of data_table, since it's a document: it has no column headers, and mustn't sort, fold or turn into cards.
+The page uses Stet's look, data_table, sortable, undo, uploads and icons, and its dialog, toasts, tabs, menus, tooltips, shortcuts and MultiSelect. The printout has plain tables in place of data_table, since it's a document: it has no column headers, and mustn't sort, fold or turn into cards.
