@@ -74,6 +74,12 @@ pub proof fn what_the_level_covers_is_not_billed(quote: Quote, line: Line, extra
 
 pub proof fn no_line_is_sold_twice(quote: Quote) {
   claim every line in quote.scope() { quote.scope().count(other => other.id == line.id) == 1 }
+
+  prove every line in quote.scope() {
+    1
+      <= quote.scope().count(other => other.id == line.id)
+      <= quote.offer.lines.count(other => other.id == line.id)
+  }
 }
 
 // A client who had ticked something that their level includes pays the same as one who hadn't.
@@ -85,6 +91,7 @@ pub proof fn picking_what_is_included_is_free(one: Quote, other: Quote) {
   }
 
   claim Bill.of(one).subtotal == Bill.of(other).subtotal
+  claim Bill.of(one).taxed == Bill.of(other).taxed
 
   // Both quotes hold the same lines, so their scopes are the same.
   proof filter_same(one.offer.lines, line => one.holds(line), line => other.holds(line))

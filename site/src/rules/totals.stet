@@ -1,5 +1,5 @@
 // From a quote's subtotal to what the client pays.
-import ./bill { Bill, level_subtotal }
+import ./bill { Bill, level_subtotal, picking_what_is_included_is_free }
 import ./billing { Billing, Tax }
 import ./line { Level }
 import ./price { Money }
@@ -79,6 +79,19 @@ pub proof fn tax_leaves_the_discounts_alone(quote: Quote, billing: Billing, tax:
         and one.agreed_discount == other.agreed_discount
     }
   }
+}
+
+// Having ticked what the level includes changes no discount and no tax either.
+pub proof fn what_is_included_is_not_paid_again(one: Quote, other: Quote, billing: Billing) {
+  require identical(one.offer, other.offer) and one.level() == other.level()
+  require every line in one.offer.lines {
+    line.is_included(one.level())
+      or one.choice.picked.has(line.id) == other.choice.picked.has(line.id)
+  }
+
+  claim Totals.of(one, billing) == Totals.of(other, billing)
+
+  picking_what_is_included_is_free(one, other)
 }
 
 // A row between the lines and the total.
