@@ -28,6 +28,17 @@ A page for a studio to go over a proposal with its client, in three levels, with
 - **Deleting a line** that another requires or is an upgrade of asks first, and names those lines. The rules that name it go with it, and its upgrades go on replacing what it replaced.
 - **A quote that was saved under older rules** opens with every line and cost. A level that breaks a rule keeps as many of its lines as will fit, and the rest become extras, unticked. Then the client's extras that don't fit come off, and the newest pick wins a conflict. Both views say which, until someone dismisses that or starts on a new client.
 
+## What an untick takes back
+
+An extra is **brought** for another when the page adds it unasked on that one's account, at a tick or a change of level. Any other is **the client's own,** as is every extra in a quote that was saved before the page kept track. Both are priced and printed alike.
+
+- **An untick also takes off what was brought** for that extra, directly or through others, and for any other extra that it drops. The preview says "Came with" and names the extra that the client ticked, unless the line goes for another reason anyway.
+- **An untick never loses one of the client's own** that can stay, and adds no extra. An included line comes back when its upgrade goes, but an extra that the tick dropped doesn't.
+- **A brought extra stays while one that's staying can't do without it.** From then on it counts as brought for that one, so it goes when that's unticked.
+- **If an extra is lost in any other way,** such as to another tick, a change of level or a studio's edit, all that it brought, directly or through others, stays and becomes the client's own.
+- **A level that includes an extra hasn't lost it.** It's still brought, or still the bringer, on the way back. If the bringer is unticked in the meantime, what it brought doesn't come back.
+- **An extra that a change of level adds for several** counts as brought for the newest pick among them.
+
 ## What the client pays
 
 The subtotal is the sum of the lines, at their full prices. The studio may set four things, which apply to it in this order. Each figure is rounded to the nearest cent, with half a cent going up, except a payment. A tax rate has up to three decimals, and other percentages have two.
