@@ -36,7 +36,7 @@ test "an older quote opens with all its lines and costs, from storage or a file,
   stored = tab.stored(:local, "project") else ""
   billing = `,"billing":` + json.encode(Billing {})
   expect stored.replace(`,"mends":[]`, "").replace(`,"is_untaxed":false`, "").replace(billing, "")
-    == shop_pro.trim().replace("[14,12]", "[12]")
+    == shop_pro.trim().replace("[14,12]", `[12],"brought":[]`)
 }
 
 test "the notice names the lines that became extras, and stays until it's dismissed" {

@@ -1,4 +1,5 @@
 // What becomes of a quote when the client ticks an extra, unticks one or picks another level.
+import ./bringing { with_bringers }
 import ./fitting { has_all_it_can, has_extra, is_out_of_reach, keep_what_fits, needed_for }
 import ./line { Level, LineId, are_among }
 import ./offer { Offer }
@@ -74,15 +75,18 @@ fn with_extra(quote: Quote, id: LineId) -> Quote? {
   claim if result is none { is_out_of_reach(quote, id) }
 
   needed = try needed_for(quote, id)
-  choice = Choice { level: quote.level(), picked: [id] + quote.choice.without(id).picked }
-  keep_what_fits(quote.offer, choice, needed.extras().map(line => line.id))
+  picked = [id] + quote.choice.without(id).picked
+  brought = quote.choice.brought.filter(it => it.id != id)
+  choice = Choice { level: quote.level(), picked, brought }
+  with_bringers(keep_what_fits(quote.offer, choice, needed.extras().map(line => line.id)), picked)
 }
 
 // An extra may need a line that the old level included and the new one doesn't, which is then
 // added.
 fn at_level(quote: Quote, level: Level) -> Quote {
   addable = quote.offer.extras(level).map(line => line.id)
-  keep_what_fits(quote.offer, Choice { level, picked: ranked_picks(quote) }, addable)
+  choice = Choice { ..quote.choice, level, picked: ranked_picks(quote) }
+  with_bringers(keep_what_fits(quote.offer, choice, addable), choice.picked)
 }
 
 // A remembered pick that has since been upgraded goes last, so that it loses any conflict.

@@ -157,7 +157,7 @@ fn quote_for(offer: Offer, choice: Choice, scope: [Line]) -> Quote {
     if line.is_extra(level) { now_picked.has(line.id) == scope.has(line) }
   }
 
-  selling = Choice { level, picked: now_picked }
+  selling = choice.with_picks(now_picked)
   proof what_is_sellable_is_accepted(scope, offer, selling)
   Quote.checked(offer, selling) else panic("the search only finds scopes that fit together")
 }

@@ -5,10 +5,26 @@ import ./line { Level, Line, LineId, fit_in_any_order, fit_together, is_covered 
 import ./offer { Offer }
 import ./taking_on { needs_are_taken_on, rivals_are_taken_on, stand_ins_are_rivals }
 
+// A pick that the page added unasked. It was for `ticked`, which is the client's own, and `through`
+// has any brought picks that lie between the two.
+pub data Brought { id: LineId, ticked: LineId, through: List<LineId> = [] }
+pub Brought is Json
+
+// Whether this pick and all that it was brought for are among these.
+pub fn Brought.is_among(self, picked: [LineId]) -> Bool {
+  picked.has(@id) and picked.has(@ticked) and @through.all(id => picked.has(id))
+}
+
 // `picked` may name lines that the level includes. They cost nothing extra, and are remembered so
-// that they're ticked again if the client goes back to a smaller level.
-pub data Choice { level: Level, picked: List<LineId> = [] }
+// that they're ticked again if the client goes back to a smaller level. A pick that isn't in
+// `brought` is the client's own.
+pub data Choice { level: Level, picked: List<LineId> = [], brought: List<Brought> = [] }
 pub Choice is Json
+
+// What a lost pick had brought becomes the client's own.
+pub fn Choice.with_picks(self, picked: List<LineId>) -> Choice {
+  Choice { ..self, picked, brought: @brought.filter(it => it.is_among(picked)) }
+}
 
 pub fn Choice.without(self, id: LineId) -> Choice {
   claim result.level == @level
@@ -16,7 +32,7 @@ pub fn Choice.without(self, id: LineId) -> Choice {
     result.picked.has(other) == (other != id and @picked.has(other))
   }
 
-  Choice { ..self, picked: @picked.filter(other => other != id) }
+  @with_picks(@picked.filter(other => other != id))
 }
 
 pub type Quote { pub readonly offer: Offer, pub readonly choice: Choice }
@@ -62,6 +78,10 @@ pub spec fn is_sellable(scope: [Line], offer: Offer, level: Level) -> Bool {
     and every line in offer.lines {
       if line.is_included(level) { is_covered(line.id, scope) }
     }
+}
+
+pub fn Quote.with_brought(self, brought: List<Brought>) -> Quote {
+  Quote { ..self, choice: Choice { ..@choice, brought } }
 }
 
 pub fn Quote.level(self) -> Level { @choice.level }

@@ -69,7 +69,7 @@ pub fn SavedQuote.opened_in(self, offer: Offer) -> Quote {
   level = @choice.level
   was_included = included_in(@offer.lines, level).map(line => line.id)
   made_extra = offer.extras(level).map(line => line.id).filter(id => was_included.has(id))
-  choice = Choice { level, picked: @choice.picked.filter(id => not made_extra.has(id)) }
+  choice = @choice.with_picks(@choice.picked.filter(id => not made_extra.has(id)))
   Quote.checked(offer, choice) else keep_what_fits(offer, choice, [])
 }
 
