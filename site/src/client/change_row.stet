@@ -40,6 +40,7 @@ fn reason(change: Change, level: Level) -> Text {
     :conflicts_with(name) => "Can't go with {name}"
     :same_work(rival, plain) => "Can't go with {rival}, which also replaces {plain}"
     :lacks(name) => "Requires {name}"
+    :came_with(name) => "Came with {name}"
     :not_in_level => "Not part of {level.title}"
     :repriced => "{price} of the work: {money(change.before)} → {money(change.after)}"
   }

@@ -126,6 +126,7 @@ test "unticking what others need is previewed, and Escape leaves it ticked" {
     "Multi-page site | −$4,600 | ",
     "Online shop | −$3,800 | Requires Multi-page site",
     "Subscriptions | −$1,500 | Requires Online shop",
+    "Photography | −$1,600 | Came with Subscriptions",
   ]
   tab.press("escape")
   expect tab.is_checked("Multi-page site") and total(tab) == "$21,230"

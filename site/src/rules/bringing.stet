@@ -1,6 +1,21 @@
-// Works out on whose account the page added each extra that the client didn't ask for.
+// Keeps track of the extras that the page added unasked, so that an untick can take them back.
+import ./fitting { keep_what_fits }
 import ./line { Line, LineId, is_covered }
 import ./quote { Brought, Quote }
+
+// `rest` is what an untick leaves of `before`, and this takes off it what was brought for the picks
+// that went. An extra that another can't do without stays, as brought for that one.
+pub fn taken_back(before: Quote, rest: Quote) -> Quote {
+  picked = rest.choice.picked
+  leaving = before.choice.brought
+    .filter(it => picked.has(it.id) and not it.is_among(picked))
+    .map(it => it.id)
+  if leaving.is_empty() { return rest }
+
+  staying = rest.choice.with_picks(picked.filter(id => not leaving.has(id)))
+  Quote.checked(rest.offer, staying)
+    else with_bringers(keep_what_fits(rest.offer, staying, leaving), staying.picked)
+}
 
 // Notes each extra that isn't `asked` as brought for one that can't do without it. The newest pick
 // is followed first, so all that a tick adds is put down to that tick.

@@ -1,6 +1,6 @@
 import json
 import ./choosing { Wish, grant, under_offer }
-import ./helpers { make_line, quote_of }
+import ./helpers { ids, make_line, quote_of }
 import ./line { Roles }
 import ./offer { Offer }
 import ./saved_quote { SavedQuote }
@@ -90,4 +90,55 @@ test "what's brought is saved, and a file's note about a line that isn't ticked 
 
   odd = json.decode<SavedQuote>(text.replace(`"ticked":2`, `"ticked":1`))
   expect trails(after(odd.opened_in(quote.offer), [:add(1)])) == []
+}
+
+fn extras_after(quote: Quote, wishes: [Wish]) -> List<LineId> { ids(after(quote, wishes).extras()) }
+
+test "an untick takes back what was brought for any extra that it drops, and none of their own" {
+  lines = chain() + [make_line(4, requires: [2, 5]), make_line(5)]
+  expect extras_after(quote_of(lines), [:add(1), :drop(1)]) == []
+  expect extras_after(quote_of(lines), [:add(3), :add(1), :drop(1)]) == [3]
+  expect extras_after(quote_of(lines), [:add(2), :add(4), :drop(2)]) == []
+}
+
+test "a brought extra stays while another needs it, and then goes with that one" {
+  lines = chain() + [make_line(4, requires: [2])]
+  quote = after(quote_of(lines), [:add(1), :add(4), :drop(1)])
+  expect ids(quote.extras()) == [2, 3, 4] and trails(quote) == ["4>2", "4>2>3"]
+  expect extras_after(quote, [:drop(4)]) == []
+}
+
+test "a brought upgrade stays for an extra whose plain version it replaced" {
+  lines = [
+    make_line(1, requires: [2]),
+    make_line(2),
+    make_line(3, requires: [4]),
+    make_line(4, replaces: [2]),
+  ]
+  expect extras_after(quote_of(lines), [:add(2), :add(1), :add(3), :drop(3)]) == [1, 4]
+}
+
+test "a brought upgrade goes if the included line will do, but not if that's in the way" {
+  lines = [
+    make_line(1, role: :included, replaces: [2]),
+    make_line(2, replaces: [1]),
+    make_line(3, requires: [1]),
+    make_line(4, excludes: [1]),
+    make_line(5, excludes: [1]),
+  ]
+  expect ids(after(quote_of(lines), [:add(4), :add(3), :drop(4)]).scope()) == [1, 3]
+  expect ids(after(quote_of(lines), [:add(4), :add(5), :drop(4)]).scope()) == [2, 5]
+}
+
+test "what a level includes isn't ticked again on the way back if its bringer was unticked" {
+  lines = chain().map(line => if line.id > 1 { in_full(line) } else { line })
+  expect extras_after(quote_of(lines), [:add(1), :move_to(:full), :drop(1), :move_to(:basic)]) == []
+  expect extras_after(quote_of(lines), [
+    :add(3), :add(1), :move_to(:full), :drop(1), :move_to(:basic),
+  ]) == [3]
+}
+
+test "an extra that the studio stops requiring still goes with its bringer, or with what it brought" {
+  quote = under_offer(after(quote_of(chain()), [:add(1)]), Offer([make_line(1)] + chain()[1..]))
+  expect extras_after(quote, [:drop(1)]) == [] and extras_after(quote, [:drop(2)]) == [1]
 }

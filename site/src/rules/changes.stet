@@ -24,6 +24,7 @@ pub type Effect =
   | conflicts_with(Text)
   | same_work(rival: Text, plain: Text)
   | lacks(Text)
+  | came_with(Text)
   | not_in_level
   | repriced
 
@@ -42,6 +43,7 @@ pub fn Effect.section(self) -> Section {
       | :conflicts_with(_)
       | :same_work(_, _)
       | :lacks(_)
+      | :came_with(_)
       | :not_in_level => :drops
     :repriced => :reprices
     :becomes_included | :becomes_extra(_) => :keeps
@@ -87,6 +89,16 @@ pub fn changes_between(before: Quote, after: Quote) -> List<Change> {
   proof amounts_add_up(before)
   proof amounts_add_up(after)
   changes
+}
+
+// `rest` is what the untick leaves before it takes back what was brought. A line that's gone by
+// then is explained by that quote, or it could be said to lack a line that only went because it
+// did.
+pub fn changes_of_untick(before: Quote, rest: Quote, after: Quote) -> List<Change> {
+  changes_between(before, after).map(change => {
+    if change.effect.section() != :drops { return change }
+    Change { ..change, effect: why_unticked(change.line, before, rest) }
+  })
 }
 
 // Every line that moves is listed, and just those that come or go are said to be added or dropped.
@@ -163,6 +175,16 @@ fn purpose_of(extra: Line, quote: Quote) -> Purpose? {
   }
 
   none
+}
+
+fn why_unticked(line: Line, before: Quote, rest: Quote) -> Effect {
+  if rest.holds(line)
+      and before.choice.brought.first_where(it => it.id == line.id) is some(brought)
+      and before.offer.line(brought.ticked) is some(ticked) {
+    return :came_with(ticked.name)
+  }
+
+  why_dropped(line, before, rest)
 }
 
 fn why_dropped(line: Line, before: Quote, after: Quote) -> Effect {

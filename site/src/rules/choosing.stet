@@ -1,5 +1,5 @@
 // What becomes of a quote when the client ticks an extra, unticks one or picks another level.
-import ./bringing { with_bringers }
+import ./bringing { taken_back, with_bringers }
 import ./fitting { has_all_it_can, has_extra, is_out_of_reach, keep_what_fits, needed_for }
 import ./line { Level, LineId, are_among }
 import ./offer { Offer }
@@ -22,7 +22,7 @@ pub fn grant(quote: Quote, wish: Wish) -> Quote? {
 
   match wish {
     :add(id) => with_extra(quote, id)
-    :drop(id) => keep_what_fits(quote.offer, quote.choice.without(id), [])
+    :drop(id) => taken_back(quote, without_extra(quote, id))
     :move_to(level) => at_level(quote, level)
   }
 }
@@ -79,6 +79,11 @@ fn with_extra(quote: Quote, id: LineId) -> Quote? {
   brought = quote.choice.brought.filter(it => it.id != id)
   choice = Choice { level: quote.level(), picked, brought }
   with_bringers(keep_what_fits(quote.offer, choice, needed.extras().map(line => line.id)), picked)
+}
+
+// The quote less this extra and any that can't do without it, but still with what those brought.
+pub fn without_extra(quote: Quote, id: LineId) -> Quote {
+  keep_what_fits(quote.offer, quote.choice.without(id), [])
 }
 
 // An extra may need a line that the old level included and the new one doesn't, which is then

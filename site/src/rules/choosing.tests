@@ -89,8 +89,7 @@ test "an old pick doesn't push out the upgrade that took its place" {
     make_line(2, replaces: [1]),
     make_line(3, requires: [2]),
   ]
-  var quote = quote_of(lines, picked: [1])
-  for wish in [Wish.move_to(:full), Wish.add(3), Wish.drop(3)] { quote = after(quote, wish) }
+  quote = quote_of(lines, picked: [1, 2], level: :full)
   expect ids(quote.scope()) == [2]
 
   expect scope_after(quote, :move_to(:basic)) == [2]
@@ -185,11 +184,17 @@ test "a wish is granted whenever it can be, and changes no more than it must" (s
     }
 
     asked = has.filter(other => quote.choice.picked.has(other) or wish == :add(other))
+    taken_back = quote.choice.brought
+      .filter(
+        it => wish is :drop(_) and not is_within([it.ticked] + it.through, next.choice.picked)
+      )
+      .map(it => it.id)
+    could_stay = had.filter(other => not taken_back.has(other))
     for picked in every_valid_pick(lines, next.level()) {
       if picked == has or (wish == :drop(id) and picked.has(id)) { continue }
 
       // Nothing that was dropped could have stayed, and nothing that was added could be left out.
-      expect not (is_within(has, picked) and is_within(picked, has + had))
+      expect not (is_within(has, picked) and is_within(picked, has + could_stay))
       expect not (is_within(asked, picked) and is_within(picked, has))
     }
 

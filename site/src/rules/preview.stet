@@ -1,7 +1,7 @@
 // What the client is told about a wish before it's granted.
 import ./billing { Billing }
-import ./changes { Change, Section, changes_between, lists_every_move }
-import ./choosing { Wish, grant }
+import ./changes { Change, Section, changes_between, changes_of_untick, lists_every_move }
+import ./choosing { Wish, grant, without_extra }
 import ./line { Level, Line, LineId, is_covered }
 import ./price { Money }
 import ./quote { Quote }
@@ -40,7 +40,11 @@ pub fn Preview.of(quote: Quote, billing: Billing, wish: Wish) -> Preview? {
   claim if result is some(preview) { lists_every_move(preview.changes, quote, preview.after) }
 
   after = try grant(quote, wish)
-  changes = changes_between(quote, after)
+  changes = match wish {
+    :drop(id) => changes_of_untick(quote, without_extra(quote, id), after)
+    :add(_) | :move_to(_) => changes_between(quote, after)
+  }
+
   (was, now) = (Totals.of(quote, billing), Totals.of(after, billing))
   Preview { wish, before: quote, after, changes, was, now }
 }

@@ -37,6 +37,17 @@ test "each change comes with its reason" {
   expect shown.side_effects().map(change => change.line.id) == [1, 2, 4, 5]
 }
 
+test "what an untick takes back came with the ticked extra, and other lines keep their reasons" {
+  lines = [make_line(1, requires: [2]), make_line(2, requires: [3, 4]), make_line(3), make_line(4)]
+  quote = preview(quote_of(lines), :add(1)).after
+  came = Effect.came_with("L1")
+  expect effects(quote, :drop(1)) == [(1, :dropped), (2, came), (3, came), (4, came)]
+  expect effects(quote, :drop(2)) == [(1, :lacks("L2")), (2, :dropped), (3, came), (4, came)]
+  expect effects(quote, :drop(4))
+    == [(1, :lacks("L2")), (2, :lacks("L4")), (3, came), (4, :dropped)]
+  expect preview(quote, :drop(1)).also(:drops) == ["L2", "L3", "L4"]
+}
+
 test "a level's own lines aren't side effects of moving to it, but a lost extra is" {
   lines = [
     Line { ..make_line(1), roles: Roles { full: :included } },
@@ -121,6 +132,7 @@ test "each line that comes or goes unasked has a reason, and every reason is tru
           expect required_by(lines, line).has(id) and not line.replaces.has(id)
           expect not sold.any(it => it.id == id or it.replaces.has(id))
         }
+        :came_with(_) => panic("nothing on this quote was brought")
         :comes_with_level | :restored | :becomes_included => expect role == :included
         :not_in_level => expect role != :included
         :becomes_extra(none) => expect role == :extra and quote.choice.picked.has(line.id)
