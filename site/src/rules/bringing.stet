@@ -17,20 +17,28 @@ pub fn taken_back(before: Quote, rest: Quote) -> Quote {
     else with_bringers(keep_what_fits(rest.offer, staying, leaving), staying.picked)
 }
 
-// Notes each extra that isn't `asked` as brought for one that can't do without it. The newest pick
-// is followed first, so all that a tick adds is put down to that tick.
-pub fn with_bringers(quote: Quote, asked: [LineId]) -> Quote {
+// Notes each extra that isn't `asked` as brought for one that can't do without it, trying the
+// newest pick first. After a tick, they're all put down to the extra that was `ticked`.
+pub fn with_bringers(quote: Quote, asked: [LineId], ticked: LineId? = none) -> Quote {
   if quote.choice.picked.all(id => asked.has(id)) { return quote }
 
   (extras, included) = (quote.extras(), quote.offer.included(quote.level()))
   var unexplained = extras.filter(line => not asked.has(line.id))
-  var waiting = asked.filter_map(id => extras.first_where(line => line.id == id)).reversed()
+  var waiting = asked
+    .filter(id => ticked is none or ticked == id)
+    .filter_map(id => extras.first_where(line => line.id == id))
+    .reversed()
   var brought = quote.choice.brought
   while waiting.pop() is some(bringer) {
     needed = unexplained.filter(extra => is_there_for(extra, bringer, included))
     brought += needed.map(extra => brought_for(bringer.id, extra.id, brought))
     unexplained.retain(extra => not needed.has(extra))
     waiting += needed
+  }
+
+  // A tick can also need an extra by way of one that the client had already.
+  if ticked is some(id) {
+    brought += unexplained.map(extra => Brought { id: extra.id, ticked: id })
   }
 
   quote.with_brought(brought)

@@ -1,8 +1,13 @@
 import json
+import random
+import ./billing { Billing }
+import ./changes { Effect }
 import ./choosing { Wish, grant, under_offer }
 import ./helpers { ids, make_line, quote_of }
-import ./line { Roles }
+import ./line { Level, Roles }
+import ./model { tangle_size, valid_picks_among }
 import ./offer { Offer }
+import ./preview { Preview }
 import ./saved_quote { SavedQuote }
 
 fn after(quote: Quote, wishes: [Wish]) -> Quote {
@@ -11,11 +16,11 @@ fn after(quote: Quote, wishes: [Wish]) -> Quote {
   next
 }
 
+fn trail(picks: [LineId]) -> Text { picks.map(id => "{id}").join(">") }
+
 // Each brought pick, as "1>2>3" where a tick of 1 brought 2, and that brought 3.
 fn trails(quote: Quote) -> List<Text> {
-  quote.choice.brought
-    .map(it => ([it.ticked] + it.through + [it.id]).map(id => "{id}").join(">"))
-    .sorted()
+  quote.choice.brought.map(it => trail([it.ticked] + it.through + [it.id])).sorted()
 }
 
 fn in_full(line: Line) -> Line { Line { ..line, roles: Roles { full: :included } } }
@@ -28,6 +33,11 @@ test "a tick brings what it adds, directly or through others, but nothing that w
   expect trails(after(quote_of(chain()), [:add(1)])) == ["1>2", "1>2>3"]
   expect trails(after(quote_of(chain()), [:add(3), :add(1)])) == ["1>2"]
   expect trails(after(quote_of(chain()), [:add(2), :add(1)])) == ["2>3"]
+}
+
+test "what a tick needs by way of one of the client's own is brought for that tick" {
+  lines = chain() + [make_line(4, replaces: [3], excludes: [1])]
+  expect trails(after(quote_of(lines), [:add(4), :add(2), :add(1)])) == ["1>3"]
 }
 
 test "of lines that require each other, the one that was ticked is the client's own" {
@@ -141,4 +151,111 @@ test "what a level includes isn't ticked again on the way back if its bringer wa
 test "an extra that the studio stops requiring still goes with its bringer, or with what it brought" {
   quote = under_offer(after(quote_of(chain()), [:add(1)]), Offer([make_line(1)] + chain()[1..]))
   expect extras_after(quote, [:drop(1)]) == [] and extras_after(quote, [:drop(2)]) == [1]
+}
+
+fn but(all: [LineId], some_of_them: [LineId]) -> List<LineId> {
+  all.filter(id => not some_of_them.has(id))
+}
+
+// Checks an untick and its reasons against every set of extras. Returns the picks that it should
+// have let go of, some of which may have had to stay.
+fn check_untick(quote: Quote, id: LineId, bringers: Map<LineId, LineId>) -> List<LineId> {
+  (lines, had) = (quote.offer.lines, ids(quote.extras()))
+  possible = valid_picks_among(lines, quote.level(), but(had, [id]))
+  most = possible[possible.size - 1]
+  gone = but(had, most)
+  let_go =
+    quote.choice.picked.filter(pick => model.brought_for(bringers, pick).any(it => gone.has(it)))
+  fewest = possible.first_where(picked => but(but(most, let_go), picked).is_empty())
+
+  shown = Preview.of(quote, Billing {}, :drop(id)) else panic("an untick is never refused")
+  has = ids(shown.after.extras())
+  expect fewest == has
+  expect but(shown.after.choice.picked, has) == but(quote.choice.picked, had + let_go)
+
+  // The lines that go anyway have the reasons that they would if all were the client's own.
+  all_own = quote_of(lines, picked: quote.choice.picked, level: quote.level())
+  plain = Preview.of(all_own, Billing {}, :drop(id)) else panic("an untick is never refused")
+  for change in shown.changes.filter(it => it.effect.section() == :drops) {
+    line = change.line.id
+    expect change.effect
+      == if gone.has(line) {
+        plain.changes.first_where(it => it.line.id == line)?.effect
+      } else {
+        some(Effect.came_with("L{model.brought_for(bringers, line)[0]}"))
+      }
+  }
+
+  let_go
+}
+
+// The offer with one line's roles and requirements drawn afresh, if each level can still be sold.
+fn edited(offer: Offer, id: LineId, edit rng: random.Rng) -> Offer {
+  var lines = copy offer.lines
+  drawn = model.tangled_lines(edit rng)[id]
+  lines[id] = Line { ..lines[id], roles: drawn.roles, requires: drawn.requires }
+  Offer(if model.can_sell_each_level(lines) { lines } else { offer.lines })
+}
+
+test "through any ticks, levels and edits, an untick takes back just what the model says" (
+  seed: u32,
+) {
+  var rng = random.new(seed), bringers = Map<LineId, LineId>()
+  var quote = Quote.plain(Offer(model.sellable_lines(edit rng)), :basic)
+  for _ in 0..40 {
+    (id, step) = (rng.below(tangle_size), rng.below(8))
+    var asked = copy quote.choice.picked
+    is_tick = step >= 3 and not asked.has(id)
+    next = match step {
+      0 => under_offer(quote, edited(quote.offer, id, edit rng))
+      1 | 2 => after(quote, [:move_to(Level.all[id % 3])])
+      _ if is_tick => {
+        asked.push(id)
+        grant(quote, :add(id)) else continue
+      }
+      else => {
+        if not ids(quote.extras()).has(id) { continue }
+        asked = but(asked, check_untick(quote, id, bringers))
+        after(quote, [:drop(id)])
+      }
+    }
+
+    // A pick stays brought until it, or any that it was brought for, is lost.
+    (earlier, kept) = (copy bringers, next.choice.picked.filter(pick => asked.has(pick)))
+    bringers.retain((pick, _) => but(model.brought_for(earlier, pick) + [pick], kept).is_empty())
+
+    // Each extra that's there unasked is brought, for one that can't be sold without it.
+    has = ids(next.extras())
+    for extra in but(has, asked) {
+      noted = next.choice.brought.first_where(it => it.id == extra) else panic("it was brought")
+      bringer = noted.through.last() else noted.ticked
+      expect has.has(bringer) and (noted.ticked == id or not is_tick)
+      expect valid_picks_among(next.offer.lines, next.level(), but(has, [extra]))
+        .all(picked => not picked.has(bringer))
+      bringers[extra] = bringer
+    }
+
+    expect trails(next)
+      == bringers.keys().map(pick => trail(model.brought_for(bringers, pick) + [pick])).sorted()
+    quote = next
+  }
+}
+
+test "whatever the client ticks, unticking all of it leaves no extra, unless a tick lost one" (
+  seed: u32,
+  level: Level,
+) {
+  var rng = random.new(seed), ticks = List<LineId>()
+  var quote = Quote.plain(Offer(model.sellable_lines(edit rng)), level)
+  for _ in 0..tangle_size {
+    id = rng.below(tangle_size)
+    next = grant(quote, :add(id)) else continue
+    if not quote.choice.picked.has(id) and but(quote.choice.picked, next.choice.picked).is_empty() {
+      ticks.push(id)
+      quote = next
+    }
+  }
+
+  rng.shuffle(edit ticks)
+  expect extras_after(quote, ticks.map(id => Wish.drop(id))) == []
 }

@@ -78,7 +78,8 @@ fn with_extra(quote: Quote, id: LineId) -> Quote? {
   picked = [id] + quote.choice.without(id).picked
   brought = quote.choice.brought.filter(it => it.id != id)
   choice = Choice { level: quote.level(), picked, brought }
-  with_bringers(keep_what_fits(quote.offer, choice, needed.extras().map(line => line.id)), picked)
+  fitted = keep_what_fits(quote.offer, choice, needed.extras().map(line => line.id))
+  with_bringers(fitted, picked, ticked: id)
 }
 
 // The quote less this extra and any that can't do without it, but still with what those brought.

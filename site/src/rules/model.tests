@@ -127,6 +127,20 @@ pub fn every_valid_pick(lines: [Line], level: Level) -> List<List<LineId>> {
   every_pick(lines, level).filter(picked => can_sell(lines, scope(lines, level, picked)))
 }
 
+// Each set of just these extras that can be sold, from the smallest to the largest.
+pub fn valid_picks_among(lines: [Line], level: Level, extras: [LineId]) -> List<List<LineId>> {
+  every_valid_pick(lines, level)
+    .filter(picked => picked.all(id => extras.has(id)))
+    .sorted_by(picked => picked.size)
+}
+
+// What a pick was brought for, from the client's own pick down. `bringers` has each brought pick's
+// direct one.
+pub fn brought_for(bringers: Map<LineId, LineId>, id: LineId) -> List<LineId> {
+  bringer = bringers.get(id) else return []
+  brought_for(bringers, bringer) + [bringer]
+}
+
 pub fn can_sell_each_level(lines: [Line]) -> Bool {
   Level.all.all(level => can_sell(lines, scope(lines, level, [])))
 }
