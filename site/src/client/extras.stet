@@ -23,15 +23,18 @@ pub view Extras(quote: Quote, billing: Billing, on.wish: Wish) {
 view Extra(extra: Line, quote: Quote, billing: Billing, on.wish: Wish) {
   live is_ticked = quote.holds(extra)
   live wish = if @is_ticked { Wish.drop(extra.id) } else { Wish.add(extra.id) }
-  live preview = Preview.of(quote, billing, @wish)
 
-  <label class="extra" class.ticked={@is_ticked} class.blocked={@preview is none}>
+  // An untick is never refused, and the card says nothing of it, so it isn't worked out here.
+  live preview: Preview? = if @is_ticked { none } else { Preview.of(quote, billing, @wish) }
+  live is_blocked = not @is_ticked and @preview is none
+
+  <label class="extra" class.ticked={@is_ticked} class.blocked={@is_blocked}>
     <input
       type="checkbox"
       aria-label={extra.name}
       aria-describedby="price-{extra.id} about-{extra.id}"
       checked={@is_ticked}
-      disabled={@preview is none}
+      disabled={@is_blocked}
       on.change={on.wish(@wish)}
     />
     <strong>{extra.name}</strong>
@@ -41,8 +44,8 @@ view Extra(extra: Line, quote: Quote, billing: Billing, on.wish: Wish) {
       <Rules extra={extra} quote={quote}/>
       <span class="outcome">
         match @preview {
+          none if @is_ticked => <b class="requires">"On your quote"</b>
           none => <b>{obstacle_to(extra, quote).message(quote.level())}</b>
-          some(_) if @is_ticked => <b class="requires">"On your quote"</b>
           some(preview) => <Outlook preview={preview} billing={billing}/>
         }
       </span>
