@@ -95,6 +95,12 @@ pub fn changes_between(before: Quote, after: Quote) -> List<Change> {
 // then is explained by that quote, or it could be said to lack a line that only went because it
 // did.
 pub fn changes_of_untick(before: Quote, rest: Quote, after: Quote) -> List<Change> {
+  require before.offer == after.offer
+  claim result.sum(change => change.after - change.before)
+    == Bill.of(after).subtotal - Bill.of(before).subtotal
+
+  claim lists_every_move(result, before, after)
+
   changes_between(before, after).map(change => {
     if change.effect.section() != :drops { return change }
     Change { ..change, effect: why_unticked(change.line, before, rest) }
@@ -178,6 +184,8 @@ fn purpose_of(extra: Line, quote: Quote) -> Purpose? {
 }
 
 fn why_unticked(line: Line, before: Quote, rest: Quote) -> Effect {
+  claim result.section() == :drops
+
   if rest.holds(line)
       and before.choice.brought.first_where(it => it.id == line.id) is some(brought)
       and before.offer.line(brought.ticked) is some(ticked) {

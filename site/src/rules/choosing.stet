@@ -1,9 +1,9 @@
 // What becomes of a quote when the client ticks an extra, unticks one or picks another level.
-import ./bringing { taken_back, with_bringers }
+import ./bringing { taken_back, takes_back_what_was_brought, with_bringers }
 import ./fitting { has_all_it_can, has_extra, is_out_of_reach, keep_what_fits, needed_for }
 import ./line { Level, LineId, are_among }
 import ./offer { Offer }
-import ./quote { Choice, Quote }
+import ./quote { Brought, Choice, Quote }
 
 pub type Wish = add(LineId) | drop(LineId) | move_to(Level)
 
@@ -12,9 +12,40 @@ pub fn grant(quote: Quote, wish: Wish) -> Quote? {
   claim terminates
   claim if result is some(next) { next.offer == quote.offer and is_granted(wish, quote, next) }
 
-  // No other extra is lost that could have stayed.
+  // No other extra is lost that could have stayed, unless an untick takes it back.
   claim if result is some(next) {
-    has_all_it_can(next, if wish is :drop(id) { quote.choice.without(id) } else { quote.choice })
+    match wish {
+      :drop(id) => has_all_it_can(without_extra(quote, id), quote.choice.without(id))
+        and takes_back_what_was_brought(quote, without_extra(quote, id), next)
+      :add(_) | :move_to(_) => has_all_it_can(next, quote.choice)
+    }
+  }
+
+  // An untick never loses one of the client's own for having taken back others.
+  claim if result is some(next) and wish is :drop(id) {
+    every extra in without_extra(quote, id).extras() {
+      if quote.choice.is_own(extra.id) { next.extras().has(extra) }
+    }
+  }
+
+  // What the client ticks is their own, and stays so for as long as they have it.
+  claim if result is some(next) {
+    every id: LineId {
+      if wish == :add(id) or (quote.choice.picked.has(id) and quote.choice.is_own(id)) {
+        next.choice.is_own(id)
+      }
+    }
+  }
+
+  // Any other extra that a tick adds is brought.
+  claim if result is some(next) and wish is :add(id) {
+    every extra in next.extras() {
+      extra.id == id or quote.choice.picked.has(extra.id) or not next.choice.is_own(extra.id)
+    }
+  }
+
+  claim if result is some(next) and wish is not :drop(_) {
+    every id in quote.choice.picked { wish == :add(id) or is_kept_track_of(id, quote, next) }
   }
 
   // Only a tick is ever refused, and only if no choice of extras at this level could include it.
@@ -37,10 +68,21 @@ spec fn is_granted(wish: Wish, before: Quote, after: Quote) -> Bool {
   }
 }
 
+// The pick is still brought if it was, unless it or any that it was brought for has been lost.
+spec fn is_kept_track_of(id: LineId, before: Quote, after: Quote) -> Bool {
+  every it: Brought {
+    if it.id == id {
+      after.choice.brought.has(it)
+        == (before.choice.brought.has(it) and it.is_among(after.choice.picked))
+    }
+  }
+}
+
 // The client's choice under an offer that the studio has changed. It may lose extras, but it never
 // gains one that the client didn't pick.
 pub fn under_offer(quote: Quote, offer: Offer) -> Quote {
   claim result.offer == offer and respects_choice(quote, result)
+  claim every id in quote.choice.picked { is_kept_track_of(id, quote, result) }
 
   // A saved pick may name nothing that the level offers, and mustn't come to life with a new line.
   offered = quote.offer.included(quote.level()) + quote.offer.extras(quote.level())
@@ -84,6 +126,8 @@ fn with_extra(quote: Quote, id: LineId) -> Quote? {
 
 // The quote less this extra and any that can't do without it, but still with what those brought.
 pub fn without_extra(quote: Quote, id: LineId) -> Quote {
+  claim every it in result.choice.brought { quote.choice.brought.has(it) }
+
   keep_what_fits(quote.offer, quote.choice.without(id), [])
 }
 

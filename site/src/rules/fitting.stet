@@ -1,7 +1,7 @@
 // Turns the search's scopes into quotes, keeping as many of the client's picks as will fit.
 import ./line { Line, LineId, are_among }
 import ./offer { Offer }
-import ./quote { Choice, Quote, is_sellable, what_is_sellable_is_accepted }
+import ./quote { Brought, Choice, Quote, is_sellable, what_is_sellable_is_accepted }
 import ./search { Search, can_sell_any_quote }
 
 // No choice of extras at this level could have this one.
@@ -20,7 +20,7 @@ pub spec fn has_all_it_can(quote: Quote, choice: Choice) -> Bool {
   }
 }
 
-spec fn is_alternative(other: Quote, quote: Quote) -> Bool {
+pub spec fn is_alternative(other: Quote, quote: Quote) -> Bool {
   other.offer == quote.offer and other.level() == quote.level()
 }
 
@@ -82,6 +82,20 @@ pub fn keep_what_fits(offer: Offer, choice: Choice, addable: [LineId]) -> Quote 
     }
   }
 
+  claim every id in result.choice.picked { choice.picked.has(id) or addable.has(id) }
+  claim every it: Brought {
+    result.choice.brought.has(it) == (choice.brought.has(it) and it.is_among(result.choice.picked))
+  }
+
+  // If all the picks can be had together, they're all kept.
+  claim every other: Quote {
+    if is_alternative(other, result)
+        and uses_only(other, choice.picked, addable)
+        and has_every_pick(other, choice) {
+      has_every_pick(result, choice)
+    }
+  }
+
   search = Search(offer, choice, addable)
   wanted = picked_extras(offer, choice)
   scope = widest_scope(search, wanted)
@@ -97,7 +111,13 @@ pub fn keep_what_fits(offer: Offer, choice: Choice, addable: [LineId]) -> Quote 
   quote
 }
 
-spec fn uses_only(quote: Quote, picked: [LineId], addable: [LineId]) -> Bool {
+pub spec fn has_every_pick(quote: Quote, choice: Choice) -> Bool {
+  every line in quote.offer.lines {
+    if line.is_extra(choice.level) and choice.picked.has(line.id) { quote.extras().has(line) }
+  }
+}
+
+pub spec fn uses_only(quote: Quote, picked: [LineId], addable: [LineId]) -> Bool {
   every extra in quote.extras() { picked.has(extra.id) or addable.has(extra.id) }
 }
 
@@ -137,6 +157,11 @@ fn quote_for(offer: Offer, choice: Choice, scope: [Line]) -> Quote {
   claim result.offer == offer and result.level() == choice.level
   claim every line: Line {
     result.extras().has(line) == (scope.has(line) and line.is_extra(choice.level))
+  }
+
+  claim result.choice == choice.with_picks(result.choice.picked)
+  claim every id in result.choice.picked {
+    choice.picked.has(id) or any extra in result.extras() { extra.id == id }
   }
 
   (level, picked) = (choice.level, choice.picked)

@@ -12,6 +12,9 @@ pub Brought is Json
 
 // Whether this pick and all that it was brought for are among these.
 pub fn Brought.is_among(self, picked: [LineId]) -> Bool {
+  // The claims on what's brought use this too, so it's pinned down here.
+  claim result == every id in [@id, @ticked] + @through { picked.has(id) }
+
   picked.has(@id) and picked.has(@ticked) and @through.all(id => picked.has(id))
 }
 
@@ -20,6 +23,10 @@ pub fn Brought.is_among(self, picked: [LineId]) -> Bool {
 // `brought` is the client's own.
 pub data Choice { level: Level, picked: List<LineId> = [], brought: List<Brought> = [] }
 pub Choice is Json
+
+pub spec fn Choice.is_own(self, id: LineId) -> Bool {
+  every it in @brought { it.id != id }
+}
 
 // What a lost pick had brought becomes the client's own.
 pub fn Choice.with_picks(self, picked: List<LineId>) -> Choice {
@@ -71,6 +78,18 @@ pub proof fn what_is_sellable_is_accepted(scope: [Line], offer: Offer, choice: C
   fit_in_any_order(scope, scope_of(offer.lines, choice))
 }
 
+pub proof fn the_same_extras_are_accepted(quote: Quote, choice: Choice) {
+  require choice.level == quote.level()
+  require every line in quote.offer.lines {
+    if line.is_extra(choice.level) { choice.picked.has(line.id) == quote.extras().has(line) }
+  }
+
+  claim Quote.checked(quote.offer, choice) is not none
+
+  spec lines = quote.offer.lines
+  filter_same(lines, line => quote.holds(line), line => is_in_scope(line, lines, choice))
+}
+
 // Whether these lines are on offer, can be sold together, and give all that the level promises.
 pub spec fn is_sellable(scope: [Line], offer: Offer, level: Level) -> Bool {
   fit_together(scope)
@@ -81,6 +100,9 @@ pub spec fn is_sellable(scope: [Line], offer: Offer, level: Level) -> Bool {
 }
 
 pub fn Quote.with_brought(self, brought: List<Brought>) -> Quote {
+  claim result.offer == @offer and result.choice == Choice { ..@choice, brought }
+  claim result.extras() == @extras()
+
   Quote { ..self, choice: Choice { ..@choice, brought } }
 }
 
