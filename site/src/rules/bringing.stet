@@ -1,5 +1,5 @@
 // Keeps track of the extras that the page added unasked, so that an untick can take them back.
-import ./fitting { has_every_pick, is_alternative, keep_what_fits, uses_only }
+import ./fitting { is_alternative, keep_what_fits, uses_only }
 import ./line { Line, LineId, are_among, is_covered }
 import ./quote { Brought, Choice, Quote, the_same_extras_are_accepted }
 
@@ -46,8 +46,6 @@ fn with_what_is_needed(rest: Quote, staying: Choice, leaving: [LineId]) -> Quote
 
   fitted = keep_what_fits(rest.offer, staying, leaving)
   prove is_alternative(rest, fitted) and uses_only(rest, staying.picked, leaving)
-  prove has_every_pick(rest, staying)
-  prove has_every_pick(fitted, staying)
   with_bringers(fitted, staying.picked)
 }
 

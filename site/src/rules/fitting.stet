@@ -111,7 +111,7 @@ pub fn keep_what_fits(offer: Offer, choice: Choice, addable: [LineId]) -> Quote 
   quote
 }
 
-pub spec fn has_every_pick(quote: Quote, choice: Choice) -> Bool {
+spec fn has_every_pick(quote: Quote, choice: Choice) -> Bool {
   every line in quote.offer.lines {
     if line.is_extra(choice.level) and choice.picked.has(line.id) { quote.extras().has(line) }
   }
