@@ -8,7 +8,7 @@ A page for a studio to go over a proposal with its client, in three levels, with
 
 ## Using it
 
-- **With the client,** pick a level and tick extras. Each extra says what it would do to the total. One that brings or loses other lines is previewed first, with the reasons, and so is a change of level that would add or lose an extra. **Finished quote** shows what **Print** puts on paper: the chosen scope, the total and its payments, with the declined extras beneath.
+- **With the client,** pick a level and tick extras. Each extra says what it would do to the total. One that brings or loses other lines is previewed first, with the reasons, and so is a change of level that would add or lose an extra. Unticking an extra takes back what it brought. **Finished quote** shows what **Print** puts on paper: the chosen scope, the total and its payments, with the declined extras beneath.
 - **Beforehand,** open **Studio view** to enter the lines, their private costs and their rules. It has the margin on each level and on the client's choice, a map of the rules, and a warning for any extra that nobody can pick. **Discounts, tax and payments** sets those, and a line's own form marks it as not taxed.
 - The browser keeps one quote, and **File** saves and opens others. Tabs share it, so the client can choose on one screen while you watch the margin on another.
 - **If the stored quote can't be read,** the page says so and shows the sample. It keeps the old text and the warning, through changes and reloads, until you discard the text in **Studio view**, where you can also download it just as it was stored.
@@ -60,6 +60,7 @@ The subtotal is the sum of the lines, at their full prices. The studio may set f
 
 - **The studio's view has no password.** The costs are in the browser's storage and in saved copies, unencrypted, so send a client the printout and not the file.
 - **A contrived offer may be slow.** A tick takes about 0.1 s with 60 lines, and 0.2 s with 120. But an extra that can't be had, and that requires many lines which each have an upgrade, can double the time with each, and 15 of them take over a second.
+- **An earlier version of the page forgets what was brought** if it saves the quote, so every extra is then the client's own.
 - **There's one tax,** and it's added to the prices.
 
 ## The rules that it keeps
@@ -83,7 +84,9 @@ The subtotal is the sum of the lines, at their full prices. The studio may set f
 
 - A tick gives the client that extra, and is refused only if no quote at that level could have it. An untick takes the extra off and adds no other. Neither changes the level, and picking a level gives that level.
 - Saving or deleting a line keeps the client's level, and gives them no extra that wasn't ticked already.
-- None of those drops another extra that could have stayed beside the rest.
+- None of those drops another extra that could have stayed beside the rest, except that an untick then takes back what was brought for the picks that it lost. It takes back nothing else, so none of the client's own, and it takes back all of that if the rest can be sold without it. Which ones stay when they can't is only tested.
+- An extra that the client ticks is their own, and stays so through every tick, untick, change of level and edit that keeps it. Any other that a tick adds is brought. Which extra it's brought for is only tested.
+- Through a tick of another extra, a change of level or an edit, a brought extra stays brought just so long as all that it was brought for are still picked.
 - The search for what a tick, an untick or a change of level needs always ends.
 - A preview shows the very quote that a yes would give, with the right totals before and after, and lists every line that comes or goes. Its rows, with those for the discounts and the tax, add up to the change in the total. The running summary's lines add up to the subtotal.
 - A preview marks as unasked every other line that a tick or an untick moves. For a change of level, it marks every extra that's lost, or that would be billed though it wasn't ticked.
@@ -109,6 +112,8 @@ The subtotal is the sum of the lines, at their full prices. The studio may set f
 - What the screens, the printout and the margins draw, including the profit, its percentage and the warning of a loss, and that the screen and the paper have the same total. They're compared with figures worked out by hand, and on random offers with rules/model.tests, a slow model that shares no code with the rules.
 - A change that has anything marked as unasked waits for a yes, and the reasons that it gives are true.
 - A pick that's on the quote wins over one that was given up for an upgrade.
+- What a change of level adds is brought, and each brought extra is put down to one that can't do without it. An untick keeps just those that are still needed, and forgets those that the level includes. That's checked against trying every set of extras, through random ticks, levels and edits.
+- An extra stays brought through a reload, another tab, a saved copy and an undo. In an older quote, every extra is the client's own.
 - The search adds no extra needlessly, which is checked against trying every set of extras.
 - The client's screens and the paper are the same whatever the costs are, and printing gives the client's quote even from the studio's view.
 - A bad discount, tax or payment is refused with its reason, and saves nothing. A good one is saved as it was typed, reaches other tabs and can be undone.
@@ -132,7 +137,7 @@ The subtotal is the sum of the lines, at their full prices. The studio may set f
 
 | In site/src | What's there |
 |-|-|
-| rules/ | Offers, quotes, prices and previews, with their claims. Begin at quote.stet and choosing.stet. taking_on.stet works out an upgrade's rules, saved_quote.stet opens older quotes, and totals.stet and schedule.stet get from the subtotal to the payments |
+| rules/ | Offers, quotes, prices and previews, with their claims. Begin at quote.stet and choosing.stet. bringing.stet keeps track of what an untick takes back, taking_on.stet works out an upgrade's rules, saved_quote.stet opens older quotes, and totals.stet and schedule.stet get from the subtotal to the payments |
 | private/ | The saved project with its costs, the margins, the checks on the studio's forms, and the sample |
 | client/, studio/ | The two views |
 | store.stet | Saving, undo and unreadable quotes |
