@@ -65,13 +65,15 @@ The subtotal is the sum of the lines, at their full prices. The studio may set f
 
 ## The rules that it keeps
 
+Here a line's **stand-in** is an upgrade of it or an alternative to it. An extra is **ticked** whether the client ticked it or the page brought it, and it's still ticked while their level includes it.
+
 **Proved,** of every quote:
 
 - It never has two lines of which one excludes or replaces the other, nor a line beside an upgrade of its upgrade, however long the chain.
-- It never has a line without what it requires, or an upgrade of that.
-- It never has an upgrade without what its plain version requires, or beside what that excludes or an upgrade of it.
+- It never has a line without what it requires, or a stand-in for that.
+- An upgrade is held to its plain version's requirements and exclusions. So upgrades of two lines that exclude each other are never sold together.
 - It never has two lines that replace the same line.
-- It has all that its level includes, or an upgrade of it, and nothing that its level doesn't offer. Any choice that keeps these rules is accepted.
+- It has each line that its level includes, or a stand-in for it, and nothing that its level doesn't offer. Any choice that keeps these rules is accepted.
 - A line that the level includes is never billed as an extra, and having ticked it doesn't change the total. Nor is a plainer version of it billed, unless the two replace each other. No line is billed twice, and no extra unless it's ticked.
 - The subtotal is the sum of the lines, with each percentage rounded to the nearest cent.
 - Each discount, the taxable amount and the tax is just what its rule above gives.
@@ -84,24 +86,30 @@ The subtotal is the sum of the lines, at their full prices. The studio may set f
 
 - A tick gives the client that extra, and is refused only if no quote at that level could have it. An untick takes the extra off and adds no other. Neither changes the level, and picking a level gives that level.
 - Saving or deleting a line keeps the client's level, and gives them no extra that wasn't ticked already.
-- None of those drops another extra that could have stayed beside the rest, except that an untick then takes back what was brought for the picks that it lost. It takes back nothing else, so none of the client's own, and it takes back all of that if the rest can be sold without it. Which ones stay when they can't is only tested.
-- An extra that the client ticks is their own, and stays so through every tick, untick, change of level and edit that keeps it. Any other that a tick adds is brought. Which extra it's brought for is only tested.
-- Through a tick of another extra, a change of level or an edit, a brought extra stays brought just so long as all that it was brought for are still picked.
+- No tick, change of level or edit drops an extra that would still fit, as it is, on the new quote.
+- An untick drops only that extra, those that can't stay without it, and what was brought for any of them. It takes back all that was brought for them, if the rest can be sold without it.
+- An extra that the client ticks is their own, and stays so through every tick, untick and change of level that keeps it. Any other that a tick adds is brought.
+- Through a tick of another extra or a change of level, a brought extra stays brought just so long as all that it was brought for are still ticked.
+- When the studio edits a line, the step that refits the client's choice keeps those two rules too. That the rest of the edit does is only tested.
 - The search for what a tick, an untick or a change of level needs always ends.
-- A preview shows the very quote that a yes would give, with the right totals before and after, and lists every line that comes or goes. Its rows, with those for the discounts and the tax, add up to the change in the total. The running summary's lines add up to the subtotal.
-- A preview marks as unasked every other line that a tick or an untick moves. For a change of level, it marks every extra that's lost, or that would be billed though it wasn't ticked.
-- A line is deleted only if all that need it, or are upgrades of it, are in the list that's passed as named to the studio. Asking is only tested.
+- A preview shows the very quote that a yes would give, with the right totals before and after, and lists every line that comes or goes. Its rows, with those for the discounts and the tax, add up to the change in the total. The running summary's lines add up to the subtotal. Each line's own amount in them is only tested.
+- A preview marks as unasked every other line that a tick or an untick moves. For a change of level, it marks every billed extra that's lost, and every unticked one that would be billed. So an extra that's still ticked from another level can be billed again with no preview, even if the page brought it.
+- A line is deleted only if every line that requires it, or is an upgrade of it, is on the list for the studio's warning. Showing that warning is only tested.
 - The id that's chosen for a new line is one that no other line has or names.
 - Saving the discounts, tax and payments changes nothing else, such as the client's level or extras, and keeps any of them that another tab has changed since the form was opened.
-- When a line is saved, neither its cost nor any other makes a difference to the client's quote.
+- Saving a line gives the client the same quote, whatever the private costs are.
 
 **Proved,** of what's stored:
 
 - Every quote passes the checks that it'll be read with.
-- A quote that opens has every line that was saved, with its name, price and entered rules. It has the same level, and no extra that wasn't ticked.
+- A quote that opens has every line that was read, with its name, its price and what it requires, replaces and excludes. It has the same level, and no extra that wasn't ticked.
 - The step that discards an unreadable quote is taken only after a yes.
 
-**Where the proofs stop:** they're about the figures and lists that the views are given, and not about what's drawn or which button does what. They don't say that a line or a setting is saved as it was typed, which of two conflicting picks stays, or how soon the search ends.
+**Where the proofs stop:**
+
+- They're about the figures and lists that the views are given, and not about what's drawn or which button does what.
+- Every change is saved and read back before it's shown. It's only tested that this keeps the lines, the ticks and what was brought just as they were.
+- They don't say that a line or a setting is saved as it was typed, which of two conflicting extras stays, how soon the search ends, or that a change never crashes.
 
 **Checked at run time:** an offer and a quote are checked when they're read from storage or a file, and an offer when it's edited. A saved one is refused if a line breaks a rule that was entered on it, or an upgrade doesn't replace all that its plain version replaces. If it only breaks the rules that upgrades take on, or has two lines that replace the same one, it's changed to fit and checked again. It's also refused if a discount or a rate is out of range, or its payments don't add up to 100%.
 
@@ -111,8 +119,9 @@ The subtotal is the sum of the lines, at their full prices. The studio may set f
 
 - What the screens, the printout and the margins draw, including the profit, its percentage and the warning of a loss, and that the screen and the paper have the same total. They're compared with figures worked out by hand, and on random offers with rules/model.tests, a slow model that shares no code with the rules.
 - A change that has anything marked as unasked waits for a yes, and the reasons that it gives are true.
-- A pick that's on the quote wins over one that was given up for an upgrade.
-- What a change of level adds is brought, and each brought extra is put down to one that can't do without it. An untick keeps just those that are still needed, and forgets those that the level includes. That's checked against trying every set of extras, through random ticks, levels and edits.
+- An extra that's on the quote wins over one that was given up for an upgrade.
+- A change of level adds what a ticked extra needs there, and remembers the ticks of lines that the level includes.
+- What a change of level adds is brought, and each brought extra counts as brought for one that can't do without it. Of what an untick would take back, just what's still needed stays, and stays brought, and any that the level includes is unticked. That's checked against trying every set of extras, through random ticks, levels and edits.
 - An extra stays brought through a reload, another tab, a saved copy and an undo. In an older quote, every extra is the client's own.
 - The search adds no extra needlessly, which is checked against trying every set of extras.
 - The client's screens and the paper are the same whatever the costs are, and printing gives the client's quote even from the studio's view.
