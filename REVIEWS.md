@@ -37,3 +37,30 @@ These follow the ticket or README.md, but each can cost a client money. The firs
 - **Moving to Basic and back can defeat an untick.** In Standard, tick Subscriptions, move to Basic, which drops it, and go back. Untick Online shop. There's no preview, and Multi-page site and Photography stay, for $15,400. The client ticked neither.
 - **An upgrade that one level needed stays at a level that doesn't need it.** Make One-page site not offered in Basic, and let Stock images require it. In Standard, tick Stock images, for $11,055. Move to Basic, which previews adding Multi-page site, and go back. It stays, with no preview, for $14,135.
 - **An alternative meets a requirement, however slight it is.** If Photography and a $50 Phone snaps replace each other, Online shop is sold with Phone snaps and no Photography. README.md's proved rules said that only an upgrade would do, which I've corrected.
+
+## 2027-01-08, a second look, at 07b31b5
+
+One new bug, seen in Chromium. The code hasn't changed since the review above, and I didn't try its three bugs again.
+
+**Tried, with nothing wrong:** Back after another tab's change, with and without the browser's kept page. Double clicks, Space, and Escape pressed over and over. Reordering while another tab deletes the line being moved. Removing and adding payments. Opening a file that's empty, cut short, doubled, has a byte-order mark or repeats a pick. Seventeen ways to type a price, and names that differ only by a sign or an accent. A four-sheet printout with a preview, a menu or a form open, and the paper's sums in francs with both discounts, tax and three payments. With 400 lines, opening, ticking and saving each took under 2 s.
+
+### Bug
+
+**1. A private cost that was typed with its $ or % sign shows in the client's view.**
+
+- Input: in the sample's Studio view, open Edit Photography. Type `$1,177` as the Private cost, and click in Requires, which empties the cost's field. Type the cost again as `1177`, press Save line, and press Client view.
+- Right answer: nothing on the screen has the cost. SPEC.md says that private costs never appear in the customer's view.
+- What it did: a notice at the foot of the client's screen says: This page has changed, and your text may not have been saved. You had typed: “$1,177”. It appeared in the studio's form, and was still there after 65 s in the client's view, a tick, a change of level and Finished quote. It has a Dismiss button, and a reload clears it. It doesn't name the line, and isn't on the paper.
+- Likewise with `7%` as Project management's cost and a click in Excludes, with a click on Delete line in place of Requires, and with Cancel in place of Save line. A cost that the field accepts, such as `1,177`, didn't show.
+- If the cost isn't typed again, Save line goes through and erases the cost that the line had. After the `7%`, Standard's profit rises from $4,824 to $5,400, with "1 line has no cost yet."
+
+### For the owner to decide
+
+README.md doesn't rule these out, but each can hurt a user.
+
+- **Deleting a plain version frees its upgrades from its rules.** Add Shop pro at $6,000, replacing Online shop, and delete Online shop. Standard then sells Shop pro with Rush delivery, and with neither Multi-page site nor Photography, for $19,500. The question names Shop pro, but says only that "the rules that name it" will go.
+- **Looking through the levels can lose the client's own extra with no preview.** Make Packaging not offered in Basic. In Standard, tick it, for $12,980. Move to Full, Basic and Standard. Nothing asks, and Packaging is unticked, for $10,560.
+- **An upgrade of one alternative takes on the other's rules.** Let Shoot and Stock replace each other, with only Shoot requiring a $900 Studio hire. Premium stock, which replaces only Stock, then brings Studio hire too.
+- **One client's discount can land on the next.** Type an agreed discount of $2,000, and leave the form open. In another tab, choose New client, same lines. Save settings in the first gives the new client that discount, with no warning.
+- **If two tabs both change the terms,** the second to save overwrites the first with no warning. A line or a discount would be refused.
+- **The built page doesn't open from a file.** It says "Put it on a web server", which matters if that's what SPEC.md means by "no server".
