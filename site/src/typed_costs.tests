@@ -1,6 +1,6 @@
 // What becomes of a price or a cost while it's being typed. Each test begins from the sample.
 import test_tabs { BrowserTab, css, open_tab, role }
-import ./helpers { open_studio, table_row }
+import ./helpers { open_studio, show_costs, table_row }
 
 with test_tabs
 
@@ -59,4 +59,82 @@ test "a price with a dollar sign stays in its field too" {
   expect tab.value("Price (USD)") == "$1,700"
   tab.click("Save line")
   expect reasons(tab) == [what_to_type] and tab.stored(:local, "project") is none
+}
+
+// Two that can be read, and then one for each reason that a figure can't be.
+const typed_figures: List<Text> = [
+  "4321", "4,321.50", "$4321", "4321%", "4321.555", "-4321", "43210000000",
+]
+
+// The clicks of each thing that can be done in Photography's form without leaving it.
+const detours: List<List<Text>> = [
+  ["Name"],
+  ["Not taxed", "Not taxed"],
+  ["Delete line", "Keep it"],
+  [role(:field, "Requires"), css("#editor-title")],
+  [role(:field, "Replaces"), css("#editor-title")],
+  [role(:field, "Excludes"), css("#editor-title")],
+]
+
+test "any price or cost stays as it was typed, whatever else is done in the form or another tab" {
+  set_time_limit(240s)
+  (tab, field) = (open_studio(), each("Price (USD)", "Private cost (USD)"))
+  client = open_tab("/")
+  tab.click("Edit Photography")
+  for text in typed_figures {
+    tab.type(field, text)
+    for clicks in detours {
+      for target in clicks { tab.click(target) }
+      expect tab.value(field) == text
+    }
+
+    for pricing in ["Percent", "Fixed"] { tab.type("Priced as", pricing) }
+    client.click("Packaging")
+    tab.press("escape")
+    tab.click("Keep editing")
+    expect tab.value(field) == text
+  }
+}
+
+type Exit = saving | canceling | discarding | deleting | reloading | leaving_the_page
+
+// Goes from the open form to the client's view.
+fn leave_by(tab: BrowserTab, exit: Exit) {
+  match exit {
+    :saving => {
+      tab.click("Save line")
+      if tab.is_visible("Edit line") { tab.click("Cancel") }
+    }
+    :canceling => tab.click("Cancel")
+    :discarding => {
+      tab.press("escape")
+      tab.click("Discard")
+    }
+    :deleting => for step in ["Delete line", "Delete"] { tab.click(step) }
+    :reloading => tab.reload()
+    :leaving_the_page => tab.fire_event("Save line", "pagehide")
+  }
+
+  if tab.is_visible("Client view") { tab.click("Client view") }
+}
+
+test "whatever cost is typed, and however its form is left, the client sees what a new tab would" {
+  set_time_limit(240s)
+  (tab, exit) = (open_tab("/"), Exit.all[each(0..Exit.all.size)])
+  tab.set_allowed(:dialogs, true)
+  is_still_typing = each(false, true)
+  for at, text in typed_figures {
+    tab.store(:local, "project", none)
+    show_costs(tab)
+    tab.click("Edit Photography")
+    tab.type("Private cost (USD)", text)
+    if not is_still_typing {
+      for target in detours[at % detours.size] { tab.click(target) }
+    }
+
+    leave_by(tab, exit)
+    fresh = open_tab("/")
+    expect tab.screen() == fresh.screen()
+    fresh.close()
+  }
 }
