@@ -10,6 +10,7 @@ A page for a studio to go over a proposal with its client, in three levels, with
 
 - **With the client,** pick a level and tick extras. Each extra says what it would do to the total. One that brings or loses other lines is previewed first, with the reasons, and so is a change of level that would add or lose an extra. Unticking an extra takes back what it brought. **Finished quote** shows what **Print** puts on paper: the chosen scope, the total and its payments, with the declined extras beneath.
 - **Beforehand,** open **Studio view** to enter the lines, their private costs and their rules. It has the margin on each level and on the client's choice, a map of the rules, and a warning for any extra that nobody can pick. **Discounts, tax and payments** sets those, and a line's own form marks it as not taxed.
+- **A price or a cost is a plain number,** with no $ or % sign. One that can't be read stays in its field until it's changed, and holds up the save with a reason that says what to type.
 - The browser keeps one quote, and **File** saves and opens others. Tabs share it, so the client can choose on one screen while you watch the margin on another.
 - **If the stored quote can't be read,** the page says so and shows the sample. It keeps the old text and the warning, through changes and reloads, until you discard the text in **Studio view**, where you can also download it just as it was stored.
 
@@ -125,6 +126,7 @@ Here a line's **stand-in** is an upgrade of it or an alternative to it. An extra
 - An extra stays brought through a reload, another tab, a saved copy and an undo. In an older quote, every extra is the client's own.
 - The search adds no extra needlessly, which is checked against trying every set of extras.
 - The client's screens and the paper are the same whatever the costs are, and printing gives the client's quote even from the studio's view.
+- A price or a cost stays in its field as it was typed. Nothing that's typed as a cost shows in the client's view, however its form is left.
 - A bad discount, tax or payment is refused with its reason, and saves nothing. A good one is saved as it was typed, reaches other tabs and can be undone.
 - Marking a line as not taxed marks no other, and keeps the client's level and extras.
 - What a new client and a blank quote keep of the discounts, tax and payments.

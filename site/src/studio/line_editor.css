@@ -2,3 +2,6 @@
 .thirds small { grid-column: 1 / -1 }
 
 .delete { margin-inline-end: auto; color: var(--excludes) }
+
+/* The reason that a figure was refused goes under its whole row. */
+.thirds :global(.field-error) { grid-column: 1 / -1; order: 1 }

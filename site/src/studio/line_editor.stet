@@ -1,10 +1,11 @@
+import editing { Draft }
 import locale
 import widgets/dialog
 import widgets/toasts
 import ../private/line_form { LineForm, Pricing, deleted_from }
 import ../private/project { Project }
-import ../rules/editing { dependents }
-import ../rules/line { Level, Line, LineId, Role, Roles }
+import ../rules/editing as offer_editing { dependents }
+import ../rules/line { Level, Line, LineId, Role }
 import ../store
 import ./discarding { AskBeforeLeaving, may_close }
 import ./line_picker { LinePicker }
@@ -21,28 +22,31 @@ fn carried_out(request: Request, opened: LineForm, project: Project) -> Project 
 
 data Searches { requires: Text = "", replaces: Text = "", excludes: Text = "" }
 
+// It edits a draft, which keeps a figure that can't be read. A plain field would lose one at the
+// next click, and quote it in a notice that stays up in the client's view.
 pub view LineEditor(initial: LineForm, on.close) {
-  var entry = initial
+  // allow(unchecked-edit): `carried_out` refuses a save that would overwrite another tab's change.
+  var draft = Draft.of(initial)
   var searches = Searches {}
   var problem = ""
 
   live others = store.quote.offer.lines.filter(line => line.id != initial.id)
   live unpicked =
     [@searches.requires, @searches.replaces, @searches.excludes].filter(text => not text.is_blank())
-  live is_changed = @entry != initial or not @unpicked.is_empty()
+  live is_changed = @draft.value() != initial or not @unpicked.is_empty()
 
   // A problem is about what was in the form when it was sent.
   task clear_problem {
-    restart on @entry, @searches
+    restart on @draft.value(), @searches
 
     @problem = ""
   }
 
-  fn save() {
+  fn save(typed: LineForm) {
     if @unpicked.first() is some(text) {
       @problem = "“{text}” isn't a rule yet. Pick a line from its list, or clear it."
     } else {
-      send(:save(@entry))
+      send(:save(typed))
     }
   }
 
@@ -80,34 +84,38 @@ pub view LineEditor(initial: LineForm, on.close) {
     aria-labelledby="editor-title"
     on.close={ask_to_close()}
   >
-    <form on.submit={save()}>
+    <form edits={edit @draft} key="line" on.submit={save(form)}>
       <h2 id="editor-title">
         if initial.id is none { "New line" } else { "Edit line" }
       </h2>
-      <label>"Name" <input autofocus value={edit @entry.name}/></label>
-      <label>"Description for the client" <input value={edit @entry.detail}/></label>
-      <PriceFields entry={edit @entry}/>
-      <label><input type="checkbox" checked={edit @entry.is_untaxed}/>"Not taxed"</label>
-      <RoleFields roles={edit @entry.roles}/>
+      <label>"Name" <input autofocus value={edit @draft.name}/></label>
+      <label>"Description for the client" <input value={edit @draft.detail}/></label>
+      <PriceFields draft={edit @draft}/>
+      <label><input type="checkbox" checked={edit @draft.is_untaxed}/>"Not taxed"</label>
+      <div class="thirds">
+        <RoleField level={:basic} role={edit @draft.roles.basic}/>
+        <RoleField level={:standard} role={edit @draft.roles.standard}/>
+        <RoleField level={:full} role={edit @draft.roles.full}/>
+      </div>
       <LinePicker
         label="Requires"
         hint="These are added with it."
         lines={@others}
-        ids={edit @entry.requires}
+        ids={edit @draft.requires}
         search={edit @searches.requires}
       />
       <LinePicker
         label="Replaces"
         hint="It stands in for these and whatever they replace, and takes on their rules."
         lines={@others}
-        ids={edit @entry.replaces}
+        ids={edit @draft.replaces}
         search={edit @searches.replaces}
       />
       <LinePicker
         label="Excludes"
         hint="These are never sold with it."
         lines={@others}
-        ids={edit @entry.excludes}
+        ids={edit @draft.excludes}
         search={edit @searches.excludes}
       />
       <div class="actions">
@@ -145,19 +153,20 @@ fn sentence(lines: [Line], of_one: Str, of_several: Str) -> Text {
   "{locale.list(lines.map(line => line.name))} {if lines.size == 1 { of_one } else { of_several }}. "
 }
 
-view PriceFields(edit entry: LineForm) {
-  live unit: Text = if @entry.pricing == :percent { "%" } else { store.heading.currency.code }
+view PriceFields(edit draft: Draft<LineForm>) {
+  live is_percent = @draft.pricing.value() == Pricing.percent
+  live unit: Text = if @is_percent { "%" } else { store.heading.currency.code }
 
   <div class="thirds">
     <label>
       "Priced as"
-      <select value={edit @entry.pricing}>
+      <select value={edit @draft.pricing}>
         for pricing in Pricing.all { <option value={pricing.name}>{pricing.title}</option> }
       </select>
     </label>
-    <label>"Price ({@unit})" <input inputmode="decimal" value={edit @entry.price}/></label>
-    <label>"Private cost ({@unit})" <input inputmode="decimal" value={edit @entry.cost}/></label>
-    if @entry.pricing == :percent {
+    <label>"Price ({@unit})" <input inputmode="decimal" value={edit @draft.price}/></label>
+    <label>"Private cost ({@unit})" <input inputmode="decimal" value={edit @draft.cost}/></label>
+    if @is_percent {
       <small class="muted">
         "Both are percentages of the price of all the fixed-price work on the quote."
       </small>
@@ -165,17 +174,13 @@ view PriceFields(edit entry: LineForm) {
   </div>
 }
 
-view RoleFields(edit roles: Roles) {
-  <div class="thirds">
-    for level in Level.all {
-      <label>
-        "In {level.title}"
-        <select value={@roles.at(level)} on.change={@roles.set(level, value)}>
-          for role in Role.all { <option value={role.name}>{role.title}</option> }
-        </select>
-      </label>
-    }
-  </div>
+view RoleField(level: Level, edit role: Draft<Role>) {
+  <label>
+    "In {level.title}"
+    <select value={edit @role}>
+      for choice in Role.all { <option value={choice.name}>{choice.title}</option> }
+    </select>
+  </label>
 }
 
 fn report_lost_extras(had: [Line]) {

@@ -1,3 +1,4 @@
+import editing { Draft }
 import text_search
 import widgets/combobox { MultiSelect, Option }
 import ../rules/line { Line, LineId }
@@ -7,10 +8,10 @@ pub view LinePicker(
   label: Str,
   hint: Str,
   lines: [Line],
-  edit ids: List<LineId>,
+  edit ids: Draft<List<LineId>>,
   edit search: Text,
 ) {
-  live chosen = @ids.filter_map(id => lines.first_where(line => line.id == id))
+  live chosen = @ids.filter_map(id => lines.first_where(line => line.id == id.value()))
   live matches = lines.filter(line => text_search.contains(line.name, @search))
 
   <div class="picker">
@@ -20,7 +21,7 @@ pub view LinePicker(
       chosen={@chosen.map(option_for)}
       options={@matches.map(option_for)}
       on.search={@search = value}
-      on.change={@ids = value.filter_map(option => option.value.to_int())}
+      on.change={@ids.set(value.filter_map(option => option.value.to_int()))}
     />
   </div>
 }
