@@ -192,3 +192,26 @@ test "a yes doesn't free a line that another tab made depend on it while the que
   first.click("Delete")
   expect table_row(second, "Logo") is none
 }
+
+test "a form that was left open doesn't bring back its line, deleted alone or with all the rest" {
+  set_time_limit(120s)
+  (first, second, is_blank) = (open_studio(), open_studio(), each(false, true))
+  first.click("Edit Photography")
+  steps: List<Text> = if is_blank {
+    ["File", "New blank quote", "Replace"]
+  } else {
+    ["Edit Photography", "Delete line", "Delete"]
+  }
+
+  for step in steps { second.click(step) }
+  stored = second.stored(:local, "project")
+
+  first.click("Save line")
+  for tab in [first, second] {
+    expect tab.count(css(".lines [aria-label^='Edit ']")) == if is_blank { 0 } else { 13 }
+  }
+
+  expect first.stored(:local, "project") == stored
+  expect first.texts(css(".editor .alert"))
+    == ["Another tab has deleted this line, so it can't be saved."]
+}
