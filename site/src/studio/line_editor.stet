@@ -13,6 +13,25 @@ import ./line_picker { LinePicker }
 type Request = save(LineForm) | delete(LineId, named: List<LineId>)
 
 fn carried_out(request: Request, opened: LineForm, project: Project) -> Project {
+  // A form is saved only over the very line and cost that it was opened on.
+  claim if succeeds and request is :save(_) and opened.id is some(id) {
+    any line in project.quote.offer.lines {
+      line.id == id and LineForm.of(line, project.costs.get(id)) == opened
+    }
+  }
+
+  // It brings back no line that has gone, and sets no price or cost but that line's.
+  claim if succeeds and request is :save(typed) and opened.id is some(id) and typed.id == id {
+    (every line in result.quote.offer.lines {
+      any was in project.quote.offer.lines {
+        was.id == line.id and (line.id == id or was.price == line.price)
+      }
+    })
+      and every other: LineId {
+        other == id or result.costs.get(other) == project.costs.get(other)
+      }
+  }
+
   opened.check_is_current(project)
   match request {
     :save(typed) => typed.saved_in(project)
