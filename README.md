@@ -96,6 +96,7 @@ Here a line's **stand-in** is an upgrade of it or an alternative to it. An extra
 - A preview shows the very quote that a yes would give, with the right totals before and after, and lists every line that comes or goes. Its rows, with those for the discounts and the tax, add up to the change in the total. The running summary's lines add up to the subtotal. Each line's own amount in them is only tested.
 - A preview marks as unasked every other line that a tick or an untick moves. For a change of level, it marks every billed extra that's lost, and every unticked one that would be billed. So an extra that's still ticked from another level can be billed again with no preview, even if the page brought it.
 - A line is deleted only if every line that requires it, or is an upgrade of it, is on the list for the studio's warning. Showing that warning is only tested.
+- A line's form is saved only while that line and its cost are just as they were when it was opened, so never after another tab has changed or deleted the line. Saving it adds no line, and changes no other line's price or cost. That a form which is up to date can be saved is only tested.
 - The id that's chosen for a new line is one that no other line has or names.
 - Saving the discounts, tax and payments changes nothing else, such as the client's level or extras, and keeps any of them that another tab has changed since the form was opened.
 - Saving a line gives the client the same quote, whatever the private costs are.
@@ -134,7 +135,7 @@ Here a line's **stand-in** is an upgrade of it or an alternative to it. An extra
 - The studio's view opens only after a yes, and a reload or leaving the page closes it.
 - If an edit takes an extra off the client's quote, the studio is told. Reordering the lines keeps the client's choice.
 - Each line keeps what was last entered for it, and an upgrade also replaces what its plain version does.
-- A line can't be saved or deleted from a form that was opened before another tab changed it. The details form saves only the fields that were changed.
+- A form that's refused because another tab changed or deleted its line says so, and changes nothing. Nor can a changed line be deleted from it. The details form saves only the fields that were changed.
 - A rule that's typed but not picked holds up the save, and Escape or a reload asks before it loses what's in a form.
 - An edit is refused if a level would then break a rule by itself. Including an upgrade in a level takes the plain version out of that level.
 - Deleting a line asks just when others depend on it, and names them.

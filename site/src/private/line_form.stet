@@ -45,8 +45,8 @@ pub fn LineForm.of(line: Line, cost: Price?) -> LineForm {
   }
 }
 
-// Fails with a Refusal if the project's line is no longer the one that this form was opened on.
-pub fn LineForm.check_is_current(self, project: Project) {
+// Fails with a Refusal if the project has this form's line, but not as it was when that was opened.
+pub fn LineForm.check_is_unchanged(self, project: Project) {
   id = @id else return
   line = project.quote.offer.line(id) else return
   if LineForm.of(line, project.costs.get(id)) != self {

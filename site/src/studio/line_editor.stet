@@ -2,7 +2,7 @@ import editing { Draft }
 import locale
 import widgets/dialog
 import widgets/toasts
-import ../private/line_form { LineForm, Pricing, deleted_from }
+import ../private/line_form { LineForm, Pricing, Refusal, deleted_from }
 import ../private/project { Project }
 import ../rules/editing as offer_editing { dependents }
 import ../rules/line { Level, Line, LineId, Role }
@@ -32,8 +32,11 @@ fn carried_out(request: Request, opened: LineForm, project: Project) -> Project 
       }
   }
 
-  opened.check_is_current(project)
+  opened.check_is_unchanged(project)
   match request {
+    :save(_) if opened.id is some(id) and project.quote.offer.line(id) is none => fail Refusal {
+      message: "Another tab has deleted this line, so it can't be saved.",
+    }
     :save(typed) => typed.saved_in(project)
     :delete(id, named) => deleted_from(project, id, named)
   }
