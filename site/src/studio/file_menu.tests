@@ -1,5 +1,5 @@
 import test_tabs { BrowserTab, css, open_tab }
-import ../helpers { open_copy, open_studio, show_costs, total }
+import ../helpers { open_copy, open_studio, set_billing, show_costs, total }
 
 with test_tabs
 
@@ -54,4 +54,25 @@ test "a blank quote says what's missing on each screen" {
   expect tab.is_visible("Standard has no optional extras.") and total(tab) == "$0"
   tab.click("Finished quote")
   expect tab.texts(css("main .grand-total .amount")) == ["$0.00"]
+}
+
+test "a new client or a blank quote keeps what another tab saved while its question was open" {
+  set_time_limit(120s)
+  (first, second, is_blank) = (open_studio(), open_studio(), each(false, true))
+  first.click("File")
+  first.click(if is_blank { "New blank quote" } else { "New client, same lines" })
+  second.click("Edit Logo")
+  second.type("Price (USD)", "3000")
+  second.click("Save line")
+  set_billing(second, [("Tax name", "VAT"), ("Tax rate (%)", "20")])
+
+  first.click("Replace")
+  for tab in [first, second] {
+    expect tab.count(css(".lines [aria-label^='Edit ']")) == if is_blank { 0 } else { 14 }
+    tab.click("Discounts, tax and payments")
+    expect tab.value("Tax name") == "VAT" and tab.value("Tax rate (%)") == "20.000"
+    for step in ["Cancel", "Client view"] { tab.click(step) }
+    expect tab.texts(css(".level-price")).join(" ")
+      == if is_blank { "$0 $0 $0" } else { "$7,920 $12,672 $21,384" }
+  }
 }
