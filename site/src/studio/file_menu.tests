@@ -1,5 +1,8 @@
+import random
 import test_tabs { BrowserTab, css, open_tab }
-import ../helpers { open_copy, open_studio, set_billing, show_costs, total }
+import ../helpers { drawn_quote, open_copy, open_studio, set_billing, show_costs, total }
+import ../rules/heading { Currency, Heading }
+import ../rules/model
 
 with test_tabs
 
@@ -74,5 +77,41 @@ test "a new client or a blank quote keeps what another tab saved while its quest
     for step in ["Cancel", "Client view"] { tab.click(step) }
     expect tab.texts(css(".level-price")).join(" ")
       == if is_blank { "$0 $0 $0" } else { "$7,920 $12,672 $21,384" }
+  }
+}
+
+test "whatever another tab saves meanwhile, Replace keeps what it should of just that" {
+  set_time_limit(120s)
+  (tab, is_blank, is_heard) = (open_studio(), each(false, true), each(true, false))
+  var rng = random.new(7)
+  for round in 0..4 {
+    tab.click("File")
+    tab.click(if is_blank { "New blank quote" } else { "New client, same lines" })
+    quote = drawn_quote(edit rng)
+    theirs = Project {
+      heading: Heading {
+        studio: "S{round}",
+        client: "C",
+        project: "P",
+        terms: "T{round}",
+        currency: Currency.all[round],
+      },
+      quote,
+      billing: model.drawn_billing(edit rng),
+      costs: Map.of(quote.offer.lines, line => (line.id, model.drawn_price(edit rng))),
+    }
+
+    tab.store(:local, "project", json.encode(theirs.saved()), is_heard: is_heard)
+    tab.click("Replace")
+    kept = json.decode<SavedProject>(tab.stored(:local, "project") else "").opened()
+    expect kept.heading == Heading { ..theirs.heading, client: "", project: "" }
+    expect kept.billing.tax == theirs.billing.tax
+      and kept.billing.schedule == theirs.billing.schedule
+    if is_blank {
+      expect kept.quote.offer.lines.is_empty() and kept.costs.size == 0
+    } else {
+      expect kept.quote.offer == quote.offer and kept.costs == theirs.costs
+      expect kept.billing.level_discounts == theirs.billing.level_discounts
+    }
   }
 }
