@@ -54,7 +54,7 @@ The subtotal is the sum of the lines, at their full prices. The studio may set f
 - **A margin's price** is after discounts and before tax. The studio's view warns of a loss, and allows it.
 - **A half-filled entry is refused,** such as a label with no discount, or a tax with no rate.
 - **Two tabs can change different settings at once.** If both change the same discount, the tax or the payments, the second to save is refused.
-- **New client, same lines** clears the agreed discount. **New blank quote** keeps only the tax and the payments.
+- **New client, same lines** clears the agreed discount. **New blank quote** keeps only the tax and the payments. Both go by the quote as it stands when **Replace** is pressed, with whatever another tab has saved by then.
 - **The terms are printed as they were typed,** so the studio has to keep them in step with the tax and the payments.
 
 ## Limits
@@ -130,7 +130,7 @@ Here a line's **stand-in** is an upgrade of it or an alternative to it. An extra
 - A price or a cost stays in its field as it was typed. Nothing that's typed as a cost shows in the client's view, however its form is left.
 - A bad discount, tax or payment is refused with its reason, and saves nothing. A good one is saved as it was typed, reaches other tabs and can be undone.
 - Marking a line as not taxed marks no other, and keeps the client's level and extras.
-- What a new client and a blank quote keep of the discounts, tax and payments.
+- What a new client and a blank quote keep of the discounts, tax and payments, and that neither puts back a line, a price, a cost or a setting that another tab changed while its question was open.
 - A quote that was saved before there were discounts opens with the same total and paper.
 - The studio's view opens only after a yes, and a reload or leaving the page closes it.
 - If an edit takes an extra off the client's quote, the studio is told. Reordering the lines keeps the client's choice.

@@ -18,11 +18,9 @@ pub view FileMenu() {
     <MenuItem on.click={download()}>"Save a copy, with costs"</MenuItem>
     <MenuItem on.click={@is_opening = true}>"Open a saved copy"</MenuItem>
     <hr/>
-    <MenuItem on.click={switch_to(store.private_project().for_next_client())}>
-      "New client, same lines"
-    </MenuItem>
-    <MenuItem on.click={switch_to(store.private_project().emptied())}>"New blank quote"</MenuItem>
-    <MenuItem on.click={switch_to(sample_project())}>"Open the sample"</MenuItem>
+    <MenuItem on.click={switch_to(:next_client)}>"New client, same lines"</MenuItem>
+    <MenuItem on.click={switch_to(:blank)}>"New blank quote"</MenuItem>
+    <MenuItem on.click={switch_to(:sample)}>"Open the sample"</MenuItem>
   </Menu>
   if @is_opening { <OpenDialog on.close={@is_opening = false}/> }
 }
@@ -32,7 +30,18 @@ fn download() {
   Files.download(File([json.encode(store.private_project().saved())], name))
 }
 
-action switch_to(project: Project) {
+type Start = next_client | blank | sample
+
+// `project` is as it stands after the yes, since another tab may change it during the question.
+fn started(start: Start, project: Project) -> Project {
+  match start {
+    :next_client => project.for_next_client()
+    :blank => project.emptied()
+    :sample => sample_project()
+  }
+}
+
+action switch_to(start: Start) {
   skip if running
 
   detail = "This browser keeps one quote at a time, so save a copy first if you'll need this one."
@@ -42,7 +51,7 @@ action switch_to(project: Project) {
     accept: "Replace",
     is_destructive: true,
   ) {
-    store.revise(_ => project)
+    store.revise(project => started(start, project))
   }
 }
 
