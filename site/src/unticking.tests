@@ -1,7 +1,7 @@
 // What an untick takes back, as the client sees it. Each test begins from the sample, in Standard.
 import test_tabs { BrowserTab, css, open_tab }
 import ./helpers {
-  changes_in, click_and_accept, open_copy, open_studio, set_billing, ticked, total,
+  changes_in, click_and_accept, open_copy, open_studio, pick_line, set_billing, ticked, total,
 }
 
 with test_tabs
@@ -157,4 +157,60 @@ test "a brought upgrade gives way to the included line, which the client's own e
   expect untick(tab, "Brand guidelines")
     == ["Identity system | −$5,200 | Came with Brand guidelines", "Brand guidelines | −$1,400 | "]
   expect ticked(tab) == ["Packaging"] and total(tab) == "$8,360"
+}
+
+test "what a level includes is forgotten when a tick there drops the extra that brought it" {
+  (tab, has_own_photos) = (open_tab("/"), each(false, true))
+  if has_own_photos { tab.click("Photography") }
+  click_and_accept(tab, "Online shop")
+  tab.click("Full")
+  click_and_accept(tab, "Rush delivery")
+  expect total(tab) == "$20,250"
+
+  tab.click("Standard")
+  if has_own_photos {
+    expect ticked(tab) == ["Photography", "Rush delivery"] and total(tab) == "$14,000"
+  } else {
+    expect ticked(tab) == ["Rush delivery"] and total(tab) == "$12,000"
+  }
+}
+
+test "what was already the client's own before the move is still billed on the way back" {
+  tab = with_shop()
+  click_and_accept(tab, "Rush delivery")
+  for level in ["Full", "Standard"] { tab.click(level) }
+  expect total(tab) == "$17,500"
+}
+
+test "a forgotten line is previewed and brought again for another extra that needs it" {
+  set_time_limit(120s)
+  tab = open_studio()
+  tab.click("Add a line")
+  tab.type("Name", "Lookbook")
+  tab.type("Price (USD)", "500")
+  pick_line(tab, "Requires", "Photography")
+  for step in ["Save line", "Client view"] { tab.click(step) }
+  click_and_accept(tab, "Online shop")
+  for step in ["Full", "Lookbook"] { tab.click(step) }
+  click_and_accept(tab, "Rush delivery")
+
+  tab.click("Standard")
+  expect changes_in(tab, ".group-keeps")
+    == ["Photography |  | An extra with Standard. Required by Lookbook"]
+  tab.click("Make these changes")
+  expect total(tab) == "$14,625"
+  expect untick(tab, "Lookbook")
+    == ["Photography | −$1,600 | Came with Lookbook", "Lookbook | −$500 | "]
+  expect total(tab) == "$12,000"
+}
+
+test "what a level includes is forgotten when the move to it drops the extra that brought it" {
+  set_time_limit(120s)
+  tab = open_studio()
+  tab.click("Edit Online shop")
+  tab.type("In Full", "Not offered")
+  for step in ["Save line", "Client view"] { tab.click(step) }
+  for step in ["Online shop", "Full"] { click_and_accept(tab, step) }
+  tab.click("Standard")
+  expect total(tab) == "$10,560" and ticked(tab).is_empty()
 }
