@@ -92,6 +92,19 @@ test "all that an extra brought is the client's own once a tick, a level or an e
   expect trails(under_offer(quote, Offer(lines[1..]))) == []
 }
 
+test "of what a lost extra brought, the level's own line is forgotten, and an extra stays" {
+  lines = chain()[..2] + [in_full(make_line(3)), make_line(4, excludes: [1])]
+  full = after(quote_of(lines), [:add(1), :move_to(:full)])
+  rest = if each(true, false) {
+    after(full, [:add(4), :drop(4)])
+  } else {
+    under_offer(full, Offer(lines[1..]))
+  }
+
+  expect rest.choice == Choice { level: :full, picked: [2] }
+  expect trails(after(rest, [:move_to(:basic)])) == ["2>3"]
+}
+
 test "what's brought is saved, and a file's note about a line that isn't ticked is ignored" {
   quote = after(quote_of(chain()), [:add(2)])
   text = json.encode(SavedQuote.of(quote))
@@ -223,6 +236,12 @@ test "through any ticks, levels and edits, an untick takes back just what the mo
     // A pick stays brought until it, or any that it was brought for, is lost.
     (earlier, kept) = (copy bringers, next.choice.picked.filter(pick => asked.has(pick)))
     bringers.retain((pick, _) => but(model.brought_for(earlier, pick) + [pick], kept).is_empty())
+
+    // One that the level includes is then forgotten, and is otherwise remembered.
+    for pick in asked {
+      if model.role_in(next.offer.lines[pick], next.level()) != :included { continue }
+      expect kept.has(pick) == but(model.brought_for(earlier, pick), kept).is_empty()
+    }
 
     // Each extra that's there unasked is brought, for one that can't be sold without it.
     has = ids(next.extras())

@@ -48,6 +48,16 @@ pub fn grant(quote: Quote, wish: Wish) -> Quote? {
     every id in quote.choice.picked { wish == :add(id) or is_kept_track_of(id, quote, next) }
   }
 
+  // What the level includes can't be billed later for an extra that was lost here.
+  claim if result is some(next) {
+    match wish {
+      :drop(id) =>
+        forgets_what_the_lost_brought(quote, without_extra(quote, id).choice.picked, next)
+      :add(_) | :move_to(_) => forgets_what_the_lost_brought(quote, next.choice.picked, next)
+        and remembers_the_rest(quote, next)
+    }
+  }
+
   // Only a tick is ever refused, and only if no choice of extras at this level could include it.
   claim if result is none { wish is :add(id) and is_out_of_reach(quote, id) }
 
@@ -78,11 +88,38 @@ spec fn is_kept_track_of(id: LineId, before: Quote, after: Quote) -> Bool {
   }
 }
 
+// No line that the level includes is still ticked if it was brought for an extra that wasn't
+// `kept`.
+spec fn forgets_what_the_lost_brought(before: Quote, kept: [LineId], after: Quote) -> Bool {
+  every it in before.choice.brought {
+    if includes(after, it.id) and after.choice.picked.has(it.id) {
+      every id in [it.ticked] + it.through { kept.has(id) or includes(after, id) }
+    }
+  }
+}
+
+// One that's the client's own is still ticked, and so is one whose bringers all are.
+spec fn remembers_the_rest(before: Quote, after: Quote) -> Bool {
+  every id in before.choice.picked {
+    if includes(after, id) and not after.choice.picked.has(id) {
+      any it in before.choice.brought {
+        it.id == id
+          and any bringer in [it.ticked] + it.through { not after.choice.picked.has(bringer) }
+      }
+    }
+  }
+}
+
+spec fn includes(quote: Quote, id: LineId) -> Bool {
+  any line in quote.offer.lines { line.id == id and line.roles.at(quote.level()) == :included }
+}
+
 // The client's choice under an offer that the studio has changed. It may lose extras, but it never
 // gains one that the client didn't pick.
 pub fn under_offer(quote: Quote, offer: Offer) -> Quote {
   claim result.offer == offer and respects_choice(quote, result)
   claim every id in quote.choice.picked { is_kept_track_of(id, quote, result) }
+  claim forgets_what_the_lost_brought(quote, result.choice.picked, result)
 
   // A saved pick may name nothing that the level offers, and mustn't come to life with a new line.
   offered = quote.offer.included(quote.level()) + quote.offer.extras(quote.level())
