@@ -36,7 +36,8 @@ An extra is **brought** for another when the page adds it unasked on that one's 
 - **An untick also takes off what was brought** for that extra, directly or through others, and for any other extra that it drops. The preview says "Came with" and names the extra that the client ticked, unless the line goes for another reason anyway.
 - **An untick never loses one of the client's own** that can stay, and adds no extra. An included line comes back when its upgrade goes, but an extra that the tick dropped doesn't.
 - **A brought extra stays while one that's staying can't do without it.** From then on it counts as brought for that one, so it goes when that's unticked.
-- **If an extra is lost in any other way,** such as to another tick, a change of level or a studio's edit, all that it brought, directly or through others, stays and becomes the client's own.
+- **If an extra is lost in any other way,** such as to another tick, a change of level or a studio's edit, what it brought, directly or through others, stays and becomes the client's own, so long as it's billed as an extra.
+- **What a lost extra brought is forgotten if the level includes it,** however the extra was lost, at that level or on the move to it. If another extra needs that line later, it's previewed and brought as usual.
 - **A level that includes an extra hasn't lost it.** It's still brought, or still the bringer, on the way back. If the bringer is unticked in the meantime, what it brought doesn't come back.
 - **An extra that a change of level adds for several** counts as brought for the newest pick among them.
 
@@ -91,7 +92,8 @@ Here a line's **stand-in** is an upgrade of it or an alternative to it. An extra
 - An untick drops only that extra, those that can't stay without it, and what was brought for any of them. It takes back all that was brought for them, if the rest can be sold without it.
 - An extra that the client ticks is their own, and stays so through every tick, untick and change of level that keeps it. Any other that a tick adds is brought.
 - Through a tick of another extra or a change of level, a brought extra stays brought just so long as all that it was brought for are still ticked.
-- When the studio edits a line, the step that refits the client's choice keeps those two rules too. That the rest of the edit does is only tested.
+- When a tick, an untick or a change of level loses an extra, no line that was brought for it is still ticked if the level includes that line. A tick or a change of level forgets no other tick of an included line.
+- When the studio edits a line, the step that refits the client's choice also keeps track of what's their own and what's brought, and forgets what a lost extra brought if the level includes it. That the rest of the edit does is only tested.
 - The search for what a tick, an untick or a change of level needs always ends.
 - A preview shows the very quote that a yes would give, with the right totals before and after, and lists every line that comes or goes. Its rows, with those for the discounts and the tax, add up to the change in the total. The running summary's lines add up to the subtotal. Each line's own amount in them is only tested.
 - A preview marks as unasked every other line that a tick or an untick moves. For a change of level, it marks every billed extra that's lost, and every unticked one that would be billed. So an extra that's still ticked from another level can be billed again with no preview, even if the page brought it.
@@ -122,8 +124,8 @@ Here a line's **stand-in** is an upgrade of it or an alternative to it. An extra
 - What the screens, the printout and the margins draw, including the profit, its percentage and the warning of a loss, and that the screen and the paper have the same total. They're compared with figures worked out by hand, and on random offers with rules/model.tests, a slow model that shares no code with the rules.
 - A change that has anything marked as unasked waits for a yes, and the reasons that it gives are true.
 - An extra that's on the quote wins over one that was given up for an upgrade.
-- A change of level adds what a ticked extra needs there, and remembers the ticks of lines that the level includes.
-- What a change of level adds is brought, and each brought extra counts as brought for one that can't do without it. Of what an untick would take back, just what's still needed stays, and stays brought, and any that the level includes is unticked. That's checked against trying every set of extras, through random ticks, levels and edits.
+- A change of level adds what a ticked extra needs there. An untick or an edit forgets the tick of an included line only along with what it was brought for.
+- What a change of level adds is brought, and each brought extra counts as brought for one that can't do without it. Of what an untick would take back, just what's still needed stays, and stays brought. That's checked against trying every set of extras, through random ticks, levels and edits.
 - An extra stays brought through a reload, another tab, a saved copy and an undo. In an older quote, every extra is the client's own.
 - The search adds no extra needlessly, which is checked against trying every set of extras.
 - The client's screens and the paper are the same whatever the costs are, and printing gives the client's quote even from the studio's view.

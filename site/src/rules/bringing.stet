@@ -13,6 +13,11 @@ pub fn taken_back(before: Quote, rest: Quote) -> Quote {
     if before.choice.is_own(id) and rest.choice.is_own(id) { result.choice.is_own(id) }
   }
 
+  claim every id in result.choice.picked { rest.choice.picked.has(id) }
+  claim every it in before.choice.brought {
+    if rest.includes(it.id) and result.choice.picked.has(it.id) { it.is_among(rest.choice.picked) }
+  }
+
   picked = rest.choice.picked
   leaving = before.choice.brought
     .filter(it => picked.has(it.id) and not it.is_among(picked))
@@ -43,6 +48,9 @@ fn with_what_is_needed(rest: Quote, staying: Choice, leaving: [LineId]) -> Quote
   claim is_alternative(result, rest) and are_among(result.extras(), rest.extras())
   claim every extra in rest.extras() { result.extras().has(extra) or leaving.has(extra.id) }
   claim every it in result.choice.brought { staying.brought.has(it) or leaving.has(it.id) }
+  claim every id in result.choice.picked {
+    staying.picked.has(id) or (leaving.has(id) and not rest.includes(id))
+  }
 
   fitted = keep_what_fits(rest.offer, staying, leaving)
   prove is_alternative(rest, fitted) and uses_only(rest, staying.picked, leaving)

@@ -1,6 +1,9 @@
 // What becomes of a quote when the client ticks an extra, unticks one or picks another level.
 import ./bringing { taken_back, takes_back_what_was_brought, with_bringers }
-import ./fitting { has_all_it_can, has_extra, is_out_of_reach, keep_what_fits, needed_for }
+import ./fitting {
+  forgets_what_the_lost_brought, has_all_it_can, has_extra, is_out_of_reach, keep_what_fits,
+  needed_for, remembers_the_rest,
+}
 import ./line { Level, LineId, are_among }
 import ./offer { Offer }
 import ./quote { Brought, Choice, Quote }
@@ -52,9 +55,9 @@ pub fn grant(quote: Quote, wish: Wish) -> Quote? {
   claim if result is some(next) {
     match wish {
       :drop(id) =>
-        forgets_what_the_lost_brought(quote, without_extra(quote, id).choice.picked, next)
-      :add(_) | :move_to(_) => forgets_what_the_lost_brought(quote, next.choice.picked, next)
-        and remembers_the_rest(quote, next)
+        forgets_what_the_lost_brought(quote.choice, without_extra(quote, id).choice.picked, next)
+      :add(_) | :move_to(_) => forgets_what_the_lost_brought(quote.choice, next.choice.picked, next)
+        and remembers_the_rest(quote.choice, next)
     }
   }
 
@@ -88,38 +91,12 @@ spec fn is_kept_track_of(id: LineId, before: Quote, after: Quote) -> Bool {
   }
 }
 
-// No line that the level includes is still ticked if it was brought for an extra that wasn't
-// `kept`.
-spec fn forgets_what_the_lost_brought(before: Quote, kept: [LineId], after: Quote) -> Bool {
-  every it in before.choice.brought {
-    if includes(after, it.id) and after.choice.picked.has(it.id) {
-      every id in [it.ticked] + it.through { kept.has(id) or includes(after, id) }
-    }
-  }
-}
-
-// One that's the client's own is still ticked, and so is one whose bringers all are.
-spec fn remembers_the_rest(before: Quote, after: Quote) -> Bool {
-  every id in before.choice.picked {
-    if includes(after, id) and not after.choice.picked.has(id) {
-      any it in before.choice.brought {
-        it.id == id
-          and any bringer in [it.ticked] + it.through { not after.choice.picked.has(bringer) }
-      }
-    }
-  }
-}
-
-spec fn includes(quote: Quote, id: LineId) -> Bool {
-  any line in quote.offer.lines { line.id == id and line.roles.at(quote.level()) == :included }
-}
-
 // The client's choice under an offer that the studio has changed. It may lose extras, but it never
 // gains one that the client didn't pick.
 pub fn under_offer(quote: Quote, offer: Offer) -> Quote {
   claim result.offer == offer and respects_choice(quote, result)
   claim every id in quote.choice.picked { is_kept_track_of(id, quote, result) }
-  claim forgets_what_the_lost_brought(quote, result.choice.picked, result)
+  claim forgets_what_the_lost_brought(quote.choice, result.choice.picked, result)
 
   // A saved pick may name nothing that the level offers, and mustn't come to life with a new line.
   offered = quote.offer.included(quote.level()) + quote.offer.extras(quote.level())
@@ -151,6 +128,11 @@ fn with_extra(quote: Quote, id: LineId) -> Quote? {
       and has_all_it_can(next, quote.choice)
   }
 
+  claim if result is some(next) {
+    forgets_what_the_lost_brought(quote.choice, next.choice.picked, next)
+      and remembers_the_rest(quote.choice, next)
+  }
+
   claim if result is none { is_out_of_reach(quote, id) }
 
   needed = try needed_for(quote, id)
@@ -158,6 +140,8 @@ fn with_extra(quote: Quote, id: LineId) -> Quote? {
   brought = quote.choice.brought.filter(it => it.id != id)
   choice = Choice { level: quote.level(), picked, brought }
   fitted = keep_what_fits(quote.offer, choice, needed.extras().map(line => line.id))
+  prove not fitted.includes(id)
+  prove forgets_what_the_lost_brought(quote.choice, fitted.choice.picked, fitted)
   with_bringers(fitted, picked, ticked: id)
 }
 

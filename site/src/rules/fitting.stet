@@ -28,6 +28,30 @@ pub spec fn has_extra(quote: Quote, id: LineId) -> Bool {
   any extra in quote.extras() { extra.id == id }
 }
 
+// No line that the level includes is still ticked if it was brought for an extra that wasn't
+// `kept`.
+pub spec fn forgets_what_the_lost_brought(before: Choice, kept: [LineId], after: Quote) -> Bool {
+  every it in before.brought {
+    if after.includes(it.id) and after.choice.picked.has(it.id) {
+      (kept.has(it.ticked) or after.includes(it.ticked))
+        and every id in it.through { kept.has(id) or after.includes(id) }
+    }
+  }
+}
+
+// One that's the client's own is still ticked, and so is one whose bringers all are.
+pub spec fn remembers_the_rest(before: Choice, after: Quote) -> Bool {
+  every id in before.picked {
+    if after.includes(id) and not after.choice.picked.has(id) {
+      any it in before.brought {
+        it.id == id
+          and (not after.choice.picked.has(it.ticked)
+            or any bringer in it.through { not after.choice.picked.has(bringer) })
+      }
+    }
+  }
+}
+
 // The extras that the client goes without, though they could have had them.
 pub fn declined(quote: Quote) -> List<Line> {
   claim every line: Line {
@@ -83,9 +107,14 @@ pub fn keep_what_fits(offer: Offer, choice: Choice, addable: [LineId]) -> Quote 
   }
 
   claim every id in result.choice.picked { choice.picked.has(id) or addable.has(id) }
+  claim every id in result.choice.picked { choice.picked.has(id) or not result.includes(id) }
+
   claim every it: Brought {
     result.choice.brought.has(it) == (choice.brought.has(it) and it.is_among(result.choice.picked))
   }
+
+  claim forgets_what_the_lost_brought(choice, result.choice.picked, result)
+  claim remembers_the_rest(choice, result)
 
   // If all the picks can be had together, they're all kept.
   claim every other: Quote {
@@ -150,7 +179,8 @@ fn picked_extras(offer: Offer, choice: Choice) -> List<Line> {
   found
 }
 
-// The picks keep their order, and those that the level includes are remembered.
+// The picks keep their order, and those that the level includes are remembered, if they're still
+// wanted.
 fn quote_for(offer: Offer, choice: Choice, scope: [Line]) -> Quote {
   proved require is_sellable(scope, offer, choice.level)
   claim never panics
@@ -159,7 +189,14 @@ fn quote_for(offer: Offer, choice: Choice, scope: [Line]) -> Quote {
     result.extras().has(line) == (scope.has(line) and line.is_extra(choice.level))
   }
 
-  claim result.choice == choice.with_picks(result.choice.picked)
+  claim every it: Brought {
+    result.choice.brought.has(it) == (choice.brought.has(it) and it.is_among(result.choice.picked))
+  }
+
+  claim forgets_what_the_lost_brought(choice, result.choice.picked, result)
+  claim remembers_the_rest(choice, result)
+  claim every id in result.choice.picked { choice.picked.has(id) or not result.includes(id) }
+
   claim every id in result.choice.picked {
     choice.picked.has(id) or any extra in result.extras() { extra.id == id }
   }
@@ -182,9 +219,28 @@ fn quote_for(offer: Offer, choice: Choice, scope: [Line]) -> Quote {
     if line.is_extra(level) { now_picked.has(line.id) == scope.has(line) }
   }
 
+  prove every line in offer.lines {
+    if line.is_included(level) { not kept.has(line.id) }
+  }
+
+  prove every id in kept {
+    any line in scope { line.is_extra(level) and line.id == id }
+  }
+
   selling = choice.with_picks(now_picked)
   proof what_is_sellable_is_accepted(scope, offer, selling)
-  Quote.checked(offer, selling) else panic("the search only finds scopes that fit together")
+  quote = Quote.checked(offer, selling) else panic("the search only finds scopes that fit together")
+  prove every id: LineId {
+    if quote.includes(id) { now_picked.has(id) == picked.has(id) }
+  }
+
+  prove every id in now_picked {
+    picked.has(id) or any extra in quote.extras() { extra.id == id }
+  }
+
+  settled = quote.without_orphans(choice.brought)
+  prove every id: LineId { settled.includes(id) == quote.includes(id) }
+  settled
 }
 
 fn widest_scope(search: Search, wanted: [Line]) -> List<Line> {

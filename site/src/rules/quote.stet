@@ -106,6 +106,45 @@ pub fn Quote.with_brought(self, brought: List<Brought>) -> Quote {
   Quote { ..self, choice: Choice { ..@choice, brought } }
 }
 
+// Unticks each line that the level includes, if it was `brought` for a pick that's no longer here.
+// The client isn't shown it as an extra, so it mustn't become their own and be billed elsewhere.
+pub fn Quote.without_orphans(self, brought: [Brought]) -> Quote {
+  claim result.offer == @offer and result.choice == @choice.with_picks(result.choice.picked)
+  claim result.extras() == @extras()
+  claim every id in result.choice.picked { @choice.picked.has(id) }
+  claim every it in brought {
+    if @includes(it.id) and result.choice.picked.has(it.id) { it.is_among(@choice.picked) }
+  }
+
+  claim every id in @choice.picked {
+    result.choice.picked.has(id)
+      or (@includes(id) and any it in brought { it.id == id and not it.is_among(@choice.picked) })
+  }
+
+  orphans = brought.filter(it => not it.is_among(@choice.picked) and @includes(it.id))
+  choice = @choice.with_picks(@choice.picked.filter(id => not orphans.any(it => it.id == id)))
+  spec lines = @offer.lines
+  prove every line in lines {
+    if line.is_extra(@level()) { not @includes(line.id) }
+  }
+
+  prove every line in lines { choice.adds(line) == @choice.adds(line) }
+  proof filter_same(lines, line => @holds(line), line => is_in_scope(line, lines, choice))
+  proof filter_same(
+    @offer.extras(@level()),
+    line => @holds(line),
+    line => is_in_scope(line, lines, choice),
+  )
+  Quote { ..self, choice }
+}
+
+pub fn Quote.includes(self, id: LineId) -> Bool {
+  claim result
+    == any line in @offer.lines { line.id == id and line.roles.at(@level()) == :included }
+
+  @offer.lines.any(line => line.id == id and line.is_included(@level()))
+}
+
 pub fn Quote.level(self) -> Level { @choice.level }
 
 // All the work that the client gets.
