@@ -6,7 +6,7 @@ import ../helpers {
 }
 import ../private/sample { sample_project }
 import ../rules/billing { Billing, LevelDiscounts, Tax }
-import ../rules/helpers as rule_helpers { make_line, quote_of }
+import ../rules/helpers as rule_helpers { make_line, quote_of, services }
 import ../rules/line { Level, Line }
 import ../rules/model
 import ../rules/price { Money }
@@ -392,4 +392,18 @@ test "a preview closes when another tab changes only the discounts or the tax" {
   expect tab.is_visible("Add Online shop?")
   load(tab, sample_project().quote, billing: full_at_half_price())
   expect not tab.is_visible("Add Online shop?")
+}
+
+test "an offer of 53 lines keeps up with ticks, a reload and a move that drops an add-on" {
+  tab = open_tab("/")
+  load(tab, quote_of(services(13, [:fixed(200), :fixed(300)]), level: :standard))
+  tab.click("Add-on 13")
+  for number in 1..13 { tab.click("Add-on {number}") }
+  tab.reload()
+  expect total(tab) == "$2,050"
+
+  tab.click("Basic")
+  expect changes_in(tab, ".group-drops").has("Add-on 13 | −$50 | Requires Service 13")
+  tab.click("Make these changes")
+  expect ticked(tab).size == 24 and total(tab) == "$1,800"
 }
