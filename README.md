@@ -61,7 +61,8 @@ The subtotal is the sum of the lines, at their full prices. The studio may set f
 ## Limits
 
 - **The studio's view has no password.** The costs are in the browser's storage and in saved copies, unencrypted, so send a client the printout and not the file.
-- **A contrived offer may be slow.** A tick takes about 0.1 s with 60 lines, and 0.2 s with 120. But an extra that can't be had, and that requires many lines which each have an upgrade, can double the time with each, and 15 of them take over a second.
+- **A step takes about 0.1 s with 60 lines,** be it a tick, a change of level or a reload, and up to 0.3 s when many ticks have upgrades. That grows fast in a larger offer, since each card works out what its tick would drop. With 60 of 120 lines ticked and the other 60 their upgrades, a step takes about 1.5 s, and with 100 of 200 it takes 12 s.
+- **A contrived offer may be slower still.** That's one where many required lines each have several upgrades, and those exclude one another so that few mixes or none will fit. Each such line can then multiply the time. An extra that requires 11 jobs, each with an upgrade for each of 10 days and no two on the same day, takes 2 s a step. With 12 jobs and 11 days it takes 15 s.
 - **An earlier version of the page forgets what was brought** if it saves the quote, so every extra is then the client's own.
 - **There's one tax,** and it's added to the prices.
 
@@ -128,6 +129,7 @@ Here a line's **stand-in** is an upgrade of it or an alternative to it. An extra
 - What a change of level adds is brought, and each brought extra counts as brought for one that can't do without it. Of what an untick would take back, just what's still needed stays, and stays brought. That's checked against trying every set of extras, through random ticks, levels and edits.
 - An extra stays brought through a reload, another tab, a saved copy and an undo. In an older quote, every extra is the client's own.
 - The search adds no extra needlessly, which is checked against trying every set of extras.
+- The search soon ends among 24 services with upgrades, for five kinds of obstacle and any order of lines and ticks. The times under Limits were measured by hand, in Chromium.
 - The client's screens and the paper are the same whatever the costs are, and printing gives the client's quote even from the studio's view.
 - A price or a cost stays in its field as it was typed. Nothing that's typed as a cost shows in the client's view, however its form is left.
 - A bad discount, tax or payment is refused with its reason, and saves nothing. A good one is saved as it was typed, reaches other tabs and can be undone.

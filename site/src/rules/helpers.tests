@@ -28,15 +28,30 @@ pub fn with_old_picks(quote: Quote) -> Quote {
   quote_of(lines, picked: ids(quote.offer.included(level)) + quote.choice.picked, level: level)
 }
 
-// Hosting, and then each service with its upgrades and its add-on. Basic doesn't offer Hosting, which
-// the last service requires, and has the services as extras. The other levels include them all.
+// Hosting, and then each service with its upgrades and its add-on. Basic doesn't offer Hosting,
+// which the last service requires, and has the services as extras. The other levels include them
+// all.
 pub fn services(count: Int, upgrade_prices: [Price]) -> List<Line> {
   in_larger_levels = Roles { standard: :included, full: :included }
-  var lines: List<Line> = [Line { id: 0, name: "Hosting", price: :fixed(100), roles: Roles { ..in_larger_levels, basic: :absent } }]
+  var lines: List<Line> = [
+    Line {
+      id: 0,
+      name: "Hosting",
+      price: :fixed(100),
+      roles: Roles { ..in_larger_levels, basic: :absent },
+    },
+  ]
   for number in 1..=count {
     id = number * 10
     requires: List<LineId> = if number == count { [0] } else { [] }
-    lines.push(Line { id, name: "Service {number}", price: :fixed(100), roles: in_larger_levels, requires })
+    lines.push(Line {
+      id,
+      name: "Service {number}",
+      price: :fixed(100),
+      roles: in_larger_levels,
+      requires,
+    })
+
     for at, price in upgrade_prices {
       lines.push(Line { id: id + 1 + at, name: "Upgrade {number}.{at + 1}", price, replaces: [id] })
     }

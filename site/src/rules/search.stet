@@ -31,6 +31,12 @@ pub fn Search.new(offer: Offer, choice: Choice, addable: [LineId]) -> Search {
 // Something that the scope lacks, and the lines that could supply it.
 type Gap { id: LineId, candidates: List<Line> }
 
+// Why a search failed: `needs` can't all be met without one of the `barred` lines. It names none of
+// the lines that were chosen on the way, so it also rules out other choices that would fail alike.
+type Impasse { needs: List<LineId>, barred: List<Line> }
+
+type Outcome = filled(List<Line>) | stuck(Impasse)
+
 // Whether these lines of the pool can be sold together, and give all that the level promises.
 pub spec fn Search.can_sell(self, scope: [Line]) -> Bool {
   are_among(scope, @pool) and fit_together(scope) and every line in @pool {
@@ -63,48 +69,134 @@ pub fn Search.scope_with(self, wanted: [Line]) -> List<Line>? {
   if not wanted.all(line => goes_with(line, wanted)) { return none }
 
   // Only one line of a scope can meet a given need, so none that's added makes another needless.
-  @fill(wanted, companions(@pool, wanted))
+  var known = List<Impasse>()
+  match @fill(wanted, companions(@pool, wanted), edit known) {
+    :filled(scope) => scope
+    :stuck(_) => none
+  }
 }
 
-// `usable` has the lines of the pool that aren't in the scope yet, and go with all of it.
-fn Search.fill(self, scope: [Line], usable: [Line]) -> List<Line>? {
+// `usable` has the lines of the pool that aren't in the scope yet, and go with all of it. The
+// `known` impasses only skip what has no answer, so they never change which answer is found first.
+fn Search.fill(self, scope: [Line], usable: [Line], edit known: List<Impasse>) -> Outcome {
   proved require are_among(scope, @pool) and are_among(usable, @pool)
   proved require every line in scope { goes_with(line, scope) }
   proved require every line in usable { goes_with(line, scope) }
-  claim if result is some(found) { @can_sell(found) and are_among(scope, found) }
-  claim if result is none {
-    every sold: List<Line> { not @completes(sold, scope, usable) }
+  proved require every line in @pool {
+    scope.has(line) or usable.has(line) or not goes_with(line, scope)
   }
 
+  proved require every impasse in known { @is_real(impasse) }
+  claim if result is :filled(found) { @can_sell(found) and are_among(scope, found) }
+  claim if result is :stuck(impasse) { @is_real(impasse) and @runs_into(impasse, scope) }
+  claim every impasse in known { @is_real(impasse) }
   claim terminates
   decreases usable.size
+
+  if known.first_where(it => @runs_into(it, scope)) is some(earlier) { return :stuck(earlier) }
 
   // Most often the level's own lines are all that's missing, and adding them at once is far
   // quicker.
   rounded_out = scope + usable.filter(line => line.is_included(@level))
-  if @unmet_needs(rounded_out).is_empty() { return rounded_out }
+  prove every line in rounded_out { goes_with(line, rounded_out) }
+  if @unmet_needs(rounded_out).is_empty() { return :filled(rounded_out) }
 
-  gap = @most_urgent_gap(scope, usable) else return scope
+  gap = @most_urgent_gap(scope, usable) else return :filled(scope)
   work = rounded_out.sum(line => line.price.fixed_part())
   candidates = gap.candidates.sorted_by(line => @reluctance(line, gap.id, work))
+  barred = @pool.filter(line => line.covers(gap.id) and not goes_with(line, scope))
+  var impasse = Impasse { needs: [gap.id], barred }
   for at, line in candidates {
+    invariant every it in known { @is_real(it) }
+    invariant @runs_into(impasse, scope)
     invariant every sold: List<Line> {
-      if @completes(sold, scope, usable) {
-        every tried in candidates[..at] { not sold.has(tried) }
+      if @gets_past(sold, impasse) {
+        any untried in candidates[at..] { sold.has(untried) }
       }
     }
 
-    if @fill(scope + [line], companions(usable, [line])) is some(filled) { return filled }
+    further = match @fill(scope + [line], companions(usable, [line]), edit known) {
+      :filled(found) => return :filled(found)
+      :stuck(reason) => reason
+    }
+
+    // If this choice had no part in the failure, no other would do better.
+    if @runs_into(further, scope) { return :stuck(further) }
+    spec before = impasse
+    impasse.add(further, line)
+    proof still_runs_into(self, before, further, impasse, scope, line)
+    prove every sold: List<Line> {
+      if @gets_past(sold, impasse) { @gets_past(sold, before) and not sold.has(line) }
+    } by {
+      rules_out_the_choice(self, before, further, impasse, line, sold)
+    }
   }
 
-  none
+  known.push(impasse)
+  :stuck(impasse)
 }
 
-// Whether `sold` is one of the answers that `fill` is looking for.
-spec fn Search.completes(self, sold: [Line], scope: [Line], usable: [Line]) -> Bool {
+// Adds an impasse that was met after choosing `line`, less the part that that line is to blame for.
+fn Impasse.add(edit self, further: Impasse, line: Line) {
+  claim is_joined(self, old self, further, line)
+
+  needs = further.needs.filter(id => not line.needs.has(id) and not @needs.has(id))
+  barred = further.barred.filter(other => not other.conflicts_with(line) and not @barred.has(other))
+  @needs += needs
+  @barred += barred
+}
+
+spec fn is_joined(joined: Impasse, earlier: Impasse, further: Impasse, line: Line) -> Bool {
+  (every id: LineId {
+    joined.needs.has(id)
+      == (earlier.needs.has(id) or (further.needs.has(id) and not line.needs.has(id)))
+  })
+    and every other: Line {
+      joined.barred.has(other)
+        == (earlier.barred.has(other)
+          or (further.barred.has(other) and not other.conflicts_with(line)))
+    }
+}
+
+proof fn still_runs_into(
+  search: Search,
+  earlier: Impasse,
+  further: Impasse,
+  joined: Impasse,
+  scope: [Line],
+  line: Line,
+) {
+  require is_joined(joined, earlier, further, line)
+  require search.runs_into(earlier, scope) and search.runs_into(further, scope + [line])
+  claim search.runs_into(joined, scope)
+}
+
+proof fn rules_out_the_choice(
+  search: Search,
+  earlier: Impasse,
+  further: Impasse,
+  joined: Impasse,
+  line: Line,
+  sold: [Line],
+) {
+  require is_joined(joined, earlier, further, line) and not search.gets_past(sold, further)
+  claim if search.gets_past(sold, joined) { search.gets_past(sold, earlier) and not sold.has(line) }
+}
+
+// The scope has all of the impasse's needs, and can't go with any of its barred lines.
+fn Search.runs_into(self, impasse: Impasse, scope: [Line]) -> Bool {
+  impasse.needs.all(id => @is_needed(id, scope))
+    and not impasse.barred.any(line => goes_with(line, scope))
+}
+
+spec fn Search.is_real(self, impasse: Impasse) -> Bool {
+  every sold: List<Line> { not @gets_past(sold, impasse) }
+}
+
+spec fn Search.gets_past(self, sold: [Line], impasse: Impasse) -> Bool {
   @can_sell(sold)
-    and are_among(scope, sold)
-    and every line in sold { scope.has(line) or usable.has(line) }
+    and (every id in impasse.needs { is_covered(id, sold) })
+    and every line in impasse.barred { not sold.has(line) }
 }
 
 // The gaps that the level's own lines can fill are left for last. They rarely lead to a dead end,
@@ -114,10 +206,8 @@ fn Search.most_urgent_gap(self, scope: [Line], usable: [Line]) -> Gap? {
     none => every id: LineId {
       if @is_needed(id, scope) { is_covered(id, scope) }
     }
-    some(gap) => are_among(gap.candidates, usable) and every sold: List<Line> {
-      if @completes(sold, scope, usable) {
-        any line in gap.candidates { sold.has(line) }
-      }
+    some(gap) => @is_needed(gap.id, scope) and not is_covered(gap.id, scope) and every line: Line {
+      gap.candidates.has(line) == (usable.has(line) and line.covers(gap.id))
     }
   }
 
@@ -127,10 +217,6 @@ fn Search.most_urgent_gap(self, scope: [Line], usable: [Line]) -> Gap? {
       usable.count(line => line.covers(need)),
     )
   )
-  prove every sold: List<Line> {
-    if @completes(sold, scope, usable) { is_covered(id, sold) }
-  }
-
   Gap { id, candidates: usable.filter(line => line.covers(id)) }
 }
 
@@ -155,7 +241,7 @@ fn Search.unmet_needs(self, scope: [Line]) -> List<LineId> {
   (required + promised).filter(id => not is_covered(id, scope))
 }
 
-spec fn Search.is_needed(self, id: LineId, scope: [Line]) -> Bool {
+fn Search.is_needed(self, id: LineId, scope: [Line]) -> Bool {
   scope.any(line => line.needs.has(id))
     or @pool.any(line => line.is_included(@level) and line.id == id)
 }
