@@ -20,13 +20,13 @@ A page for a studio to go over a proposal with its client, in three levels, with
 - **An upgrade meets a need for what it replaces.** Packaging requires the Logo, and is satisfied by the Identity system. Replacing an included line takes its price off, so the client pays the difference.
 - **An upgrade takes on its plain version's requirements and exclusions,** whichever line an exclusion was entered on. So upgrades of two lines that exclude each other do so too. A line never conflicts with itself, and meets its own need for anything that it replaces.
 - **Two lines that replace the same line** are never sold together. Ticking one previews dropping the other.
-- **Lines that replace each other are alternatives.** Each stands in for the other, and neither takes on the other's rules. The one that isn't chosen is listed as declined, if it's an extra.
+- **Lines that replace each other are alternatives.** Each stands in for the other, however slight it is, so a $50 alternative to Photography meets Online shop's need for it. Neither takes on the other's rules, but an upgrade of either takes on those of both. The one that isn't chosen is listed as declined, if it's an extra.
 - **A need is met by the line that's named,** or else by the lowest-priced upgrade that fits. So a $100 upgrade that requires $5,000 of other work is proposed before a $200 one that requires none.
 - **Percentages are of the fixed-price work only,** and never of another percentage.
 - **A line's form has only what was entered,** so editing a plain version changes its upgrades too. The map doesn't draw the rules that an upgrade takes on, but the cards, previews and warnings go by them.
 - **An extra that excludes an included line** can't be ticked, unless it or an alternative takes that line's place.
 - **The paper lists as declined** only extras that some quote at that level could have, so Full's leaves off Stock images. One that merely conflicts with the client's other picks is declined.
-- **Deleting a line** that another requires or is an upgrade of asks first, and names those lines. The rules that name it go with it, and its upgrades go on replacing what it replaced.
+- **Deleting a line** that another requires or is an upgrade of asks first, and names those lines. The rules that name it go with it, and its upgrades go on replacing what it replaced. They're freed from its requirements and exclusions, which the question doesn't list.
 - **A quote that was saved under older rules** opens with every line and cost. A level that breaks a rule keeps as many of its lines as will fit, and the rest become extras, unticked. Then the client's extras that don't fit come off, and the newest pick wins a conflict. Both views say which, until someone dismisses that or starts on a new client.
 
 ## What an untick takes back
@@ -36,10 +36,11 @@ An extra is **brought** for another when the page adds it unasked on that one's 
 - **An untick also takes off what was brought** for that extra, directly or through others, and for any other extra that it drops. The preview says "Came with" and names the extra that the client ticked, unless the line goes for another reason anyway.
 - **An untick never loses one of the client's own** that can stay, and adds no extra. An included line comes back when its upgrade goes, but an extra that the tick dropped doesn't.
 - **A brought extra stays while one that's staying can't do without it.** From then on it counts as brought for that one, so it goes when that's unticked.
-- **If an extra is lost in any other way,** such as to another tick, a change of level or a studio's edit, what it brought, directly or through others, stays and becomes the client's own, so long as it's billed as an extra.
+- **If an extra is lost in any other way,** such as to another tick, a change of level or a studio's edit, what it brought, directly or through others, stays and becomes the client's own, so long as it's billed as an extra. So if a look at Basic drops Subscriptions, unticking Online shop afterward leaves the site and the photography that came with them.
 - **What a lost extra brought is forgotten if the level includes it,** however the extra was lost, at that level or on the move to it. If another extra needs that line later, it's previewed and brought as usual.
 - **A level that includes an extra hasn't lost it.** It's still brought, or still the bringer, on the way back. If the bringer is unticked in the meantime, what it brought doesn't come back.
-- **An extra that a change of level adds for several** counts as brought for the newest pick among them.
+- **An extra that a change of level adds for several** counts as brought for the newest pick among them. It stays, with no preview, on a move to a level that doesn't need it, as an upgrade does that stood in for a line which the other level lacked.
+- **A remembered tick is lost at a level that doesn't offer the line,** even if it's the client's own. There's no preview of that when they come from a level that includes the line, so passing through Full and Basic can untick an extra in Standard.
 
 ## What the client pays
 
@@ -64,6 +65,9 @@ The subtotal is the sum of the lines, at their full prices. The studio may set f
 - **A step takes about 0.1 s with 60 lines,** be it a tick, a change of level or a reload, and up to 0.3 s when many ticks have upgrades. That grows fast in a larger offer, since each card works out what its tick would drop. With 60 of 120 lines ticked and the other 60 their upgrades, a step takes about 1.5 s, and with 100 of 200 it takes 12 s.
 - **A contrived offer may be slower still.** That's one where many required lines each have several upgrades, and those exclude one another so that few mixes or none will fit. Each such line can then multiply the time. An extra that requires 11 jobs, each with an upgrade for each of 10 days and no two on the same day, takes 2 s a step. With 12 jobs and 11 days it takes 15 s.
 - **An earlier version of the page forgets what was brought** if it saves the quote, so every extra is then the client's own.
+- **An open form doesn't know of a new client.** An agreed discount that was typed before another tab chose **New client, same lines** can be saved for the new client, with no warning.
+- **If two tabs change the same detail,** such as the terms, the second to save overwrites the first, with no warning.
+- **The built page doesn't open from a file.** It needs no server of its own, but has to be put on one that serves static files.
 - **There's one tax,** and it's added to the prices.
 
 ## The rules that it keeps
