@@ -39,7 +39,8 @@ An extra is **brought** for another when the page adds it unasked on that one's 
 - **If an extra is lost in any other way,** such as to another tick, a change of level or a studio's edit, what it brought, directly or through others, stays and becomes the client's own, so long as it's billed as an extra. So if a look at Basic drops Subscriptions, unticking Online shop afterward leaves the site and the photography that came with them.
 - **What a lost extra brought is forgotten if the level includes it,** however the extra was lost, at that level or on the move to it. If another extra needs that line later, it's previewed and brought as usual.
 - **A level that includes an extra hasn't lost it.** It's still brought, or still the bringer, on the way back. If the bringer is unticked in the meantime, what it brought doesn't come back.
-- **An extra that a change of level adds for several** counts as brought for the newest pick among them. It stays, with no preview, on a move to a level that doesn't need it, as an upgrade does that stood in for a line which the other level lacked.
+- **An extra that a change of level adds for several** counts as brought for the newest pick among them.
+- **What one level needed stays at a level that doesn't,** with no preview. So an upgrade that was added because Basic lacks the plain version is still billed back in Standard.
 - **A remembered tick is lost at a level that doesn't offer the line,** even if it's the client's own. There's no preview of that when they come from a level that includes the line, so passing through Full and Basic can untick an extra in Standard.
 
 ## What the client pays
@@ -97,13 +98,13 @@ Here a line's **stand-in** is an upgrade of it or an alternative to it. An extra
 - An untick drops only that extra, those that can't stay without it, and what was brought for any of them. It takes back all that was brought for them, if the rest can be sold without it.
 - An extra that the client ticks is their own, and stays so through every tick, untick and change of level that keeps it. Any other that a tick adds is brought.
 - Through a tick of another extra or a change of level, a brought extra stays brought just so long as all that it was brought for are still ticked.
-- When a tick, an untick or a change of level loses an extra, no line that was brought for it is still ticked if the level includes that line. A tick or a change of level forgets no other tick of an included line.
+- When an extra is unticked, can't stay without one that is, or is lost to a tick or a change of level, no line that was brought for it is still ticked if the level includes that line. A tick or a change of level forgets no other tick of an included line.
 - When the studio edits a line, the step that refits the client's choice also keeps track of what's their own and what's brought, and forgets what a lost extra brought if the level includes it. That the rest of the edit does is only tested.
 - The search for what a tick, an untick or a change of level needs always ends.
 - A preview shows the very quote that a yes would give, with the right totals before and after, and lists every line that comes or goes. Its rows, with those for the discounts and the tax, add up to the change in the total. The running summary's lines add up to the subtotal. Each line's own amount in them is only tested.
 - A preview marks as unasked every other line that a tick or an untick moves. For a change of level, it marks every billed extra that's lost, and every unticked one that would be billed. So an extra that's still ticked from another level can be billed again with no preview, even if the page brought it.
 - A line is deleted only if every line that requires it, or is an upgrade of it, is on the list for the studio's warning. Showing that warning is only tested.
-- A line's form is saved only while that line and its cost are just as they were when it was opened, so never after another tab has changed or deleted the line. Saving it adds no line, and changes no other line's price or cost. That a form which is up to date can be saved is only tested.
+- An existing line's form is saved only if the line is still there, and opening it afresh would give the same form, cost and all. Saving it adds no line, and changes no other line's price or cost. It's only tested that the form has all that was entered for the line, and that one which is up to date can be saved.
 - The id that's chosen for a new line is one that no other line has or names.
 - Saving the discounts, tax and payments changes nothing else, such as the client's level or extras, and keeps any of them that another tab has changed since the form was opened.
 - Saving a line gives the client the same quote, whatever the private costs are.
@@ -133,7 +134,7 @@ Here a line's **stand-in** is an upgrade of it or an alternative to it. An extra
 - What a change of level adds is brought, and each brought extra counts as brought for one that can't do without it. Of what an untick would take back, just what's still needed stays, and stays brought. That's checked against trying every set of extras, through random ticks, levels and edits.
 - An extra stays brought through a reload, another tab, a saved copy and an undo. In an older quote, every extra is the client's own.
 - The search adds no extra needlessly, which is checked against trying every set of extras.
-- The search soon ends among 24 services with upgrades, for five kinds of obstacle and any order of lines and ticks. The times under Limits were measured by hand, in Chromium.
+- The search soon ends among 24 services with upgrades, for five kinds of obstacle, with the lines and ticks in random orders. The times under Limits were measured by hand, in Chromium.
 - The client's screens and the paper are the same whatever the costs are, and printing gives the client's quote even from the studio's view.
 - A price or a cost stays in its field as it was typed. Nothing that's typed as a cost shows in the client's view, however its form is left.
 - A bad discount, tax or payment is refused with its reason, and saves nothing. A good one is saved as it was typed, reaches other tabs and can be undone.

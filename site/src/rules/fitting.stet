@@ -39,7 +39,7 @@ pub spec fn forgets_what_the_lost_brought(before: Choice, kept: [LineId], after:
   }
 }
 
-// One that's the client's own is still ticked, and so is one whose bringers all are.
+// A ticked line that the level includes stays ticked, unless one that it was brought for doesn't.
 pub spec fn remembers_the_rest(before: Choice, after: Quote) -> Bool {
   every id in before.picked {
     if after.includes(id) and not after.choice.picked.has(id) {
@@ -179,8 +179,8 @@ fn picked_extras(offer: Offer, choice: Choice) -> List<Line> {
   found
 }
 
-// The picks keep their order, and those that the level includes are remembered, if they're still
-// wanted.
+// The picks keep their order. Those that the level includes are remembered, unless they were
+// brought for one that's lost.
 fn quote_for(offer: Offer, choice: Choice, scope: [Line]) -> Quote {
   proved require is_sellable(scope, offer, choice.level)
   claim never panics

@@ -123,8 +123,9 @@ pub fn Quote.without_orphans(self, brought: [Brought]) -> Quote {
 
   orphans = brought.filter(it => not it.is_among(@choice.picked) and @includes(it.id))
   choice = @choice.with_picks(@choice.picked.filter(id => not orphans.any(it => it.id == id)))
-  spec lines = @offer.lines
 
+  // The scope doesn't depend on ticks of the level's own lines.
+  spec lines = @offer.lines
   prove every line in lines { choice.adds(line) == @choice.adds(line) }
   proof filter_same(lines, line => @holds(line), line => is_in_scope(line, lines, choice))
   proof filter_same(
