@@ -95,6 +95,30 @@ pub proof fn a_move_hides_no_surprise(
   claim every extra in quote.extras() {
     preview.after.holds(extra) or any change in preview.side_effects() { change.line == extra }
   }
+
+  // An extra that isn't ticked was either off the quote or included, so the preview lists it.
+  prove every extra in preview.after.extras() {
+    preview.after.holds(extra)
+      and not extra.is_included(level)
+      and (quote.choice.picked.has(extra.id)
+        or not quote.holds(extra)
+        or extra.is_included(quote.level()))
+  }
+
+  prove every extra in preview.after.extras() {
+    quote.choice.picked.has(extra.id) or any change in preview.changes { change.line == extra }
+  }
+
+  // And one that's lost wasn't included, so the preview lists it among what's dropped.
+  prove every extra in quote.extras() {
+    quote.offer.lines.has(extra) and quote.holds(extra) and not extra.is_included(quote.level())
+  }
+
+  prove every extra in quote.extras() {
+    preview.after.holds(extra) or any change in preview.changes {
+      change.line == extra and change.effect.section() == :drops
+    }
+  }
 }
 
 // The names of the lines that it also adds, or also drops.
