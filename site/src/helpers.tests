@@ -1,12 +1,9 @@
 import json
-import random
 import test_tabs { BrowserTab, css, open_tab, role }
 import ./private/project { Costs, Project }
 import ./rules/billing { Billing }
 import ./rules/heading { Heading }
 import ./rules/line { Level, Line }
-import ./rules/model
-import ./rules/offer { Offer }
 import ./rules/price { Money, Price }
 import ./rules/quote { Choice, Quote }
 
@@ -74,22 +71,6 @@ pub fn open_copy(tab: BrowserTab, body: [u8]) {
 pub fn load(tab: BrowserTab, quote: Quote, costs: Costs = Map(), billing: Billing = Billing {}) {
   project = Project { heading: Heading {}, quote, billing, costs }
   tab.store(:local, "project", json.encode(project.saved()))
-}
-
-// A random offer, with a choice that the model says can be sold.
-pub fn drawn_quote(edit rng: random.Rng) -> Quote {
-  lines = model.sellable_lines(edit rng)
-  level = Level.all[rng.below(3)]
-  picks = model.every_valid_pick(lines, level)
-  choice = Choice { level, picked: picks[rng.below(picks.size)] }
-  Quote.checked(Offer(lines), choice) else panic("the model's choice should fit")
-}
-
-// The same quote, with some of its lines marked as not taxed.
-pub fn partly_taxed(quote: Quote, edit rng: random.Rng) -> Quote {
-  var lines = copy quote.offer.lines
-  for edit line in lines { line.is_untaxed = rng.below(3) == 0 }
-  Quote.checked(Offer(lines), quote.choice) else panic("no rule depends on tax")
 }
 
 pub fn names_of(lines: [Line]) -> List<Text> { lines.map(line => line.name) }

@@ -1,12 +1,11 @@
 import random
 import test_tabs { BrowserTab, css, open_tab }
 import ../helpers {
-  changes_in, click_and_accept, dollars, drawn_quote, load, names_of, partly_taxed, price_tag,
-  ticked, total,
+  changes_in, click_and_accept, dollars, load, names_of, price_tag, ticked, total,
 }
 import ../private/sample { sample_project }
 import ../rules/billing { Billing, LevelDiscounts, Tax }
-import ../rules/helpers as rule_helpers { make_line, quote_of, services }
+import ../rules/fixtures { drawn_quote, make_line, partly_taxed, quote_of, services }
 import ../rules/line { Level, Line }
 import ../rules/model
 import ../rules/price { Money }

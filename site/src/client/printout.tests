@@ -1,10 +1,8 @@
 import random
 import test_tabs { css, open_tab, wait }
-import ../helpers {
-  click_and_accept, drawn_quote, exact_dollars, load, names_of, partly_taxed, price_tag,
-}
+import ../helpers { click_and_accept, exact_dollars, load, names_of, price_tag }
 import ../rules/billing { AgreedDiscount, Billing, LevelDiscounts, Tax }
-import ../rules/helpers as rule_helpers { make_line, quote_of }
+import ../rules/fixtures { drawn_quote, make_line, partly_taxed, quote_of }
 import ../rules/line { Line }
 import ../rules/model
 import ../rules/price { Money }

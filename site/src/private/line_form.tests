@@ -1,5 +1,5 @@
 import random
-import ../helpers { drawn_quote }
+import ../rules/fixtures { drawn_quote }
 import ../rules/line { Level }
 import ./sample { sample_project }
 

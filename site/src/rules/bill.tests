@@ -1,5 +1,5 @@
 import random
-import ./helpers { ids, make_line, quote_of }
+import ./fixtures { ids, make_line, quote_of }
 import ./model
 import ./quote { Choice }
 

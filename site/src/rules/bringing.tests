@@ -3,18 +3,12 @@ import random
 import ./billing { Billing }
 import ./changes { Effect }
 import ./choosing { Wish, grant, under_offer }
-import ./helpers { ids, make_line, quote_of }
+import ./fixtures { after, ids, in_full, make_line, quote_of }
 import ./line { Level, Roles }
 import ./model { tangle_size, valid_picks_among }
 import ./offer { Offer }
 import ./preview { Preview }
 import ./saved_quote { SavedQuote }
-
-fn after(quote: Quote, wishes: [Wish]) -> Quote {
-  var next = quote
-  for wish in wishes { next = grant(next, wish) else panic("it can be granted") }
-  next
-}
 
 fn trail(picks: [LineId]) -> Text { picks.map(id => "{id}").join(">") }
 
@@ -22,8 +16,6 @@ fn trail(picks: [LineId]) -> Text { picks.map(id => "{id}").join(">") }
 fn trails(quote: Quote) -> List<Text> {
   quote.choice.brought.map(it => trail([it.ticked] + it.through + [it.id])).sorted()
 }
-
-fn in_full(line: Line) -> Line { Line { ..line, roles: Roles { full: :included } } }
 
 fn chain() -> List<Line> {
   [make_line(1, requires: [2]), make_line(2, requires: [3]), make_line(3)]

@@ -1,13 +1,12 @@
 import random
-import ../helpers as page_helpers { drawn_quote }
-import ./helpers { ids, make_line, quote_of, with_old_picks }
+import ./fixtures {
+  after, drawn_quote, ids, in_full, is_within, make_line, quote_of, with_old_picks,
+}
 import ./line { Line, Roles }
 import ./model { every_valid_pick, sellable_lines, tangle_size }
 import ./price { Price }
 
-fn after(quote: Quote, wish: Wish) -> Quote { grant(quote, wish) else panic("it can be granted") }
-
-fn scope_after(quote: Quote, wish: Wish) -> List<LineId> { ids(after(quote, wish).scope()) }
+fn scope_after(quote: Quote, wish: Wish) -> List<LineId> { ids(after(quote, [wish]).scope()) }
 
 test "a chain of requirements comes and goes together" {
   lines = [make_line(1, requires: [2]), make_line(2, requires: [3]), make_line(3), make_line(4)]
@@ -77,18 +76,14 @@ test "an alternative takes on none of the other's rules, but an upgrade of it do
 }
 
 test "a pick that a larger level includes is ticked again on the way back" {
-  quote = quote_of([Line { ..make_line(1), roles: Roles { full: :included } }], picked: [1])
-  full = after(quote, :move_to(:full))
+  quote = quote_of([in_full(make_line(1))], picked: [1])
+  full = after(quote, [:move_to(:full)])
   expect full.extras().is_empty() and ids(full.scope()) == [1]
-  expect ids(after(full, :move_to(:basic)).extras()) == [1]
+  expect ids(after(full, [:move_to(:basic)]).extras()) == [1]
 }
 
 test "an old pick doesn't push out the upgrade that took its place" {
-  lines = [
-    Line { ..make_line(1), roles: Roles { full: :included } },
-    make_line(2, replaces: [1]),
-    make_line(3, requires: [2]),
-  ]
+  lines = [in_full(make_line(1)), make_line(2, replaces: [1]), make_line(3, requires: [2])]
   quote = quote_of(lines, picked: [1, 2], level: :full)
   expect ids(quote.scope()) == [2]
 
@@ -97,9 +92,9 @@ test "an old pick doesn't push out the upgrade that took its place" {
 }
 
 test "a smaller level adds what a pick needs, but the studio's edit never does" {
-  base = Line { ..make_line(1), roles: Roles { full: :included } }
+  base = in_full(make_line(1))
   quote = quote_of([base, make_line(2, requires: [1])], picked: [2], level: :full)
-  expect ids(after(quote, :move_to(:basic)).extras()) == [1, 2]
+  expect ids(after(quote, [:move_to(:basic)]).extras()) == [1, 2]
   expect under_offer(quote, Offer([make_line(1), make_line(2, requires: [1])])).scope().is_empty()
 }
 
@@ -115,11 +110,11 @@ test "a line never conflicts with itself, whatever a file says" {
 }
 
 test "an upgrade isn't added beside another of the same line, even if it's the cheapest" {
-  in_full = Roles { basic: :absent, full: :included }
+  not_in_basic = Roles { basic: :absent, full: :included }
   lines = [
     make_line(0, role: :included),
-    Line { ..make_line(1), roles: in_full },
-    Line { ..make_line(2), roles: in_full },
+    Line { ..make_line(1), roles: not_in_basic },
+    Line { ..make_line(2), roles: not_in_basic },
     make_line(3, requires: [1, 2]),
     make_line(4, replaces: [0, 1]),
     make_line(5, price: :fixed(200), replaces: [1, 2]),
@@ -152,15 +147,13 @@ test "of two upgrades that would meet a need, the cheaper is added" (seed: u32) 
     make_line(4, price: other, replaces: [1]),
   ]
   totals = [3, 4].map(id => model.total(model.scope(lines, :basic, [2, id])))
-  expect model.total(after(quote_of(lines), :add(2)).scope()) == totals.min()
+  expect model.total(after(quote_of(lines), [:add(2)]).scope()) == totals.min()
 }
 
 test "a need is met by the very line that it names, even if an upgrade is cheaper" {
   lines = [make_line(1, price: :fixed(5), replaces: [2]), make_line(2), make_line(3, requires: [2])]
   expect scope_after(quote_of(lines), :add(3)) == [2, 3]
 }
-
-fn is_within(few: [LineId], many: [LineId]) -> Bool { few.all(id => many.has(id)) }
 
 test "a wish is granted whenever it can be, and changes no more than it must" (seed: u32) {
   var rng = random.new(seed)
@@ -217,7 +210,7 @@ test "no pick that's on the quote is lost for the sake of one that isn't" (
   })
 
   is_move = each(true, false)
-  next = if is_move { after(quote, :move_to(level)) } else { under_offer(quote, Offer(lines)) }
+  next = if is_move { after(quote, [:move_to(level)]) } else { under_offer(quote, Offer(lines)) }
 
   kept = ids(next.extras()).filter(id => had.has(id))
   for picked in every_valid_pick(lines, level) {

@@ -1,5 +1,5 @@
 import random
-import ./helpers { ids, make_line, quote_of }
+import ./fixtures { ids, in_full, make_line, quote_of }
 import ./line { Roles }
 import ./offer { Flaw }
 
@@ -38,7 +38,7 @@ test "lines that replace each other don't replace themselves" {
 }
 
 test "including an upgrade takes the plain version out of just that level" {
-  upgrade = Line { ..make_line(2, replaces: [1]), roles: Roles { full: :included } }
+  upgrade = in_full(make_line(2, replaces: [1]))
   offer = with_line(Offer([make_line(1, role: :included)]), upgrade)
   expect offer.lines[0].roles == Roles { basic: :included, standard: :included, full: :absent }
 }

@@ -1,10 +1,9 @@
 import random
-import ./helpers { make_line }
-import ./line { Roles }
+import ./fixtures { in_full, make_line }
 import ./model
 
 test "a level can't include two lines that conflict" {
-  rival = Line { ..make_line(2, excludes: [1]), roles: Roles { full: :included } }
+  rival = in_full(make_line(2, excludes: [1]))
   expect Offer([make_line(1, role: :included), rival]) fails Flaw.conflict(:full, "L1", "L2")
 }
 

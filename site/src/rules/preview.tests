@@ -1,7 +1,6 @@
 import random
-import ../helpers as page_helpers { drawn_quote }
 import ./changes { Effect, Purpose }
-import ./helpers { make_line, quote_of, with_old_picks }
+import ./fixtures { drawn_quote, in_full, make_line, quote_of, with_old_picks }
 import ./line { LineId, Roles }
 import ./model { are_rivals, required_by }
 
@@ -50,8 +49,8 @@ test "what an untick takes back came with the ticked extra, and other lines keep
 
 test "a level's own lines aren't side effects of moving to it, but a lost extra is" {
   lines = [
-    Line { ..make_line(1), roles: Roles { full: :included } },
-    Line { ..make_line(2), roles: Roles { full: :included } },
+    in_full(make_line(1)),
+    in_full(make_line(2)),
     Line { ..make_line(3), roles: Roles { full: :absent } },
     Line { ..make_line(4), roles: Roles { basic: :included } },
   ]

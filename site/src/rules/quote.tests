@@ -1,5 +1,5 @@
 import ./fitting { declined }
-import ./helpers { ids, make_line, quote_of }
+import ./fixtures { ids, make_line, quote_of }
 
 fn small_offer() -> Offer {
   Offer([

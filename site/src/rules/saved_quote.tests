@@ -1,6 +1,5 @@
 import random
-import ../helpers as page_helpers { drawn_quote }
-import ./helpers { ids, make_line, quote_of, with_old_picks }
+import ./fixtures { drawn_quote, ids, in_full, is_within, make_line, quote_of, with_old_picks }
 import ./model
 
 fn text_of(quote: Quote) -> Text { json.encode(SavedQuote.of(quote)) }
@@ -41,7 +40,7 @@ test "an included upgrade that breaks its level becomes an extra, as does what n
   lines = [
     make_line(1, role: :included, replaces: [2]),
     make_line(2, role: :absent),
-    Line { ..make_line(3, excludes: [2]), roles: Roles { full: :included } },
+    in_full(make_line(3, excludes: [2])),
     make_line(4, role: :included, requires: [1]),
     make_line(5, requires: [4]),
   ]
@@ -51,11 +50,10 @@ test "an included upgrade that breaks its level becomes an extra, as does what n
 }
 
 test "of two lines that replace a third, a level keeps the first and a client the newest pick" {
-  in_full = Roles { full: :included }
   lines = [
     make_line(1, role: :absent),
-    Line { ..make_line(2, replaces: [1]), roles: in_full },
-    Line { ..make_line(3, replaces: [1]), roles: in_full },
+    in_full(make_line(2, replaces: [1])),
+    in_full(make_line(3, replaces: [1])),
   ]
   saved = saved_before(lines, Choice { level: :basic, picked: [3, 2] })
   expect saved.mends_in(saved.opened()) == [:made_extra("L3", :full), :unticked("L2")]
@@ -69,8 +67,6 @@ fn older_lines(edit rng: random.Rng) -> List<Line> {
     }
   }
 }
-
-fn is_within(few: [LineId], many: [LineId]) -> Bool { few.all(id => many.has(id)) }
 
 fn made_extras(was: [Line], now: [Line]) -> List<Mend> {
   Level.all.flat_map(

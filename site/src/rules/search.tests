@@ -2,12 +2,10 @@
 import random
 import ./bill { Bill }
 import ./choosing { Wish, grant }
-import ./helpers { ids, make_line, quote_of, services }
+import ./fixtures { after, ids, make_line, quote_of, services }
 import ./line { Roles }
 import ./model
 import ./price { Price }
-
-fn after(quote: Quote, wish: Wish) -> Quote { grant(quote, wish) else panic("it can be granted") }
 
 test "a move soon finds the one add-on that can't stay, among many whose services have upgrades" {
   (count, upgrades, standard, basic) = if each(true, false) {
@@ -18,10 +16,10 @@ test "a move soon finds the one add-on that can't stay, among many whose service
 
   prices: List<Price> = [:fixed(200), :fixed(300)]
   var quote = quote_of(services(count, prices[..upgrades]), level: :standard)
-  quote = after(quote, :add(count * 10 + 9))
-  for number in 1..count { quote = after(quote, :add(number * 10 + 9)) }
+  quote = after(quote, [:add(count * 10 + 9)])
+  for number in 1..count { quote = after(quote, [:add(number * 10 + 9)]) }
   expect Bill.of(quote).subtotal.units == standard * 100
-  expect Bill.of(after(quote, :move_to(:basic))).subtotal.units == basic * 100
+  expect Bill.of(after(quote, [:move_to(:basic)])).subtotal.units == basic * 100
 }
 
 // Why the last service can't be had in Basic, or can't be had there with the first.
@@ -75,7 +73,7 @@ test "whatever is in the way, and in any order of lines and ticks, a move soon d
     :excludes_pick | :clashes_with_first => add_ons.filter(id => id == 19 or id > last)[1..]
   }
 
-  moved = after(quote_of(lines, picked: add_ons, level: :standard), :move_to(:basic))
+  moved = after(quote_of(lines, picked: add_ons, level: :standard), [:move_to(:basic)])
   kept = add_ons.filter(id => not lost.has(id))
   expect ids(moved.extras()).filter(id => id >= 10).sorted()
     == kept.flat_map(id => [id - 9, id]).sorted()

@@ -1,7 +1,6 @@
 import random
-import ../helpers as page_helpers { drawn_quote, partly_taxed }
 import ./billing { AgreedDiscount, LevelDiscounts, Tax }
-import ./helpers { make_line, quote_of }
+import ./fixtures { drawn_quote, make_line, partly_taxed, quote_of }
 import ./line { Line }
 import ./model
 

@@ -1,6 +1,7 @@
 import random
 import test_tabs { BrowserTab, css, open_tab }
-import ../helpers { drawn_quote, open_copy, open_studio, set_billing, show_costs, total }
+import ../rules/fixtures { drawn_quote }
+import ../helpers { open_copy, open_studio, set_billing, show_costs, total }
 import ../rules/heading { Currency, Heading }
 import ../rules/model
 

@@ -1,8 +1,8 @@
 import random
 import test_tabs { css, open_tab, role }
+import ../rules/fixtures { drawn_quote }
 import ../helpers {
-  click_and_accept, drawn_quote, load, names_of, open_studio, pick_line, set_billing, table_row,
-  ticked, total,
+  click_and_accept, load, names_of, open_studio, pick_line, set_billing, table_row, ticked, total,
 }
 import ../rules/model
 

@@ -1,7 +1,7 @@
 import random
 import test_tabs { css }
-import ../helpers { dollars, drawn_quote, load, open_studio, partly_taxed, table_row }
-import ../rules/helpers as rule_helpers { make_line, quote_of }
+import ../helpers { dollars, load, open_studio, table_row }
+import ../rules/fixtures { drawn_quote, in_full, make_line, partly_taxed, quote_of }
 import ../rules/line { Line, Roles }
 import ../rules/model
 import ../rules/quote { Choice }
@@ -13,7 +13,7 @@ test "a loss, a break-even and missing costs are each shown for what they are" {
   lines = [
     make_line(1, role: :included),
     Line { ..make_line(2), roles: Roles { standard: :included, full: :included } },
-    Line { ..make_line(3, price: :fixed(200)), roles: Roles { full: :included } },
+    in_full(make_line(3, price: :fixed(200))),
     make_line(4, price: :fixed(50)),
     make_line(5, price: :fixed(150)),
     make_line(6, price: :percent(12.5)),

@@ -1,3 +1,8 @@
+// Lines, quotes and steps for any test to use. The helpers that work the page are in
+// ../helpers.tests.
+import random
+import ./choosing { Wish, grant }
+import ./model
 import ./line { Level, Line, LineId, Role, Roles }
 import ./offer { Offer }
 import ./price { Price }
@@ -16,10 +21,37 @@ pub fn make_line(
   Line { id, name: "L{id}", price, roles, requires, replaces, excludes }
 }
 
+// The same line, as one that Full includes and the other levels have as an extra.
+pub fn in_full(line: Line) -> Line { Line { ..line, roles: Roles { full: :included } } }
+
 pub fn ids(lines: [Line]) -> List<LineId> { lines.map(line => line.id) }
+
+pub fn is_within(few: [LineId], many: [LineId]) -> Bool { few.all(id => many.has(id)) }
 
 pub fn quote_of(lines: [Line], picked: List<LineId> = [], level: Level = :basic) -> Quote {
   Quote.checked(Offer(lines), Choice { level, picked }) else panic("the test's choice should fit")
+}
+
+pub fn after(quote: Quote, wishes: [Wish]) -> Quote {
+  var next = quote
+  for wish in wishes { next = grant(next, wish) else panic("it can be granted") }
+  next
+}
+
+// A random offer, with a choice that the model says can be sold.
+pub fn drawn_quote(edit rng: random.Rng) -> Quote {
+  lines = model.sellable_lines(edit rng)
+  level = Level.all[rng.below(3)]
+  picks = model.every_valid_pick(lines, level)
+  choice = Choice { level, picked: picks[rng.below(picks.size)] }
+  Quote.checked(Offer(lines), choice) else panic("the model's choice should fit")
+}
+
+// The same quote, with some of its lines marked as not taxed.
+pub fn partly_taxed(quote: Quote, edit rng: random.Rng) -> Quote {
+  var lines = copy quote.offer.lines
+  for edit line in lines { line.is_untaxed = rng.below(3) == 0 }
+  Quote.checked(Offer(lines), quote.choice) else panic("no rule depends on tax")
 }
 
 // The same quote, for a client who had ticked all of its level's own lines at another level.
