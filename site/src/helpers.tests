@@ -1,3 +1,5 @@
+// Helpers that work the page and read it back. Those that make lines and quotes are in
+// rules/fixtures.tests.
 import json
 import test_tabs { BrowserTab, css, open_tab, role }
 import ./private/project { Costs, Project }
@@ -24,6 +26,14 @@ pub fn click_and_accept(tab: BrowserTab, target: Str) {
   tab.click("Make these changes")
 }
 
+// Opens the page in a browser that has this text stored as its quote.
+pub fn opened_with(text: Str) -> BrowserTab {
+  tab = open_tab("/")
+  tab.store(:local, "project", text)
+  tab.reload()
+  tab
+}
+
 pub fn open_studio() -> BrowserTab {
   tab = open_tab("/")
   show_costs(tab)
@@ -47,6 +57,45 @@ pub fn pick_line(tab: BrowserTab, rule: Str, name: Str) {
   tab.click(role(:option, name))
 }
 
+// Types in a new line's form, and sends it. `entries` are other fields, with the text for each.
+pub fn add_line(
+  tab: BrowserTab,
+  name: Str,
+  price: Str,
+  entries: [(Text, Text)] = [],
+  requires: [Text] = [],
+  replaces: [Text] = [],
+) {
+  tab.click("Add a line")
+  tab.type("Name", name)
+  tab.type("Price (USD)", price)
+  save_line(tab, entries, requires, replaces)
+}
+
+// The same, in the form of a line that's there already.
+pub fn edit_line(
+  tab: BrowserTab,
+  name: Str,
+  entries: [(Text, Text)] = [],
+  requires: [Text] = [],
+  replaces: [Text] = [],
+) {
+  tab.click("Edit {name}")
+  save_line(tab, entries, requires, replaces)
+}
+
+fn save_line(tab: BrowserTab, entries: [(Text, Text)], requires: [Text], replaces: [Text]) {
+  for (field, text) in entries { tab.type(field, text) }
+  for name in requires { pick_line(tab, "Requires", name) }
+  for name in replaces { pick_line(tab, "Replaces", name) }
+  tab.click("Save line")
+}
+
+// Clicks "Not taxed" in the line's form, and sends it.
+pub fn toggle_tax(tab: BrowserTab, name: Str) {
+  for step in ["Edit {name}", "Not taxed", "Save line"] { tab.click(step) }
+}
+
 // Types in the form for discounts, tax and payments, and sends it.
 pub fn set_billing(tab: BrowserTab, entries: [(Text, Text)], payments: [(Text, Text)] = []) {
   tab.click("Discounts, tax and payments")
@@ -58,6 +107,16 @@ pub fn set_billing(tab: BrowserTab, entries: [(Text, Text)], payments: [(Text, T
   }
 
   tab.click("Save settings")
+}
+
+// Why the open form wasn't saved.
+pub fn reasons(tab: BrowserTab) -> List<Text> {
+  tab.texts(css(".editor :is(.alert, .field-error)"))
+}
+
+// Picks this item of the File menu, and says yes.
+pub fn replace_with(tab: BrowserTab, item: Str) {
+  for step in ["File", item, "Replace"] { tab.click(step) }
 }
 
 pub fn open_copy(tab: BrowserTab, body: [u8]) {

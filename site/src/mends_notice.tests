@@ -1,6 +1,6 @@
 import json
 import test_tabs { BrowserTab, css, open_tab }
-import ./helpers { open_copy, open_studio, show_costs, table_row, ticked, total }
+import ./helpers { open_copy, open_studio, opened_with, show_costs, table_row, ticked, total }
 import ./rules/billing { Billing }
 
 with test_tabs
@@ -10,13 +10,6 @@ with test_tabs
 const shop_pro: Str = embed "golden/shop_pro_19500.json"
 
 fn mends(tab: BrowserTab) -> List<Text> { tab.texts(css(".mends li")) }
-
-fn opened_with(text: Str) -> BrowserTab {
-  tab = open_tab("/")
-  tab.store(:local, "project", text)
-  tab.reload()
-  tab
-}
 
 test "an older quote opens with all its lines and costs, from storage or a file, and says what came off" {
   set_time_limit(120s)

@@ -1,6 +1,9 @@
 // What the client pays, from the studio's form to the paper. Each test begins from the sample.
 import test_tabs { BrowserTab, css, open_tab }
-import ./helpers { changes_in, click_and_accept, open_studio, pick_line, set_billing, total }
+import ./helpers {
+  add_line, changes_in, click_and_accept, open_studio, opened_with, pick_line, replace_with,
+  set_billing, toggle_tax, total,
+}
 
 with test_tabs
 
@@ -21,18 +24,6 @@ fn reckoning(tab: BrowserTab) -> List<Text> {
 
 fn choice_margin(tab: BrowserTab) -> List<Text> {
   tab.texts(css(".margin:last-child :is(.price, .cost, .profit)"))
-}
-
-fn add_line(tab: BrowserTab, name: Str, price: Str, replacing: Str? = none) {
-  tab.click("Add a line")
-  tab.type("Name", name)
-  tab.type("Price (USD)", price)
-  if replacing is some(plain) { pick_line(tab, "Replaces", plain) }
-  tab.click("Save line")
-}
-
-fn mark_untaxed(tab: BrowserTab, name: Str) {
-  for step in ["Edit {name}", "Not taxed", "Save line"] { tab.click(step) }
 }
 
 // Gives the studio's tab and the client's, with all four things set and Launch film ticked.
@@ -111,14 +102,14 @@ test "a preview has a row for each discount or tax that changes" {
 test "an untaxed line lowers the tax but not the margin, and a new client keeps all but their discount" {
   set_time_limit(120s)
   (studio, client) = with_everything_set()
-  mark_untaxed(studio, "Launch film")
+  toggle_tax(studio, "Launch film")
   expect reckoning(client)[3..5] == ["Sales tax8.875% of $9,650.86 | $856.51", "Total $13,086.86"]
   expect choice_margin(studio) == ["$12,230.35", "$7,890", "$4,340.35 · 35%"]
   client.click("Finished quote")
   expect client.texts(css("main th:has(em) strong"))[..2] == ["Project management", "Launch film"]
   expect client.count(css("main em", text: "not taxed")) == 1
 
-  for step in ["File", "New client, same lines", "Replace"] { studio.click(step) }
+  replace_with(studio, "New client, same lines")
   expect client.texts(css("main .grand-total .amount, main .payments strong"))
     == ["$10,922.34", "On signing", "On design approval", "On delivery"]
 }
@@ -147,7 +138,7 @@ test "a level's discount is never more than the subtotal" {
   set_time_limit(120s)
   tab = open_studio()
   set_billing(tab, [("Off Full (%)", "90")])
-  add_line(tab, "Template site", "100", replacing: "Multi-page site")
+  add_line(tab, "Template site", "100", replaces: ["Multi-page site"])
   for step in ["Client view", "Full"] { tab.click(step) }
   expect total(tab) == "$1,782"
   click_and_accept(tab, "Template site")
@@ -160,9 +151,7 @@ test "a level's discount is never more than the subtotal" {
 }
 
 test "a quote from before discounts opens with the same total and paper, and no notice" {
-  tab = open_tab("/")
-  tab.store(:local, "project", older_quote)
-  tab.reload()
+  tab = opened_with(older_quote)
   expect total(tab) == "$15,500" and tab.count(css(".notice")) == 0
   tab.click("Finished quote")
   expect tab.texts(css("main .printout")) == [older_paper.trim()]
@@ -172,7 +161,7 @@ test "a quote of over a billion is exact to the cent, and fits any screen" {
   set_time_limit(120s)
   tab = open_studio()
   add_line(tab, "Campus", "999999999")
-  mark_untaxed(tab, "Discovery workshop")
+  toggle_tax(tab, "Discovery workshop")
   set_billing(tab, [
     ("Given as", "Percent"),
     ("Discount (%)", "10"),

@@ -1,6 +1,6 @@
 import random
 import test_tabs { BrowserTab, css, open_tab, role }
-import ./helpers { click_and_accept, open_studio, show_costs, ticked, total }
+import ./helpers { click_and_accept, open_studio, opened_with, show_costs, ticked, total }
 
 with test_tabs
 
@@ -58,17 +58,13 @@ fn is_warning(tab: BrowserTab) -> Bool {
 }
 
 test "damaged storage is reported, and not passed off as the studio's quote" {
-  tab = open_tab("/")
-  tab.store(:local, "project", "damaged")
-  tab.reload()
+  tab = opened_with("damaged")
   expect tab.is_visible("The saved quote couldn't be read, so this is the sample.")
 }
 
 test "an unreadable quote is kept through changes and reloads, until the studio discards it" {
   set_time_limit(120s)
-  tab = open_tab("/")
-  tab.store(:local, "project", "garbage")
-  tab.reload()
+  tab = opened_with("garbage")
   tab.click("Packaging")
   tab.reload()
   expect is_warning(tab) and not tab.is_visible("Download") and not tab.is_visible("Discard")

@@ -1,12 +1,10 @@
 // What becomes of a price or a cost while it's being typed. Each test begins from the sample.
 import test_tabs { BrowserTab, css, open_tab, role }
-import ./helpers { open_studio, show_costs, table_row }
+import ./helpers { open_studio, reasons, show_costs, table_row }
 
 with test_tabs
 
 const what_to_type = "Enter a plain number such as 1.50, with at most 2 decimal places."
-
-fn reasons(tab: BrowserTab) -> List<Text> { tab.texts(css(".editor :is(.alert, .field-error)")) }
 
 fn untouched_screen() -> Text { open_tab("/", browser: "other").screen() }
 

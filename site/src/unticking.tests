@@ -1,7 +1,8 @@
 // What an untick takes back, as the client sees it. Each test begins from the sample, in Standard.
 import test_tabs { BrowserTab, css, open_tab }
 import ./helpers {
-  changes_in, click_and_accept, open_copy, open_studio, pick_line, set_billing, ticked, total,
+  add_line, changes_in, click_and_accept, edit_line, open_copy, open_studio, opened_with, pick_line,
+  set_billing, ticked, toggle_tax, total,
 }
 
 with test_tabs
@@ -121,9 +122,7 @@ test "what an extra brought is the client's own once another tick has dropped it
 }
 
 test "in a quote that was saved before, every extra is the client's own" {
-  tab = open_tab("/")
-  tab.store(:local, "project", older_quote)
-  tab.reload()
+  tab = opened_with(older_quote)
   expect total(tab) == "$19,580" and tab.count(css(".notice")) == 0
   expect untick(tab, "Online shop") == [] and total(tab) == "$15,400"
 }
@@ -131,9 +130,8 @@ test "in a quote that was saved before, every extra is the client's own" {
 test "an extra stays brought in another tab, and through the studio's edits and a saved copy" {
   set_time_limit(120s)
   (client, studio) = (with_shop(), open_studio())
-  for step in ["Edit Photography", "Not taxed", "Save line", "File", "Save a copy, with costs"] {
-    studio.click(step)
-  }
+  toggle_tax(studio, "Photography")
+  for step in ["File", "Save a copy, with costs"] { studio.click(step) }
 
   expect untick(client, "Online shop") == shop_and_what_it_brought
   open_copy(studio, studio.downloads()[0].body)
@@ -185,11 +183,8 @@ test "what was already the client's own before the move is still billed on the w
 test "a forgotten line is previewed and brought again for another extra that needs it" {
   set_time_limit(120s)
   tab = open_studio()
-  tab.click("Add a line")
-  tab.type("Name", "Lookbook")
-  tab.type("Price (USD)", "500")
-  pick_line(tab, "Requires", "Photography")
-  for step in ["Save line", "Client view"] { tab.click(step) }
+  add_line(tab, "Lookbook", "500", requires: ["Photography"])
+  tab.click("Client view")
   click_and_accept(tab, "Online shop")
   for step in ["Full", "Lookbook"] { tab.click(step) }
   click_and_accept(tab, "Rush delivery")
@@ -207,9 +202,8 @@ test "a forgotten line is previewed and brought again for another extra that nee
 test "what a level includes is forgotten when the move to it drops the extra that brought it" {
   set_time_limit(120s)
   tab = open_studio()
-  tab.click("Edit Online shop")
-  tab.type("In Full", "Not offered")
-  for step in ["Save line", "Client view"] { tab.click(step) }
+  edit_line(tab, "Online shop", entries: [("In Full", "Not offered")])
+  tab.click("Client view")
   for step in ["Online shop", "Full"] { click_and_accept(tab, step) }
   tab.click("Standard")
   expect total(tab) == "$10,560" and ticked(tab).is_empty()

@@ -1,16 +1,10 @@
 // Upgrades that the studio adds to the sample, from its form to the client's paper.
 import test_tabs { BrowserTab, css }
-import ./helpers { changes_in, click_and_accept, open_studio, pick_line, ticked, total }
+import ./helpers {
+  add_line, changes_in, click_and_accept, edit_line, open_studio, pick_line, reasons, ticked, total,
+}
 
 with test_tabs
-
-fn add_upgrade(tab: BrowserTab, name: Str, price: Str, replaced: [Text]) {
-  tab.click("Add a line")
-  tab.type("Name", name)
-  tab.type("Price (USD)", price)
-  for plain in replaced { pick_line(tab, "Replaces", plain) }
-  tab.click("Save line")
-}
 
 // The rules on the card of the last extra.
 fn last_rules(tab: BrowserTab) -> List<Text> { tab.texts(css(".extra:last-child .rule")) }
@@ -18,7 +12,7 @@ fn last_rules(tab: BrowserTab) -> List<Text> { tab.texts(css(".extra:last-child 
 test "an upgrade brings what its plain version requires, and drops what that excludes" {
   set_time_limit(120s)
   tab = open_studio()
-  add_upgrade(tab, "Shop Pro", "6000", ["Online shop"])
+  add_line(tab, "Shop Pro", "6000", replaces: ["Online shop"])
   tab.click("Client view")
   tab.click("Rush delivery")
   expect total(tab) == "$12,000"
@@ -46,11 +40,9 @@ test "an upgrade brings what its plain version requires, and drops what that exc
 test "an upgrade follows edits to its plain version, and its form keeps only what was entered" {
   set_time_limit(120s)
   tab = open_studio()
-  add_upgrade(tab, "Shop Pro", "6000", ["Online shop"])
-  tab.click("Edit Shop Pro")
-  tab.type("In Basic", "Included")
-  tab.click("Save line")
-  expect tab.texts(css(".editor .alert"))
+  add_line(tab, "Shop Pro", "6000", replaces: ["Online shop"])
+  edit_line(tab, "Shop Pro", entries: [("In Basic", "Included")])
+  expect reasons(tab)
     == ["Basic would include Shop Pro without Multi-page site, which it requires."]
 
   for step in ["Cancel", "Edit Online shop", "Remove: Photography", "Save line", "Edit Shop Pro"] {
@@ -67,7 +59,7 @@ test "an upgrade follows edits to its plain version, and its form keeps only wha
 test "an upgrade of Photography doesn't let Stock images in" {
   set_time_limit(120s)
   tab = open_studio()
-  add_upgrade(tab, "Studio shoot", "3000", ["Photography"])
+  add_line(tab, "Studio shoot", "3000", replaces: ["Photography"])
   expect tab.texts(css(".dead-end"))
     == ["Stock images can't be picked in Full. Can't go with Photography, which Full includes."]
   for step in ["Client view", "Full"] { tab.click(step) }
@@ -77,7 +69,7 @@ test "an upgrade of Photography doesn't let Stock images in" {
 test "an upgrade of two lines that exclude each other doesn't conflict with itself" {
   set_time_limit(120s)
   tab = open_studio()
-  add_upgrade(tab, "Image bundle", "1900", ["Photography", "Stock images"])
+  add_line(tab, "Image bundle", "1900", replaces: ["Photography", "Stock images"])
   for step in ["Client view", "Full"] { tab.click(step) }
   click_and_accept(tab, "Image bundle")
   expect total(tab) == "$18,150"
@@ -86,8 +78,8 @@ test "an upgrade of two lines that exclude each other doesn't conflict with itse
 
 fn open_with_two_shoots() -> BrowserTab {
   tab = open_studio()
-  add_upgrade(tab, "Studio shoot", "3000", ["Photography"])
-  add_upgrade(tab, "Location shoot", "3500", ["Photography"])
+  add_line(tab, "Studio shoot", "3000", replaces: ["Photography"])
+  add_line(tab, "Location shoot", "3500", replaces: ["Photography"])
   tab
 }
 
@@ -113,12 +105,10 @@ test "a level can't include two upgrades of one line" {
   set_time_limit(120s)
   tab = open_with_two_shoots()
   for name in ["Studio shoot", "Location shoot"] {
-    tab.click("Edit {name}")
-    tab.type("In Full", "Included")
-    tab.click("Save line")
+    edit_line(tab, name, entries: [("In Full", "Included")])
   }
 
-  expect tab.texts(css(".editor .alert"))
+  expect reasons(tab)
     == ["Full would include both Studio shoot and Location shoot, which can't go together."]
   tab.click("Cancel")
   expect tab.texts(css(".dead-end")).last()

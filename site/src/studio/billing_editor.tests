@@ -1,13 +1,11 @@
 import json
 import test_tabs { BrowserTab, css, open_tab }
-import ../helpers { open_studio, set_billing, ticked, total }
+import ../helpers { open_studio, reasons, set_billing, ticked, total }
 import ../private/project { Project }
 import ../private/sample { sample_project }
 import ../rules/billing { Tax }
 
 with test_tabs
-
-fn reasons(tab: BrowserTab) -> List<Text> { tab.texts(css(".editor :is(.alert, .field-error)")) }
 
 fn expect_refused(tab: BrowserTab, reason: Text) {
   expect reasons(tab) == [reason] and tab.stored(:local, "project") is none

@@ -1,15 +1,13 @@
 import random
 import test_tabs { BrowserTab, css, open_tab }
 import ../rules/fixtures { drawn_quote }
-import ../helpers { open_copy, open_studio, set_billing, show_costs, total }
+import ../helpers {
+  edit_line, open_copy, open_studio, replace_with, set_billing, show_costs, total,
+}
 import ../rules/heading { Currency, Heading }
 import ../rules/model
 
 with test_tabs
-
-fn replace_with(tab: BrowserTab, item: Str) {
-  for step in ["File", item, "Replace"] { tab.click(step) }
-}
 
 test "a saved copy brings back the lines, the costs and the client's choice" {
   tab = open_tab("/")
@@ -65,9 +63,7 @@ test "a new client or a blank quote keeps what another tab saved while its quest
   (first, second, is_blank) = (open_studio(), open_studio(), each(false, true))
   first.click("File")
   first.click(if is_blank { "New blank quote" } else { "New client, same lines" })
-  second.click("Edit Logo")
-  second.type("Price (USD)", "3000")
-  second.click("Save line")
+  edit_line(second, "Logo", entries: [("Price (USD)", "3000")])
   set_billing(second, [("Tax name", "VAT"), ("Tax rate (%)", "20")])
 
   first.click("Replace")

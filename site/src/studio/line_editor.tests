@@ -2,7 +2,8 @@ import random
 import test_tabs { css, open_tab, role }
 import ../rules/fixtures { drawn_quote }
 import ../helpers {
-  click_and_accept, load, names_of, open_studio, pick_line, set_billing, table_row, ticked, total,
+  add_line, click_and_accept, edit_line, load, names_of, open_studio, pick_line, reasons,
+  replace_with, set_billing, table_row, ticked, toggle_tax, total,
 }
 import ../rules/model
 
@@ -10,13 +11,8 @@ with test_tabs
 
 test "a new line reaches the client with its price and its rule" {
   tab = open_studio()
-  tab.click("Add a line")
-  tab.type("Name", "Signage")
-  tab.type("Price (USD)", "900.50")
-  tab.type("Private cost (USD)", "600")
-  tab.type("In Basic", "Not offered")
-  pick_line(tab, "Requires", "Packaging")
-  tab.click("Save line")
+  entries: List<(Text, Text)> = [("Private cost (USD)", "600"), ("In Basic", "Not offered")]
+  add_line(tab, "Signage", "900.50", entries: entries, requires: ["Packaging"])
   expect table_row(tab, "Signage") == "Not offered | Extra | Extra | $900.50 | $600 | 33%"
 
   tab.click("Client view")
@@ -29,18 +25,16 @@ test "a line that's marked as not taxed stays so, until that's unticked" {
   (studio, client) = (open_studio(), open_tab("/"))
   set_billing(studio, [("Tax name", "VAT"), ("Tax rate (%)", "20")])
   expect total(client) == "$12,672"
-  for step in ["Edit Project management", "Not taxed", "Save line"] { studio.click(step) }
+  toggle_tax(studio, "Project management")
   expect total(client) == "$12,480"
-  for step in ["Edit Project management", "Not taxed", "Save line"] { studio.click(step) }
+  toggle_tax(studio, "Project management")
   expect total(client) == "$12,672"
 }
 
 test "an edit that would break a level is refused, and stays in the form" {
   tab = open_studio()
-  tab.click("Edit Online shop")
-  tab.type("In Basic", "Included")
-  tab.click("Save line")
-  expect tab.texts(css(".editor .alert"))
+  edit_line(tab, "Online shop", entries: [("In Basic", "Included")])
+  expect reasons(tab)
     == ["Basic would include Online shop without Multi-page site, which it requires."]
 
   tab.press("escape")
@@ -53,9 +47,7 @@ test "an edit that would break a level is refused, and stays in the form" {
 
 test "a cost that can't be read isn't saved, and a blank one is flagged" {
   tab = open_studio()
-  tab.click("Edit Logo")
-  tab.type("Private cost (USD)", "-5")
-  tab.click("Save line")
+  edit_line(tab, "Logo", entries: [("Private cost (USD)", "-5")])
   expect tab.is_visible("Edit line")
   tab.type("Private cost (USD)", "")
   tab.click("Save line")
@@ -91,11 +83,7 @@ test "the studio is told when deleting a line takes it off the client's quote" {
 
 test "a new upgrade of an upgrade takes the original's place too" {
   tab = open_studio()
-  tab.click("Add a line")
-  tab.type("Name", "Web app")
-  tab.type("Price (USD)", "9000")
-  pick_line(tab, "Replaces", "Multi-page site")
-  tab.click("Save line")
+  add_line(tab, "Web app", "9000", replaces: ["Multi-page site"])
   tab.click("Client view")
   click_and_accept(tab, "Web app")
   expect tab.texts(css(".level del")) == ["One-page site"] and total(tab) == "$18,480"
@@ -105,15 +93,12 @@ test "a form that was left open doesn't overwrite a new line that took its id" {
   set_time_limit(120s)
   (first, second) = (open_studio(), open_studio())
   first.click("Edit Project management")
-  for step in ["Edit Project management", "Delete line", "Add a line"] { second.click(step) }
-  second.type("Name", "Signage")
-  second.type("Price (USD)", "900")
-  second.click("Save line")
+  for step in ["Edit Project management", "Delete line"] { second.click(step) }
+  add_line(second, "Signage", "900")
 
   first.click("Save line")
   expect table_row(second, "Signage") == "Extra | Extra | Extra | $900 | – | –"
-  expect first.texts(css(".editor .alert"))
-    == ["Another tab has changed this line. Cancel, and open it again."]
+  expect reasons(first) == ["Another tab has changed this line. Cancel, and open it again."]
 }
 
 test "a rule that's typed but not picked from the list holds up the save" {
@@ -124,8 +109,7 @@ test "a rule that's typed but not picked from the list holds up the save" {
   tab.press("tab")
   tab.click("Save line")
   expect tab.is_visible("Edit line")
-  expect tab.texts(css(".editor .alert"))
-    == ["“Photography” isn't a rule yet. Pick a line from its list, or clear it."]
+  expect reasons(tab) == ["“Photography” isn't a rule yet. Pick a line from its list, or clear it."]
 
   pick_line(tab, "Requires", "Photography")
   tab.click("Save line")
@@ -178,13 +162,10 @@ test "a yes doesn't free a line that another tab made depend on it while the que
   set_time_limit(120s)
   (first, second) = (open_studio(), open_studio())
   for step in ["Edit Logo", "Delete line"] { first.click(step) }
-  second.click("Edit Launch film")
-  pick_line(second, "Requires", "Logo")
-  second.click("Save line")
+  edit_line(second, "Launch film", requires: ["Logo"])
 
   first.click("Delete")
-  expect first.texts(css(".editor .alert"))
-    == ["Another tab has changed what depends on this line. Try again."]
+  expect reasons(first) == ["Another tab has changed what depends on this line. Try again."]
   first.click("Delete line")
   expect first.is_visible(
     "Packaging and Launch film require it. Identity system is an upgrade of it. The rules that name it will go too."
@@ -197,13 +178,12 @@ test "a form that was left open doesn't bring back its line, deleted alone or wi
   set_time_limit(120s)
   (first, second, is_blank) = (open_studio(), open_studio(), each(false, true))
   first.click("Edit Photography")
-  steps: List<Text> = if is_blank {
-    ["File", "New blank quote", "Replace"]
+  if is_blank {
+    replace_with(second, "New blank quote")
   } else {
-    ["Edit Photography", "Delete line", "Delete"]
+    for step in ["Edit Photography", "Delete line", "Delete"] { second.click(step) }
   }
 
-  for step in steps { second.click(step) }
   stored = second.stored(:local, "project")
 
   first.click("Save line")
@@ -212,6 +192,5 @@ test "a form that was left open doesn't bring back its line, deleted alone or wi
   }
 
   expect first.stored(:local, "project") == stored
-  expect first.texts(css(".editor .alert"))
-    == ["Another tab has deleted this line, so it can't be saved."]
+  expect reasons(first) == ["Another tab has deleted this line, so it can't be saved."]
 }
