@@ -5,9 +5,9 @@ import test_tabs { BrowserTab, css, open_tab, role }
 import ./private/project { Costs, Project }
 import ./rules/billing { Billing }
 import ./rules/heading { Heading }
-import ./rules/line { Level, Line }
+import ./rules/line { Line }
 import ./rules/price { Money, Price }
-import ./rules/quote { Choice, Quote }
+import ./rules/quote { Quote }
 
 pub fn total(tab: BrowserTab) -> Text { tab.texts(css(".summary .total .amount")).join(" ") }
 
@@ -19,6 +19,17 @@ pub fn changes_in(tab: BrowserTab, element: Str) -> List<Text> {
   amounts = tab.texts(css("{element} .change .amount"))
   reasons = tab.texts(css("{element} .change small"))
   List.filled_by(names.size, at => "{names[at]} | {amounts[at]} | {reasons[at]}")
+}
+
+// Reads the amount that a text begins with, such as "−$1,800". No amount is drawn for zero.
+pub fn amount_in(text: Str) -> Money {
+  if text.is_empty() { return 0 }
+  figure = text.cut(' ').0.replace("$", "").replace(",", "").replace("+", "").replace("−", "-")
+  Money.read(figure) else panic("the text should begin with an amount")
+}
+
+pub fn sum_of(tab: BrowserTab, selector: Str) -> Money {
+  tab.texts(css(selector)).sum(text => amount_in(text))
 }
 
 pub fn click_and_accept(tab: BrowserTab, target: Str) {

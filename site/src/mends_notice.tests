@@ -1,5 +1,5 @@
 import json
-import test_tabs { BrowserTab, css, open_tab }
+import test_tabs { BrowserTab, css }
 import ./helpers { open_copy, open_studio, opened_with, show_costs, table_row, ticked, total }
 import ./rules/billing { Billing }
 

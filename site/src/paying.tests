@@ -1,8 +1,8 @@
 // What the client pays, from the studio's form to the paper. Each test begins from the sample.
 import test_tabs { BrowserTab, css, open_tab }
 import ./helpers {
-  add_line, changes_in, click_and_accept, open_studio, opened_with, pick_line, replace_with,
-  set_billing, toggle_tax, total,
+  add_line, changes_in, click_and_accept, open_studio, opened_with, replace_with, set_billing,
+  toggle_tax, total,
 }
 
 with test_tabs

@@ -1,7 +1,7 @@
 // What an untick takes back, as the client sees it. Each test begins from the sample, in Standard.
 import test_tabs { BrowserTab, css, open_tab }
 import ./helpers {
-  add_line, changes_in, click_and_accept, edit_line, open_copy, open_studio, opened_with, pick_line,
+  add_line, changes_in, click_and_accept, edit_line, open_copy, open_studio, opened_with,
   set_billing, ticked, toggle_tax, total,
 }
 

@@ -1,7 +1,7 @@
 // Upgrades that the studio adds to the sample, from its form to the client's paper.
 import test_tabs { BrowserTab, css }
 import ./helpers {
-  add_line, changes_in, click_and_accept, edit_line, open_studio, pick_line, reasons, ticked, total,
+  add_line, changes_in, click_and_accept, edit_line, open_studio, reasons, ticked, total,
 }
 
 with test_tabs

@@ -1,7 +1,7 @@
 // A search that tried every mix of these offers' upgrades would never end within a test's time.
 import random
 import ./bill { Bill }
-import ./choosing { Wish, grant }
+import ./choosing { grant }
 import ./fixtures { after, ids, make_line, quote_of, services }
 import ./line { Roles }
 import ./model

@@ -1,5 +1,5 @@
 import random
-import test_tabs { BrowserTab, css, open_tab }
+import test_tabs { css, open_tab }
 import ../rules/fixtures { drawn_quote }
 import ../helpers {
   edit_line, open_copy, open_studio, replace_with, set_billing, show_costs, total,
