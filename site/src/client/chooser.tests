@@ -1,9 +1,9 @@
-// The client's whole screen on random quotes, against the slow model. Each part of the screen has
-// its own examples beside it.
+// The client's whole screen against the slow model, on random quotes with and without discounts and
+// tax. Each part of the screen has its own examples beside it.
 import random
 import test_tabs { BrowserTab, css, open_tab }
 import ../helpers { amount_in, dollars, load, names_of, price_tag, sum_of, total }
-import ../rules/fixtures { drawn_quote, partly_taxed }
+import ../rules/fixtures { drawn_sale }
 import ../rules/line { Level, Line }
 import ../rules/model
 
@@ -18,13 +18,18 @@ fn sold_on(tab: BrowserTab, lines: [Line], level: Level) -> List<Line> {
 test "any quote's levels, cards and summary have the model's figures" {
   set_time_limit(120s)
   var rng = random.new(u32(each(0..40)))
-  (tab, quote) = (open_tab("/"), drawn_quote(edit rng))
-  load(tab, quote)
+  (quote, billing) = drawn_sale(edit rng, is_adjusted: each(false, true))
+  tab = open_tab("/")
+  load(tab, quote, billing: billing)
 
   (lines, level) = (quote.offer.lines, quote.choice.level)
   plain = Level.all.map(it => model.scope(lines, it, []))
+  prices = Level.all.map(it => model.figures(lines, it, plain[Int(it)], billing))
   expect tab.texts(css(".level [aria-pressed='true']")) == [level.title]
-  expect tab.texts(css(".level-price")) == plain.map(scope => dollars(model.total(scope)))
+  expect tab.texts(css(".level-price")) == prices.map(it => dollars(it.to_pay))
+  expect tab.count(css(".level-note:not(.saving)")) == prices.count(it => it.tax > 0)
+  expect tab.texts(css(".saving"))
+    == prices.filter(it => it.level_discount > 0).map(it => "Saves {dollars(it.level_discount)}")
   expect tab.texts(css(".level li")) == plain.flat_map(scope => names_of(scope))
   expect tab.count(css(".level .muted")) == plain.count(scope => scope.is_empty())
 
@@ -41,18 +46,19 @@ test "any quote's levels, cards and summary have the model's figures" {
     expect extras.all(other => named.has(other.id) or not required.contains(other.name))
   }
 
-  base = plain[Int(level)]
+  (base, to_pay) = (plain[Int(level)], model.figures(lines, level, sold, billing).to_pay)
   expect tab.texts(css(".base span")) == ["{level.title} level", dollars(model.total(base))]
   expect tab.is_visible("No extras yet.") == (sold == base)
-  expect sum_of(tab, ".summary .change .amount") == model.total(sold) - model.total(base)
-  expect total(tab) == dollars(model.total(sold))
+  expect sum_of(tab, ".summary .change .amount") == to_pay - model.total(base)
+  expect total(tab) == dollars(to_pay)
 }
 
 test "any tick or untick does what its card and its preview said, and asks before it moves another line" {
   set_time_limit(120s)
   var rng = random.new(u32(each(0..25)))
-  (tab, quote) = (open_tab("/"), drawn_quote(edit rng))
-  load(tab, quote)
+  (quote, billing) = drawn_sale(edit rng, is_adjusted: each(false, true))
+  tab = open_tab("/")
+  load(tab, quote, billing: billing)
 
   (lines, level) = (quote.offer.lines, quote.choice.level)
   for at, extra in lines.filter(line => model.role_in(line, level) == :extra) {
@@ -69,47 +75,10 @@ test "any tick or untick does what its card and its preview said, and asks befor
     if not totals.is_empty() { tab.click("Make these changes") }
 
     after = sold_on(tab, lines, level)
-    (was, now) = (model.total(before), model.total(after))
-    moved = after.filter(line => not before.has(line)) + before.filter(line => not after.has(line))
-    expect moved.has(extra) and model.can_sell(lines, after) and total(tab) == dollars(now)
-    expect before.has(extra) or amount_in(outlook) == now - was
-    if moved.size == 1 {
-      expect totals.is_empty()
-    } else {
-      expect totals == [dollars(was), dollars(now)]
-      expect listed == names_of(moved) and difference == now - was
-    }
-  }
-}
-
-test "with any discounts and tax, each total is what the client would pay, and the rows add up" {
-  set_time_limit(120s)
-  var rng = random.new(u32(each(0..20)))
-  (tab, drawn) = (open_tab("/"), drawn_quote(edit rng))
-  (quote, billing) = (partly_taxed(drawn, edit rng), model.drawn_billing(edit rng))
-  load(tab, quote, billing: billing)
-
-  (lines, level) = (quote.offer.lines, quote.choice.level)
-  plain = Level.all.map(it => model.figures(lines, it, model.scope(lines, it, []), billing))
-  expect tab.texts(css(".level-price")) == plain.map(it => dollars(it.to_pay))
-  expect tab.texts(css(".level-note:not(.saving)")).size == plain.count(it => it.tax > 0)
-  expect tab.texts(css(".saving"))
-    == plain.filter(it => it.level_discount > 0).map(it => "Saves {dollars(it.level_discount)}")
-
-  for at, extra in lines.filter(line => model.role_in(line, level) == :extra) {
-    if not tab.is_enabled(extra.name) { continue }
-
-    before = sold_on(tab, lines, level)
-    outlook = tab.texts(css(".outcome b"))[at]
-    tab.click(extra.name)
-    totals = tab.texts(css(".totals .amount"))
-    difference = sum_of(tab, ".preview .change .amount")
-    if not totals.is_empty() { tab.click("Make these changes") }
-
-    after = sold_on(tab, lines, level)
     was = model.figures(lines, level, before, billing)
     now = model.figures(lines, level, after, billing)
-    expect total(tab) == dollars(now.to_pay)
+    moved = after.filter(line => not before.has(line)) + before.filter(line => not after.has(line))
+    expect moved.has(extra) and model.can_sell(lines, after) and total(tab) == dollars(now.to_pay)
     expect sum_of(tab, ".summary :is(.base, .change) .amount") == now.to_pay
     expect tab.is_visible("Total, including VAT") == (now.tax > 0)
     if not before.has(extra) {
@@ -117,11 +86,11 @@ test "with any discounts and tax, each total is what the client would pay, and t
       expect outlook.ends_with("including VAT") == (now.tax != was.tax)
     }
 
-    if lines.count(line => before.has(line) != after.has(line)) == 1 {
+    if moved.size == 1 {
       expect totals.is_empty()
     } else {
       expect totals == [dollars(was.to_pay), dollars(now.to_pay)]
-      expect difference == now.to_pay - was.to_pay
+      expect listed == names_of(moved) and difference == now.to_pay - was.to_pay
     }
   }
 }

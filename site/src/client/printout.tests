@@ -2,7 +2,7 @@ import random
 import test_tabs { css, open_tab, wait }
 import ../helpers { click_and_accept, exact_dollars, load, names_of, price_tag }
 import ../rules/billing { AgreedDiscount, Billing, LevelDiscounts, Tax }
-import ../rules/fixtures { drawn_quote, make_line, partly_taxed, quote_of }
+import ../rules/fixtures { drawn_quote, drawn_sale, make_line, quote_of }
 import ../rules/line { Line }
 import ../rules/model
 import ../rules/price { Money }
@@ -158,8 +158,7 @@ test "any finished quote has the model's discounts, tax, total and payments" {
   tab = open_tab("/")
   tab.click("Finished quote")
   for _ in 0..25 {
-    drawn = drawn_quote(edit rng)
-    (quote, billing) = (partly_taxed(drawn, edit rng), model.drawn_billing(edit rng))
+    (quote, billing) = drawn_sale(edit rng)
     load(tab, quote, billing: billing)
 
     (lines, level) = (quote.offer.lines, quote.choice.level)

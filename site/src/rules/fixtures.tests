@@ -1,5 +1,6 @@
 // Lines, quotes and steps for any test to use. The helpers that work the page are in
 // ../helpers.tests.
+import ./billing { Billing }
 import random
 import ./choosing { Wish, grant }
 import ./model
@@ -47,11 +48,16 @@ pub fn drawn_quote(edit rng: random.Rng) -> Quote {
   Quote.checked(Offer(lines), choice) else panic("the model's choice should fit")
 }
 
-// The same quote, with some of its lines marked as not taxed.
-pub fn partly_taxed(quote: Quote, edit rng: random.Rng) -> Quote {
-  var lines = copy quote.offer.lines
+// A random quote and its billing. If it `is_adjusted`, it has random discounts, tax and payments,
+// and some lines that aren't taxed. Otherwise it has none of those.
+pub fn drawn_sale(edit rng: random.Rng, is_adjusted: Bool = true) -> (Quote, Billing) {
+  drawn = drawn_quote(edit rng)
+  if not is_adjusted { return (drawn, Billing {}) }
+
+  var lines = copy drawn.offer.lines
   for edit line in lines { line.is_untaxed = rng.below(3) == 0 }
-  Quote.checked(Offer(lines), quote.choice) else panic("no rule depends on tax")
+  quote = Quote.checked(Offer(lines), drawn.choice) else panic("no rule depends on tax")
+  (quote, model.drawn_billing(edit rng))
 }
 
 // The same quote, for a client who had ticked all of its level's own lines at another level.

@@ -1,6 +1,6 @@
 import random
 import ./billing { AgreedDiscount, LevelDiscounts, Tax }
-import ./fixtures { drawn_quote, make_line, partly_taxed, quote_of }
+import ./fixtures { drawn_sale, make_line, quote_of }
 import ./line { Line }
 import ./model
 
@@ -84,8 +84,7 @@ test "120 lines at the highest prices don't overflow" {
 
 test "any quote's discounts, tax and total are the model's" (seed: u32) {
   var rng = random.new(seed)
-  drawn = drawn_quote(edit rng)
-  (quote, billing) = (partly_taxed(drawn, edit rng), model.drawn_billing(edit rng))
+  (quote, billing) = drawn_sale(edit rng)
   (lines, level) = (quote.offer.lines, quote.choice.level)
   sold = model.scope(lines, level, quote.choice.picked)
   expected = model.figures(lines, level, sold, billing)

@@ -1,7 +1,7 @@
 import random
 import test_tabs { css }
 import ../helpers { dollars, load, open_studio, table_row }
-import ../rules/fixtures { drawn_quote, in_full, make_line, partly_taxed, quote_of }
+import ../rules/fixtures { drawn_sale, in_full, make_line, quote_of }
 import ../rules/line { Line, Roles }
 import ../rules/model
 import ../rules/quote { Choice }
@@ -41,40 +41,17 @@ test "a loss, a break-even and missing costs are each shown for what they are" {
   expect tab.texts(css(".lines .danger")) == ["-50%"]
 }
 
-test "any quote's margins have the model's prices, costs and profits" {
+test "any margin has the model's price, cost and profit, and just a loss is warned of" {
   set_time_limit(120s)
-  var rng = random.new(1)
-  tab = open_studio()
+  (tab, is_adjusted) = (open_studio(), each(false, true))
+  var rng = random.new(if is_adjusted { 2 } else { 1 })
   for _ in 0..20 {
-    quote = drawn_quote(edit rng)
+    (quote, billing) = drawn_sale(edit rng, is_adjusted: is_adjusted)
     lines = quote.offer.lines
     var costs: Costs = Map()
     for line in lines {
       if rng.below(4) > 0 { costs[line.id] = model.drawn_price(edit rng) }
     }
-
-    load(tab, quote, costs: costs)
-    scopes = Level.all.map(level => model.scope(lines, level, []))
-      + [model.scope(lines, quote.choice.level, quote.choice.picked)]
-    for at, sold in scopes {
-      cost = sold.sum(line => model.charge(costs.get(line.id) else :fixed(0), sold))
-      shown = tab.texts(css(".margin:nth-child({at + 1}) :is(.price, .cost, .profit)"))
-      expect shown.map(text => "{text.cut(' ').0}")
-        == [model.total(sold), cost, model.total(sold) - cost].map(amount => dollars(amount))
-    }
-  }
-}
-
-test "any margin's price is after discounts and before tax, and just a loss is warned of" {
-  set_time_limit(120s)
-  var rng = random.new(2)
-  tab = open_studio()
-  for _ in 0..15 {
-    drawn = drawn_quote(edit rng)
-    (quote, billing) = (partly_taxed(drawn, edit rng), model.drawn_billing(edit rng))
-    lines = quote.offer.lines
-    var costs: Costs = Map()
-    for line in lines { costs[line.id] = model.drawn_price(edit rng) }
 
     load(tab, quote, costs: costs, billing: billing)
     for at, choice in Level.all.map(level => Choice { level }) + [quote.choice] {
