@@ -32,6 +32,17 @@ pub fn sum_of(tab: BrowserTab, selector: Str) -> Money {
   tab.texts(css(selector)).sum(text => amount_in(text))
 }
 
+// All that the paper has from the subtotal to the last payment.
+pub fn reckoning(tab: BrowserTab) -> List<Text> {
+  tab.click("Finished quote")
+  names = tab.texts(css("main :is(.adjustments, .payments) tr:not(:has(.eyebrow)) th"))
+  amounts = tab.texts(css("main :is(.adjustments, .payments) td"))
+  var rows = List.filled_by(names.size, at => "{names[at]} | {amounts[at]}")
+  rows.insert(tab.count(css("main .adjustments tr")), tab.texts(css("main .grand-total"))[0])
+  tab.click("Options")
+  rows
+}
+
 pub fn click_and_accept(tab: BrowserTab, target: Str) {
   tab.click(target)
   tab.click("Make these changes")
@@ -102,6 +113,14 @@ fn save_line(tab: BrowserTab, entries: [(Text, Text)], requires: [Text], replace
   tab.click("Save line")
 }
 
+// Opens the studio's view, and adds two upgrades of Photography.
+pub fn open_with_two_shoots() -> BrowserTab {
+  tab = open_studio()
+  add_line(tab, "Studio shoot", "3000", replaces: ["Photography"])
+  add_line(tab, "Location shoot", "3500", replaces: ["Photography"])
+  tab
+}
+
 // Clicks "Not taxed" in the line's form, and sends it.
 pub fn toggle_tax(tab: BrowserTab, name: Str) {
   for step in ["Edit {name}", "Not taxed", "Save line"] { tab.click(step) }
@@ -118,6 +137,27 @@ pub fn set_billing(tab: BrowserTab, entries: [(Text, Text)], payments: [(Text, T
   }
 
   tab.click("Save settings")
+}
+
+// Gives the studio's tab and the client's, with both discounts, the tax and the payments set, and
+// Launch film ticked.
+pub fn with_everything_set() -> (BrowserTab, BrowserTab) {
+  (studio, client) = (open_studio(), open_tab("/"))
+  set_billing(
+    studio,
+    [
+      ("Off Standard (%)", "5"),
+      ("Off Full (%)", "10"),
+      ("Label (optional)", "Returning client"),
+      ("Given as", "Percent"),
+      ("Discount (%)", "7.5"),
+      ("Tax name", "Sales tax"),
+      ("Tax rate (%)", "8.875"),
+    ],
+    payments: [("On signing", "50"), ("On design approval", "25"), ("On delivery", "25")],
+  )
+  client.click("Launch film")
+  (studio, client)
 }
 
 // Why the open form wasn't saved.

@@ -1,5 +1,5 @@
 import test_tabs { css, open_tab }
-import ../helpers { changes_in, click_and_accept, load, sum_of, ticked, total }
+import ../helpers { changes_in, click_and_accept, load, sum_of, ticked, total, with_everything_set }
 import ../private/sample { sample_project }
 import ../rules/billing { Billing, LevelDiscounts, Tax }
 import ../rules/fixtures { make_line, quote_of }
@@ -94,6 +94,22 @@ test "a change of level is previewed with what it adds, drops, reprices and keep
   expect changes_in(tab, ".group-keeps") == ["Packaging |  | An extra with Basic"]
 }
 
+test "a preview has a row for each discount or tax that changes" {
+  set_time_limit(120s)
+  (_, tab) = with_everything_set()
+  expect tab.texts(css(".outcome b"))[1] == "+$9,083.99 to your total, including Sales tax"
+  tab.click("Online shop")
+  expect tab.texts(css(".group:not(.group-adjusts) .amount"))
+    == ["+$4,600", "+$3,800", "+$1,600", "−$1,800", "+$820"]
+  expect changes_in(tab, ".group-adjusts") == [
+    "Returning client | −$676.50 | $991.65 → $1,668.15",
+    "Sales tax | +$740.49 | $1,085.44 → $1,825.93",
+  ]
+  expect tab.texts(css(".totals .amount")) == ["$13,315.79", "$22,399.78"]
+  tab.click("Make these changes")
+  expect total(tab) == "$22,399.78"
+}
+
 fn full_at_half_price() -> Billing {
   Billing { level_discounts: LevelDiscounts { full: 50 }, tax: Tax { name: "VAT", rate: 20 } }
 }
@@ -131,22 +147,4 @@ test "two tabs share a quote, and a change in one closes the other's preview" {
   second.click("Launch film")
   expect not first.is_visible("Add Online shop?")
   expect ticked(first) == ["Packaging", "Launch film"] and ticked(second) == ticked(first)
-}
-
-test "unticking what others need is previewed, and Escape leaves it ticked" {
-  tab = open_tab("/")
-  click_and_accept(tab, "Subscriptions")
-  tab.click("Multi-page site")
-  expect tab.texts(css(".preview h2, .preview h3"))
-    == ["Drop Multi-page site?", "Adds", "Drops", "Reprices"]
-  expect changes_in(tab, ".group-adds")
-    == ["One-page site | +$1,800 | Back in place of its upgrade"]
-  expect changes_in(tab, ".group-drops") == [
-    "Multi-page site | −$4,600 | ",
-    "Online shop | −$3,800 | Requires Multi-page site",
-    "Subscriptions | −$1,500 | Requires Online shop",
-    "Photography | −$1,600 | Came with Subscriptions",
-  ]
-  tab.press("escape")
-  expect tab.is_checked("Multi-page site") and total(tab) == "$21,230"
 }

@@ -1,6 +1,9 @@
 import random
 import test_tabs { css, open_tab, wait }
-import ../helpers { click_and_accept, exact_dollars, load, names_of, price_tag }
+import ../helpers {
+  add_line, click_and_accept, exact_dollars, load, names_of, open_studio, opened_with, price_tag,
+  reckoning, set_billing, toggle_tax, total,
+}
 import ../rules/billing { AgreedDiscount, Billing, LevelDiscounts, Tax }
 import ../rules/fixtures { drawn_quote, drawn_sale, make_line, quote_of }
 import ../rules/line { Line }
@@ -148,6 +151,84 @@ test "the paper leaves out what isn't set, and marks an untaxed line only if the
   load(tab, quote, billing: Billing { tax: Tax { name: "VAT", rate: 0 } })
   expect tab.texts(css("main :is(th > strong, em, td)")).join(" | ")
     == "L1 | not taxed | $100.00 | L2 | $100.00 | Subtotal | $200.00 | VAT | 0% of $100.00 | $0.00"
+}
+
+test "an agreed amount takes no more than is left, and only the studio hears of the loss" {
+  set_time_limit(120s)
+  (studio, client) = (open_studio(), open_tab("/"))
+  client.click("Basic")
+  set_billing(studio, [("Discount (USD)", "7000"), ("Tax name", "VAT"), ("Tax rate (%)", "20")])
+  expect reckoning(client) == [
+    "Subtotal | $5,940.00",
+    "Agreed discount | −$5,940.00",
+    "VAT20% of $0.00 | $0.00",
+    "Total $0.00",
+  ]
+  expect studio.texts(css(".losing"))
+    == ["Basic loses money.", "Standard loses money.", "The client's choice loses money."]
+  expect not client.screen().contains("loses")
+
+  client.click("Standard")
+  expect reckoning(client)[1..]
+    == ["Agreed discount | −$7,000.00", "VAT20% of $3,560.00 | $712.00", "Total $4,272.00"]
+}
+
+test "a level's discount is never more than the subtotal" {
+  set_time_limit(120s)
+  tab = open_studio()
+  set_billing(tab, [("Off Full (%)", "90")])
+  add_line(tab, "Template site", "100", replaces: ["Multi-page site"])
+  for step in ["Client view", "Full"] { tab.click(step) }
+  expect total(tab) == "$1,782"
+  click_and_accept(tab, "Template site")
+  expect total(tab) == "$0"
+    and reckoning(tab) == [
+      "Subtotal | $12,870.00",
+      "Level discount90% of Full's $17,820.00, up to the subtotal | −$12,870.00",
+      "Total $0.00",
+    ]
+}
+
+test "a quote of over a billion is exact to the cent, and fits any screen" {
+  set_time_limit(120s)
+  tab = open_studio()
+  add_line(tab, "Campus", "999999999")
+  toggle_tax(tab, "Discovery workshop")
+  set_billing(tab, [
+    ("Given as", "Percent"),
+    ("Discount (%)", "10"),
+    ("Tax name", "VAT"),
+    ("Tax rate (%)", "20"),
+  ])
+  for step in ["Client view", "Campus"] { tab.click(step) }
+  expect total(tab) == "$1,188,011,187.61"
+    and reckoning(tab) == [
+      "Subtotal | $1,100,010,558.90",
+      "Agreed discount10% of $1,100,010,558.90 | −$110,001,055.89",
+      "VAT20% of $990,008,423.01 | $198,001,684.60",
+      "Total $1,188,011,187.61",
+    ]
+
+  for width in [360, 1280] {
+    tab.resize(width, 800)
+    for screen in ["Finished quote", "Options"] {
+      tab.click(screen)
+      expect not tab.overflows_horizontally(css("html"))
+    }
+
+    expect not tab.overflows_horizontally(css(".summary"))
+  }
+}
+
+// The page saved this, and drew this paper for it, before it had discounts, tax or payments.
+const older_quote: Str = embed "../golden/before_discounts.json"
+const older_paper: Str = embed "../golden/before_discounts_paper.txt"
+
+test "a quote from before discounts opens with the same total and paper, and no notice" {
+  tab = opened_with(older_quote)
+  expect total(tab) == "$15,500" and tab.count(css(".notice")) == 0
+  tab.click("Finished quote")
+  expect tab.texts(css("main .printout")) == [older_paper.trim()]
 }
 
 fn taken_off(amount: Money) -> Text { exact_dollars(-amount).replace("-", "−") }

@@ -1,7 +1,7 @@
 // Lines, quotes and steps for any test to use. The helpers that work the page are in
 // ../helpers.tests.
-import ./billing { Billing }
 import random
+import ./billing { Billing }
 import ./choosing { Wish, grant }
 import ./model
 import ./line { Level, Line, LineId, Role, Roles }

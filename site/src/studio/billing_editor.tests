@@ -1,6 +1,9 @@
 import json
 import test_tabs { BrowserTab, css, open_tab }
-import ../helpers { open_studio, reasons, set_billing, ticked, total }
+import ../helpers {
+  open_studio, reasons, reckoning, replace_with, set_billing, ticked, toggle_tax, total,
+  with_everything_set,
+}
 import ../private/project { Project }
 import ../private/sample { sample_project }
 import ../rules/billing { Tax }
@@ -31,6 +34,48 @@ test "a bad entry is refused with the reason, and saves nothing" {
   expect_refused(tab, "Enter a plain number such as 1.50, with at most 2 decimal places.")
   set_billing(tab, [("Discount (USD)", "−5")])
   expect_refused(tab, "A discount can't be below 0.")
+}
+
+fn choice_margin(tab: BrowserTab) -> List<Text> {
+  tab.texts(css(".margin:last-child :is(.price, .cost, .profit)"))
+}
+
+test "discounts, tax and payments reach the cards, the paper and the margin" {
+  set_time_limit(120s)
+  (studio, client) = with_everything_set()
+  expect client.texts(css(".level-price")) == ["$5,982.14", "$10,103.16", "$16,151.77"]
+  expect client.count(css(".level-note", text: "Including Sales tax")) == 3
+  expect total(client) == "$13,315.79" and client.is_visible("Total, including Sales tax")
+  expect reckoning(client) == [
+    "Subtotal | $13,750.00",
+    "Level discount5% of Standard's $10,560.00 | −$528.00",
+    "Returning client7.5% of $13,222.00 | −$991.65",
+    "Sales tax8.875% of $12,230.35 | $1,085.44",
+    "Total $13,315.79",
+    "On signing50% | $6,657.91",
+    "On design approval25% | $3,328.94",
+    "On delivery25% | $3,328.94",
+  ]
+  expect choice_margin(studio) == ["$12,230.35", "$7,890", "$4,340.35 · 35%"]
+
+  studio.set_printing(true)
+  expect studio.texts(css(".grand-total .amount, .payments td"))
+    == ["$13,315.79", "$6,657.91", "$3,328.94", "$3,328.94"]
+}
+
+test "an untaxed line lowers the tax but not the margin, and a new client keeps all but their discount" {
+  set_time_limit(120s)
+  (studio, client) = with_everything_set()
+  toggle_tax(studio, "Launch film")
+  expect reckoning(client)[3..5] == ["Sales tax8.875% of $9,650.86 | $856.51", "Total $13,086.86"]
+  expect choice_margin(studio) == ["$12,230.35", "$7,890", "$4,340.35 · 35%"]
+  client.click("Finished quote")
+  expect client.texts(css("main th:has(em) strong"))[..2] == ["Project management", "Launch film"]
+  expect client.count(css("main em", text: "not taxed")) == 1
+
+  replace_with(studio, "New client, same lines")
+  expect client.texts(css("main .grand-total .amount, main .payments strong"))
+    == ["$10,922.34", "On signing", "On design approval", "On delivery"]
 }
 
 test "the settings reach another tab, outlast a reload, and are undone as one step" {

@@ -2,8 +2,8 @@ import random
 import test_tabs { css, open_tab, role }
 import ../rules/fixtures { drawn_quote }
 import ../helpers {
-  add_line, click_and_accept, edit_line, load, names_of, open_studio, pick_line, reasons,
-  replace_with, set_billing, table_row, ticked, toggle_tax, total,
+  add_line, click_and_accept, edit_line, load, names_of, open_studio, open_with_two_shoots,
+  pick_line, reasons, replace_with, set_billing, table_row, ticked, toggle_tax, total,
 }
 import ../rules/model
 
@@ -45,15 +45,6 @@ test "an edit that would break a level is refused, and stays in the form" {
   expect table_row(tab, "Online shop") == "Extra | Extra | Extra | $3,800 | $2,300 | 39%"
 }
 
-test "a cost that can't be read isn't saved, and a blank one is flagged" {
-  tab = open_studio()
-  edit_line(tab, "Logo", entries: [("Private cost (USD)", "-5")])
-  expect tab.is_visible("Edit line")
-  tab.type("Private cost (USD)", "")
-  tab.click("Save line")
-  expect tab.texts(css(".margin small")) == ["1 line has no cost yet."]
-}
-
 test "a client's ticks during an edit are kept, unless the edit rules them out" {
   (studio, client) = (open_studio(), open_tab("/"))
   studio.click("Edit Packaging")
@@ -87,6 +78,39 @@ test "a new upgrade of an upgrade takes the original's place too" {
   tab.click("Client view")
   click_and_accept(tab, "Web app")
   expect tab.texts(css(".level del")) == ["One-page site"] and total(tab) == "$18,480"
+}
+
+test "an upgrade follows edits to its plain version, and its form keeps only what was entered" {
+  set_time_limit(120s)
+  tab = open_studio()
+  add_line(tab, "Shop Pro", "6000", replaces: ["Online shop"])
+  edit_line(tab, "Shop Pro", entries: [("In Basic", "Included")])
+  expect reasons(tab)
+    == ["Basic would include Shop Pro without Multi-page site, which it requires."]
+
+  for step in ["Cancel", "Edit Online shop", "Remove: Photography", "Save line", "Edit Shop Pro"] {
+    tab.click(step)
+  }
+
+  expect tab.texts(css(".picker")).map(text => text.contains("×")) == [false, true, false]
+
+  for step in ["Cancel", "Client view"] { tab.click(step) }
+  click_and_accept(tab, "Shop Pro")
+  expect ticked(tab) == ["Multi-page site", "Shop Pro"] and total(tab) == "$20,240"
+}
+
+test "a level can't include two upgrades of one line" {
+  set_time_limit(120s)
+  tab = open_with_two_shoots()
+  for name in ["Studio shoot", "Location shoot"] {
+    edit_line(tab, name, entries: [("In Full", "Included")])
+  }
+
+  expect reasons(tab)
+    == ["Full would include both Studio shoot and Location shoot, which can't go together."]
+  tab.click("Cancel")
+  expect tab.texts(css(".dead-end")).last()
+    == "Location shoot can't be picked in Full. Can't go with Studio shoot, which Full includes."
 }
 
 test "a form that was left open doesn't overwrite a new line that took its id" {

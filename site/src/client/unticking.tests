@@ -1,6 +1,6 @@
 // What an untick takes back, as the client sees it. Each test begins from the sample, in Standard.
 import test_tabs { BrowserTab, css, open_tab }
-import ./helpers {
+import ../helpers {
   add_line, changes_in, click_and_accept, edit_line, open_copy, open_studio, opened_with,
   set_billing, ticked, toggle_tax, total,
 }
@@ -8,7 +8,7 @@ import ./helpers {
 with test_tabs
 
 // The page saved this, with Online shop ticked, before it kept track of what was brought.
-const older_quote: Str = embed "golden/shop_19580.json"
+const older_quote: Str = embed "../golden/shop_19580.json"
 
 fn with_shop() -> BrowserTab {
   tab = open_tab("/")
@@ -43,6 +43,24 @@ test "an untick previews taking back what the tick brought, and waits for a yes"
 
   click_and_accept(tab, "Online shop")
   expect total(tab) == "$10,560" and ticked(tab).is_empty()
+}
+
+test "unticking what others need is previewed, and Escape leaves it ticked" {
+  tab = open_tab("/")
+  click_and_accept(tab, "Subscriptions")
+  tab.click("Multi-page site")
+  expect tab.texts(css(".preview h2, .preview h3"))
+    == ["Drop Multi-page site?", "Adds", "Drops", "Reprices"]
+  expect changes_in(tab, ".group-adds")
+    == ["One-page site | +$1,800 | Back in place of its upgrade"]
+  expect changes_in(tab, ".group-drops") == [
+    "Multi-page site | −$4,600 | ",
+    "Online shop | −$3,800 | Requires Multi-page site",
+    "Subscriptions | −$1,500 | Requires Online shop",
+    "Photography | −$1,600 | Came with Subscriptions",
+  ]
+  tab.press("escape")
+  expect tab.is_checked("Multi-page site") and total(tab) == "$21,230"
 }
 
 test "the client's own extras stay, whether they were ticked before or after" {

@@ -1,6 +1,6 @@
 // What becomes of a price or a cost while it's being typed. Each test begins from the sample.
 import test_tabs { BrowserTab, css, open_tab, role }
-import ./helpers { open_studio, reasons, show_costs, table_row }
+import ../helpers { edit_line, open_studio, reasons, show_costs, table_row }
 
 with test_tabs
 
@@ -57,6 +57,15 @@ test "a price with a dollar sign stays in its field too" {
   expect tab.value("Price (USD)") == "$1,700"
   tab.click("Save line")
   expect reasons(tab) == [what_to_type] and tab.stored(:local, "project") is none
+}
+
+test "a cost that can't be read isn't saved, and a blank one is flagged" {
+  tab = open_studio()
+  edit_line(tab, "Logo", entries: [("Private cost (USD)", "-5")])
+  expect tab.is_visible("Edit line")
+  tab.type("Private cost (USD)", "")
+  tab.click("Save line")
+  expect tab.texts(css(".margin small")) == ["1 line has no cost yet."]
 }
 
 // Two that can be read, and then one for each reason that a figure can't be.
