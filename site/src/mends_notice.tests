@@ -11,6 +11,19 @@ const shop_pro: Str = embed "golden/shop_pro_19500.json"
 
 fn mends(tab: BrowserTab) -> List<Text> { tab.texts(css(".mends li")) }
 
+// A stored quote, less the fields that were added since `shop_pro` was saved. Each is only taken
+// out if it has its default, and a field that's added later has to be listed here too.
+fn without_newer_fields(stored: Text) -> Text {
+  newer: List<Text> = [
+    `,"mends":[]`,
+    `,"is_untaxed":false`,
+    `,"billing":` + json.encode(Billing {}),
+  ]
+  var text = stored
+  for field in newer { text = text.replace(field, "") }
+  text
+}
+
 test "an older quote opens with all its lines and costs, from storage or a file, and says what came off" {
   set_time_limit(120s)
   is_file = each(false, true)
@@ -24,12 +37,11 @@ test "an older quote opens with all its lines and costs, from storage or a file,
   expect mends(tab) == ["Shop Pro was unticked."]
   expect ticked(tab) == ["Rush delivery"] and total(tab) == "$12,000"
 
-  // Nothing else in it has changed, and an older version of the page could still read it.
+  // Only its ticks have changed, and an older version of the page could still read it.
   tab.click("Got it")
-  stored = tab.stored(:local, "project") else ""
-  billing = `,"billing":` + json.encode(Billing {})
-  expect stored.replace(`,"mends":[]`, "").replace(`,"is_untaxed":false`, "").replace(billing, "")
-    == shop_pro.trim().replace("[14,12]", `[12],"brought":[]`)
+  (ticks_before, ticks_now) = (`"picked":[14,12]`, `"picked":[12],"brought":[]`)
+  expect without_newer_fields(tab.stored(:local, "project") else "")
+    == shop_pro.trim().replace(ticks_before, ticks_now)
 }
 
 test "the notice names the lines that became extras, and stays until it's dismissed" {
