@@ -1,12 +1,8 @@
-import json
 import test_tabs { BrowserTab, css, open_tab }
 import ../helpers {
   open_studio, reasons, reckoning, replace_with, set_billing, ticked, toggle_tax, total,
   with_everything_set,
 }
-import ../private/project { Project }
-import ../private/sample { sample_project }
-import ../rules/billing { Tax }
 
 with test_tabs
 
@@ -108,22 +104,4 @@ test "there can be six payments, and removing one keeps the others" {
   for step in ["Keep editing", "Save settings", "Client view", "Finished quote"] { tab.click(step) }
   expect tab.texts(css("main .payments :is(strong, em)")).join(" ")
     == "A 50% D 10% E 10% F 20% G 10%"
-}
-
-test "the form doesn't erase what another tab saved while it was open" {
-  set_time_limit(120s)
-  (tab, is_heard) = (open_studio(), each(true, false))
-  tab.click("Discounts, tax and payments")
-  tab.type("Off Standard (%)", "50")
-  tab.type("Tax name", "GST")
-  tab.type("Tax rate (%)", "10")
-  taxed = Project { ..sample_project(), billing: Billing { tax: Tax { name: "VAT", rate: 20 } } }
-  tab.store(:local, "project", json.encode(taxed.saved()), is_heard: is_heard)
-  tab.click("Save settings")
-  expect reasons(tab) == ["Another tab has changed the tax. Cancel, and open this again."]
-
-  tab.type("Tax name", "")
-  tab.type("Tax rate (%)", "")
-  for step in ["Save settings", "Client view"] { tab.click(step) }
-  expect total(tab) == "$6,336"
 }

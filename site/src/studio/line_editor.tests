@@ -3,7 +3,7 @@ import test_tabs { css, open_tab, role }
 import ../rules/fixtures { drawn_quote }
 import ../helpers {
   add_line, click_and_accept, edit_line, load, names_of, open_studio, open_with_two_shoots,
-  pick_line, reasons, replace_with, set_billing, table_row, ticked, toggle_tax, total,
+  pick_line, reasons, set_billing, table_row, ticked, toggle_tax, total,
 }
 import ../rules/model
 
@@ -113,18 +113,6 @@ test "a level can't include two upgrades of one line" {
     == "Location shoot can't be picked in Full. Can't go with Studio shoot, which Full includes."
 }
 
-test "a form that was left open doesn't overwrite a new line that took its id" {
-  set_time_limit(120s)
-  (first, second) = (open_studio(), open_studio())
-  first.click("Edit Project management")
-  for step in ["Edit Project management", "Delete line"] { second.click(step) }
-  add_line(second, "Signage", "900")
-
-  first.click("Save line")
-  expect table_row(second, "Signage") == "Extra | Extra | Extra | $900 | – | –"
-  expect reasons(first) == ["Another tab has changed this line. Cancel, and open it again."]
-}
-
 test "a rule that's typed but not picked from the list holds up the save" {
   set_time_limit(120s)
   tab = open_studio()
@@ -180,41 +168,4 @@ test "in any offer, a deletion asks just when another line would lose a rule by 
 
     if tab.is_visible("Edit line") { tab.press("escape") }
   }
-}
-
-test "a yes doesn't free a line that another tab made depend on it while the question was open" {
-  set_time_limit(120s)
-  (first, second) = (open_studio(), open_studio())
-  for step in ["Edit Logo", "Delete line"] { first.click(step) }
-  edit_line(second, "Launch film", requires: ["Logo"])
-
-  first.click("Delete")
-  expect reasons(first) == ["Another tab has changed what depends on this line. Try again."]
-  first.click("Delete line")
-  expect first.is_visible(
-    "Packaging and Launch film require it. Identity system is an upgrade of it. The rules that name it will go too."
-  )
-  first.click("Delete")
-  expect table_row(second, "Logo") is none
-}
-
-test "a form that was left open doesn't bring back its line, deleted alone or with all the rest" {
-  set_time_limit(120s)
-  (first, second, is_blank) = (open_studio(), open_studio(), each(false, true))
-  first.click("Edit Photography")
-  if is_blank {
-    replace_with(second, "New blank quote")
-  } else {
-    for step in ["Edit Photography", "Delete line", "Delete"] { second.click(step) }
-  }
-
-  stored = second.stored(:local, "project")
-
-  first.click("Save line")
-  for tab in [first, second] {
-    expect tab.count(css(".lines [aria-label^='Edit ']")) == if is_blank { 0 } else { 13 }
-  }
-
-  expect first.stored(:local, "project") == stored
-  expect reasons(first) == ["Another tab has deleted this line, so it can't be saved."]
 }

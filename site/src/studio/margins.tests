@@ -1,5 +1,5 @@
 import random
-import test_tabs { css }
+import test_tabs { css, open_tab }
 import ../helpers { dollars, load, open_studio, table_row }
 import ../rules/fixtures { drawn_sale, in_full, make_line, quote_of }
 import ../rules/line { Line, Roles }
@@ -7,6 +7,15 @@ import ../rules/model
 import ../rules/quote { Choice }
 
 with test_tabs
+
+test "the margins cover each level, and follow the client's choice in another tab" {
+  tab = open_studio()
+  open_tab("/").click("Packaging")
+  expect tab.texts(css(".margin .price")) == ["$5,940", "$10,560", "$17,820", "$12,980"]
+  expect tab.texts(css(".margin .cost")) == ["$3,324", "$5,736", "$10,222", "$7,108"]
+  expect tab.texts(css(".margin .profit"))
+    == ["$2,616 · 44%", "$4,824 · 46%", "$7,598 · 43%", "$5,872 · 45%"]
+}
 
 test "a loss, a break-even and missing costs are each shown for what they are" {
   set_time_limit(120s)

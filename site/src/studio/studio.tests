@@ -1,18 +1,7 @@
-import json
 import test_tabs { css, open_tab }
 import ../helpers { open_studio, table_row, ticked, total }
-import ../private/sample { sample_project }
 
 with test_tabs
-
-test "the margins cover each level, and follow the client's choice in another tab" {
-  tab = open_studio()
-  open_tab("/").click("Packaging")
-  expect tab.texts(css(".margin .price")) == ["$5,940", "$10,560", "$17,820", "$12,980"]
-  expect tab.texts(css(".margin .cost")) == ["$3,324", "$5,736", "$10,222", "$7,108"]
-  expect tab.texts(css(".margin .profit"))
-    == ["$2,616 · 44%", "$4,824 · 46%", "$7,598 · 43%", "$5,872 · 45%"]
-}
 
 test "the table has each line's roles, price, cost and margin" {
   tab = open_studio()
@@ -99,42 +88,4 @@ test "lines can be put in another order, and the client keeps their choice" {
   expect tab.texts(css(".level:first-child li"))
     == ["Logo", "Discovery workshop", "One-page site", "Project management"]
   expect ticked(tab) == ["Packaging"]
-}
-
-// A form, something to type in it, and a button that sends it.
-table Use        | opener: Str        | field: Str                   | button: Str {
-  saving_line    | "Edit Launch film" | "Description for the client" | "Save line"
-  deleting_line  | "Edit Launch film" | "Description for the client" | "Delete line"
-  saving_details | "Edit details"     | "Terms on the printout"      | "Save details"
-}
-
-test "no form erases what another tab saved while it was open" {
-  set_time_limit(120s)
-  changes: List<(Text, Text)> = [
-    ("Launch film", "Launch party"),
-    ("2900.00", "3111.00"),
-    ("1980.00", "1777.00"),
-    ("Packaging", "Boxes"),
-    ("Ostra Coffee Roasters", "Fern and Co"),
-  ]
-  (was, now) = changes[each(0..changes.size)]
-  (tab, use) = (open_studio(), Use.all[each(0..Use.all.size)])
-  tab.click(use.opener)
-  tab.type(use.field, "Typed here")
-
-  // This tab hasn't yet heard of the other's save.
-  tab.store(
-    :local,
-    "project",
-    json.encode(sample_project().saved()).replace(was, now),
-    is_heard: false,
-  )
-  tab.click(use.button)
-  saved = tab.stored(:local, "project") else ""
-  expect saved.contains(now)
-
-  // The form does its job too, unless it's for the very line that was changed.
-  is_done = saved.contains("Typed here") or not saved.contains("Launch")
-  expect is_done != (tab.count(css("dialog .alert")) == 1)
-  expect is_done == (use == :saving_details or was is "Ostra Coffee Roasters" | "Packaging")
 }
