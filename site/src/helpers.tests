@@ -48,6 +48,11 @@ pub fn click_and_accept(tab: BrowserTab, target: Str) {
   tab.click("Make these changes")
 }
 
+pub fn click_without_preview(tab: BrowserTab, target: Str) {
+  tab.click(target)
+  expect not tab.is_visible("Make these changes")
+}
+
 // Opens the page in a browser that has this text stored as its quote.
 pub fn opened_with(text: Str) -> BrowserTab {
   tab = open_tab("/")

@@ -1,5 +1,8 @@
 import test_tabs { css, open_tab }
-import ../helpers { changes_in, click_and_accept, open_studio, set_billing, ticked, total }
+import ../helpers {
+  changes_in, click_and_accept, click_without_preview, edit_line, open_studio, set_billing, ticked,
+  total,
+}
 
 with test_tabs
 
@@ -39,4 +42,30 @@ test "an extra that the next level includes isn't charged again" {
   expect total(tab) == "$17,820" and ticked(tab).is_empty()
   tab.click("Standard")
   expect total(tab) == "$12,980" and tab.is_checked("Packaging")
+}
+
+test "a remembered tick is lost with no preview at a level that doesn't offer its line" {
+  tab = open_studio()
+  edit_line(tab, "Packaging", entries: [("In Basic", "Not offered")])
+  for step in ["Client view", "Packaging"] { tab.click(step) }
+  expect total(tab) == "$12,980"
+
+  for level in ["Full", "Basic", "Standard"] { click_without_preview(tab, level) }
+  expect total(tab) == "$10,560" and ticked(tab).is_empty()
+}
+
+test "an upgrade that one level needed stays, with no preview, at a level that doesn't" {
+  tab = open_studio()
+  edit_line(tab, "One-page site", entries: [("In Basic", "Not offered")])
+  edit_line(tab, "Stock images", requires: ["One-page site"])
+  for step in ["Client view", "Stock images"] { tab.click(step) }
+  expect total(tab) == "$11,055"
+
+  tab.click("Basic")
+  expect tab.texts(css(".group-adds .name")).has("Multi-page site")
+  tab.click("Make these changes")
+  expect total(tab) == "$9,515"
+
+  click_without_preview(tab, "Standard")
+  expect ticked(tab) == ["Multi-page site", "Stock images"] and total(tab) == "$14,135"
 }

@@ -1,5 +1,8 @@
 import test_tabs { css, open_tab }
-import ../helpers { changes_in, click_and_accept, load, sum_of, ticked, total, with_everything_set }
+import ../helpers {
+  add_line, changes_in, click_and_accept, click_without_preview, edit_line, load, open_studio,
+  sum_of, ticked, total, with_everything_set,
+}
 import ../private/sample { sample_project }
 import ../rules/billing { Billing, LevelDiscounts, Tax }
 import ../rules/fixtures { make_line, quote_of }
@@ -51,6 +54,37 @@ test "an alternative that's added to get round a conflict says so" {
   tab.click("L2")
   expect changes_in(tab, ".group-adds")
     == ["L2 | +$100 | ", "L3 | +$100 | Stands in for L1, which can't go with L2"]
+}
+
+test "an alternative meets a need, however slight it is, so the line that's named isn't brought" {
+  tab = open_studio()
+  add_line(tab, "Phone snaps", "50", replaces: ["Photography"])
+  edit_line(tab, "Photography", replaces: ["Phone snaps"])
+  for step in ["Client view", "Phone snaps"] { tab.click(step) }
+  expect total(tab) == "$10,615"
+  click_and_accept(tab, "Online shop")
+  expect ticked(tab) == ["Multi-page site", "Online shop", "Phone snaps"]
+  expect total(tab) == "$17,875"
+}
+
+test "a need is met by the cheapest upgrade, whatever that requires, unless one is ticked already" {
+  tab = open_studio()
+  edit_line(tab, "Launch film", entries: [
+    ("In Standard", "Not offered"), ("In Full", "Not offered"),
+  ])
+  add_line(tab, "Studio hire", "5000")
+  add_line(tab, "Short film", "100", requires: ["Studio hire"], replaces: ["Launch film"])
+  add_line(tab, "Slide show", "200", replaces: ["Launch film"])
+  add_line(tab, "Premiere", "300", requires: ["Launch film"])
+  tab.click("Client view")
+
+  click_and_accept(tab, "Premiere")
+  expect ticked(tab) == ["Studio hire", "Short film", "Premiere"] and total(tab) == "$16,500"
+  click_and_accept(tab, "Premiere")
+  expect total(tab) == "$10,560"
+
+  for extra in ["Slide show", "Premiere"] { click_without_preview(tab, extra) }
+  expect total(tab) == "$11,110"
 }
 
 test "a level that would lose an extra asks first" {

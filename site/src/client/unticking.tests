@@ -1,8 +1,8 @@
 // What an untick takes back, as the client sees it. Each test begins from the sample, in Standard.
 import test_tabs { BrowserTab, css, open_tab }
 import ../helpers {
-  add_line, changes_in, click_and_accept, edit_line, open_copy, open_studio, opened_with,
-  set_billing, ticked, toggle_tax, total,
+  add_line, changes_in, click_and_accept, click_without_preview, edit_line, open_copy, open_studio,
+  opened_with, set_billing, ticked, toggle_tax, total,
 }
 
 with test_tabs
@@ -137,6 +137,19 @@ test "what an extra brought is the client's own once another tick has dropped it
   expect total(tab) == "$17,500"
   click_and_accept(tab, "Online shop")
   expect untick(tab, "Online shop") == [] and total(tab) == "$15,400"
+}
+
+test "what an extra brought is the client's own once a smaller level has dropped it" {
+  tab = open_tab("/")
+  click_and_accept(tab, "Subscriptions")
+  expect total(tab) == "$21,230"
+  click_and_accept(tab, "Basic")
+  expect total(tab) == "$14,960"
+  tab.click("Standard")
+  expect total(tab) == "$19,580"
+
+  click_without_preview(tab, "Online shop")
+  expect ticked(tab) == ["Multi-page site", "Photography"] and total(tab) == "$15,400"
 }
 
 test "in a quote that was saved before, every extra is the client's own" {

@@ -58,6 +58,16 @@ test "a blank quote says what's missing on each screen" {
   expect tab.texts(css("main .grand-total .amount")) == ["$0.00"]
 }
 
+test "opening the sample puts back its prices and drops the tax, until that's undone" {
+  (studio, client) = (open_studio(), open_tab("/"))
+  edit_line(studio, "Logo", entries: [("Price (USD)", "3000")])
+  set_billing(studio, [("Tax name", "VAT"), ("Tax rate (%)", "20")])
+  replace_with(studio, "Open the sample")
+  expect client.texts(css(".level-price")) == ["$5,940", "$10,560", "$17,820"]
+  studio.click("Undo")
+  expect client.texts(css(".level-price")) == ["$7,920", "$12,672", "$21,384"]
+}
+
 test "a new client or a blank quote keeps what another tab saved while its question was open" {
   set_time_limit(120s)
   (first, second, is_blank) = (open_studio(), open_studio(), each(false, true))

@@ -2,8 +2,8 @@ import random
 import test_tabs { css, open_tab, role }
 import ../rules/fixtures { drawn_quote }
 import ../helpers {
-  add_line, click_and_accept, edit_line, load, names_of, open_studio, open_with_two_shoots,
-  pick_line, reasons, set_billing, table_row, ticked, toggle_tax, total,
+  add_line, click_and_accept, click_without_preview, edit_line, load, names_of, open_studio,
+  open_with_two_shoots, pick_line, reasons, set_billing, table_row, ticked, toggle_tax, total,
 }
 import ../rules/model
 
@@ -140,6 +140,14 @@ test "deleting a line that another requires asks first, and a no changes nothing
 
   for step in ["Delete line", "Delete", "Edit Launch film", "Delete line"] { tab.click(step) }
   expect table_row(tab, "Multi-page site") is none and table_row(tab, "Launch film") is none
+}
+
+test "deleting a plain version frees its upgrade from its requirements and exclusions" {
+  tab = open_studio()
+  add_line(tab, "Shop pro", "6000", replaces: ["Online shop"])
+  for step in ["Edit Online shop", "Delete line", "Delete", "Client view"] { tab.click(step) }
+  for extra in ["Rush delivery", "Shop pro"] { click_without_preview(tab, extra) }
+  expect ticked(tab) == ["Rush delivery", "Shop pro"] and total(tab) == "$19,500"
 }
 
 test "in any offer, a deletion asks just when another line would lose a rule by it, and names each" {

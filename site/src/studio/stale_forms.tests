@@ -79,6 +79,19 @@ test "a form that was left open doesn't bring back its line, deleted alone or wi
   expect reasons(first) == ["Another tab has deleted this line, so it can't be saved."]
 }
 
+test "deleting a line that another tab has deleted just closes its form" {
+  (first, second) = (open_studio(), open_studio())
+  first.click("Edit Launch film")
+  for step in ["Edit Launch film", "Delete line"] { second.click(step) }
+  stored = second.stored(:local, "project")
+  expect first.is_visible("Edit line")
+
+  first.click("Delete line")
+  expect not first.is_visible("Edit line") and first.count(css(".alert, .toast")) == 0
+  expect first.count(css(".lines [aria-label^='Edit ']")) == 13
+  expect first.stored(:local, "project") == stored
+}
+
 test "a yes doesn't free a line that another tab made depend on it while the question was open" {
   set_time_limit(120s)
   (first, second) = (open_studio(), open_studio())
