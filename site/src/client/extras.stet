@@ -72,7 +72,7 @@ fn required_names(extra: Line, quote: Quote) -> List<Text> {
 view Rules(extra: Line, quote: Quote) {
   live required = required_names(extra, quote)
   live replaced = quote.offer.names(extra.replaces)
-  live rivals = quote.offer.rivals(extra, quote.level()).map(line => line.name)
+  live rivals = quote.offer.rivals_to_name(extra, quote.level()).map(line => line.name)
 
   if not @required.is_empty() {
     <span class="rule requires"><Icon name={icons.link}/>"Requires {locale.list(@required)}"</span>

@@ -1,5 +1,5 @@
 // Keeps track of the extras that the page added unasked, so that an untick can take them back.
-import ./fitting { is_alternative, keep_what_fits, uses_only }
+import ./fitting { has_same_offer_and_level, keep_what_fits, uses_only }
 import ./line { Line, LineId, are_among, is_covered }
 import ./quote { Brought, Choice, Quote, the_same_extras_are_accepted }
 
@@ -7,7 +7,7 @@ import ./quote { Brought, Choice, Quote, the_same_extras_are_accepted }
 // that went. An extra that another can't do without stays, as brought for that one.
 pub fn taken_back(before: Quote, rest: Quote) -> Quote {
   claim terminates
-  claim is_alternative(result, rest) and are_among(result.extras(), rest.extras())
+  claim has_same_offer_and_level(result, rest) and are_among(result.extras(), rest.extras())
   claim takes_back_what_was_brought(before, rest, result)
   claim every id: LineId {
     if before.choice.is_own(id) and rest.choice.is_own(id) { result.choice.is_own(id) }
@@ -28,7 +28,7 @@ pub fn taken_back(before: Quote, rest: Quote) -> Quote {
   staying = rest.choice.with_picks(picked.filter(id => not leaving.has(id)))
   prove every id in leaving { picked.has(id) and not before.choice.is_own(id) }
   prove every other: Quote {
-    if is_alternative(other, rest) and is_what_stays(other, before, rest) {
+    if has_same_offer_and_level(other, rest) and is_what_stays(other, before, rest) {
       Quote.checked(rest.offer, staying) is not none
     }
   } by {
@@ -45,7 +45,7 @@ fn with_what_is_needed(rest: Quote, staying: Choice, leaving: [LineId]) -> Quote
     rest.choice.picked.has(id) == (staying.picked.has(id) or leaving.has(id))
   }
 
-  claim is_alternative(result, rest) and are_among(result.extras(), rest.extras())
+  claim has_same_offer_and_level(result, rest) and are_among(result.extras(), rest.extras())
   claim every extra in rest.extras() { result.extras().has(extra) or leaving.has(extra.id) }
   claim every it in result.choice.brought { staying.brought.has(it) or leaving.has(it.id) }
   claim every id in result.choice.picked {
@@ -53,7 +53,7 @@ fn with_what_is_needed(rest: Quote, staying: Choice, leaving: [LineId]) -> Quote
   }
 
   fitted = keep_what_fits(rest.offer, staying, leaving)
-  prove is_alternative(rest, fitted) and uses_only(rest, staying.picked, leaving)
+  prove has_same_offer_and_level(rest, fitted) and uses_only(rest, staying.picked, leaving)
   with_bringers(fitted, staying.picked)
 }
 
@@ -63,7 +63,7 @@ pub spec fn takes_back_what_was_brought(before: Quote, rest: Quote, after: Quote
     after.extras().has(extra) or lost_bringer(extra, before, rest)
   })
     and every other: Quote {
-      if is_alternative(other, rest) and is_what_stays(other, before, rest) {
+      if has_same_offer_and_level(other, rest) and is_what_stays(other, before, rest) {
         are_among(after.extras(), other.extras())
       }
     }
@@ -83,7 +83,7 @@ spec fn lost_bringer(extra: Line, before: Quote, rest: Quote) -> Bool {
 // newest pick first. After a tick, they're all put down to the extra that was `ticked`.
 pub fn with_bringers(quote: Quote, asked: [LineId], ticked: LineId? = none) -> Quote {
   claim terminates
-  claim is_alternative(result, quote) and result.extras() == quote.extras()
+  claim has_same_offer_and_level(result, quote) and result.extras() == quote.extras()
   claim result.choice.picked == quote.choice.picked
   claim every it: Brought {
     if asked.has(it.id) {

@@ -168,7 +168,7 @@ fn purpose_of(extra: Line, quote: Quote) -> Purpose? {
 
   replaced = quote.offer.lines.filter(line => extra.replaces.has(line.id))
   for plain in replaced.filter(line => line.is_included(quote.level())) {
-    rivals = quote.offer.rivals(plain, quote.level())
+    rivals = quote.offer.rivals_to_name(plain, quote.level())
     if rivals.first_where(line => others.has(line)) is some(rival) {
       return :avoids_conflict(plain.name, rival.name)
     }

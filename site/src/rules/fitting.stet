@@ -6,13 +6,15 @@ import ./search { Search, can_sell_any_quote }
 
 // No choice of extras at this level could have this one.
 pub spec fn is_out_of_reach(quote: Quote, id: LineId) -> Bool {
-  every other: Quote { not (is_alternative(other, quote) and has_extra(other, id)) }
+  every other: Quote {
+    not (has_same_offer_and_level(other, quote) and has_extra(other, id))
+  }
 }
 
 // No quote has all of this one's extras and some more of those that were picked, but no others.
 pub spec fn has_all_it_can(quote: Quote, choice: Choice) -> Bool {
   every other: Quote {
-    if is_alternative(other, quote)
+    if has_same_offer_and_level(other, quote)
         and are_among(quote.extras(), other.extras())
         and other.extras().all(extra => quote.extras().has(extra) or choice.picked.has(extra.id)) {
       are_among(other.extras(), quote.extras())
@@ -20,7 +22,7 @@ pub spec fn has_all_it_can(quote: Quote, choice: Choice) -> Bool {
   }
 }
 
-pub spec fn is_alternative(other: Quote, quote: Quote) -> Bool {
+pub spec fn has_same_offer_and_level(other: Quote, quote: Quote) -> Bool {
   other.offer == quote.offer and other.level() == quote.level()
 }
 
@@ -69,7 +71,10 @@ fn is_within_reach(quote: Quote, id: LineId) -> Bool {
 
 // A quote with just this extra and what has to go with it.
 pub fn needed_for(quote: Quote, id: LineId) -> Quote? {
-  claim if result is some(least) { is_alternative(least, quote) and has_extra(least, id) }
+  claim if result is some(least) {
+    has_same_offer_and_level(least, quote) and has_extra(least, id)
+  }
+
   claim if result is none { is_out_of_reach(quote, id) }
 
   extras = quote.offer.extras(quote.level())
@@ -81,7 +86,7 @@ pub fn needed_for(quote: Quote, id: LineId) -> Quote? {
   }
 
   prove every other: Quote {
-    if is_alternative(other, quote) and has_extra(other, id) {
+    if has_same_offer_and_level(other, quote) and has_extra(other, id) {
       search.can_sell(other.scope()) and are_among([extra], other.scope())
     }
   } by {
@@ -99,7 +104,7 @@ pub fn keep_what_fits(offer: Offer, choice: Choice, addable: [LineId]) -> Quote 
   claim has_all_it_can(result, choice)
   claim every other: Quote {
     if choice.picked.size > 0
-        and is_alternative(other, result)
+        and has_same_offer_and_level(other, result)
         and uses_only(other, choice.picked, addable)
         and has_extra(other, choice.picked[0]) {
       has_extra(result, choice.picked[0])
@@ -118,7 +123,7 @@ pub fn keep_what_fits(offer: Offer, choice: Choice, addable: [LineId]) -> Quote 
 
   // If all the picks can be had together, they're all kept.
   claim every other: Quote {
-    if is_alternative(other, result)
+    if has_same_offer_and_level(other, result)
         and uses_only(other, choice.picked, addable)
         and has_every_pick(other, choice) {
       has_every_pick(result, choice)
@@ -130,7 +135,7 @@ pub fn keep_what_fits(offer: Offer, choice: Choice, addable: [LineId]) -> Quote 
   scope = widest_scope(search, wanted)
   quote = quote_for(offer, choice, scope)
   prove every other: Quote {
-    if is_alternative(other, quote) and uses_only(other, choice.picked, addable) {
+    if has_same_offer_and_level(other, quote) and uses_only(other, choice.picked, addable) {
       search.can_sell(other.scope()) and are_among(other.extras(), other.scope())
     }
   } by {

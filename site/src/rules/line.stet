@@ -68,7 +68,7 @@ pub fn Line.is_included(self, level: Level) -> Bool { @roles.at(level) == :inclu
 
 pub fn Line.is_extra(self, level: Level) -> Bool { @roles.at(level) == :extra }
 
-// A line stands in for whatever it replaces, so an upgrade meets a need for the plain version.
+// A line stands in for whatever it replaces, so an upgrade or an alternative meets a need for that.
 pub fn Line.covers(self, id: LineId) -> Bool { @id == id or @replaces.has(id) }
 
 // Two lines that replace each other are alternatives, and neither is an upgrade.

@@ -61,9 +61,10 @@ pub fn Offer.names(self, ids: [LineId]) -> List<Text> {
   @lines.filter(line => ids.has(line.id)).map(line => line.name)
 }
 
-// The line's rivals that are offered at this level. Where one of the two replaces the other, that's
-// said already, so it's left out unless an exclusion was entered too.
-pub fn Offer.rivals(self, line: Line, level: Level) -> List<Line> {
+// The rivals that a card or a preview names. It's only for display, and the rule is `Line.rivals`.
+// It leaves out those that the level doesn't offer. Where one of the two replaces the other, that's
+// said already, so it's left out too, unless an exclusion was entered.
+pub fn Offer.rivals_to_name(self, line: Line, level: Level) -> List<Line> {
   @lines
     .filter(other => other.roles.at(level) != :absent and line.rivals.has(other.id))
     .filter(

@@ -192,7 +192,8 @@ fn is_in_scope(line: Line, lines: [Line], choice: Choice) -> Bool {
 
 fn Choice.adds(self, line: Line) -> Bool { line.is_extra(@level) and @picked.has(line.id) }
 
-// These are the harms, worded without the helpers that the code checks a choice with.
+// These are the harms, worded without the helpers that the code checks a choice with. A line's
+// stand-in is an upgrade of it or an alternative to it.
 pub proof fn every_quote_can_be_delivered(quote: Quote) {
   // No line is sold beside another that it excludes or replaces.
   claim every line in quote.scope() {
@@ -201,14 +202,14 @@ pub proof fn every_quote_can_be_delivered(quote: Quote) {
     }
   }
 
-  // No line is sold without what it requires, or an upgrade of that.
+  // No line is sold without what it requires, or a stand-in for that.
   claim every line in quote.scope() {
     every id in line.requires {
       any other in quote.scope() { other.id == id or other.replaces.has(id) }
     }
   }
 
-  // The client gets all that the level promises, or an upgrade of it.
+  // The client gets all that the level promises, or a stand-in for it.
   claim every line in quote.offer.lines {
     if line.roles.at(quote.level()) == :included {
       any other in quote.scope() { other.id == line.id or other.replaces.has(line.id) }
