@@ -1,9 +1,10 @@
 import icons { Icon }
 import locale
+import ../rules/reach { obstacle_to }
 import ../rules/billing { Billing }
 import ../rules/choosing { Wish }
 import ../rules/line { Line }
-import ../rules/preview { Preview, obstacle_to }
+import ../rules/preview { Preview }
 import ../rules/quote { Quote }
 import ../words { including_tax, price_text, signed }
 

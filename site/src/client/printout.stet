@@ -1,8 +1,8 @@
 // The finished quote, as it goes on paper.
 import locale
+import ../rules/reach { declined }
 import ../rules/bill { Bill }
 import ../rules/billing { Billing }
-import ../rules/fitting { declined }
 import ../rules/heading { Heading }
 import ../rules/line { Line }
 import ../rules/price { Money }

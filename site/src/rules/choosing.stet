@@ -1,8 +1,8 @@
 // What becomes of a quote when the client ticks an extra, unticks one or picks another level.
+import ./reach { is_out_of_reach, needed_for }
 import ./bringing { taken_back, takes_back_what_was_brought, with_bringers }
 import ./fitting {
-  forgets_what_the_lost_brought, has_all_it_can, has_extra, is_out_of_reach, keep_what_fits,
-  needed_for, remembers_the_rest,
+  forgets_what_the_lost_brought, has_all_it_can, has_extra, keep_what_fits, remembers_the_rest,
 }
 import ./line { Level, LineId, are_among }
 import ./offer { Offer }

@@ -4,13 +4,6 @@ import ./offer { Offer }
 import ./quote { Brought, Choice, Quote, is_sellable, what_is_sellable_is_accepted }
 import ./search { Search, can_sell_any_quote }
 
-// No choice of extras at this level could have this one.
-pub spec fn is_out_of_reach(quote: Quote, id: LineId) -> Bool {
-  every other: Quote {
-    not (has_same_offer_and_level(other, quote) and has_extra(other, id))
-  }
-}
-
 // No quote has all of this one's extras and some more of those that were picked, but no others.
 pub spec fn has_all_it_can(quote: Quote, choice: Choice) -> Bool {
   every other: Quote {
@@ -52,48 +45,6 @@ pub spec fn remembers_the_rest(before: Choice, after: Quote) -> Bool {
       }
     }
   }
-}
-
-// The extras that the client goes without, though they could have had them.
-pub fn declined(quote: Quote) -> List<Line> {
-  claim every line: Line {
-    result.has(line) == (quote.unchosen().has(line) and not is_out_of_reach(quote, line.id))
-  }
-
-  quote.unchosen().filter(line => is_within_reach(quote, line.id))
-}
-
-fn is_within_reach(quote: Quote, id: LineId) -> Bool {
-  claim result == not is_out_of_reach(quote, id)
-
-  needed_for(quote, id) is not none
-}
-
-// A quote with just this extra and what has to go with it.
-pub fn needed_for(quote: Quote, id: LineId) -> Quote? {
-  claim if result is some(least) {
-    has_same_offer_and_level(least, quote) and has_extra(least, id)
-  }
-
-  claim if result is none { is_out_of_reach(quote, id) }
-
-  extras = quote.offer.extras(quote.level())
-  extra = try extras.first_where(line => line.id == id)
-  search = Search(quote.offer, quote.choice, extras.map(line => line.id))
-  prove are_among(extras, search.pool)
-  prove every line in quote.offer.lines {
-    if line.id == id { line == extra }
-  }
-
-  prove every other: Quote {
-    if has_same_offer_and_level(other, quote) and has_extra(other, id) {
-      search.can_sell(other.scope()) and are_among([extra], other.scope())
-    }
-  } by {
-    can_sell_any_quote(search, other)
-  }
-
-  quote_for(quote.offer, quote.choice, try search.scope_with([extra]))
 }
 
 // Keeps each picked extra that can go with those before it. The newest pick comes first, so it wins
@@ -186,7 +137,7 @@ fn picked_extras(offer: Offer, choice: Choice) -> List<Line> {
 
 // The picks keep their order. Those that the level includes are remembered, unless they were
 // brought for one that's lost.
-fn quote_for(offer: Offer, choice: Choice, scope: [Line]) -> Quote {
+pub fn quote_for(offer: Offer, choice: Choice, scope: [Line]) -> Quote {
   proved require is_sellable(scope, offer, choice.level)
   claim never panics
   claim result.offer == offer and result.level() == choice.level

@@ -1,9 +1,6 @@
-// An offer's rules as a whole, for the studio to look over.
-import ./choosing { grant }
-import ./line { Level, Line, LineId }
+// The rules between an offer's lines, as the studio's map draws them.
+import ./line { Line, LineId }
 import ./offer { Offer }
-import ./preview { obstacle_to }
-import ./quote { Quote }
 
 pub table Kind | verb: Literal {
   requires     | "requires"
@@ -36,24 +33,4 @@ fn kind_of_link(line: Line, id: LineId) -> Kind? {
   if line.replaces.has(id) { return :replaces }
   if line.excludes.has(id) { return :excludes }
   if line.requires.has(id) { :requires } else { none }
-}
-
-// An extra that a level lists, but that its rules let no client pick.
-pub data DeadEnd { extra: Text, level: Level, reason: Text }
-
-pub fn dead_ends(offer: Offer) -> List<DeadEnd> {
-  var found = List<DeadEnd>()
-  for level in Level.all {
-    quote = Quote.plain(offer, level)
-    for extra in offer.extras(level) {
-      if grant(quote, :add(extra.id)) is not none { continue }
-      found.push(DeadEnd {
-        extra: extra.name,
-        level,
-        reason: obstacle_to(extra, quote).message(level),
-      })
-    }
-  }
-
-  found
 }

@@ -2,7 +2,7 @@
 import ./billing { Billing }
 import ./changes { Change, Section, changes_between, changes_of_untick, lists_every_move }
 import ./choosing { Wish, grant, without_extra }
-import ./line { Level, Line, LineId, is_covered }
+import ./line { Level, LineId }
 import ./price { Money }
 import ./quote { Quote }
 import ./totals { Adjustment, Totals }
@@ -16,7 +16,7 @@ pub data Preview {
   now: Totals,
 }
 
-// Returns none if the wish can't be granted, and then `obstacle_to` says why.
+// Returns none if the wish can't be granted, and then reach.stet's `obstacle_to` says why.
 pub fn Preview.of(quote: Quote, billing: Billing, wish: Wish) -> Preview? {
   // It shows the very quote that granting the wish gives.
   claim (result is none) == (grant(quote, wish) is none)
@@ -139,32 +139,5 @@ fn Preview.is_asked_for(self, change: Change) -> Bool {
     :move_to(level) => change.line.is_included(
       if change.effect.section() == :adds { level } else { @before.level() }
     )
-  }
-}
-
-// Why an extra can't be had at a level. The texts are lines' names.
-pub type Obstacle = covered_by(Text) | conflicts_with(Text) | needs(Text) | tangled
-
-pub fn obstacle_to(extra: Line, quote: Quote) -> Obstacle {
-  included = quote.offer.included(quote.level())
-  if included.first_where(line => line.covers(extra.id)) is some(upgrade) {
-    return :covered_by(upgrade.name)
-  }
-
-  if included.first_where(line => extra.is_blocked_by(line, quote.level())) is some(rival) {
-    return :conflicts_with(rival.name)
-  }
-
-  offered = included + quote.offer.extras(quote.level())
-  missing = quote.offer.names(extra.needs.filter(id => not is_covered(id, offered)))
-  if missing.first() is some(name) { :needs(name) } else { :tangled }
-}
-
-pub fn Obstacle.message(self, level: Level) -> Text {
-  match self {
-    :covered_by(name) => "Already covered by {name}, which {level.title} includes."
-    :conflicts_with(name) => "Can't go with {name}, which {level.title} includes."
-    :needs(name) => "Requires {name}, which isn't offered with {level.title}."
-    :tangled => "What it requires can't all be had together with {level.title}."
   }
 }

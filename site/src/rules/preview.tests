@@ -1,7 +1,7 @@
 import random
 import ./changes { Effect, Purpose }
 import ./fixtures { drawn_quote, in_full, make_line, quote_of, with_old_picks }
-import ./line { LineId, Roles }
+import ./line { Line, LineId, Roles }
 import ./model { are_rivals, required_by }
 
 fn preview(quote: Quote, wish: Wish) -> Preview {
@@ -62,21 +62,6 @@ test "a level's own lines aren't side effects of moving to it, but a lost extra 
 
 test "a line that costs nothing is still listed when it comes or goes" {
   expect effects(quote_of([make_line(1, price: :fixed(0))]), :add(1)) == [(1, :added)]
-}
-
-test "an extra that can't be had says why" {
-  lines = [
-    make_line(0, role: :included, replaces: [1]),
-    make_line(1),
-    make_line(2, excludes: [0]),
-    make_line(3, requires: [5]),
-    make_line(4, requires: [2]),
-    make_line(5, role: :absent),
-  ]
-  quote = quote_of(lines)
-  expect lines[1..5].all(line => Preview.of(quote, Billing {}, :add(line.id)) is none)
-  expect quote.offer.lines[1..5].map(line => obstacle_to(line, quote))
-    == [:covered_by("L0"), :conflicts_with("L0"), :needs("L5"), :tangled]
 }
 
 fn every_wish(quote: Quote) -> List<Wish> {

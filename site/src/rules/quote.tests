@@ -1,5 +1,5 @@
-import ./fitting { declined }
-import ./fixtures { ids, make_line, quote_of }
+import ./reach { declined }
+import ./fixtures { ids, make_line }
 
 fn small_offer() -> Offer {
   Offer([
@@ -21,11 +21,6 @@ test "an upgrade takes the place of what it replaces, and meets needs for it" {
   expect ids(quote.scope()) == [2, 3, 6]
   expect quote.replacement_for(1)?.id == 2
   expect ids(declined(quote)) == [5]
-}
-
-test "an alternative that the client turned down is declined" {
-  lines = [make_line(1, replaces: [2]), make_line(2, replaces: [1])]
-  expect ids(declined(quote_of(lines, picked: [1]))) == [2]
 }
 
 test "a choice that breaks a rule makes no quote" {

@@ -1,6 +1,7 @@
 // Draws the lines in a column, with an arc for each rule between two of them.
+import ../rules/reach { dead_ends }
 import ../rules/line { Line, LineId }
-import ../rules/links { Kind, Link, dead_ends, linked_lines, links_among }
+import ../rules/links { Kind, Link, linked_lines, links_among }
 import ../rules/offer { Offer }
 
 const row_height = 34
