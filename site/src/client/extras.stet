@@ -1,11 +1,11 @@
 import icons { Icon }
 import locale
-import ../rules/reach { obstacle_to }
 import ../rules/billing { Billing }
 import ../rules/choosing { Wish }
 import ../rules/line { Line }
 import ../rules/preview { Preview }
 import ../rules/quote { Quote }
+import ../rules/reach { obstacle_to }
 import ../words { including_tax, price_text, signed }
 
 pub view Extras(quote: Quote, billing: Billing, on.wish: Wish) {

@@ -1,12 +1,12 @@
 // The finished quote, as it goes on paper.
 import locale
-import ../rules/reach { declined }
 import ../rules/bill { Bill }
 import ../rules/billing { Billing }
 import ../rules/heading { Heading }
 import ../rules/line { Line }
 import ../rules/price { Money }
 import ../rules/quote { Quote }
+import ../rules/reach { declined }
 import ../rules/schedule { Schedule }
 import ../rules/totals { Totals, adjustments_at }
 import ../words { adjustment_name, exact_money, price_text }

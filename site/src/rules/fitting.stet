@@ -1,7 +1,8 @@
-// Turns the search's scopes into quotes, keeping as many of the client's picks as will fit.
+// Turns the search's scopes into quotes, keeping as many of the client's picks as will fit. It
+// leaves the notes on what's brought alone, and bringing.stet's `refit` brings them up to date.
 import ./line { Line, LineId, are_among }
 import ./offer { Offer }
-import ./quote { Brought, Choice, Quote, is_sellable, what_is_sellable_is_accepted }
+import ./quote { Choice, Quote, is_sellable, what_is_sellable_is_accepted }
 import ./search { Search, can_sell_any_quote }
 
 // No quote has all of this one's extras and some more of those that were picked, but no others.
@@ -23,63 +24,15 @@ pub spec fn has_extra(quote: Quote, id: LineId) -> Bool {
   any extra in quote.extras() { extra.id == id }
 }
 
-// No line that the level includes is still ticked if it was brought for an extra that wasn't
-// `kept`.
-pub spec fn forgets_what_the_lost_brought(before: Choice, kept: [LineId], after: Quote) -> Bool {
-  every it in before.brought {
-    if after.includes(it.id) and after.choice.picked.has(it.id) {
-      (kept.has(it.ticked) or after.includes(it.ticked))
-        and every id in it.through { kept.has(id) or after.includes(id) }
-    }
-  }
-}
-
-// A ticked line that the level includes stays ticked, unless one that it was brought for doesn't.
-pub spec fn remembers_the_rest(before: Choice, after: Quote) -> Bool {
-  every id in before.picked {
-    if after.includes(id) and not after.choice.picked.has(id) {
-      any it in before.brought {
-        it.id == id
-          and (not after.choice.picked.has(it.ticked)
-            or any bringer in it.through { not after.choice.picked.has(bringer) })
-      }
-    }
-  }
-}
-
 // Keeps each picked extra that can go with those before it. The newest pick comes first, so it wins
 // a conflict. No extra is added to save another unless it's `addable`.
 pub fn keep_what_fits(offer: Offer, choice: Choice, addable: [LineId]) -> Quote {
-  claim result.offer == offer and result.level() == choice.level
-  claim uses_only(result, choice.picked, addable)
-  claim has_all_it_can(result, choice)
-  claim every other: Quote {
-    if choice.picked.size > 0
-        and has_same_offer_and_level(other, result)
-        and uses_only(other, choice.picked, addable)
-        and has_extra(other, choice.picked[0]) {
-      has_extra(result, choice.picked[0])
-    }
-  }
+  // This claim is all that it promises.
+  claim result.offer == offer and is_best_fit(result, choice, addable)
 
+  // These two only serve the proofs about what's brought.
   claim every id in result.choice.picked { choice.picked.has(id) or addable.has(id) }
-  claim every id in result.choice.picked { choice.picked.has(id) or not result.includes(id) }
-
-  claim every it: Brought {
-    result.choice.brought.has(it) == (choice.brought.has(it) and it.is_among(result.choice.picked))
-  }
-
-  claim forgets_what_the_lost_brought(choice, result.choice.picked, result)
-  claim remembers_the_rest(choice, result)
-
-  // If all the picks can be had together, they're all kept.
-  claim every other: Quote {
-    if has_same_offer_and_level(other, result)
-        and uses_only(other, choice.picked, addable)
-        and has_every_pick(other, choice) {
-      has_every_pick(result, choice)
-    }
-  }
+  claim remembers_as_before(result, choice)
 
   search = Search(offer, choice, addable)
   wanted = picked_extras(offer, choice)
@@ -93,7 +46,43 @@ pub fn keep_what_fits(offer: Offer, choice: Choice, addable: [LineId]) -> Quote 
     can_sell_any_quote(search, other)
   }
 
+  prove uses_only(quote, choice.picked, addable)
+  prove keeps_newest_pick(quote, choice, addable)
+  prove keeps_every_pick_if_all_fit(quote, choice, addable)
+  prove has_all_it_can(quote, choice)
   quote
+}
+
+// The quote is at the choice's level, has no extra that it may not, and loses no pick needlessly.
+pub spec fn is_best_fit(quote: Quote, choice: Choice, addable: [LineId]) -> Bool {
+  quote.level() == choice.level
+    and uses_only(quote, choice.picked, addable)
+    and has_all_it_can(quote, choice)
+    and keeps_newest_pick(quote, choice, addable)
+    and keeps_every_pick_if_all_fit(quote, choice, addable)
+}
+
+// The quote has the newest pick, if any that's made of the picked and `addable` extras does.
+spec fn keeps_newest_pick(quote: Quote, choice: Choice, addable: [LineId]) -> Bool {
+  every other: Quote {
+    if choice.picked.size > 0
+        and has_same_offer_and_level(other, quote)
+        and uses_only(other, choice.picked, addable)
+        and has_extra(other, choice.picked[0]) {
+      has_extra(quote, choice.picked[0])
+    }
+  }
+}
+
+// Likewise for all of the picks together.
+spec fn keeps_every_pick_if_all_fit(quote: Quote, choice: Choice, addable: [LineId]) -> Bool {
+  every other: Quote {
+    if has_same_offer_and_level(other, quote)
+        and uses_only(other, choice.picked, addable)
+        and has_every_pick(other, choice) {
+      has_every_pick(quote, choice)
+    }
+  }
 }
 
 spec fn has_every_pick(quote: Quote, choice: Choice) -> Bool {
@@ -104,6 +93,13 @@ spec fn has_every_pick(quote: Quote, choice: Choice) -> Bool {
 
 pub spec fn uses_only(quote: Quote, picked: [LineId], addable: [LineId]) -> Bool {
   every extra in quote.extras() { picked.has(extra.id) or addable.has(extra.id) }
+}
+
+// The ticks of the level's own lines are as they were, and so are the notes on what's brought.
+spec fn remembers_as_before(quote: Quote, choice: Choice) -> Bool {
+  quote.choice.brought == choice.brought and every id: LineId {
+    if quote.includes(id) { quote.choice.picked.has(id) == choice.picked.has(id) }
+  }
 }
 
 // The newest pick comes first.
@@ -135,8 +131,7 @@ fn picked_extras(offer: Offer, choice: Choice) -> List<Line> {
   found
 }
 
-// The picks keep their order. Those that the level includes are remembered, unless they were
-// brought for one that's lost.
+// The quote that sells this scope. The picks keep their order, and any new ones go last.
 pub fn quote_for(offer: Offer, choice: Choice, scope: [Line]) -> Quote {
   proved require is_sellable(scope, offer, choice.level)
   claim never panics
@@ -145,14 +140,7 @@ pub fn quote_for(offer: Offer, choice: Choice, scope: [Line]) -> Quote {
     result.extras().has(line) == (scope.has(line) and line.is_extra(choice.level))
   }
 
-  claim every it: Brought {
-    result.choice.brought.has(it) == (choice.brought.has(it) and it.is_among(result.choice.picked))
-  }
-
-  claim forgets_what_the_lost_brought(choice, result.choice.picked, result)
-  claim remembers_the_rest(choice, result)
-  claim every id in result.choice.picked { choice.picked.has(id) or not result.includes(id) }
-
+  claim remembers_as_before(result, choice)
   claim every id in result.choice.picked {
     choice.picked.has(id) or any extra in result.extras() { extra.id == id }
   }
@@ -183,20 +171,18 @@ pub fn quote_for(offer: Offer, choice: Choice, scope: [Line]) -> Quote {
     any line in scope { line.is_extra(level) and line.id == id }
   }
 
-  selling = choice.with_picks(now_picked)
+  selling = Choice { ..choice, picked: now_picked }
   proof what_is_sellable_is_accepted(scope, offer, selling)
   quote = Quote.checked(offer, selling) else panic("the search only finds scopes that fit together")
   prove every id: LineId {
-    if quote.includes(id) { now_picked.has(id) == picked.has(id) }
+    if quote.includes(id) { selling.picked.has(id) == picked.has(id) }
   }
 
-  prove every id in now_picked {
+  prove every id in selling.picked {
     picked.has(id) or any extra in quote.extras() { extra.id == id }
   }
 
-  settled = quote.without_orphans(choice.brought)
-  prove every id: LineId { settled.includes(id) == quote.includes(id) }
-  settled
+  quote
 }
 
 fn widest_scope(search: Search, wanted: [Line]) -> List<Line> {

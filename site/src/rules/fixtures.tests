@@ -3,8 +3,8 @@
 import random
 import ./billing { Billing }
 import ./choosing { Wish, grant }
-import ./model
 import ./line { Level, Line, LineId, Role, Roles }
+import ./model
 import ./offer { Offer }
 import ./price { Price }
 import ./quote { Choice, Quote }

@@ -5,42 +5,16 @@ import ./line { Level, Line, LineId, fit_in_any_order, fit_together, is_covered 
 import ./offer { Offer }
 import ./taking_on { needs_are_taken_on, rivals_are_taken_on, stand_ins_are_rivals }
 
-// A pick that the page added unasked. It was for `ticked`, which is the client's own, and `through`
-// has any brought picks that lie between the two.
+// A note that the page added a pick unasked. It was for `ticked`, which is the client's own, and
+// `through` has any brought picks that lie between the two. Its rules are all in bringing.stet.
 pub data Brought { id: LineId, ticked: LineId, through: List<LineId> = [] }
 pub Brought is Json
-
-// Whether this pick and all that it was brought for are among these.
-pub fn Brought.is_among(self, picked: [LineId]) -> Bool {
-  // The claims on what's brought use this too, so it's pinned down here.
-  claim result == every id in [@id, @ticked] + @through { picked.has(id) }
-
-  picked.has(@id) and picked.has(@ticked) and @through.all(id => picked.has(id))
-}
 
 // `picked` may name lines that the level includes. They cost nothing extra, and are remembered so
 // that they're ticked again if the client goes back to a smaller level. A pick that isn't in
 // `brought` is the client's own.
 pub data Choice { level: Level, picked: List<LineId> = [], brought: List<Brought> = [] }
 pub Choice is Json
-
-pub spec fn Choice.is_own(self, id: LineId) -> Bool {
-  every it in @brought { it.id != id }
-}
-
-// What a lost pick had brought becomes the client's own.
-pub fn Choice.with_picks(self, picked: List<LineId>) -> Choice {
-  Choice { ..self, picked, brought: @brought.filter(it => it.is_among(picked)) }
-}
-
-pub fn Choice.without(self, id: LineId) -> Choice {
-  claim result.level == @level
-  claim every other: LineId {
-    result.picked.has(other) == (other != id and @picked.has(other))
-  }
-
-  @with_picks(@picked.filter(other => other != id))
-}
 
 pub type Quote { pub readonly offer: Offer, pub readonly choice: Choice }
   claim fit_together(scope_of(@offer.lines, @choice))
@@ -99,32 +73,16 @@ pub spec fn is_sellable(scope: [Line], offer: Offer, level: Level) -> Bool {
     }
 }
 
-pub fn Quote.with_brought(self, brought: List<Brought>) -> Quote {
-  claim result.offer == @offer and result.choice == Choice { ..@choice, brought }
-  claim result.extras() == @extras()
-
-  Quote { ..self, choice: Choice { ..@choice, brought } }
-}
-
-// Unticks each line that the level includes, if it was `brought` for a pick that's no longer here.
-// The client isn't shown it as an extra, so it mustn't become their own and be billed elsewhere.
-pub fn Quote.without_orphans(self, brought: [Brought]) -> Quote {
-  claim result.offer == @offer and result.choice == @choice.with_picks(result.choice.picked)
-  claim result.extras() == @extras()
-  claim every id in result.choice.picked { @choice.picked.has(id) }
-  claim every it in brought {
-    if @includes(it.id) and result.choice.picked.has(it.id) { it.is_among(@choice.picked) }
+// The same work under another choice, which differs only in what it remembers. That needs no check.
+pub fn Quote.with_same_extras(self, choice: Choice) -> Quote {
+  proved require choice.level == @level()
+  proved require every line in @offer.lines {
+    if line.is_extra(@level()) { choice.picked.has(line.id) == @choice.picked.has(line.id) }
   }
 
-  claim every id in @choice.picked {
-    result.choice.picked.has(id)
-      or (@includes(id) and any it in brought { it.id == id and not it.is_among(@choice.picked) })
-  }
+  claim result.offer == @offer and result.choice == choice
+  claim result.extras() == @extras()
 
-  orphans = brought.filter(it => not it.is_among(@choice.picked) and @includes(it.id))
-  choice = @choice.with_picks(@choice.picked.filter(id => not orphans.any(it => it.id == id)))
-
-  // The scope doesn't depend on ticks of the level's own lines.
   spec lines = @offer.lines
   prove every line in lines { choice.adds(line) == @choice.adds(line) }
   proof filter_same(lines, line => @holds(line), line => is_in_scope(line, lines, choice))

@@ -1,5 +1,5 @@
-import ./reach { declined }
 import ./fixtures { ids, make_line }
+import ./reach { declined }
 
 fn small_offer() -> Offer {
   Offer([

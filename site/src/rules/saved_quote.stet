@@ -1,6 +1,7 @@
 // A quote as it's kept in storage or a file. Its claims are checked as it's read, and they mustn't
 // get stricter when a Quote's do, or quotes that were saved earlier would no longer open.
 import json { Json }
+import ./bringing { refit, with_picks }
 import ./fitting { keep_what_fits }
 import ./line { Level, Line, LineId, Roles, are_among, fit_together, is_covered }
 import ./offer { Offer, have_own_ids, included_in, upgrades_inherit }
@@ -69,8 +70,8 @@ pub fn SavedQuote.opened_in(self, offer: Offer) -> Quote {
   level = @choice.level
   was_included = included_in(@offer.lines, level).map(line => line.id)
   made_extra = offer.extras(level).map(line => line.id).filter(id => was_included.has(id))
-  choice = @choice.with_picks(@choice.picked.filter(id => not made_extra.has(id)))
-  Quote.checked(offer, choice) else keep_what_fits(offer, choice, [])
+  choice = with_picks(@choice, @choice.picked.filter(id => not made_extra.has(id)))
+  Quote.checked(offer, choice) else refit(offer, choice, [])
 }
 
 // What opening a quote changed in it. The texts are lines' names.

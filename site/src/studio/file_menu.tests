@@ -1,9 +1,9 @@
 import random
 import test_tabs { css, open_tab }
-import ../rules/fixtures { drawn_quote }
 import ../helpers {
   edit_line, open_copy, open_studio, replace_with, set_billing, show_costs, total,
 }
+import ../rules/fixtures { drawn_quote }
 import ../rules/heading { Currency, Heading }
 import ../rules/model
 

@@ -1,10 +1,10 @@
 import random
 import test_tabs { css, open_tab, role }
-import ../rules/fixtures { drawn_quote }
 import ../helpers {
   add_line, click_and_accept, click_without_preview, edit_line, load, names_of, open_studio,
   open_with_two_shoots, pick_line, reasons, set_billing, table_row, ticked, toggle_tax, total,
 }
+import ../rules/fixtures { drawn_quote }
 import ../rules/model
 
 with test_tabs

@@ -1,8 +1,8 @@
 // Draws the lines in a column, with an arc for each rule between two of them.
-import ../rules/reach { dead_ends }
 import ../rules/line { Line, LineId }
 import ../rules/links { Kind, Link, linked_lines, links_among }
 import ../rules/offer { Offer }
+import ../rules/reach { dead_ends }
 
 const row_height = 34
 const arcs_width = 130
