@@ -66,6 +66,14 @@ pub fn with_old_picks(quote: Quote) -> Quote {
   quote_of(lines, picked: ids(quote.offer.included(level)) + quote.choice.picked, level: level)
 }
 
+// The ids of the lines that `services` makes. Services are numbered from 1, and the ids from 1 to 9
+// are free for a test's own lines.
+pub const hosting_id = 0
+
+pub fn service_id(number: Int) -> LineId { number * 10 }
+
+pub fn add_on_id(number: Int) -> LineId { service_id(number) + 9 }
+
 // Hosting, and then each service with its upgrades and its add-on. Basic doesn't offer Hosting,
 // which the last service requires, and has the services as extras. The other levels include them
 // all.
@@ -73,15 +81,15 @@ pub fn services(count: Int, upgrade_prices: [Price]) -> List<Line> {
   in_larger_levels = Roles { standard: :included, full: :included }
   var lines: List<Line> = [
     Line {
-      id: 0,
+      id: hosting_id,
       name: "Hosting",
       price: :fixed(100),
       roles: Roles { ..in_larger_levels, basic: :absent },
     },
   ]
   for number in 1..=count {
-    id = number * 10
-    requires: List<LineId> = if number == count { [0] } else { [] }
+    id = service_id(number)
+    requires: List<LineId> = if number == count { [hosting_id] } else { [] }
     lines.push(Line {
       id,
       name: "Service {number}",
@@ -94,7 +102,12 @@ pub fn services(count: Int, upgrade_prices: [Price]) -> List<Line> {
       lines.push(Line { id: id + 1 + at, name: "Upgrade {number}.{at + 1}", price, replaces: [id] })
     }
 
-    lines.push(Line { id: id + 9, name: "Add-on {number}", price: :fixed(50), requires: [id] })
+    lines.push(Line {
+      id: add_on_id(number),
+      name: "Add-on {number}",
+      price: :fixed(50),
+      requires: [id],
+    })
   }
 
   lines
