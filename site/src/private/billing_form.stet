@@ -2,9 +2,9 @@
 import unicode
 import ../rules/billing { AgreedDiscount, Billing, LevelDiscounts, MoneyOff, Tax, TaxRate }
 import ../rules/line { Level }
-import ../rules/price { Money, Percent, Rate }
+import ../rules/price { Percent, Rate }
 import ../rules/schedule { Payment, Schedule, Share, max_payments }
-import ./line_form { Pricing, Refusal, percent_of }
+import ./form_parts { Pricing, Refusal, figure_of, percent_of }
 import ./project { Project }
 
 pub data PaymentForm { key id: Int, name: Text = "", share: Share? = none }
@@ -23,9 +23,9 @@ pub data BillingForm {
 
 pub fn BillingForm.of(billing: Billing) -> BillingForm {
   (rates, agreed, payments) = (billing.level_discounts, billing.agreed, billing.schedule.payments)
-  figure: MoneyOff = match agreed.reduction {
-    :fixed(amount) => amount
-    :percent(rate) => Money.units(rate.units)
+  (agreed_pricing, figure) = match agreed.reduction {
+    :fixed(amount) => (Pricing.fixed, amount)
+    :percent(rate) => (Pricing.percent, figure_of(rate))
   }
 
   BillingForm {
@@ -33,7 +33,7 @@ pub fn BillingForm.of(billing: Billing) -> BillingForm {
     standard: unless_zero(rates.standard),
     full: unless_zero(rates.full),
     agreed_label: agreed.label,
-    agreed_pricing: if agreed.reduction is :percent(_) { :percent } else { :fixed },
+    agreed_pricing,
     agreed: if agreed == AgreedDiscount {} { none } else { figure },
     tax_name: billing.tax?.name else "",
     tax_rate: billing.tax?.rate,

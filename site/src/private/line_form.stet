@@ -4,13 +4,9 @@ import ../rules/choosing { respects_choice, under_offer }
 import ../rules/editing { dependents, unused_id, with_line, without_line }
 import ../rules/line { Line, LineId, Roles }
 import ../rules/offer { Offer }
-import ../rules/price { Amount, Money, Percent, Price, Rate }
+import ../rules/price { Amount, Price }
+import ./form_parts { Pricing, Refusal, figure_of, percent_of }
 import ./project { Costs, Project }
-
-pub table Pricing | title: Str {
-  fixed           | "Fixed"
-  percent         | "Percent"
-}
 
 // A new line has no id until it's saved.
 pub data LineForm {
@@ -27,16 +23,15 @@ pub data LineForm {
   excludes: List<LineId> = [],
 }
 
-pub data Refusal { message: Text }
-
 pub fn LineForm.of(line: Line, cost: Price?) -> LineForm {
+  (pricing, price) = field_for(line.price)
   LineForm {
     id: line.id,
     name: line.name,
     detail: line.detail,
-    pricing: if line.price is :percent(_) { :percent } else { :fixed },
-    price: figure_of(line.price),
-    cost: cost.map(it => figure_of(it)),
+    pricing,
+    price,
+    cost: cost.map(it => field_for(it).1),
     is_untaxed: line.is_untaxed,
     roles: line.roles,
     requires: line.requires,
@@ -146,15 +141,9 @@ fn LineForm.price_of(self, figure: Amount) -> Price {
   if @pricing == :fixed { :fixed(figure) } else { :percent(percent_of(figure)) }
 }
 
-// For a field that holds either an amount or a percentage.
-pub fn percent_of(figure: Money) -> Percent {
-  Percent.of(Rate.units(figure.units))
-    else fail Refusal { message: "A percentage can't be over 100." }
-}
-
-fn figure_of(price: Price) -> Amount {
+fn field_for(price: Price) -> (Pricing, Amount) {
   match price {
-    :fixed(amount) => amount
-    :percent(rate) => Money.units(rate.units)
+    :fixed(amount) => (:fixed, amount)
+    :percent(rate) => (:percent, figure_of(rate))
   }
 }

@@ -1,6 +1,7 @@
 import random
 import ../rules/fixtures { drawn_quote }
 import ../rules/line { Level }
+import ../rules/price { Money }
 import ./sample { sample_project }
 
 fn refusal_of(form: LineForm) -> Text? {

@@ -2,7 +2,7 @@ import editing { Draft }
 import icons { Icon }
 import widgets/dialog
 import ../private/billing_form { BillingForm, PaymentForm }
-import ../private/line_form { Pricing }
+import ../private/form_parts { Pricing }
 import ../rules/billing { Billing }
 import ../rules/schedule { max_payments }
 import ../store

@@ -2,7 +2,8 @@ import editing { Draft }
 import locale
 import widgets/dialog
 import widgets/toasts
-import ../private/line_form { LineForm, Pricing, Refusal, deleted_from }
+import ../private/form_parts { Pricing, Refusal }
+import ../private/line_form { LineForm, deleted_from }
 import ../private/project { Project }
 import ../rules/editing as offer_editing { dependents }
 import ../rules/line { Level, Line, LineId, Role }
