@@ -1,11 +1,9 @@
 // The discounts, the tax and the payments while they're being typed, when they may be incomplete.
 import unicode
 import ../rules/billing { AgreedDiscount, Billing, LevelDiscounts, MoneyOff, Tax, TaxRate }
-import ../rules/line { Level }
 import ../rules/price { Percent, Rate }
 import ../rules/schedule { Payment, Schedule, Share, max_payments }
 import ./form_parts { Pricing, Refusal, figure_of, percent_of }
-import ./project { Project }
 
 pub data PaymentForm { key id: Int, name: Text = "", share: Share? = none }
 
@@ -49,52 +47,8 @@ fn unless_zero(rate: Percent) -> Percent? {
   if rate == 0 { none } else { rate }
 }
 
-// Returns the project with the settings that were changed since the form was `opened`, or fails
-// with a Refusal. Another tab may have changed the rest.
-pub fn BillingForm.saved_in(self, project: Project, opened: Billing) -> Project {
-  // Nothing else changes, so the client keeps their level and their extras.
-  claim if succeeds { result == Project { ..project, billing: result.billing } }
-
-  // What another tab has saved meanwhile is never lost.
-  claim if succeeds { keeps_changes(result.billing, opened, project.billing) }
-
-  (stored, typed) = (project.billing, @billing())
-  (now, was, ours) = (stored.level_discounts, opened.level_discounts, typed.level_discounts)
-  billing = Billing {
-    level_discounts: LevelDiscounts {
-      basic: merged("Basic's discount", now.basic, was.basic, ours.basic),
-      standard: merged("Standard's discount", now.standard, was.standard, ours.standard),
-      full: merged("Full's discount", now.full, was.full, ours.full),
-    },
-    agreed: merged("the agreed discount", stored.agreed, opened.agreed, typed.agreed),
-    tax: merged("the tax", stored.tax, opened.tax, typed.tax),
-    schedule: merged("the payments", stored.schedule, opened.schedule, typed.schedule),
-  }
-
-  Project { ..project, billing }
-}
-
-// `saved` has each setting that differs between `was` and `now` just as `now` has it.
-spec fn keeps_changes(saved: Billing, was: Billing, now: Billing) -> Bool {
-  (now.agreed == was.agreed or saved.agreed == now.agreed)
-    and (now.tax == was.tax or saved.tax == now.tax)
-    and (now.schedule == was.schedule or saved.schedule == now.schedule)
-    and every level: Level {
-      now.level_discounts.at(level) == was.level_discounts.at(level)
-        or saved.level_discounts.at(level) == now.level_discounts.at(level)
-    }
-}
-
-fn merged<T: Equal + Copy>(setting: Str, stored: T, opened: T, typed: T) -> T {
-  if typed == opened { return stored }
-  if stored != opened and stored != typed {
-    fail Refusal { message: "Another tab has changed {setting}. Cancel, and open this again." }
-  }
-
-  typed
-}
-
-fn BillingForm.billing(self) -> Billing {
+// Returns the settings that were typed, or fails with a Refusal.
+pub fn BillingForm.billing(self) -> Billing {
   Billing {
     level_discounts: LevelDiscounts {
       basic: @basic else 0,

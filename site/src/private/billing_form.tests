@@ -1,10 +1,5 @@
-import random
-import ../rules/model
-import ./sample { sample_project }
-
-fn refusal_of(form: BillingForm, stored: Billing = Billing {}) -> Text? {
-  project = Project { ..sample_project(), billing: stored }
-  _ = form.saved_in(project, Billing {}) catch refusal { return refusal.message }
+fn refusal_of(form: BillingForm) -> Text? {
+  _ = form.billing() catch refusal { return refusal.message }
   none
 }
 
@@ -27,27 +22,4 @@ test "a form that's half filled in, or doesn't add up, is refused with the reaso
   expect refusal_of(paid_in([50, 50.5]))
     == "The payments add up to 100.5%, and must add up to 100%."
   expect refusal_of(paid_in([40, 10, 10, 10, 10, 10, 10])) == "There can't be more than 6 payments."
-}
-
-test "any settings are saved as they were typed, and a form that's untouched changes nothing" (
-  seed: u32,
-) {
-  var rng = random.new(seed)
-  (opened, other) = (model.drawn_billing(edit rng), model.drawn_billing(edit rng))
-  (project, changed) = (
-    Project { ..sample_project(), billing: opened },
-    Project { ..sample_project(), billing: other },
-  )
-  expect BillingForm.of(other).saved_in(project, opened) == changed
-  expect BillingForm.of(opened).saved_in(changed, opened) == changed
-}
-
-test "two tabs can change different settings, or agree on one, but can't differ on it" {
-  stored = Billing { level_discounts: LevelDiscounts { full: 10 } }
-  saved =
-    (BillingForm { basic: 5 }).saved_in(Project { ..sample_project(), billing: stored }, Billing {})
-  expect saved.billing.level_discounts == LevelDiscounts { basic: 5, full: 10 }
-  expect refusal_of(BillingForm { full: 10 }, stored: stored) is none
-  expect refusal_of(BillingForm { full: 15 }, stored: stored)
-    == "Another tab has changed Full's discount. Cancel, and open this again."
 }

@@ -40,16 +40,8 @@ pub fn LineForm.of(line: Line, cost: Price?) -> LineForm {
   }
 }
 
-// Fails with a Refusal if the project has this form's line, but not as it was when that was opened.
-pub fn LineForm.check_is_unchanged(self, project: Project) {
-  id = @id else return
-  line = project.quote.offer.line(id) else return
-  if LineForm.of(line, project.costs.get(id)) != self {
-    fail Refusal { message: "Another tab has changed this line. Cancel, and open it again." }
-  }
-}
-
-// Returns the project with this line saved in it, or fails with a Refusal.
+// Returns the project with this line saved in it, or fails with a Refusal. The page calls this and
+// `deleted_from` through stale_forms.stet, which looks out for another tab's changes.
 pub fn LineForm.saved_in(self, project: Project) -> Project {
   claim if succeeds { respects_choice(project.quote, result.quote) }
 

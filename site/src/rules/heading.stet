@@ -32,17 +32,3 @@ pub fn Heading.title(self) -> Text {
 pub fn Heading.addressed(self, document: Str) -> Text {
   if @client.is_blank() { document } else { "{document} for {@client}" }
 }
-
-// Takes only the fields that were changed in a form, since another tab may have changed the rest.
-pub fn Heading.with_changes(self, opened: Heading, typed: Heading) -> Heading {
-  claim if self == opened { result == typed }
-  claim if typed == opened { result == self }
-
-  Heading {
-    studio: if typed.studio == opened.studio { @studio } else { typed.studio },
-    client: if typed.client == opened.client { @client } else { typed.client },
-    project: if typed.project == opened.project { @project } else { typed.project },
-    terms: if typed.terms == opened.terms { @terms } else { typed.terms },
-    currency: if typed.currency == opened.currency { @currency } else { typed.currency },
-  }
-}

@@ -3,6 +3,7 @@ import icons { Icon }
 import widgets/dialog
 import ../private/billing_form { BillingForm, PaymentForm }
 import ../private/form_parts { Pricing }
+import ../private/stale_forms { with_billing_saved }
 import ../rules/billing { Billing }
 import ../rules/schedule { max_payments }
 import ../store
@@ -10,7 +11,7 @@ import ./discarding { AskBeforeLeaving, may_close }
 
 // It edits a draft, which says why a figure doesn't fit. A plain field only says that it's invalid.
 pub view BillingEditor(opened: Billing, on.close) {
-  // allow(unchecked-edit): `saved_in` refuses a save that would overwrite another tab's change.
+  // allow(unchecked-edit): `with_billing_saved` refuses a save that would overwrite another tab's change.
   var draft = Draft.of(BillingForm.of(opened))
   var problem = ""
 
@@ -25,7 +26,7 @@ pub view BillingEditor(opened: Billing, on.close) {
 
   fn save(typed: BillingForm) {
     was = copy opened
-    store.revise(project => typed.saved_in(project, was)) catch refusal {
+    store.revise(project => with_billing_saved(project, was, typed)) catch refusal {
       @problem = refusal.message
       return
     }

@@ -1,23 +1,24 @@
 import widgets/dialog
 import ../private/project { Project }
+import ../private/stale_forms { with_details_saved }
 import ../rules/heading { Currency }
 import ../store
 import ./discarding { AskBeforeLeaving, may_close }
 
 pub view DetailsEditor(on.close) {
-  var initial = store.heading
+  var opened = store.heading
   var entry = store.heading
 
   fn save() {
-    (opened, typed) = (copy @initial, copy @entry)
-    store.revise(it => Project { ..it, heading: it.heading.with_changes(opened, typed) })
+    (was, typed) = (copy @opened, copy @entry)
+    store.revise(project => with_details_saved(project, was, typed))
     on.close()
   }
 
   action ask_to_close() {
     skip if running
 
-    if await may_close(@entry != @initial) { await on.close() }
+    if await may_close(@entry != @opened) { await on.close() }
   }
 
   <dialog.Dialog aria-labelledby="details-title" on.close={ask_to_close()}>
@@ -42,5 +43,5 @@ pub view DetailsEditor(on.close) {
       </footer>
     </form>
   </dialog.Dialog>
-  if @entry != @initial { <AskBeforeLeaving/> }
+  if @entry != @opened { <AskBeforeLeaving/> }
 }

@@ -3,60 +3,29 @@ import locale
 import widgets/dialog
 import widgets/toasts
 import ../private/form_parts { Pricing, Refusal }
-import ../private/line_form { LineForm, deleted_from }
+import ../private/line_form { LineForm }
 import ../private/project { Project }
+import ../private/stale_forms { with_line_deleted, with_line_saved }
 import ../rules/editing as offer_editing { dependents }
 import ../rules/line { Level, Line, LineId, Role }
 import ../store
 import ./discarding { AskBeforeLeaving, may_close }
 import ./line_picker { LinePicker }
 
-type Request = save(LineForm) | delete(LineId, named: List<LineId>)
-
-fn carried_out(request: Request, opened: LineForm, project: Project) -> Project {
-  // A form is saved only over the very line and cost that it was opened on.
-  claim if succeeds and request is :save(_) and opened.id is some(id) {
-    any line in project.quote.offer.lines {
-      line.id == id and LineForm.of(line, project.costs.get(id)) == opened
-    }
-  }
-
-  // It brings back no line that has gone, and sets no price or cost but that line's.
-  claim if succeeds and request is :save(typed) and opened.id is some(id) and typed.id == id {
-    (every line in result.quote.offer.lines {
-      any was in project.quote.offer.lines {
-        was.id == line.id and (line.id == id or was.price == line.price)
-      }
-    })
-      and every other: LineId {
-        other == id or result.costs.get(other) == project.costs.get(other)
-      }
-  }
-
-  opened.check_is_unchanged(project)
-  match request {
-    :save(_) if opened.id is some(id) and project.quote.offer.line(id) is none => fail Refusal {
-      message: "Another tab has deleted this line, so it can't be saved.",
-    }
-    :save(typed) => typed.saved_in(project)
-    :delete(id, named) => deleted_from(project, id, named)
-  }
-}
-
 data Searches { requires: Text = "", replaces: Text = "", excludes: Text = "" }
 
 // It edits a draft, which keeps a figure that can't be read. A plain field would lose one at the
 // next click, and quote it in a notice that stays up in the client's view.
-pub view LineEditor(initial: LineForm, on.close) {
-  // allow(unchecked-edit): `carried_out` refuses a save that would overwrite another tab's change.
-  var draft = Draft.of(initial)
+pub view LineEditor(opened: LineForm, on.close) {
+  // allow(unchecked-edit): `with_line_saved` refuses a save that would overwrite another tab's change.
+  var draft = Draft.of(opened)
   var searches = Searches {}
   var problem = ""
 
-  live others = store.quote.offer.lines.filter(line => line.id != initial.id)
+  live others = store.quote.offer.lines.filter(line => line.id != opened.id)
   live unpicked =
     [@searches.requires, @searches.replaces, @searches.excludes].filter(text => not text.is_blank())
-  live is_changed = @draft.value() != initial or not @unpicked.is_empty()
+  live is_changed = @draft.value() != opened or not @unpicked.is_empty()
 
   // A problem is about what was in the form when it was sent.
   task clear_problem {
@@ -69,13 +38,14 @@ pub view LineEditor(initial: LineForm, on.close) {
     if @unpicked.first() is some(text) {
       @problem = "“{text}” isn't a rule yet. Pick a line from its list, or clear it."
     } else {
-      send(:save(typed))
+      was = copy opened
+      send(project => with_line_saved(project, was, typed))
     }
   }
 
-  fn send(request: Request) {
-    (opened, had) = (copy initial, store.quote.extras())
-    store.revise(project => carried_out(request, opened, project)) catch refusal {
+  fn send(revised: pure fn(Project) -> Project fails Refusal) {
+    had = store.quote.extras()
+    store.revise(revised) catch refusal {
       @problem = refusal.message
       return
     }
@@ -92,7 +62,8 @@ pub view LineEditor(initial: LineForm, on.close) {
       if not await may_delete(line, affected) { return }
     }
 
-    send(:delete(id, affected.map(line => line.id)))
+    (was, named) = (copy opened, affected.map(line => line.id))
+    send(project => with_line_deleted(project, was, named))
   }
 
   action ask_to_close() {
@@ -109,7 +80,7 @@ pub view LineEditor(initial: LineForm, on.close) {
   >
     <form edits={edit @draft} key="line" on.submit={save(form)}>
       <h2 id="editor-title">
-        if initial.id is none { "New line" } else { "Edit line" }
+        if opened.id is none { "New line" } else { "Edit line" }
       </h2>
       <label>"Name" <input autofocus value={edit @draft.name}/></label>
       <label>"Description for the client" <input value={edit @draft.detail}/></label>
@@ -143,7 +114,7 @@ pub view LineEditor(initial: LineForm, on.close) {
       />
       <div class="actions">
         if not @problem.is_empty() { <p class="alert danger" role="alert">{@problem}</p> }
-        if initial.id is some(id) {
+        if opened.id is some(id) {
           <button type="button" class="ghost delete" on.click={ask_to_delete(id)}>
             "Delete line"
           </button>

@@ -82,7 +82,7 @@ pub view StudioView(on.leave) {
   </main>
   if @editing is some(editor) {
     match editor {
-      :line(initial) => <LineEditor initial={initial} on.close={@editing = none}/>
+      :line(opened) => <LineEditor opened={opened} on.close={@editing = none}/>
       :billing(opened) => <BillingEditor opened={opened} on.close={@editing = none}/>
       :details => <DetailsEditor on.close={@editing = none}/>
       :order => <OrderEditor on.close={@editing = none}/>
