@@ -1,65 +1,39 @@
 import editing { Draft }
 import icons { Icon }
-import widgets/dialog
 import ../private/billing_form { BillingForm, PaymentForm }
 import ../private/form_parts { Pricing }
 import ../private/stale_forms { with_billing_saved }
 import ../rules/billing { Billing }
 import ../rules/schedule { max_payments }
 import ../store
-import ./discarding { AskBeforeLeaving, may_close }
+import ./editor_sheet { EditorActions, EditorSheet, form_sender }
 
 // It edits a draft, which says why a figure doesn't fit. A plain field only says that it's invalid.
 pub view BillingEditor(opened: Billing, on.close) {
-  // allow(unchecked-edit): `with_billing_saved` refuses a save that would overwrite another tab's change.
+  // allow(unchecked-edit): `with_billing_saved` never overwrites another tab's change.
   var draft = Draft.of(BillingForm.of(opened))
-  var problem = ""
 
   live is_changed = @draft.value() != BillingForm.of(opened)
-
-  // A problem is about what was in the form when it was sent.
-  task clear_problem {
-    restart on @draft.value()
-
-    @problem = ""
-  }
+  live sender = form_sender(@draft.value())
 
   fn save(typed: BillingForm) {
     was = copy opened
-    store.revise(project => with_billing_saved(project, was, typed)) catch refusal {
-      @problem = refusal.message
-      return
-    }
-
-    on.close()
+    if @sender.send(project => with_billing_saved(project, was, typed)) { on.close() }
   }
 
-  action ask_to_close() {
-    skip if running
-
-    if await may_close(@is_changed) { await on.close() }
-  }
-
-  <dialog.Sheet
-    side={:right}
-    class="editor"
-    aria-labelledby="billing-title"
-    on.close={ask_to_close()}
-  >
+  <EditorSheet title_id="billing-title" is_changed={@is_changed} on.close={on.close()}>
     <form edits={edit @draft} key="billing" on.submit={save(form)}>
       <h2 id="billing-title">"Discounts, tax and payments"</h2>
       <LevelFields draft={edit @draft}/>
       <AgreedFields draft={edit @draft}/>
       <TaxFields draft={edit @draft}/>
       <PaymentFields draft={edit @draft}/>
-      <div class="actions">
-        if not @problem.is_empty() { <p class="alert danger" role="alert">{@problem}</p> }
+      <EditorActions problem={@sender.problem}>
         <button type="button" on.click={on.close()}>"Cancel"</button>
         <button class="primary">"Save settings"</button>
-      </div>
+      </EditorActions>
     </form>
-  </dialog.Sheet>
-  if @is_changed { <AskBeforeLeaving/> }
+  </EditorSheet>
 }
 
 view LevelFields(edit draft: Draft<BillingForm>) {

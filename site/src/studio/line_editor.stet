@@ -9,7 +9,7 @@ import ../private/stale_forms { with_line_deleted, with_line_saved }
 import ../rules/editing as offer_editing { dependents }
 import ../rules/line { Level, Line, LineId, Role }
 import ../store
-import ./discarding { AskBeforeLeaving, may_close }
+import ./editor_sheet { EditorActions, EditorSheet, form_sender }
 import ./line_picker { LinePicker }
 
 data Searches { requires: Text = "", replaces: Text = "", excludes: Text = "" }
@@ -17,26 +17,19 @@ data Searches { requires: Text = "", replaces: Text = "", excludes: Text = "" }
 // It edits a draft, which keeps a figure that can't be read. A plain field would lose one at the
 // next click, and quote it in a notice that stays up in the client's view.
 pub view LineEditor(opened: LineForm, on.close) {
-  // allow(unchecked-edit): `with_line_saved` refuses a save that would overwrite another tab's change.
+  // allow(unchecked-edit): `with_line_saved` never overwrites another tab's change.
   var draft = Draft.of(opened)
   var searches = Searches {}
-  var problem = ""
 
   live others = store.quote.offer.lines.filter(line => line.id != opened.id)
   live unpicked =
     [@searches.requires, @searches.replaces, @searches.excludes].filter(text => not text.is_blank())
   live is_changed = @draft.value() != opened or not @unpicked.is_empty()
-
-  // A problem is about what was in the form when it was sent.
-  task clear_problem {
-    restart on @draft.value(), @searches
-
-    @problem = ""
-  }
+  live sender = form_sender((@draft.value(), @searches))
 
   fn save(typed: LineForm) {
     if @unpicked.first() is some(text) {
-      @problem = "“{text}” isn't a rule yet. Pick a line from its list, or clear it."
+      @sender.refuse("“{text}” isn't a rule yet. Pick a line from its list, or clear it.")
     } else {
       was = copy opened
       send(project => with_line_saved(project, was, typed))
@@ -45,10 +38,7 @@ pub view LineEditor(opened: LineForm, on.close) {
 
   fn send(revised: pure fn(Project) -> Project fails Refusal) {
     had = store.quote.extras()
-    store.revise(revised) catch refusal {
-      @problem = refusal.message
-      return
-    }
+    if not @sender.send(revised) { return }
 
     report_lost_extras(had)
     on.close()
@@ -66,18 +56,7 @@ pub view LineEditor(opened: LineForm, on.close) {
     send(project => with_line_deleted(project, was, named))
   }
 
-  action ask_to_close() {
-    skip if running
-
-    if await may_close(@is_changed) { await on.close() }
-  }
-
-  <dialog.Sheet
-    side={:right}
-    class="editor"
-    aria-labelledby="editor-title"
-    on.close={ask_to_close()}
-  >
+  <EditorSheet title_id="editor-title" is_changed={@is_changed} on.close={on.close()}>
     <form edits={edit @draft} key="line" on.submit={save(form)}>
       <h2 id="editor-title">
         if opened.id is none { "New line" } else { "Edit line" }
@@ -112,8 +91,7 @@ pub view LineEditor(opened: LineForm, on.close) {
         ids={edit @draft.excludes}
         search={edit @searches.excludes}
       />
-      <div class="actions">
-        if not @problem.is_empty() { <p class="alert danger" role="alert">{@problem}</p> }
+      <EditorActions problem={@sender.problem}>
         if opened.id is some(id) {
           <button type="button" class="ghost delete" on.click={ask_to_delete(id)}>
             "Delete line"
@@ -121,10 +99,9 @@ pub view LineEditor(opened: LineForm, on.close) {
         }
         <button type="button" on.click={on.close()}>"Cancel"</button>
         <button class="primary">"Save line"</button>
-      </div>
+      </EditorActions>
     </form>
-  </dialog.Sheet>
-  if @is_changed { <AskBeforeLeaving/> }
+  </EditorSheet>
 }
 
 fn may_delete(deleted: Line, affected: [Line]) -> Bool {
