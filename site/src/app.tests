@@ -21,7 +21,6 @@ fn meeting(tab: BrowserTab) -> List<Text> {
 }
 
 test "the client sees just the same, whatever the costs are" {
-  set_time_limit(120s)
   var project = sample_project()
   for line in project.quote.offer.lines { project.costs[line.id] = Price.fixed(777) }
   other = open_tab("/", browser: "other")
@@ -33,7 +32,6 @@ test "the client sees just the same, whatever the costs are" {
 }
 
 test "the client sees just the same with no costs, or after the studio has had them open" {
-  set_time_limit(120s)
   var project = sample_project()
   project.costs.clear()
   uncosted = open_tab("/", browser: "other")
@@ -57,7 +55,6 @@ test "costs show only after a yes, and are gone after a reload" {
 
 // A test's tab has no back/forward cache, so this sends the event that leads to one.
 test "the costs are put away when the tab goes to another site, so Back can't show them" {
-  set_time_limit(120s)
   tab = open_studio()
   is_editing = each(false, true)
   if is_editing { tab.click("Edit Logo") }
@@ -66,7 +63,6 @@ test "the costs are put away when the tab goes to another site, so Back can't sh
 }
 
 test "printing from the studio view gives the client's printout, even with a line open" {
-  set_time_limit(120s)
   client = open_tab("/", browser: "other")
   client.set_printing(true)
   tab = open_studio()
@@ -76,7 +72,6 @@ test "printing from the studio view gives the client's printout, even with a lin
 }
 
 test "nothing is cut off on a phone, a tablet or a laptop" {
-  set_time_limit(120s)
   tab = open_tab("/")
   tab.resize(each(360, 900, 1280), 800)
   expect not tab.overflows_horizontally(css("html"))
@@ -88,6 +83,7 @@ test "nothing is cut off on a phone, a tablet or a laptop" {
 }
 
 test "the page survives being used at random" {
+  // This is slow, since each run takes 60 steps, many of them in Chromium.
   set_time_limit(180s)
   tab = if each(true, false) { open_studio() } else { open_tab("/") }
   expect tab.run_random_steps(60) succeeds

@@ -25,7 +25,6 @@ fn without_newer_fields(stored: Text) -> Text {
 }
 
 test "an older quote opens with all its lines and costs, from storage or a file, and says what came off" {
-  set_time_limit(120s)
   is_file = each(false, true)
   tab = if is_file { open_studio() } else { opened_with(shop_pro) }
   if is_file { open_copy(tab, shop_pro.bytes) } else { show_costs(tab) }

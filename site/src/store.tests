@@ -63,7 +63,6 @@ test "damaged storage is reported, and not passed off as the studio's quote" {
 }
 
 test "an unreadable quote is kept through changes and reloads, until the studio discards it" {
-  set_time_limit(120s)
   tab = opened_with("garbage")
   tab.click("Packaging")
   tab.reload()
@@ -92,6 +91,7 @@ fn downloaded(tab: BrowserTab, row: Int) -> Text {
 }
 
 test "whatever happens in two tabs, each unreadable text is kept and warned of until it's discarded" {
+  // This is slow, since each run takes 16 steps in two tabs of Chromium.
   set_time_limit(240s)
   var rng = random.new(u32(each(0..4))), kept = List<Text>()
   (studio, client) = (open_studio(), open_tab("/"))
@@ -127,6 +127,8 @@ test "whatever happens in two tabs, each unreadable text is kept and warned of u
 }
 
 test "many unreadable texts are all kept, even if storage is full for a while" {
+  // This is slow, since it stores 12 texts, and saves twice over each, with a tab of Chromium
+  // watching.
   set_time_limit(120s)
   (studio, client) = (open_studio(), open_tab("/"))
   texts = List.filled_by(12, at => "x".repeat(at))
@@ -142,7 +144,6 @@ test "many unreadable texts are all kept, even if storage is full for a while" {
 }
 
 test "discarding an unreadable text spares the quote that another tab has saved in its place" {
-  set_time_limit(120s)
   (studio, client) = (open_studio(), open_tab("/"))
   client.store(:local, "project", "garbage")
   studio.click("Discard")
@@ -154,7 +155,6 @@ test "discarding an unreadable text spares the quote that another tab has saved 
 }
 
 test "the question about discarding goes when the studio's view does" {
-  set_time_limit(120s)
   tab = open_studio()
   tab.store(:local, "project", "garbage")
   tab.click("Discard")

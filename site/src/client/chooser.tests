@@ -16,7 +16,6 @@ fn sold_on(tab: BrowserTab, lines: [Line], level: Level) -> List<Line> {
 }
 
 test "any quote's levels, cards and summary have the model's figures" {
-  set_time_limit(120s)
   var rng = random.new(u32(each(0..40)))
   (quote, billing) = drawn_sale(edit rng, is_adjusted: each(false, true))
   tab = open_tab("/")
@@ -54,7 +53,6 @@ test "any quote's levels, cards and summary have the model's figures" {
 }
 
 test "any tick or untick does what its card and its preview said, and asks before it moves another line" {
-  set_time_limit(120s)
   var rng = random.new(u32(each(0..25)))
   (quote, billing) = drawn_sale(edit rng, is_adjusted: each(false, true))
   tab = open_tab("/")

@@ -67,7 +67,6 @@ test "a card says why it can't be ticked, or that it would lower the total" {
 fn last_rules(tab: BrowserTab) -> List<Text> { tab.texts(css(".extra:last-child .rule")) }
 
 test "an upgrade brings what its plain version requires, and drops what that excludes" {
-  set_time_limit(120s)
   tab = open_studio()
   add_line(tab, "Shop Pro", "6000", replaces: ["Online shop"])
   tab.click("Client view")
@@ -95,7 +94,6 @@ test "an upgrade brings what its plain version requires, and drops what that exc
 }
 
 test "an upgrade of Photography doesn't let Stock images in" {
-  set_time_limit(120s)
   tab = open_studio()
   add_line(tab, "Studio shoot", "3000", replaces: ["Photography"])
   expect tab.texts(css(".dead-end"))
@@ -105,7 +103,6 @@ test "an upgrade of Photography doesn't let Stock images in" {
 }
 
 test "an upgrade of two lines that exclude each other doesn't conflict with itself" {
-  set_time_limit(120s)
   tab = open_studio()
   add_line(tab, "Image bundle", "1900", replaces: ["Photography", "Stock images"])
   for step in ["Client view", "Full"] { tab.click(step) }
@@ -115,7 +112,6 @@ test "an upgrade of two lines that exclude each other doesn't conflict with itse
 }
 
 test "ticking a second upgrade of one line previews dropping the first, which is then declined" {
-  set_time_limit(120s)
   tab = open_with_two_shoots()
   for step in ["Client view", "Full"] { tab.click(step) }
   expect tab.is_disabled("Stock images")

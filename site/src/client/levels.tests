@@ -14,7 +14,6 @@ test "each level shows what it includes, and its price with project management" 
 }
 
 test "a level's discount shows on its card, and an upgrade doesn't change it" {
-  set_time_limit(120s)
   tab = open_studio()
   set_billing(tab, [("Off Standard (%)", "5"), ("Off Full (%)", "10")])
   tab.click("Client view")

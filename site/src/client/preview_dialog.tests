@@ -129,7 +129,6 @@ test "a change of level is previewed with what it adds, drops, reprices and keep
 }
 
 test "a preview has a row for each discount or tax that changes" {
-  set_time_limit(120s)
   (_, tab) = with_everything_set()
   expect tab.texts(css(".outcome b"))[1] == "+$9,083.99 to your total, including Sales tax"
   tab.click("Online shop")

@@ -68,7 +68,6 @@ test "the date moves on if the page is left open" {
 }
 
 test "the paper has all of the client's choice, whichever screen is open" {
-  set_time_limit(120s)
   tab = open_tab("/")
   for step in ["Basic", "Stock images", "Rush delivery"] { tab.click(step) }
   click_and_accept(tab, "Identity system")
@@ -103,7 +102,6 @@ test "the paper has all of the client's choice, whichever screen is open" {
 }
 
 test "any finished quote has the model's lines, charges and declined extras" {
-  set_time_limit(120s)
   var rng = random.new(u32(each(0..60)))
   quote = drawn_quote(edit rng)
   tab = open_tab("/")
@@ -154,7 +152,6 @@ test "the paper leaves out what isn't set, and marks an untaxed line only if the
 }
 
 test "an agreed amount takes no more than is left, and only the studio hears of the loss" {
-  set_time_limit(120s)
   (studio, client) = (open_studio(), open_tab("/"))
   client.click("Basic")
   set_billing(studio, [("Discount (USD)", "7000"), ("Tax name", "VAT"), ("Tax rate (%)", "20")])
@@ -174,7 +171,6 @@ test "an agreed amount takes no more than is left, and only the studio hears of 
 }
 
 test "a level's discount is never more than the subtotal" {
-  set_time_limit(120s)
   tab = open_studio()
   set_billing(tab, [("Off Full (%)", "90")])
   add_line(tab, "Template site", "100", replaces: ["Multi-page site"])
@@ -190,7 +186,6 @@ test "a level's discount is never more than the subtotal" {
 }
 
 test "a quote of over a billion is exact to the cent, and fits any screen" {
-  set_time_limit(120s)
   tab = open_studio()
   add_line(tab, "Campus", "999999999")
   toggle_tax(tab, "Discovery workshop")
@@ -234,7 +229,6 @@ test "a quote from before discounts opens with the same total and paper, and no 
 fn taken_off(amount: Money) -> Text { exact_dollars(-amount).replace("-", "−") }
 
 test "any finished quote has the model's discounts, tax, total and payments" {
-  set_time_limit(120s)
   var rng = random.new(3)
   tab = open_tab("/")
   tab.click("Finished quote")

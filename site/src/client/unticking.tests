@@ -113,7 +113,6 @@ test "what a change of level brought goes too" {
 }
 
 test "the preview's rows add up with tax, what the tick dropped stays off, and undo keeps track" {
-  set_time_limit(120s)
   tab = open_studio()
   set_billing(tab, [("Tax name", "VAT"), ("Tax rate (%)", "20")])
   for step in ["Client view", "Stock images"] { tab.click(step) }
@@ -159,7 +158,6 @@ test "in a quote that was saved before, every extra is the client's own" {
 }
 
 test "an extra stays brought in another tab, and through the studio's edits and a saved copy" {
-  set_time_limit(120s)
   (client, studio) = (with_shop(), open_studio())
   toggle_tax(studio, "Photography")
   for step in ["File", "Save a copy, with costs"] { studio.click(step) }
@@ -212,7 +210,6 @@ test "what was already the client's own before the move is still billed on the w
 }
 
 test "a forgotten line is previewed and brought again for another extra that needs it" {
-  set_time_limit(120s)
   tab = open_studio()
   add_line(tab, "Lookbook", "500", requires: ["Photography"])
   tab.click("Client view")
@@ -231,7 +228,6 @@ test "a forgotten line is previewed and brought again for another extra that nee
 }
 
 test "what a level includes is forgotten when the move to it drops the extra that brought it" {
-  set_time_limit(120s)
   tab = open_studio()
   edit_line(tab, "Online shop", entries: [("In Full", "Not offered")])
   tab.click("Client view")

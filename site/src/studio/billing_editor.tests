@@ -12,6 +12,7 @@ fn expect_refused(tab: BrowserTab, reason: Text) {
 }
 
 test "a bad entry is refused with the reason, and saves nothing" {
+  // This is slow, since it fills in the form eight times, in Chromium.
   set_time_limit(240s)
   tab = open_studio()
   set_billing(tab, [("Off Full (%)", "10")], payments: [("Now", "50"), ("Later", "40")])
@@ -37,7 +38,6 @@ fn choice_margin(tab: BrowserTab) -> List<Text> {
 }
 
 test "discounts, tax and payments reach the cards, the paper and the margin" {
-  set_time_limit(120s)
   (studio, client) = with_everything_set()
   expect client.texts(css(".level-price")) == ["$5,982.14", "$10,103.16", "$16,151.77"]
   expect client.count(css(".level-note", text: "Including Sales tax")) == 3
@@ -60,7 +60,6 @@ test "discounts, tax and payments reach the cards, the paper and the margin" {
 }
 
 test "an untaxed line lowers the tax but not the margin, and a new client keeps all but their discount" {
-  set_time_limit(120s)
   (studio, client) = with_everything_set()
   toggle_tax(studio, "Launch film")
   expect reckoning(client)[3..5] == ["Sales tax8.875% of $9,650.86 | $856.51", "Total $13,086.86"]
@@ -75,7 +74,6 @@ test "an untaxed line lowers the tax but not the margin, and a new client keeps 
 }
 
 test "the settings reach another tab, outlast a reload, and are undone as one step" {
-  set_time_limit(120s)
   (studio, client) = (open_studio(), open_tab("/"))
   client.click("Packaging")
   set_billing(studio, [("Discount (USD)", "980"), ("Tax name", "VAT"), ("Tax rate (%)", "20")])
@@ -90,7 +88,6 @@ test "the settings reach another tab, outlast a reload, and are undone as one st
 }
 
 test "there can be six payments, and removing one keeps the others" {
-  set_time_limit(120s)
   tab = open_studio()
   set_billing(tab, [], payments: [
     ("A", "50"), ("B", "4"), ("C", "6"), ("D", "10"), ("E", "10"), ("F", "20"),

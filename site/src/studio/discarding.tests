@@ -24,6 +24,7 @@ const fields: List<(Text, Text)> = [
 ]
 
 test "whatever is typed in a form is saved, or the form says why not" {
+  // This is slow, since it opens and sends a form for each of the fields, in Chromium.
   set_time_limit(240s)
   tab = open_studio()
 
@@ -40,6 +41,7 @@ test "whatever is typed in a form is saved, or the form says why not" {
 }
 
 test "Escape and a reload ask before they lose what's typed, in any field" {
+  // This is slow, since it reloads the page for each of the fields, in Chromium.
   set_time_limit(240s)
   tab = open_studio()
   for at, (opener, field) in fields {
@@ -54,7 +56,6 @@ test "Escape and a reload ask before they lose what's typed, in any field" {
 }
 
 test "a form that hasn't been changed goes without a question" {
-  set_time_limit(120s)
   (tab, opener) = (open_studio(), each("Edit Logo", "Edit details", "Discounts, tax and payments"))
   tab.click(opener)
   tab.press("escape")

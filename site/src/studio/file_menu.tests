@@ -69,7 +69,6 @@ test "opening the sample puts back its prices and drops the tax, until that's un
 }
 
 test "a new client or a blank quote keeps what another tab saved while its question was open" {
-  set_time_limit(120s)
   (first, second, is_blank) = (open_studio(), open_studio(), each(false, true))
   first.click("File")
   first.click(if is_blank { "New blank quote" } else { "New client, same lines" })
@@ -88,7 +87,6 @@ test "a new client or a blank quote keeps what another tab saved while its quest
 }
 
 test "whatever another tab saves meanwhile, Replace keeps what it should of just that" {
-  set_time_limit(120s)
   (tab, is_blank, is_heard) = (open_studio(), each(false, true), each(true, false))
   var rng = random.new(7)
   for round in 0..4 {

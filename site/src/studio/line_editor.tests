@@ -21,7 +21,6 @@ test "a new line reaches the client with its price and its rule" {
 }
 
 test "a line that's marked as not taxed stays so, until that's unticked" {
-  set_time_limit(120s)
   (studio, client) = (open_studio(), open_tab("/"))
   set_billing(studio, [("Tax name", "VAT"), ("Tax rate (%)", "20")])
   expect total(client) == "$12,672"
@@ -81,7 +80,6 @@ test "a new upgrade of an upgrade takes the original's place too" {
 }
 
 test "an upgrade follows edits to its plain version, and its form keeps only what was entered" {
-  set_time_limit(120s)
   tab = open_studio()
   add_line(tab, "Shop Pro", "6000", replaces: ["Online shop"])
   edit_line(tab, "Shop Pro", entries: [("In Basic", "Included")])
@@ -100,7 +98,6 @@ test "an upgrade follows edits to its plain version, and its form keeps only wha
 }
 
 test "a level can't include two upgrades of one line" {
-  set_time_limit(120s)
   tab = open_with_two_shoots()
   for name in ["Studio shoot", "Location shoot"] {
     edit_line(tab, name, entries: [("In Full", "Included")])
@@ -114,7 +111,6 @@ test "a level can't include two upgrades of one line" {
 }
 
 test "a rule that's typed but not picked from the list holds up the save" {
-  set_time_limit(120s)
   tab = open_studio()
   tab.click("Edit Launch film")
   tab.type(role(:field, "Requires"), "Photography")
@@ -129,7 +125,6 @@ test "a rule that's typed but not picked from the list holds up the save" {
 }
 
 test "deleting a line that another requires asks first, and a no changes nothing" {
-  set_time_limit(120s)
   tab = open_studio()
   tab.click("Edit Multi-page site")
   tab.click("Delete line")
@@ -151,7 +146,6 @@ test "deleting a plain version frees its upgrade from its requirements and exclu
 }
 
 test "in any offer, a deletion asks just when another line would lose a rule by it, and names each" {
-  set_time_limit(240s)
   var rng = random.new(u32(each(0..4)))
   (tab, quote) = (open_studio(), drawn_quote(edit rng))
   lines = quote.offer.lines

@@ -18,7 +18,6 @@ test "the margins cover each level, and follow the client's choice in another ta
 }
 
 test "a loss, a break-even and missing costs are each shown for what they are" {
-  set_time_limit(120s)
   lines = [
     make_line(1, role: :included),
     Line { ..make_line(2), roles: Roles { standard: :included, full: :included } },
@@ -51,7 +50,6 @@ test "a loss, a break-even and missing costs are each shown for what they are" {
 }
 
 test "any margin has the model's price, cost and profit, and just a loss is warned of" {
-  set_time_limit(120s)
   (tab, is_adjusted) = (open_studio(), each(false, true))
   var rng = random.new(if is_adjusted { 2 } else { 1 })
   for _ in 0..20 {

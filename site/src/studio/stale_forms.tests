@@ -16,7 +16,6 @@ table Use        | opener: Str        | field: Str                   | button: S
 }
 
 test "no form erases what another tab saved while it was open" {
-  set_time_limit(120s)
   changes: List<(Text, Text)> = [
     ("Launch film", "Launch party"),
     ("2900.00", "3111.00"),
@@ -47,7 +46,6 @@ test "no form erases what another tab saved while it was open" {
 }
 
 test "a form that was left open doesn't overwrite a new line that took its id" {
-  set_time_limit(120s)
   (first, second) = (open_studio(), open_studio())
   first.click("Edit Project management")
   for step in ["Edit Project management", "Delete line"] { second.click(step) }
@@ -59,7 +57,6 @@ test "a form that was left open doesn't overwrite a new line that took its id" {
 }
 
 test "a form that was left open doesn't bring back its line, deleted alone or with all the rest" {
-  set_time_limit(120s)
   (first, second, is_blank) = (open_studio(), open_studio(), each(false, true))
   first.click("Edit Photography")
   if is_blank {
@@ -93,7 +90,6 @@ test "deleting a line that another tab has deleted just closes its form" {
 }
 
 test "a yes doesn't free a line that another tab made depend on it while the question was open" {
-  set_time_limit(120s)
   (first, second) = (open_studio(), open_studio())
   for step in ["Edit Logo", "Delete line"] { first.click(step) }
   edit_line(second, "Launch film", requires: ["Logo"])
@@ -109,7 +105,6 @@ test "a yes doesn't free a line that another tab made depend on it while the que
 }
 
 test "the billing form doesn't erase what another tab saved while it was open" {
-  set_time_limit(120s)
   (tab, is_heard) = (open_studio(), each(true, false))
   tab.click("Discounts, tax and payments")
   tab.type("Off Standard (%)", "50")

@@ -36,7 +36,6 @@ test "the map has an arc for each rule, between the right rows" {
 }
 
 test "the map picks out a line's rules for the keyboard, just as for the mouse" {
-  set_time_limit(120s)
   (mouse, keyboard) = (open_studio(), open_studio())
   for name in mouse.texts(css(".map button")) {
     mouse.hover(css(".map button", text: name))

@@ -9,7 +9,6 @@ const what_to_type = "Enter a plain number such as 1.50, with at most 2 decimal 
 fn untouched_screen() -> Text { open_tab("/", browser: "other").screen() }
 
 test "a cost with a dollar sign stays in its field, holds up the save and never reaches the client" {
-  set_time_limit(120s)
   (tab, is_deleting, ending) = (open_studio(), each(false, true), each("Save line", "Cancel"))
   tab.click("Edit Photography")
   tab.type("Private cost (USD)", "$1,177")
@@ -34,7 +33,6 @@ test "a cost with a dollar sign stays in its field, holds up the save and never 
 }
 
 test "a cost with a percent sign is refused, and doesn't erase the one that the line had" {
-  set_time_limit(120s)
   tab = open_studio()
   tab.click("Edit Project management")
   tab.type("Private cost (%)", "7%")
@@ -49,7 +47,6 @@ test "a cost with a percent sign is refused, and doesn't erase the one that the 
 }
 
 test "a price with a dollar sign stays in its field too" {
-  set_time_limit(120s)
   tab = open_studio()
   tab.click("Edit Photography")
   tab.type("Price (USD)", "$1,700")
@@ -84,6 +81,7 @@ const detours: List<List<Text>> = [
 ]
 
 test "any price or cost stays as it was typed, whatever else is done in the form or another tab" {
+  // This is slow, since each run takes every detour with every figure, in Chromium.
   set_time_limit(240s)
   (tab, field) = (open_studio(), each("Price (USD)", "Private cost (USD)"))
   client = open_tab("/")
@@ -126,6 +124,7 @@ fn leave_by(tab: BrowserTab, exit: Exit) {
 }
 
 test "whatever cost is typed, and however its form is left, the client sees what a new tab would" {
+  // This is slow, since each run opens a form and a new tab for every figure, in Chromium.
   set_time_limit(240s)
   (tab, exit) = (open_tab("/"), Exit.all[each(0..Exit.all.size)])
   tab.set_allowed(:dialogs, true)
