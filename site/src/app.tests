@@ -1,10 +1,66 @@
 import json
 import test_tabs { BrowserTab, css, open_tab }
-import ./helpers { open_studio, show_costs }
+import ./helpers { add_line, changes_in, open_studio, replace_with, set_billing, show_costs, total }
 import ./private/sample { sample_project }
 import ./rules/price { Price }
 
 with test_tabs
+
+test "README.md's meeting goes as shown" {
+  tab = open_tab("/")
+  expect total(tab) == "$10,560"
+  expect tab.texts(css(".extra:has([aria-label='Stock images']) .outcome"))
+    == ["+$495 to your total"]
+  tab.click("Stock images")
+  expect total(tab) == "$11,055"
+
+  tab.click("Online shop")
+  expect tab.texts(css(".preview h3")) == ["Adds", "Drops", "Reprices"]
+  expect changes_in(tab, ".preview") == [
+    "Multi-page site | +$4,600 | Required by Online shop",
+    "Online shop | +$3,800 | ",
+    "Photography | +$1,600 | Required by Online shop",
+    "One-page site | −$1,800 | Replaced by Multi-page site",
+    "Stock images | −$450 | Can't go with Photography",
+    "Project management | +$775 | 10% of the work: $1,005 → $1,780",
+  ]
+  tab.click("Make these changes")
+  expect total(tab) == "$19,580"
+
+  tab.click("Finished quote")
+  expect tab.texts(css("main :is(th.eyebrow, th strong, td, .grand-total)")).join(" | ")
+    == [
+      "Included in Standard",
+      "Discovery workshop | $1,200.00",
+      "Identity system | $5,200.00",
+      "Brand guidelines | $1,400.00",
+      "Project management | $1,780.00",
+      "Chosen extras",
+      "Multi-page site | $4,600.00",
+      "Online shop | $3,800.00",
+      "Photography | $1,600.00",
+      "Total $19,580.00",
+    ].join(" | ")
+  expect tab.texts(css("main .declined li > :first-child"))
+    == ["Subscriptions", "Stock images", "Packaging", "Launch film", "Rush delivery"]
+}
+
+test "README.md's steps lead from a blank quote to an offer that a client can choose from" {
+  tab = open_studio()
+  replace_with(tab, "New blank quote")
+  tab.click("Edit details")
+  tab.type("Client", "Fern & Co")
+  tab.click("Save details")
+  add_line(tab, "Shoot", "400", entries: [
+    ("Private cost (USD)", "250"), ("In Standard", "Included"),
+  ])
+  add_line(tab, "Album", "100", requires: ["Shoot"])
+  set_billing(tab, [("Tax name", "VAT"), ("Tax rate (%)", "20")])
+  expect tab.texts(css(".margin:last-child .profit")) == ["$150 · 38%"]
+
+  for step in ["Client view", "Album"] { tab.click(step) }
+  expect tab.is_visible("Proposal for Fern & Co") and total(tab) == "$600"
+}
 
 // All that a client sees in a meeting: the options, a preview, the finished quote and the paper.
 fn meeting(tab: BrowserTab) -> List<Text> {

@@ -25,3 +25,8 @@ test "a new client loses only the agreed discount, and a blank quote the levels'
       and kept.schedule == was.schedule
   }
 }
+
+test "a new client isn't told what had to change in the last one's quote" {
+  project = Project { ..sample_project(), mends: [:unticked("Logo")] }
+  expect project.for_next_client().mends.is_empty()
+}

@@ -82,6 +82,7 @@ test "a new upgrade of an upgrade takes the original's place too" {
 test "an upgrade follows edits to its plain version, and its form keeps only what was entered" {
   tab = open_studio()
   add_line(tab, "Shop Pro", "6000", replaces: ["Online shop"])
+  expect tab.count(css(".map g[aria-label*='Shop Pro']")) == 1
   edit_line(tab, "Shop Pro", entries: [("In Basic", "Included")])
   expect reasons(tab)
     == ["Basic would include Shop Pro without Multi-page site, which it requires."]
