@@ -104,6 +104,7 @@ fn with_extra(quote: Quote, id: LineId) -> Quote? {
 
 // The quote less this extra and any that can't do without it, but still with what those brought.
 pub fn without_extra(quote: Quote, id: LineId) -> Quote {
+  claim result.offer == quote.offer and is_granted(:drop(id), quote, result)
   claim every it in result.choice.brought { quote.choice.brought.has(it) }
 
   refit(quote.offer, without_pick(quote.choice, id), [])

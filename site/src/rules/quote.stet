@@ -84,7 +84,6 @@ pub fn Quote.with_same_extras(self, choice: Choice) -> Quote {
   claim result.extras() == @extras()
 
   spec lines = @offer.lines
-  prove every line in lines { choice.adds(line) == @choice.adds(line) }
   proof filter_same(lines, line => @holds(line), line => is_in_scope(line, lines, choice))
   proof filter_same(
     @offer.extras(@level()),

@@ -129,9 +129,10 @@ fn Search.try_candidates(
   barred = @pool.filter(line => line.covers(gap.id) and not goes_with(line, scope))
   var impasse = Impasse { needs: [gap.id], barred }
   for at, line in gap.candidates {
+    // The scope runs into the impasse so far.
     invariant @are_real(known) and @runs_into(impasse, scope)
 
-    // The only way past it so far is by a candidate that hasn't been tried.
+    // The only way past that is by a candidate that hasn't been tried.
     invariant every sold: List<Line> {
       if @gets_past(sold, impasse) {
         any untried in gap.candidates[at..] { sold.has(untried) }
